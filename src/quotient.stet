@@ -1,0 +1,120 @@
+// A counting quotient filter of one fixed size: an exact multiset of fingerprints.
+//
+// A run has one entry for each distinct remainder, in increasing order. An entry is the remainder,
+// and then its count less one, as digits of the slot's width, lowest first. So a fingerprint that
+// was added once takes one slot, and one that was added a million times takes a few.
+import ./block { Slot }
+import ./pages { Pages }
+import ./shape { Fingerprint, RemainderBits, Shape }
+import ./slots { Slots }
+
+pub type Count = Size where it >= 1
+
+pub data Totals {
+  names: Size = 0,         // the sum of the counts
+  fingerprints: Size = 0,  // the number of entries
+  used_slots: Size = 0,
+}
+
+pub type Table { pub readonly shape: Shape, pub readonly totals: Totals, slots: Slots }
+
+// Where a remainder is in its run, or where it would go.
+type Place { at: Size, is_first: Bool, is_found: Bool }
+
+pub fn Table.new(shape: Shape, totals: Totals, take stored: Pages) -> Table {
+  Table { shape, totals, slots: Slots(stored, shape.remainder_bits) }
+}
+
+// Adds the pages that the first `homes` homes are in. Those have to be there before they're used.
+pub fn Table.cover(edit self, homes: Size) {
+  @slots.pages.extend_to(slots.pages_for(homes, @shape.remainder_bits))
+}
+
+pub fn Table.count(edit self, fingerprint: Fingerprint) -> Size {
+  home = @shape.home(fingerprint)
+  if not @slots.has_run(home) { return 0 }
+  place = @find(home, u64(@shape.remainder(fingerprint)))
+  if place.is_found { @count_at(place.at) } else { 0 }
+}
+
+pub fn Table.add(edit self, fingerprint: Fingerprint, times: Count) {
+  home = @shape.home(fingerprint)
+  remainder = u64(@shape.remainder(fingerprint))
+  place = @find(home, remainder)
+  if place.is_found {
+    count = @count_at(place.at)
+    @recount(place.at, count, count + times)
+  } else {
+    @insert_entry(home, place, remainder)
+    @recount(place.at, 1, times)
+  }
+}
+
+fn Table.find(edit self, home: Size, remainder: u64) -> Place {
+  start = @slots.run_start(home)
+  if not @slots.has_run(home) { return Place { at: start, is_first: true, is_found: false } }
+
+  var at = start, slot = @slots.get(start)
+  while slot.role == :digit or slot.value < remainder {
+    at += 1
+    slot = @slots.get(at)
+    if not slot.role.continues { return Place { at, is_first: false, is_found: false } }
+  }
+
+  Place { at, is_first: at == start, is_found: slot.value == remainder }
+}
+
+// Makes an entry with a count of one.
+fn Table.insert_entry(edit self, home: Size, place: Place, remainder: u64) {
+  role: block.Role = if not place.is_first {
+    :remainder
+  } else if place.at == home {
+    :anchor
+  } else {
+    :shifted_start
+  }
+
+  @slots.insert(place.at, Slot { role, value: remainder })
+  if not @slots.has_run(home) {
+    @slots.set_has_run(home, true)
+  } else if place.is_first {
+    former_first = @slots.get(place.at + 1)
+    @slots.set(place.at + 1, Slot { ..former_first, role: :remainder })
+  }
+
+  @totals.names += 1
+  @totals.fingerprints += 1
+  @totals.used_slots += 1
+}
+
+fn Table.count_at(edit self, entry: Size) -> Count {
+  var extra = u64(0), digits = 0
+  while @slots.get(entry + 1 + digits) is Slot { role: :digit, value } {
+    extra |= value << (digits * @shape.remainder_bits)
+    digits += 1
+  }
+
+  Int(extra) + 1
+}
+
+// Changes an entry's count from `before` to `after`.
+fn Table.recount(edit self, entry: Size, before: Count, after: Count) {
+  bits = @shape.remainder_bits
+  (had, needs) = (digit_count(before, bits), digit_count(after, bits))
+  for position in 0..needs {
+    at = entry + 1 + position
+    slot = Slot { role: :digit, value: digit(after, position, bits) }
+    if position < had { @slots.set(at, slot) } else { @slots.insert(at, slot) }
+  }
+
+  @totals.names += after - before
+  @totals.used_slots += needs - had
+}
+
+fn digit_count(count: Count, bits: RemainderBits) -> Size {
+  u64(count - 1).bit_width().ceil_div(bits)
+}
+
+fn digit(count: Count, position: Size, bits: RemainderBits) -> u64 {
+  (u64(count - 1) >> (position * bits)) & block.below(bits)
+}

@@ -1,0 +1,97 @@
+// One long row of slots, laid out as blocks in pages.
+//
+// The fingerprints that share a home are kept together as a *run*, and runs are in the order of
+// their homes. A run starts in its home unless earlier runs have pushed it along. The row doesn't
+// wrap around: runs near its end spill into extra pages, so there's always room for another slot.
+import io
+import ./block { Slot, below, slots_per_block, through }
+import ./pages { Pages }
+import ./shape { RemainderBits }
+
+pub type Slots { pub pages: Pages, block_words: u32, blocks_per_page: u32 }
+
+pub fn Slots.new(take stored: Pages, bits: RemainderBits) -> Slots {
+  Slots {
+    pages: stored,
+    block_words: u32(bits + block.marker_words),
+    blocks_per_page: u32(blocks_per_page(bits)),
+  }
+}
+
+fn blocks_per_page(bits: RemainderBits) -> Size { pages.usable_words / (bits + block.marker_words) }
+
+// How many pages it takes to hold `count` slots.
+pub fn pages_for(count: Size, bits: RemainderBits) -> Size {
+  count.ceil_div(blocks_per_page(bits) * slots_per_block)
+}
+
+// Returns the page that a block is in, and the word of that page at which it starts.
+inline fn Slots.locate(self, number: Size) -> (Size, Size) {
+  (number / @blocks_per_page, number % @blocks_per_page * @block_words)
+}
+
+inline fn Slots.read<T: Owned>(edit self, number: Size, look: fn([u64]) -> T) -> T {
+  (page, start) = @locate(number)
+  @pages.read(page, start, @block_words, look)
+}
+
+inline fn Slots.change(edit self, number: Size) -> edit [u64] fails pages.Damaged | io.Error {
+  (page, start) = @locate(number)
+  @pages.change(page, start, @block_words)
+}
+
+pub fn Slots.get(edit self, at: Size) -> Slot {
+  @read(at / slots_per_block, words => block.slot_at(words, at % slots_per_block))
+}
+
+pub fn Slots.set(edit self, at: Size, slot: Slot) {
+  block.set_slot(edit @change(at / slots_per_block), at % slots_per_block, slot)
+}
+
+pub fn Slots.has_run(edit self, home: Size) -> Bool {
+  block.is_set(@read(home / slots_per_block, block.occupied), home % slots_per_block)
+}
+
+pub fn Slots.set_has_run(edit self, home: Size, has_run: Bool) {
+  block.set_occupied(edit @change(home / slots_per_block), home % slots_per_block, has_run)
+}
+
+// Returns where the run for `home` starts, or where it would start if it has none yet.
+//
+// Each occupied home from the nearest anchor on has one run. So this counts those that come before
+// `home`, and then skips that many runs, 64 slots at a time.
+pub fn Slots.run_start(edit self, home: Size) -> Size {
+  var number = home / slots_per_block
+  var anchors = @read(number, block.anchors) & through(home % slots_per_block)
+  var homes = @read(number, block.occupied) & below(home % slots_per_block)
+  var runs_to_skip = 0
+  while anchors == 0 {
+    runs_to_skip += homes.count_ones()
+    number -= 1
+    anchors = @read(number, block.anchors)
+    homes = @read(number, block.occupied)
+  }
+
+  from_anchor = ~below(63 - anchors.leading_zeros())
+  runs_to_skip += (homes & from_anchor).count_ones()
+
+  var starts = ~@read(number, block.continues) & from_anchor
+  while starts.count_ones() <= runs_to_skip {
+    runs_to_skip -= starts.count_ones()
+    number += 1
+    starts = ~@read(number, block.continues)
+  }
+
+  for _ in 0..runs_to_skip { starts &= starts - 1 }
+  number * slots_per_block + starts.trailing_zeros()
+}
+
+// Puts `slot` at `at`, and pushes what follows along by one, as far as the next empty slot.
+pub fn Slots.insert(edit self, at: Size, slot: Slot) {
+  var number = at / slots_per_block
+  var spilled = block.insert(edit @change(number), at % slots_per_block, slot)
+  while spilled is some(next) {
+    number += 1
+    spilled = block.insert(edit @change(number), 0, next)
+  }
+}
