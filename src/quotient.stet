@@ -43,11 +43,22 @@ pub fn Table.add(edit self, fingerprint: Fingerprint, times: Count) {
   place = @find(home, remainder)
   if place.is_found {
     count = @count_at(place.at)
-    @recount(place.at, count, count + times)
+    @recount(home, place.at, count, count + times)
   } else {
     @insert_entry(home, place, remainder)
-    @recount(place.at, 1, times)
+    @recount(home, place.at, 1, times)
   }
+}
+
+// Takes one from the fingerprint's count. Returns false if it has none.
+pub fn Table.remove(edit self, fingerprint: Fingerprint) -> Bool {
+  home = @shape.home(fingerprint)
+  place = @find(home, u64(@shape.remainder(fingerprint)))
+  if not place.is_found { return false }
+
+  count = @count_at(place.at)
+  if count > 1 { @recount(home, place.at, count, count - 1) } else { @remove_entry(home, place) }
+  true
 }
 
 fn Table.find(edit self, home: Size, remainder: u64) -> Place {
@@ -87,6 +98,24 @@ fn Table.insert_entry(edit self, home: Size, place: Place, remainder: u64) {
   @totals.used_slots += 1
 }
 
+// Takes out an entry whose count is one.
+fn Table.remove_entry(edit self, home: Size, place: Place) {
+  next = @slots.get(place.at + 1)
+  if place.is_first and next.role == :remainder {
+    // The next remainder becomes the start of the run.
+    first = @slots.get(place.at)
+    @slots.set(place.at, Slot { ..first, value: next.value })
+    @slots.remove(place.at + 1, home)
+  } else {
+    @slots.remove(place.at, home)
+    if place.is_first { @slots.set_has_run(home, false) }
+  }
+
+  @totals.names -= 1
+  @totals.fingerprints -= 1
+  @totals.used_slots -= 1
+}
+
 fn Table.count_at(edit self, entry: Size) -> Count {
   var extra = u64(0), digits = 0
   while @slots.get(entry + 1 + digits) is Slot { role: :digit, value } {
@@ -98,7 +127,7 @@ fn Table.count_at(edit self, entry: Size) -> Count {
 }
 
 // Changes an entry's count from `before` to `after`.
-fn Table.recount(edit self, entry: Size, before: Count, after: Count) {
+fn Table.recount(edit self, home: Size, entry: Size, before: Count, after: Count) {
   bits = @shape.remainder_bits
   (had, needs) = (digit_count(before, bits), digit_count(after, bits))
   for position in 0..needs {
@@ -106,6 +135,8 @@ fn Table.recount(edit self, entry: Size, before: Count, after: Count) {
     slot = Slot { role: :digit, value: digit(after, position, bits) }
     if position < had { @slots.set(at, slot) } else { @slots.insert(at, slot) }
   }
+
+  for position in reverse needs..had { @slots.remove(entry + 1 + position, home) }
 
   @totals.names += after - before
   @totals.used_slots += needs - had

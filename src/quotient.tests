@@ -79,35 +79,68 @@ test "runs, worked by hand" {
 
 // With 32 fingerprints, steps often meet in one run or on one entry.
 type Tiny = Int where 0 <= it < 32
-type Step = add(Tiny) | add_many(Tiny, u8)
+type Step = add(Tiny) | add_many(Tiny, u8) | remove(Tiny) | remove_stored(u8)
+
+fn Table.add_to_both(edit self, edit counts: Map<Int, Int>, fingerprint: Int, times: Int) {
+  @add(fingerprint, times)
+  counts.get_or_insert(fingerprint, 0) += times
+}
+
+fn Table.remove_from_both(edit self, edit counts: Map<Int, Int>, fingerprint: Int) {
+  count = counts.get(fingerprint) else 0
+  expect @remove(fingerprint) == (count > 0)
+  if count > 1 { counts[fingerprint] = count - 1 } else { _ = counts.swap_remove(fingerprint) }
+}
 
 test "a crowded table agrees with a plain multiset" (steps: List<Step>) {
   var small = empty_table(3, 2), counts = Map<Int, Int>()
   for step in steps {
-    (fingerprint, times) = match step {
-      :add(fingerprint) => (fingerprint, 1)
-      :add_many(fingerprint, more) => (fingerprint, Int(more) + 1)
+    match step {
+      :add(fingerprint) => small.add_to_both(edit counts, fingerprint, 1)
+      :add_many(fingerprint, more) => small.add_to_both(edit counts, fingerprint, Int(more) + 1)
+      :remove(fingerprint) => small.remove_from_both(edit counts, fingerprint)
+      :remove_stored(choice) => if counts.size > 0 {
+        small.remove_from_both(edit counts, counts.keys()[Int(choice) % counts.size])
+      }
     }
 
-    small.add(fingerprint, times)
-    counts.get_or_insert(fingerprint, 0) += times
     small.expect_to_hold(counts)
   }
 }
 
-test "runs shift across pages, and off the end of the last one" {
+test "every way to add six of four neighboring fingerprints, and remove them again" {
+  for sequence in 0..1 << 12 {
+    var small = empty_table(2, 1), counts = Map<Int, Int>()
+    fingerprints = List.filled_by(6, i => [2, 3, 4, 7][(sequence >> (2 * i)) & 3])
+    for fingerprint in fingerprints { small.add_to_both(edit counts, fingerprint, 1) }
+    for fingerprint in fingerprints {
+      small.expect_to_hold(counts)
+      small.remove_from_both(edit counts, fingerprint)
+    }
+
+    small.expect_to_hold(Map())
+  }
+}
+
+test "runs shift across pages, off the end of the last one, and back" {
   var rng = random.new(each(1, 2, 3))
 
   // These slots are so wide that a page has 640, and all the homes that are used are in the first.
-  var wide = empty_table(9, 47), counts = Map<Int, Int>()
+  var wide = empty_table(9, 47), counts = Map<Int, Int>(), added = List<Int>()
   for round in 1..=1500 {
     fingerprint = (rng.below(512) << 47) + rng.below(8) * 0x0fed_cba9_8765
-    wide.add(fingerprint, 1)
-    counts.increment(fingerprint)
+    wide.add_to_both(edit counts, fingerprint, 1)
+    added.push(fingerprint)
     if round % 250 == 0 { wide.expect_to_hold(counts) }
   }
 
   expect wide.slots.pages.count() == 3
+
+  rng.shuffle(edit added)
+  for round, fingerprint in added {
+    wide.remove_from_both(edit counts, fingerprint)
+    if round % 250 == 249 { wide.expect_to_hold(counts) }
+  }
 }
 
 test "the largest count fits at every width" {
@@ -116,5 +149,7 @@ test "the largest count fits at every width" {
     small.add(1, (1 << 56) - 1)
     small.add(1, 1)
     small.expect_to_hold(Map.of_pairs([(1, 1 << 56)]))
+    expect small.remove(1)
+    small.expect_to_hold(Map.of_pairs([(1, (1 << 56) - 1)]))
   }
 }

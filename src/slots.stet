@@ -95,3 +95,38 @@ pub fn Slots.insert(edit self, at: Size, slot: Slot) {
     spilled = block.insert(edit @change(number), 0, next)
   }
 }
+
+// Takes out the slot at `at`, which is in the run for `home`, and pulls what was pushed along
+// behind it back by one.
+pub fn Slots.remove(edit self, at: Size, home: Size) {
+  var gap = at, run_home = home
+  loop {
+    var slot = @get(gap + 1)
+    if slot.role == :anchor { break }
+    if slot.role == :shifted_start {
+      run_home = @next_home(run_home + 1, gap + 1) else panic("a shifted run has an earlier home")
+      if run_home == gap { slot.role = :anchor }
+    }
+
+    @set(gap, slot)
+    gap += 1
+  }
+
+  @set(gap, Slot { role: :anchor, value: 0 })
+}
+
+// Returns the first home in `from..end` that has a run.
+pub fn Slots.next_home(edit self, from: Size, end: Size) -> Size? {
+  var at = from
+  while at < end {
+    homes = @read(at / slots_per_block, block.occupied) >> (at % slots_per_block)
+    if homes != 0 {
+      home = at + homes.trailing_zeros()
+      return if home < end { home } else { none }
+    }
+
+    at += slots_per_block - at % slots_per_block
+  }
+
+  none
+}
