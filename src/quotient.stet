@@ -16,6 +16,14 @@ pub data Totals {
   used_slots: Size = 0,
 }
 
+pub fn Totals.plus(self, other: Totals) -> Totals {
+  Totals {
+    names: @names + other.names,
+    fingerprints: @fingerprints + other.fingerprints,
+    used_slots: @used_slots + other.used_slots,
+  }
+}
+
 pub type Table { pub readonly shape: Shape, pub readonly totals: Totals, slots: Slots }
 
 // Where a remainder is in its run, or where it would go.
@@ -59,6 +67,42 @@ pub fn Table.remove(edit self, fingerprint: Fingerprint) -> Bool {
   count = @count_at(place.at)
   if count > 1 { @recount(home, place.at, count, count - 1) } else { @remove_entry(home, place) }
   true
+}
+
+// Passes each fingerprint whose home is in `from..end` to `visit`, in order and with its count.
+// Returns their totals.
+pub fn Table.each_entry<E>(
+  edit self,
+  from: Size,
+  end: Size,
+  visit: fn(Fingerprint, Count) fails E,
+) -> Totals {
+  var seen = Totals {}, at = @slots.run_start(from), next = from
+  while @slots.next_home(next, end) is some(home) {
+    at = max(at, home)
+    loop {
+      count = @count_at(at)
+      visit(@shape.join(home, Int(@slots.get(at).value)), count)
+      size = 1 + digit_count(count, @shape.remainder_bits)
+      seen = seen.plus(Totals { names: count, fingerprints: 1, used_slots: size })
+      at += size
+      if @slots.get(at).role != :remainder { break }
+    }
+
+    next = home + 1
+  }
+
+  seen
+}
+
+// Adds the entries whose homes are in `from..end` to `larger`, and takes them off this table's
+// totals. Clearing their slots would only rewrite pages that are about to be deleted, so they stay,
+// and the caller must not use those homes again.
+pub fn Table.hand_over(edit self, from: Size, end: Size, edit larger: Table) {
+  moved = @each_entry(from, end, (fingerprint, count) => larger.add(fingerprint, count))
+  @totals.names -= moved.names
+  @totals.fingerprints -= moved.fingerprints
+  @totals.used_slots -= moved.used_slots
 }
 
 fn Table.find(edit self, home: Size, remainder: u64) -> Place {

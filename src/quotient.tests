@@ -56,6 +56,13 @@ fn Table.expect_to_hold(edit self, counts: Map<Int, Int>) {
   }
 
   expect @totals == Totals { names: counts.values().sum(), fingerprints: counts.size, used_slots }
+
+  var entries = List<(Int, Int)>()
+  middle = @shape.homes() / 2
+  low = @each_entry(0, middle, (fingerprint, count) => entries.push((fingerprint, count)))
+  high = @each_entry(middle, 2 * middle, (fingerprint, count) => entries.push((fingerprint, count)))
+  expect entries == counts.map((fingerprint, count) => (fingerprint, count)).sorted()
+  expect low.plus(high) == @totals
 }
 
 test "runs, worked by hand" {

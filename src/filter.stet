@@ -1,0 +1,122 @@
+// The filter as its users see it: names go in and out, and it doubles as it fills.
+//
+// A doubling fills a larger table from the current one, in the order of the homes. Meanwhile each
+// fingerprint lives in exactly one of the two: in the larger if its home has been moved, and
+// otherwise in the current one. So a lookup always searches one table.
+import siphash
+import ./pages { Pages }
+import ./quotient { Table, Totals }
+import ./shape { Fingerprint, Shape }
+
+// Each add moves this many homes. A doubling that begins at 75% full is then over before the homes
+// that are still waiting are 82% full.
+const homes_moved_per_add = 16
+
+// Names are hashed with a secret key, so that nobody can choose ones that collide or pile up.
+pub type HashKey = [u8; 16]
+
+pub type Refusal = too_few_bits | full | absent
+
+pub type Filter { key: HashKey, current: Table, doubling: Doubling? = none }
+
+type Doubling { larger: Table, moved_homes: Size }
+
+type Move = stay | double | refuse
+
+pub fn Filter.new(key: HashKey, first: Shape) -> Filter {
+  var current = empty_table(key, first)
+  current.cover(first.homes())
+  Filter { key, current }
+}
+
+fn empty_table(key: HashKey, its_shape: Shape) -> Table {
+  Table(its_shape, Totals {}, Pages(page_label(key, its_shape)))
+}
+
+fn page_label(key: HashKey, its_shape: Shape) -> u64 {
+  siphash.siphash(key, "\ntable {its_shape.address_bits}")  // No name has a line break.
+}
+
+// Returns how often the name, or any other with its fingerprint, has been added and not removed.
+pub fn Filter.count(edit self, name: [u8]) -> Size {
+  fingerprint = @fingerprint(name)
+  @table_for(fingerprint).count(fingerprint)
+}
+
+pub fn Filter.add(edit self, name: [u8]) {
+  if @doubling is none {
+    match next_move(@current.shape, @current.totals.used_slots) {
+      :stay => {}
+      :double => @begin_doubling()
+      :refuse => fail Refusal.full
+    }
+  }
+
+  @continue_doubling(homes_moved_per_add)
+  fingerprint = @fingerprint(name)
+  @table_for(fingerprint).add(fingerprint, 1)
+}
+
+pub fn Filter.remove(edit self, name: [u8]) {
+  fingerprint = @fingerprint(name)
+  if not @table_for(fingerprint).remove(fingerprint) { fail Refusal.absent }
+}
+
+// What to do before an add, when no doubling is under way.
+fn next_move(current: Shape, used_slots: Size) -> Move {
+  // A name is only turned away by a table that's 95% full and has no bit to spare.
+  claim (result == :refuse)
+    == (current.remainder_bits == current.min_remainder_bits
+      and 20 * (used_slots + 1) > 19 * current.homes())
+  claim (result == :double)
+    == (current.remainder_bits > current.min_remainder_bits
+      and 4 * used_slots >= 3 * current.homes())
+
+  if used_slots < current.capacity() { return :stay }
+  if current.doubled() is not none { return :double }
+  if used_slots < current.slot_limit() { :stay } else { :refuse }
+}
+
+// Does nothing if a doubling is already under way.
+pub fn Filter.begin_doubling(edit self) {
+  if @doubling is not none { return }
+  larger = @current.shape.doubled() else fail Refusal.too_few_bits
+  @doubling = Doubling { larger: empty_table(@key, larger), moved_homes: 0 }
+}
+
+// Moves up to `homes` more homes, if a doubling is under way, and ends it after the last.
+pub fn Filter.continue_doubling(edit self, homes: Size) {
+  edit doubling = @doubling else return
+  end = min(doubling.moved_homes + homes, @current.shape.homes())
+  doubling.larger.cover(2 * end)
+  @current.hand_over(doubling.moved_homes, end, edit doubling.larger)
+  doubling.moved_homes = end
+
+  if end == @current.shape.homes() and @doubling.take() is some(done) {
+    @current = take done.larger
+  }
+}
+
+// The shape of the table that's in use, or that's being emptied during a doubling.
+pub fn Filter.shape(self) -> Shape { @current.shape }
+
+// How many homes the doubling has moved, or none if there isn't one under way.
+pub fn Filter.moved_homes(self) -> Size? { @doubling?.moved_homes }
+
+pub fn Filter.totals(self) -> Totals {
+  @current.totals.plus(@doubling?.larger.totals else Totals {})
+}
+
+pub fn Filter.error_rate(self) -> F64 { @current.shape.error_rate(@totals().fingerprints) }
+
+fn Filter.fingerprint(self, name: [u8]) -> Fingerprint {
+  @current.shape.fingerprint_of(siphash.siphash(@key, name))
+}
+
+fn Filter.table_for(self, fingerprint: Fingerprint) -> edit Table {
+  if edit @doubling is some(doubling) and @current.shape.home(fingerprint) < doubling.moved_homes {
+    doubling.larger
+  } else {
+    @current
+  }
+}
