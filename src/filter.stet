@@ -5,8 +5,9 @@
 // otherwise in the current one. So a lookup always searches one table.
 import siphash
 import ./pages { Pages }
-import ./quotient { Table, Totals }
+import ./quotient { Summary, Table, Totals }
 import ./shape { Fingerprint, Shape }
+import ./slots
 
 // Each add moves this many homes. A doubling that begins at 75% full is then over before the homes
 // that are still waiting are 82% full.
@@ -23,17 +24,59 @@ type Doubling { larger: Table, moved_homes: Size }
 
 type Move = stay | double | refuse
 
-pub fn Filter.new(key: HashKey, first: Shape) -> Filter {
-  var current = empty_table(key, first)
-  current.cover(first.homes())
-  Filter { key, current }
+// Everything about a filter that isn't in its pages.
+pub data State { key: HashKey, shape: Shape, current: Summary, doubling: DoublingState? = none }
+  where doubling is none or shape.remainder_bits > shape.min_remainder_bits
+
+pub data DoublingState { larger: Summary, moved_homes: Size }
+
+// The state of an empty filter, whose table has just the pages that its homes are in.
+pub fn first_state(key: HashKey, first: Shape) -> State {
+  page_count = slots.pages_for(first.homes(), first.remainder_bits)
+  State { key, shape: first, current: Summary { totals: Totals {}, page_count } }
 }
 
-fn empty_table(key: HashKey, its_shape: Shape) -> Table {
-  Table(its_shape, Totals {}, Pages(page_label(key, its_shape)))
+// `open_pages` is given each table's shape and its number of pages.
+pub fn restore<E>(state: State, open_pages: fn(Shape, Size) -> Pages fails E) -> Filter {
+  current =
+    Table(state.shape, state.current.totals, open_pages(state.shape, state.current.page_count))
+  var filter = Filter { key: state.key, current }
+  if state.doubling is some(DoublingState { larger: saved, moved_homes }) {
+    doubled = state.shape.doubled() else panic("a State only doubles with a bit to spare")
+    larger = Table(doubled, saved.totals, open_pages(doubled, saved.page_count))
+    filter.doubling = Doubling { larger, moved_homes }
+  }
+
+  filter
 }
 
-fn page_label(key: HashKey, its_shape: Shape) -> u64 {
+pub fn Filter.state(self) -> State {
+  var state = State { key: @key, shape: @current.shape, current: @current.summary() }
+  if @doubling is some(doubling) {
+    state.doubling = DoublingState {
+      larger: doubling.larger.summary(),
+      moved_homes: doubling.moved_homes,
+    }
+  }
+
+  state
+}
+
+pub data TableChanges { shape: Shape, pages: pages.Changes }
+
+// Returns the changed pages of each table that's still in use.
+pub fn Filter.changes(self) -> List<TableChanges> {
+  var tables: List<TableChanges> = [
+    TableChanges { shape: @current.shape, pages: @current.changes() },
+  ]
+  if @doubling is some(doubling) {
+    tables.push(TableChanges { shape: doubling.larger.shape, pages: doubling.larger.changes() })
+  }
+
+  tables
+}
+
+pub fn page_label(key: HashKey, its_shape: Shape) -> u64 {
   siphash.siphash(key, "\ntable {its_shape.address_bits}")  // No name has a line break.
 }
 
@@ -80,8 +123,9 @@ fn next_move(current: Shape, used_slots: Size) -> Move {
 // Does nothing if a doubling is already under way.
 pub fn Filter.begin_doubling(edit self) {
   if @doubling is not none { return }
-  larger = @current.shape.doubled() else fail Refusal.too_few_bits
-  @doubling = Doubling { larger: empty_table(@key, larger), moved_homes: 0 }
+  doubled = @current.shape.doubled() else fail Refusal.too_few_bits
+  larger = Table(doubled, Totals {}, Pages(page_label(@key, doubled)))
+  @doubling = Doubling { larger, moved_homes: 0 }
 }
 
 // Moves up to `homes` more homes, if a doubling is under way, and ends it after the last.

@@ -1,10 +1,12 @@
 import random
 
 fn new_filter(capacity: Int, fingerprint_bits: Int, min_remainder_bits: Int) -> Filter {
-  Filter(
-    [7; 16],
-    shape.smallest_for(capacity, fingerprint_bits, min_remainder_bits) else panic("it fits"),
-  )
+  first = shape.smallest_for(capacity, fingerprint_bits, min_remainder_bits) else panic("it fits")
+  restore(first_state([7; 16], first), (_, page_count) => {
+    var in_memory = Pages(0)
+    in_memory.extend_to(page_count)
+    in_memory
+  })
 }
 
 // The model keeps every name, and knows nothing of tables or doubling.
@@ -127,4 +129,28 @@ test "the error rate is the share of unknown names that get through" {
 
   // About 4,770 are expected, with a standard deviation of 67.
   expect (F64(passed) - 100_000.0 * filter.error_rate()).abs() < 200.0
+}
+
+test "a filter is restored from its state and its pages, at any point of a doubling" {
+  var filter = new_filter(12, 12, 1), model = Model { fingerprint_bits: 12 }
+  for number in 0..10 {
+    filter.add("{number}")
+    model.names.push("{number}")
+  }
+
+  filter.begin_doubling()
+  filter.continue_doubling(each(0..=16))
+
+  changes = filter.changes()
+  var restored = restore(filter.state(), (its_shape, page_count) => {
+    saved = changes.first_where(each => each.shape == its_shape) else panic("it was saved")
+    var in_memory = Pages(0)
+    in_memory.overlay(saved.pages.images)
+    expect in_memory.count() == page_count
+    in_memory
+  })
+
+  expect restored.state() == filter.state()
+  restored.continue_doubling(16)
+  restored.expect_to_match(model, 40)
 }

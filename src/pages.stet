@@ -34,12 +34,21 @@ type Frame { number: Size, is_changed: Bool }
 // Returns a set of pages that has no file yet.
 pub fn Pages.new(label: u64) -> Pages { Pages { label } }
 
+// Uses the first `count` pages of the file.
 pub fn open(take file: io.File, label: u64, count: Size) -> Pages {
   if file.size() / page_bytes < count {
     fail Damaged { file: file.name, problem: "it's cut short" }
   }
 
   Pages { label, file, kept_pages: count, frame_of: List.filled(count, u32(0)) }
+}
+
+// Uses these images in place of the file's pages, which a crash may have left half written.
+pub fn Pages.overlay(edit self, images: [Image]) {
+  for each in images {
+    @frame_of.grow_to(each.number + 1, 0)
+    @add_frame(each.number, each.bytes, is_changed: false)
+  }
 }
 
 pub fn Pages.count(self) -> Size { @frame_of.size }

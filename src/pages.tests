@@ -62,3 +62,12 @@ test "a page that's zeroed, misplaced, from another file or missing is noticed" 
 
   expect open_saved(good[..good.size - 1]) fails Damaged { problem: "it's cut short", .. }
 }
+
+test "an overlay hides a torn page, and supplies the new ones" {
+  var bytes = three_pages()
+  bytes[0] ^= 1
+  var pages = open_saved(bytes)
+  pages.overlay([empty_image(label, 0), empty_image(label, 3)])
+  expect pages.count() == 4
+  expect List.filled_by(4, number => pages.get(number, usable_words - 1)) == [0, 11, 12, 0]
+}

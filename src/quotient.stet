@@ -24,6 +24,9 @@ pub fn Totals.plus(self, other: Totals) -> Totals {
   }
 }
 
+// What has to be saved beside a table's pages.
+pub data Summary { totals: Totals, page_count: Size }
+
 pub type Table { pub readonly shape: Shape, pub readonly totals: Totals, slots: Slots }
 
 // Where a remainder is in its run, or where it would go.
@@ -32,6 +35,12 @@ type Place { at: Size, is_first: Bool, is_found: Bool }
 pub fn Table.new(shape: Shape, totals: Totals, take stored: Pages) -> Table {
   Table { shape, totals, slots: Slots(stored, shape.remainder_bits) }
 }
+
+pub fn Table.summary(self) -> Summary {
+  Summary { totals: @totals, page_count: @slots.pages.count() }
+}
+
+pub fn Table.changes(self) -> pages.Changes { @slots.pages.changes() }
 
 // Adds the pages that the first `homes` homes are in. Those have to be there before they're used.
 pub fn Table.cover(edit self, homes: Size) {

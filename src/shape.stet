@@ -2,6 +2,7 @@
 //
 // A fingerprint's high bits are its *home*, which is the slot where it belongs. Only its low bits,
 // the *remainder*, are stored. A doubling moves the remainder's top bit into the home.
+import bytes { Bytes }
 
 // Fingerprints and slot numbers have to fit in a Size.
 pub const max_fingerprint_bits = 56
@@ -21,6 +22,8 @@ pub type Shape {
 } where address_bits + remainder_bits <= max_fingerprint_bits
   // No table ever has fewer bits in a slot than the operator asked for.
   claim @remainder_bits >= @min_remainder_bits
+
+pub Shape is Bytes
 
 // Returns the smallest shape that holds `capacity` names before it has to double, or none if that
 // would leave too few bits in a slot.
