@@ -1,10 +1,43 @@
 // What each command does with a filter's folder, and what it prints.
 import io
 import ./filter { Filter }
+import ./names { Operand }
 import ./store
 
+pub fn check(folder: Path, given: [Operand]) {
+  answer(folder, given, (count, edit line) => line.extend(verdict(count)))
+}
+
+fn verdict(count: Size) -> Str {
+  claim (result == "absent") == (count == 0)
+
+  if count == 0 { "absent" } else { "maybe" }
+}
+
+pub fn count(folder: Path, given: [Operand]) {
+  answer(folder, given, (count, edit line) => line.extend("{count}"))
+}
+
+// Prints a line for each name, which `begin_line` starts. The filter is only locked while a batch
+// is looked up, so a slow caller holds nobody up, and each answer reflects every finished change.
+fn answer(folder: Path, given: [Operand], begin_line: fn(Size, edit List<u8>)) {
+  var reader = store.Reader(folder)
+  names.each_batch(given, batch => {
+    var output = List<u8>()
+    reader.read((edit opened) => names.each_name(batch, name => {
+      begin_line(opened.count(name), edit output)
+      output.push(' ')
+      output.extend(name)
+      output.push('\n')
+    }))
+
+    io.write_stdout(output)
+  })
+}
+
 pub fn stats(folder: Path) {
-  report = store.read(folder, (edit opened) => describe(opened))
+  var reader = store.Reader(folder)
+  report = reader.read((edit opened) => describe(opened))
   io.write_stdout(report)
 }
 

@@ -6,14 +6,18 @@ import io
 import system
 import ./commands
 import ./filter { HashKey }
+import ./names { Operand }
 import ./pages { Damaged }
 import ./shape { FingerprintBits, RemainderBits }
 import ./store
 
 // Keeps a filter in the folder DIR that says which names are certainly not registered.
+// A command that's given no names reads them from standard input, one on each line.
 type Command =
   | create(dir: cli.File, Create)  // make an empty filter
-  | stats(dir: cli.File)           // print the filter's size and its expected error rate
+  | check(dir: cli.File, names: List<Operand>)  // print "absent" or "maybe" before each name
+  | count(dir: cli.File, names: List<Operand>)  // print how often each name may have been added
+  | stats(dir: cli.File)  // print the filter's size and its expected error rate
 
 data Create {
   capacity: Size = 1000,                   // how many names to make room for at first
@@ -52,6 +56,8 @@ fn choose_key(given: HexKey?) -> HashKey {
 fn run(command: Command) {
   match command {
     :create(dir, options) => create(dir.path(), options)
+    :check(dir, given) => commands.check(dir.path(), given)
+    :count(dir, given) => commands.count(dir.path(), given)
     :stats(dir) => commands.stats(dir.path())
   }
 }

@@ -1,5 +1,8 @@
 // These tests run the real main on a simulated machine. The filter is always in the folder f.
-import server/scenarios { CommandResult, check_all_or_nothing, read_file, run_command, write_file }
+import server/scenarios {
+  CommandResult, check_all_or_nothing, read_file, run_command, start_command, becomes_true,
+  write_file,
+}
 
 const key_option = "--key 000102030405060708090a0b0c0d0e0f"
 
@@ -63,5 +66,27 @@ test "whatever fails, create makes a whole filter or none" with scenarios {
   with_tool(() => {
     write_file("f/table-5", "left by a create that was killed")
     check_all_or_nothing("create f {key_option}", reads: ["stats f"])
+  })
+}
+
+test "every name is absent from a new filter" with scenarios {
+  with_filter("", () => {
+    expect output_of("check f left-pad -- -x") == "absent left-pad\nabsent -x\n"
+    expect output_of("count f", input: "a\r\n\nb c") == "0 a\n0 \n0 b c\n"
+    expect output_of("check f") == ""
+    expect run_command("check g") == failure(3, "g: no such file or folder")
+  })
+}
+
+test "check answers each line as soon as it's whole" with scenarios {
+  with_filter("", () => {
+    checker = start_command("check f")
+    checker.type_text("a\nlef")
+    expect becomes_true(1s, () => checker.stdout() == "absent a\n")
+    checker.type_text("t-")
+    checker.type_text("pad\n")
+    expect becomes_true(1s, () => checker.stdout() == "absent a\nabsent left-pad\n")
+    checker.close_input()
+    expect checker.wait_for_exit(1s) == 0
   })
 }

@@ -15,7 +15,8 @@ const table_prefix = "table-"
 
 pub type Problem = no_filter | not_empty
 
-data Head { state: filter.State }
+// The generation goes up with every change, so two equal heads stand for the same pages.
+data Head { state: filter.State, generation: Size = 0 }
 
 Head is Bytes { is_saved = true }
 
@@ -42,12 +43,26 @@ pub fn create(path: Path, key: HashKey, first: Shape) {
 
 fn is_left_by_create(name: Str) -> Bool { is_table_file(name) or file_trees.is_unfinished(name) }
 
-pub fn read<T: Owned, E>(path: Path, look: fn(edit Filter) -> T fails E) -> T {
-  folder = io.Folder.open_to_read(path)
+// Reads a filter any number of times, and keeps the pages that it has loaded until there's a
+// change.
+pub type Reader { path: Path, last: View? = none }
+
+type View { head: Head, filter: Filter }
+
+// Fails at once if there's no filter to read.
+pub fn Reader.new(path: Path) -> Reader {
+  var reader = Reader { path }
+  reader.read((edit _) => {})
+  reader
+}
+
+pub fn Reader.read<T: Owned, E>(edit self, look: fn(edit Filter) -> T fails E) -> T {
+  folder = io.Folder.open_to_read(@path)
   _lock = folder.lock(shared: true)
   head = sealed.read<Head>(folder, head_file) else fail Problem.no_filter
-  var opened = open_filter(folder, head)
-  look(edit opened)
+  if @last?.head != head { @last = View { head, filter: open_filter(folder, head) } }
+  edit view = @last else panic("it was just opened")
+  look(edit view.filter)
 }
 
 fn open_filter(folder: io.Folder, head: Head) -> Filter {

@@ -1,0 +1,46 @@
+// Where names come from: the command line, or else standard input, with one on each line.
+//
+// A name is any bytes but a line feed, and is compared exactly. A byte-order mark before it and a
+// carriage return after it are dropped wherever it comes from, so that a list that was saved on
+// Windows registers the same names as any other.
+import io
+import system
+
+const byte_order_mark: [u8] = [0xef, 0xbb, 0xbf]
+
+pub type Operand = Text where not it.has('\n'), "can't have a line break"
+
+// Returns all the names, as lines.
+pub fn read_all(given: [Operand]) -> List<u8> {
+  if given.is_empty() { io.read_stdin() } else { as_lines(given) }
+}
+
+// Passes on whole lines as soon as they arrive, so that a caller can wait for each answer.
+pub fn each_batch<E>(given: [Operand], handle: fn([u8]) fails E | io.Error) {
+  if not given.is_empty() { return handle(as_lines(given)) }
+
+  var waiting = List<u8>()
+  while io.read_stdin_chunk() is some(chunk) {
+    if chunk.find_last('\n') is some(last) {
+      waiting.extend(chunk[..last + 1])
+      handle(waiting)
+      waiting = copy chunk[last + 1..]
+    } else {
+      waiting.extend(chunk)
+    }
+  }
+
+  if not waiting.is_empty() { handle(waiting) }
+}
+
+pub fn each_name<E>(lines: [u8], visit: fn([u8]) fails E) {
+  if lines.is_empty() { return }
+  for line in (lines.strip_suffix("\n") else lines).split('\n') {
+    unmarked = line.strip_prefix(byte_order_mark) else line
+    visit(unmarked.strip_suffix("\r") else unmarked)
+  }
+}
+
+fn as_lines(given: [Operand]) -> List<u8> {
+  given.flat_map(name => system.raw_name_bytes("{name}\n"))
+}
