@@ -4,6 +4,12 @@ import ./filter { Filter }
 import ./names { Operand }
 import ./store
 
+// The names are all read before the filter is locked, so a slow source holds nobody up.
+pub fn add(folder: Path, given: [Operand]) {
+  lines = names.read_all(given)
+  store.change(folder, (edit opened) => names.each_name(lines, name => opened.add(name)))
+}
+
 pub fn check(folder: Path, given: [Operand]) {
   answer(folder, given, (count, edit line) => line.extend(verdict(count)))
 }

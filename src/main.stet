@@ -5,7 +5,8 @@ import codec
 import io
 import system
 import ./commands
-import ./filter { HashKey }
+import ./filter { HashKey, Refusal }
+import ./journal { Unconfirmed }
 import ./names { Operand }
 import ./pages { Damaged }
 import ./shape { FingerprintBits, RemainderBits }
@@ -15,6 +16,7 @@ import ./store
 // A command that's given no names reads them from standard input, one on each line.
 type Command =
   | create(dir: cli.File, Create)  // make an empty filter
+  | add(dir: cli.File, names: List<Operand>)  // register names, all or none
   | check(dir: cli.File, names: List<Operand>)  // print "absent" or "maybe" before each name
   | count(dir: cli.File, names: List<Operand>)  // print how often each name may have been added
   | stats(dir: cli.File)  // print the filter's size and its expected error rate
@@ -34,6 +36,7 @@ Create is cli.Cli { key as "--key HEX" }
 const refused: u8 = 1
 const bad_usage: u8 = 2
 const file_trouble: u8 = 3
+const outcome_unknown: u8 = 4
 
 type NoShape {}
 
@@ -56,10 +59,17 @@ fn choose_key(given: HexKey?) -> HashKey {
 fn run(command: Command) {
   match command {
     :create(dir, options) => create(dir.path(), options)
+    :add(dir, given) => commands.add(dir.path(), given)
     :check(dir, given) => commands.check(dir.path(), given)
     :count(dir, given) => commands.count(dir.path(), given)
     :stats(dir) => commands.stats(dir.path())
   }
+}
+
+table explain(reason: Refusal) -> Str {
+  :too_few_bits => "can't grow, as too few fingerprint bits would remain in a slot"
+  :full         => "nothing was added, as the filter would overfill and has no fingerprint bit to spare for growth"
+  :absent       => "nothing was removed, as a name isn't in the filter"
 }
 
 fn report(exit_code: u8, message: Str) -> u8 {
@@ -73,6 +83,9 @@ fn main() -> u8 {
       NoShape(_) => report(bad_usage, "that capacity leaves too few fingerprint bits in a slot")
       store.Problem(:not_empty) => report(refused, "the folder isn't empty")
       store.Problem(:no_filter) => report(file_trouble, "there's no filter in that folder")
+      Refusal(reason) => report(refused, explain(reason))
+      Unconfirmed(change) =>
+        report(outcome_unknown, "the change may or may not last: {change.cause.unquoted()}")
       Damaged(damage) => report(file_trouble, "{damage.file} is damaged: {damage.problem}")
       io.Error(error) => report(file_trouble, error.unquoted())
     }

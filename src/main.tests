@@ -1,7 +1,7 @@
 // These tests run the real main on a simulated machine. The filter is always in the folder f.
 import server/scenarios {
-  CommandResult, check_all_or_nothing, read_file, run_command, start_command, becomes_true,
-  write_file,
+  CommandResult, check_all_or_nothing, read_file, read_file_bytes, run_command, start_command,
+  becomes_true, write_file,
 }
 
 const key_option = "--key 000102030405060708090a0b0c0d0e0f"
@@ -88,5 +88,73 @@ test "check answers each line as soon as it's whole" with scenarios {
     expect becomes_true(1s, () => checker.stdout() == "absent a\nabsent left-pad\n")
     checker.close_input()
     expect checker.wait_for_exit(1s) == 0
+  })
+}
+
+// Returns the lines "name-{from}" up to but not including "name-{end}", each after `prefix`.
+fn numbered(from: Int, end: Int, prefix: Str = "") -> Text {
+  List.filled_by(end - from, i => "{prefix}name-{from + i}\n").join("")
+}
+
+fn stat(label: Str) -> Text {
+  report = output_of("stats f")
+  report.lines().filter_map(line => line.strip_prefix("{label}: ")).first() else panic("no {label}")
+}
+
+test "added names are found and counted" with scenarios {
+  with_filter("", () => {
+    expect output_of("add f a b a") == ""
+    expect output_of("add f", input: "a\r\nc") == ""
+    expect output_of("check f a b c d A") == "maybe a\nmaybe b\nmaybe c\nabsent d\nabsent A\n"
+    expect output_of("count f a b d") == "3 a\n1 b\n0 d\n"
+    expect stat("names") == "5" and stat("fingerprints") == "3" and stat("used slots") == "4"
+    expect stat("expected error rate") == "0.0000000000437 (1 in 22906492245)"
+  })
+}
+
+test "adds double the filter a little at a time, and the old table is then deleted" with scenarios {
+  with_filter("", () => {
+    _ = output_of("add f", numbered(0, 1536))
+    expect stat("doubling") == "no"
+    _ = output_of("add f", numbered(1536, 1546))
+    expect stat("doubling") == "160 of 2048 slots moved"
+    expect output_of("check f", numbered(0, 1546)) == numbered(0, 1546, "maybe ")
+
+    _ = output_of("add f", numbered(1546, 1700))
+    expect stat("doubling") == "no" and stat("slots") == "4096" and stat("remainder bits") == "24"
+    expect output_of("check f", numbered(0, 1700)) == numbered(0, 1700, "maybe ")
+    expect read_file_bytes("f/table-11") is none and read_file_bytes("f/journal") is none
+  })
+}
+
+test "an add that doesn't fit is refused as a whole" with scenarios {
+  with_filter("--capacity 1 --fingerprint-bits 24 --min-remainder-bits 20", () => {
+    _ = output_of("add f", numbered(0, 10))
+    expect run_command("add f", input: numbered(10, 16)) == failure(1, explain(:full))
+    expect stat("names") == "10"
+    _ = output_of("add f", numbered(10, 15))
+  })
+}
+
+// These slots are so wide that a table with 1,024 homes takes two pages. It doubles at 768 names.
+const wide_slots = "--capacity 768 --fingerprint-bits 56"
+
+// How many names there are before an add, and after it.
+table Stage        | before: Int | after: Int {
+  one_table        | 700         | 720
+  doubling_begins  | 760         | 790
+  doubling_goes_on | 790         | 810
+  doubling_ends    | 810         | 840
+}
+
+test "whatever fails, an add happens whole or not at all" with scenarios {
+  stage = each(Stage.all)
+  with_filter(wide_slots, () => {
+    _ = output_of("add f", numbered(0, stage.before))
+    sample = List.filled_by(42, i => "name-{20 * i}").join(" ")
+    check_all_or_nothing("add f", input: numbered(stage.before, stage.after), reads: [
+      "stats f",
+      "count f {sample}",
+    ])
   })
 }

@@ -1,30 +1,15 @@
-// A filter's folder. It holds:
-//
-//   head       the filter's state, and how many pages each table has
-//   table-N    the pages of the table with 2^N homes. There are two during a doubling
-import bytes { Bytes }
+// Creates, reads and changes the filter in a folder. Readers share the folder's lock, and a writer
+// has it alone.
 import file_trees
 import io
-import ./filter { Filter, HashKey }
-import ./pages
+import ./filter { Filter, HashKey, TableChanges }
+import ./journal { Journal }
+import ./layout { Head, head_file, table_file }
+import ./pages { Pages }
 import ./sealed
 import ./shape { Shape }
 
-const head_file = "head"
-const table_prefix = "table-"
-
 pub type Problem = no_filter | not_empty
-
-// The generation goes up with every change, so two equal heads stand for the same pages.
-data Head { state: filter.State, generation: Size = 0 }
-
-Head is Bytes { is_saved = true }
-
-fn table_file(its_shape: Shape) -> Text { "{table_prefix}{its_shape.address_bits}" }
-
-fn is_table_file(name: Str) -> Bool {
-  name.strip_prefix(table_prefix)?.parse_digits(10) is not none
-}
 
 // Makes an empty filter. It exists once its head does, and anything before that can be done again.
 pub fn create(path: Path, key: HashKey, first: Shape) {
@@ -41,7 +26,9 @@ pub fn create(path: Path, key: HashKey, first: Shape) {
   folder.save(head_file, sealed.encode(Head { state }))
 }
 
-fn is_left_by_create(name: Str) -> Bool { is_table_file(name) or file_trees.is_unfinished(name) }
+fn is_left_by_create(name: Str) -> Bool {
+  layout.is_table_file(name) or file_trees.is_unfinished(name)
+}
 
 // Reads a filter any number of times, and keeps the pages that it has loaded until there's a
 // change.
@@ -59,15 +46,45 @@ pub fn Reader.new(path: Path) -> Reader {
 pub fn Reader.read<T: Owned, E>(edit self, look: fn(edit Filter) -> T fails E) -> T {
   folder = io.Folder.open_to_read(@path)
   _lock = folder.lock(shared: true)
-  head = sealed.read<Head>(folder, head_file) else fail Problem.no_filter
-  if @last?.head != head { @last = View { head, filter: open_filter(folder, head) } }
+  latest = journal.pending(folder) else Journal { head: read_head(folder), tables: [] }
+  if @last?.head != latest.head {
+    @last = View { head: latest.head, filter: open_filter(folder, latest.head, latest.tables) }
+  }
+
   edit view = @last else panic("it was just opened")
   look(edit view.filter)
 }
 
-fn open_filter(folder: io.Folder, head: Head) -> Filter {
+// Saves all that `work` does to the filter, or none of it if `work` fails.
+pub fn change<E>(path: Path, work: fn(edit Filter) fails E) {
+  folder = io.Folder.open_to_edit(path)
+  _lock = folder.lock()
+  journal.recover(folder)
+
+  before = read_head(folder)
+  var opened = open_filter(folder, before, [])
+  work(edit opened)
+  head = Head { state: opened.state(), generation: before.generation + 1 }
+  journal.commit(folder, Journal { head, tables: opened.changes() })
+}
+
+fn read_head(folder: io.Folder) -> Head {
+  sealed.read<Head>(folder, head_file) else fail Problem.no_filter
+}
+
+// `pending` has the changes that may not have reached the tables' files.
+fn open_filter(folder: io.Folder, head: Head, pending: [TableChanges]) -> Filter {
   filter.restore(head.state, (its_shape, page_count) => {
     label = filter.page_label(head.state.key, its_shape)
-    pages.open(folder.open(table_file(its_shape)), label, page_count)
+    changes = pending.first_where(each => each.shape == its_shape)?.pages
+    in_file = changes?.kept_pages else page_count
+    var opened = if in_file == 0 {
+      Pages(label)
+    } else {
+      pages.open(folder.open(table_file(its_shape)), label, in_file)
+    }
+
+    if changes is some(unwritten) { opened.overlay(unwritten.images) }
+    opened
   })
 }

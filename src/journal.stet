@@ -1,0 +1,85 @@
+// The redo journal, which makes a change to many pages happen whole or not at all.
+//
+// A change is made at the moment that its journal is saved. The pages are then written in place,
+// and the journal is removed. Until then, readers take those pages from the journal, and the next
+// writer writes them again. All of this needs the folder's lock.
+import bytes { Bytes }
+import io
+import ./filter { TableChanges }
+import ./layout { Head, head_file, journal_file, table_file }
+import ./pages { Image, page_bytes }
+import ./sealed
+
+// How many bytes of neighboring pages are gathered into one write.
+const write_bytes = 1 << 20
+
+// It lists every table that the head uses, even one that has no changes.
+pub data Journal { head: Head, tables: List<TableChanges> }
+
+Journal is Bytes { is_saved = true }
+
+// The journal is in place but couldn't be synced, so the change may or may not last.
+pub type Unconfirmed { pub cause: io.Error }
+
+pub fn pending(folder: io.Folder) -> Journal? { sealed.read<Journal>(folder, journal_file) }
+
+// Makes a change. There mustn't be a pending journal.
+pub fn commit(folder: io.Folder, journal: Journal) {
+  folder.save(journal_file, sealed.encode(journal)) catch cause {
+    may_be_in_place = folder.exists(journal_file) catch _ { true }
+    if may_be_in_place { fail Unconfirmed { cause } }
+    fail cause
+  }
+
+  // The change is safe by now. Reporting a failure would invite the caller to repeat it, and a
+  // repeated removal can hide another name.
+  apply(folder, journal) catch e {
+    Log.line("name-filter: the change is saved, but is still in the journal: {e}")
+  }
+}
+
+// Finishes the change that an earlier run left in the journal, if any.
+pub fn recover(folder: io.Folder) {
+  journal = pending(folder) else return
+  folder.sync()  // That run may have been killed before the journal's name was durable.
+  apply(folder, journal)
+}
+
+// This can be cut short and repeated any number of times.
+fn apply(folder: io.Folder, journal: Journal) {
+  for changed in journal.tables {
+    if not changed.pages.images.is_empty() { write_table(folder, changed) }
+  }
+
+  folder.save(head_file, sealed.encode(journal.head))
+
+  in_use = journal.tables.map(each => table_file(each.shape))
+  for name in folder.list_names() {
+    if layout.is_table_file(name) and not in_use.has(name) { folder.remove(name) }
+  }
+
+  // If a power cut brings the journal back, it's still the latest, since the next one replaces it.
+  folder.remove(journal_file, durable: false)
+}
+
+fn write_table(folder: io.Folder, changed: TableChanges) {
+  kept_pages = changed.pages.kept_pages
+  file = folder.open_to_write(table_file(changed.shape), create: kept_pages == 0)
+
+  // After a failed sync, pages that were added to a file can stay lost until they're cut off.
+  if file.size() > kept_pages * page_bytes { file.resize(kept_pages * page_bytes) }
+
+  write_images(file, changed.pages.images)
+  file.sync()
+}
+
+fn write_images(file: io.File, images: [Image]) {
+  var gathered = List<u8>()
+  for position, image in images {
+    gathered.extend(image.bytes)
+    if images.get(position + 1)?.number != image.number + 1 or gathered.size >= write_bytes {
+      file.write_at((image.number + 1) * page_bytes - gathered.size, gathered)
+      gathered.clear()
+    }
+  }
+}

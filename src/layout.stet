@@ -1,0 +1,23 @@
+// The files in a filter's folder:
+//
+//   head       the filter's state, and how many pages each table has
+//   table-N    the pages of the table with 2^N homes. There are two during a doubling
+//   journal    a change that has been made, but may not have reached the other files yet
+import bytes { Bytes }
+import ./filter
+import ./shape { Shape }
+
+pub const head_file = "head"
+pub const journal_file = "journal"
+const table_prefix = "table-"
+
+// The generation goes up with every change, so two equal heads stand for the same pages.
+pub data Head { state: filter.State, generation: Size = 0 }
+
+pub Head is Bytes { is_saved = true }
+
+pub fn table_file(its_shape: Shape) -> Text { "{table_prefix}{its_shape.address_bits}" }
+
+pub fn is_table_file(name: Str) -> Bool {
+  name.strip_prefix(table_prefix)?.parse_digits(10) is not none
+}
