@@ -4,10 +4,21 @@ import ./filter { Filter }
 import ./names { Operand }
 import ./store
 
+pub type Absent { pub name: Text }
+
 // The names are all read before the filter is locked, so a slow source holds nobody up.
 pub fn add(folder: Path, given: [Operand]) {
   lines = names.read_all(given)
   store.change(folder, (edit opened) => names.each_name(lines, name => opened.add(name)))
+}
+
+// A name that's certainly absent shows that the caller's list is wrong. Others on it may then only
+// share a fingerprint with a registered name, and would hide it, so none of them is removed.
+pub fn remove(folder: Path, given: [Operand]) {
+  lines = names.read_all(given)
+  store.change(folder, (edit opened) => names.each_name(lines, name => {
+    if not opened.remove(name) { fail Absent { name: name.utf8_lossy() } }
+  }))
 }
 
 pub fn check(folder: Path, given: [Operand]) {

@@ -16,7 +16,7 @@ const homes_moved_per_add = 16
 // Names are hashed with a secret key, so that nobody can choose ones that collide or pile up.
 pub type HashKey = [u8; 16]
 
-pub type Refusal = too_few_bits | full | absent
+pub type Refusal = too_few_bits | full
 
 pub type Filter { key: HashKey, current: Table, doubling: Doubling? = none }
 
@@ -100,9 +100,10 @@ pub fn Filter.add(edit self, name: [u8]) {
   @table_for(fingerprint).add(fingerprint, 1)
 }
 
-pub fn Filter.remove(edit self, name: [u8]) {
+// Returns false if the name is certainly absent.
+pub fn Filter.remove(edit self, name: [u8]) -> Bool {
   fingerprint = @fingerprint(name)
-  if not @table_for(fingerprint).remove(fingerprint) { fail Refusal.absent }
+  @table_for(fingerprint).remove(fingerprint)
 }
 
 // What to do before an add, when no doubling is under way.

@@ -47,7 +47,7 @@ test "the filter agrees with a list of names at every point of a doubling" (step
         model.names.push("{number}")
       }
       :remove(choice) => if model.names.size > 0 {
-        filter.remove(model.names.remove(Int(choice) % model.names.size))
+        expect filter.remove(model.names.remove(Int(choice) % model.names.size))
       }
       :begin => if filter.shape().remainder_bits > 1 { filter.begin_doubling() }
       :move(homes) => filter.continue_doubling(homes)
@@ -64,7 +64,7 @@ test "a long run of adds and removals, through many doublings" {
   var checks_while_doubling = 0
   for round in 1..=12_000 {
     if rng.below(4) == 0 and model.names.size > 0 {
-      filter.remove(model.names.swap_remove(rng.below(model.names.size)))
+      expect filter.remove(model.names.swap_remove(rng.below(model.names.size)))
     } else {
       name = "{rng.below(rng.below(6000) + 1)}"  // Low numbers come up often, and get large counts.
       filter.add(name)
@@ -93,12 +93,12 @@ test "removing one name leaves another with the same fingerprint" {
   filter.begin_doubling()
   filter.continue_doubling(each(0..=16))
 
-  filter.remove("a")
+  expect filter.remove("a")
   expect filter.count(twin) == 1
   filter.continue_doubling(16)
   expect filter.count(twin) == 1
-  filter.remove(twin)
-  expect filter.remove(twin) fails Refusal.absent
+  expect filter.remove(twin)
+  expect not filter.remove(twin)
 }
 
 test "with no bit to spare it refuses to grow, fills to 95%, and then refuses names" {
@@ -113,7 +113,7 @@ test "with no bit to spare it refuses to grow, fills to 95%, and then refuses na
   expect filter.add("one more") fails Refusal.full
   for number in 0..added { expect filter.count("{number}") > 0 }
 
-  filter.remove("0")
+  expect filter.remove("0")
   filter.add("one more")
 }
 

@@ -17,6 +17,7 @@ import ./store
 type Command =
   | create(dir: cli.File, Create)  // make an empty filter
   | add(dir: cli.File, names: List<Operand>)  // register names, all or none
+  | remove(dir: cli.File, names: List<Operand>)  // take out names that were added, all or none
   | check(dir: cli.File, names: List<Operand>)  // print "absent" or "maybe" before each name
   | count(dir: cli.File, names: List<Operand>)  // print how often each name may have been added
   | stats(dir: cli.File)  // print the filter's size and its expected error rate
@@ -60,6 +61,7 @@ fn run(command: Command) {
   match command {
     :create(dir, options) => create(dir.path(), options)
     :add(dir, given) => commands.add(dir.path(), given)
+    :remove(dir, given) => commands.remove(dir.path(), given)
     :check(dir, given) => commands.check(dir.path(), given)
     :count(dir, given) => commands.count(dir.path(), given)
     :stats(dir) => commands.stats(dir.path())
@@ -69,7 +71,6 @@ fn run(command: Command) {
 table explain(reason: Refusal) -> Str {
   :too_few_bits => "can't grow, as too few fingerprint bits would remain in a slot"
   :full         => "nothing was added, as the filter would overfill and has no fingerprint bit to spare for growth"
-  :absent       => "nothing was removed, as a name isn't in the filter"
 }
 
 fn report(exit_code: u8, message: Str) -> u8 {
@@ -83,6 +84,8 @@ fn main() -> u8 {
       NoShape(_) => report(bad_usage, "that capacity leaves too few fingerprint bits in a slot")
       store.Problem(:not_empty) => report(refused, "the folder isn't empty")
       store.Problem(:no_filter) => report(file_trouble, "there's no filter in that folder")
+      commands.Absent(absent) =>
+        report(refused, "nothing was removed, as \"{absent.name}\" isn't in the filter")
       Refusal(reason) => report(refused, explain(reason))
       Unconfirmed(change) =>
         report(outcome_unknown, "the change may or may not last: {change.cause.unquoted()}")

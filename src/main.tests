@@ -158,3 +158,54 @@ test "whatever fails, an add happens whole or not at all" with scenarios {
     ])
   })
 }
+
+test "a name stays until it's been removed as often as it was added" with scenarios {
+  with_filter("", () => {
+    _ = output_of("add f a a b")
+    expect output_of("remove f a b") == ""
+    expect output_of("count f a b") == "1 a\n0 b\n"
+    expect run_command("remove f a b")
+      == failure(1, `nothing was removed, as "b" isn't in the filter`)
+    expect run_command("remove f a a")
+      == failure(1, `nothing was removed, as "a" isn't in the filter`)
+    expect output_of("remove f", input: "a\n") == ""
+    expect output_of("check f a") == "absent a\n" and stat("used slots") == "0"
+  })
+}
+
+test "removing half of many colliding names hides none of the rest" with scenarios {
+  with_filter("--capacity 1 --fingerprint-bits 10 --min-remainder-bits 1", () => {
+    _ = output_of("add f", numbered(0, 200))
+    expect stat("fingerprints").to_int() is some(distinct) and distinct < 195
+    expect stat("doubling") != "no"
+    _ = output_of("remove f", numbered(0, 100))
+    expect output_of("check f", numbered(100, 200)) == numbered(100, 200, "maybe ")
+  })
+}
+
+test "whatever fails, a removal happens whole or not at all" with scenarios {
+  with_filter(wide_slots, () => {
+    _ = output_of("add f", numbered(0, 800))
+    check_all_or_nothing("remove f", input: numbered(0, 20), reads: [
+      "stats f",
+      "count f name-0 name-19 name-20",
+    ])
+  })
+}
+
+test "a check that keeps running sees each change" with scenarios {
+  with_filter("--capacity 1", () => {
+    checker = start_command("check f")
+    var expected = ""
+    for (change, answer) in [
+      ("add f b", "absent"),
+      ("add f a c d e", "maybe"),
+      ("remove f a", "absent"),
+    ] {
+      _ = output_of(change)
+      checker.type_text("a\n")
+      expected += "{answer} a\n"
+      expect becomes_true(1s, () => checker.stdout() == expected)
+    }
+  })
+}
