@@ -1,22 +1,23 @@
 // What each command does with a filter's folder, and what it prints.
 import io
 import ./filter { Filter }
+import ./layout { Serial }
 import ./names { Operand }
 import ./store
 
 pub type Absent { pub name: Text }
 
 // The names are all read before the filter is locked, so a slow source holds nobody up.
-pub fn add(folder: Path, given: [Operand]) {
+pub fn add(folder: Path, given: [Operand], serial: Serial?) {
   lines = names.read_all(given)
-  store.change(folder, (edit opened) => names.each_name(lines, name => opened.add(name)))
+  store.change(folder, serial, (edit opened) => names.each_name(lines, name => opened.add(name)))
 }
 
 // A name that's certainly absent shows that the caller's list is wrong. Others on it may then only
 // share a fingerprint with a registered name, and would hide it, so none of them is removed.
-pub fn remove(folder: Path, given: [Operand]) {
+pub fn remove(folder: Path, given: [Operand], serial: Serial?) {
   lines = names.read_all(given)
-  store.change(folder, (edit opened) => names.each_name(lines, name => {
+  store.change(folder, serial, (edit opened) => names.each_name(lines, name => {
     if not opened.remove(name) { fail Absent { name: name.utf8_lossy() } }
   }))
 }
@@ -55,7 +56,8 @@ fn answer(folder: Path, given: [Operand], begin_line: fn(Size, edit List<u8>)) {
 pub fn stats(folder: Path) {
   var reader = store.Reader(folder)
   report = reader.read((edit opened) => describe(opened))
-  io.write_stdout(report)
+  serial = if reader.last_serial() is some(last) { "{last}" } else { "none" }
+  io.write_stdout("{report}last serial: {serial}\n")
 }
 
 fn describe(opened: Filter) -> Text {

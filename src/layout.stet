@@ -11,8 +11,11 @@ pub const head_file = "head"
 pub const journal_file = "journal"
 const table_prefix = "table-"
 
+// A number that a caller gives to a change, so that it's safe to send again.
+pub type Serial = Int where it >= 0
+
 // The generation goes up with every change, so two equal heads stand for the same pages.
-pub data Head { state: filter.State, generation: Size = 0 }
+pub data Head { state: filter.State, generation: Size = 0, last_serial: Serial? = none }
 
 pub Head is Bytes { is_saved = true }
 

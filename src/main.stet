@@ -7,6 +7,7 @@ import system
 import ./commands
 import ./filter { HashKey, Refusal }
 import ./journal { Unconfirmed }
+import ./layout { Serial }
 import ./names { Operand }
 import ./pages { Damaged }
 import ./shape { FingerprintBits, RemainderBits }
@@ -16,8 +17,8 @@ import ./store
 // A command that's given no names reads them from standard input, one on each line.
 type Command =
   | create(dir: cli.File, Create)  // make an empty filter
-  | add(dir: cli.File, names: List<Operand>)  // register names, all or none
-  | remove(dir: cli.File, names: List<Operand>)  // take out names that were added, all or none
+  | add(dir: cli.File, names: List<Operand>, Change)  // register names, all or none
+  | remove(dir: cli.File, names: List<Operand>, Change)  // take out added names, all or none
   | check(dir: cli.File, names: List<Operand>)  // print "absent" or "maybe" before each name
   | count(dir: cli.File, names: List<Operand>)  // print how often each name may have been added
   | stats(dir: cli.File)  // print the filter's size and its expected error rate
@@ -29,9 +30,14 @@ data Create {
   key: HexKey?,                            // 32 hex digits to hash with, in place of a random key
 }
 
+data Change {
+  serial: Serial?,  // refuse the change unless N is above every earlier serial
+}
+
 type HexKey = Text where it.size == 32 and codec.from_hex(it) is not none, "takes 32 hex digits"
 
 Command is cli.Cli
+Change is cli.Cli
 Create is cli.Cli { key as "--key HEX" }
 
 const refused: u8 = 1
@@ -60,8 +66,8 @@ fn choose_key(given: HexKey?) -> HashKey {
 fn run(command: Command) {
   match command {
     :create(dir, options) => create(dir.path(), options)
-    :add(dir, given) => commands.add(dir.path(), given)
-    :remove(dir, given) => commands.remove(dir.path(), given)
+    :add(dir, given, change) => commands.add(dir.path(), given, change.serial)
+    :remove(dir, given, change) => commands.remove(dir.path(), given, change.serial)
     :check(dir, given) => commands.check(dir.path(), given)
     :count(dir, given) => commands.count(dir.path(), given)
     :stats(dir) => commands.stats(dir.path())
@@ -83,6 +89,8 @@ fn main() -> u8 {
     return match failure {
       NoShape(_) => report(bad_usage, "that capacity leaves too few fingerprint bits in a slot")
       store.Problem(:not_empty) => report(refused, "the folder isn't empty")
+      store.Problem(:old_serial(last)) =>
+        report(refused, "nothing was changed, as serial {last} has already been applied")
       store.Problem(:no_filter) => report(file_trouble, "there's no filter in that folder")
       commands.Absent(absent) =>
         report(refused, "nothing was removed, as \"{absent.name}\" isn't in the filter")

@@ -1,7 +1,8 @@
 // These tests run the real main on a simulated machine. The filter is always in the folder f.
+import sim
 import server/scenarios {
-  CommandResult, check_all_or_nothing, read_file, read_file_bytes, run_command, start_command,
-  becomes_true, write_file,
+  CommandResult, check_all_or_nothing, power_loss, read_file, read_file_bytes, run_command,
+  start_command, becomes_true, write_file,
 }
 
 const key_option = "--key 000102030405060708090a0b0c0d0e0f"
@@ -39,6 +40,7 @@ test "a new filter is empty" with scenarios {
       min remainder bits: 8
       doubling: no
       expected error rate: 0
+      last serial: none
 
       """
   })
@@ -207,5 +209,35 @@ test "a check that keeps running sees each change" with scenarios {
       expected += "{answer} a\n"
       expect becomes_true(1s, () => checker.stdout() == expected)
     }
+  })
+}
+
+test "a serial has to be above every earlier one" with scenarios {
+  with_filter("", () => {
+    _ = output_of("add f a a --serial 7")
+    _ = output_of("add f b")
+    for command in ["add f c --serial 7", "remove f a --serial 0"] {
+      expect run_command(command)
+        == failure(1, "nothing was changed, as serial 7 has already been applied")
+    }
+
+    expect run_command("remove f c --serial 9").exit_code == 1  // A refused change uses no serial.
+    _ = output_of("remove f a --serial 8")
+    expect output_of("count f a b c") == "1 a\n1 b\n0 c\n" and stat("last serial") == "8"
+  })
+}
+
+test "whatever fails, a removal that's repeated with its serial happens once" with scenarios {
+  with_filter("", () => {
+    _ = output_of("add f a a a")
+    first = simulate(() => run_command("remove f a --serial 1"))
+    second = run_command("remove f a --serial 1")
+
+    // The exit codes 1 and 3 promise that nothing was changed.
+    if first.exit_code is 1 | 3 { expect second.exit_code == 0 }
+    if first.exit_code == 0 { expect second.exit_code == 1 }
+
+    power_loss()
+    expect output_of("count f a") == "2 a\n"
   })
 }

@@ -4,12 +4,12 @@ import file_trees
 import io
 import ./filter { Filter, HashKey, TableChanges }
 import ./journal { Journal }
-import ./layout { Head, head_file, table_file }
+import ./layout { Head, Serial, head_file, table_file }
 import ./pages { Pages }
 import ./sealed
 import ./shape { Shape }
 
-pub type Problem = no_filter | not_empty
+pub type Problem = no_filter | not_empty | old_serial(last: Serial)
 
 // Makes an empty filter. It exists once its head does, and anything before that can be done again.
 pub fn create(path: Path, key: HashKey, first: Shape) {
@@ -43,6 +43,9 @@ pub fn Reader.new(path: Path) -> Reader {
   reader
 }
 
+// The serial of the last change that had one, as of the latest `read`.
+pub fn Reader.last_serial(self) -> Serial? { @last?.head.last_serial }
+
 pub fn Reader.read<T: Owned, E>(edit self, look: fn(edit Filter) -> T fails E) -> T {
   folder = io.Folder.open_to_read(@path)
   _lock = folder.lock(shared: true)
@@ -56,16 +59,35 @@ pub fn Reader.read<T: Owned, E>(edit self, look: fn(edit Filter) -> T fails E) -
 }
 
 // Saves all that `work` does to the filter, or none of it if `work` fails.
-pub fn change<E>(path: Path, work: fn(edit Filter) fails E) {
+pub fn change<E>(path: Path, serial: Serial?, work: fn(edit Filter) fails E) {
   folder = io.Folder.open_to_edit(path)
   _lock = folder.lock()
   journal.recover(folder)
 
   before = read_head(folder)
+  last_serial = serial_after(before.last_serial, serial)
   var opened = open_filter(folder, before, [])
   work(edit opened)
-  head = Head { state: opened.state(), generation: before.generation + 1 }
+  head = Head { state: opened.state(), generation: before.generation + 1, last_serial }
   journal.commit(folder, Journal { head, tables: opened.changes() })
+}
+
+// Returns the last serial once a change has been made, or fails if the change may be a repeat.
+fn serial_after(last: Serial?, given: Serial?) -> Serial? {
+  claim fails == (last is some(used) and given is some(serial) and serial <= used)
+
+  // A serial is never forgotten, even by a change that has none.
+  claim if succeeds {
+    every seen in [last, given] {
+      if seen is some(serial) { result is some(kept) and kept >= serial }
+    }
+  }
+
+  if last is some(used) and given is some(serial) and serial <= used {
+    fail Problem.old_serial(used)
+  }
+
+  given else last
 }
 
 fn read_head(folder: io.Folder) -> Head {
