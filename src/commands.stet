@@ -3,7 +3,10 @@ import io
 import ./filter { Filter }
 import ./layout { Serial }
 import ./names { Operand }
+import ./shape { Shape }
 import ./store
+
+pub type Positive = Size where it >= 1
 
 pub type Absent { pub name: Text }
 
@@ -20,6 +23,38 @@ pub fn remove(folder: Path, given: [Operand], serial: Serial?) {
   store.change(folder, serial, (edit opened) => names.each_name(lines, name => {
     if not opened.remove(name) { fail Absent { name: name.utf8_lossy() } }
   }))
+}
+
+// Finishes the doubling that's under way, or else makes a new one. Each step is a change of its
+// own, so other commands run between them, and a kill loses at most one.
+pub fn grow(folder: Path, homes_per_step: Positive, max_steps: Positive?) {
+  var from: Shape? = none, steps = 0, is_done = false, progress = ""
+  while not is_done and steps != max_steps {
+    store.change(folder, none, (edit opened) => {
+      if from is none {
+        opened.begin_doubling()
+        from = opened.shape()
+      }
+
+      // Other commands may have finished this doubling since the last step, and begun the next.
+      if opened.shape() == from { opened.continue_doubling(homes_per_step) }
+      is_done = opened.shape() != from or opened.moved_homes() is none
+      progress = if is_done {
+        "doubled to {opened.shape().homes()} slots"
+      } else {
+        "paused with {doubling_progress(opened)}"
+      }
+    })
+
+    steps += 1
+  }
+
+  io.write_stdout("{progress}\n")
+}
+
+fn doubling_progress(opened: Filter) -> Text {
+  moved = opened.moved_homes() else return "no"
+  "{moved} of {opened.shape().homes()} slots moved"
 }
 
 pub fn check(folder: Path, given: [Operand]) {
@@ -62,11 +97,6 @@ pub fn stats(folder: Path) {
 
 fn describe(opened: Filter) -> Text {
   (its_shape, totals) = (opened.shape(), opened.totals())
-  doubling = if opened.moved_homes() is some(moved) {
-    "{moved} of {its_shape.homes()} slots moved"
-  } else {
-    "no"
-  }
 
   """
     names: {totals.names}
@@ -76,7 +106,7 @@ fn describe(opened: Filter) -> Text {
     fingerprint bits: {its_shape.fingerprint_bits()}
     remainder bits: {its_shape.remainder_bits}
     min remainder bits: {its_shape.min_remainder_bits}
-    doubling: {doubling}
+    doubling: {doubling_progress(opened)}
     expected error rate: {odds(opened.error_rate())}
 
     """

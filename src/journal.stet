@@ -21,7 +21,15 @@ Journal is Bytes { is_saved = true }
 // The journal is in place but couldn't be synced, so the change may or may not last.
 pub type Unconfirmed { pub cause: io.Error }
 
-pub fn pending(folder: io.Folder) -> Journal? { sealed.read<Journal>(folder, journal_file) }
+// Returns the change that an earlier run left in the journal, if any.
+pub fn pending(folder: io.Folder) -> Journal? {
+  journal = try sealed.read<Journal>(folder, journal_file)
+
+  // That run may have been killed before the journal's name was durable. Nobody may act on the
+  // change, or even report it, while a power cut could still undo it.
+  folder.sync()
+  journal
+}
 
 // Makes a change. There mustn't be a pending journal.
 pub fn commit(folder: io.Folder, journal: Journal) {
@@ -38,11 +46,8 @@ pub fn commit(folder: io.Folder, journal: Journal) {
   }
 }
 
-// Finishes the change that an earlier run left in the journal, if any.
 pub fn recover(folder: io.Folder) {
-  journal = pending(folder) else return
-  folder.sync()  // That run may have been killed before the journal's name was durable.
-  apply(folder, journal)
+  if pending(folder) is some(journal) { apply(folder, journal) }
 }
 
 // This can be cut short and repeated any number of times.

@@ -4,7 +4,7 @@ import cli
 import codec
 import io
 import system
-import ./commands
+import ./commands { Positive }
 import ./filter { HashKey, Refusal }
 import ./journal { Unconfirmed }
 import ./layout { Serial }
@@ -21,6 +21,7 @@ type Command =
   | remove(dir: cli.File, names: List<Operand>, Change)  // take out added names, all or none
   | check(dir: cli.File, names: List<Operand>)  // print "absent" or "maybe" before each name
   | count(dir: cli.File, names: List<Operand>)  // print how often each name may have been added
+  | grow(dir: cli.File, Grow)  // double the filter, or finish doubling it
   | stats(dir: cli.File)  // print the filter's size and its expected error rate
 
 data Create {
@@ -34,10 +35,16 @@ data Change {
   serial: Serial?,  // refuse the change unless N is above every earlier serial
 }
 
+data Grow {
+  steps: Positive?,               // pause after this many steps
+  step_slots: Positive = 65_536,  // how many slots to move in each step
+}
+
 type HexKey = Text where it.size == 32 and codec.from_hex(it) is not none, "takes 32 hex digits"
 
 Command is cli.Cli
 Change is cli.Cli
+Grow is cli.Cli
 Create is cli.Cli { key as "--key HEX" }
 
 const refused: u8 = 1
@@ -70,6 +77,7 @@ fn run(command: Command) {
     :remove(dir, given, change) => commands.remove(dir.path(), given, change.serial)
     :check(dir, given) => commands.check(dir.path(), given)
     :count(dir, given) => commands.count(dir.path(), given)
+    :grow(dir, options) => commands.grow(dir.path(), options.step_slots, options.steps)
     :stats(dir) => commands.stats(dir.path())
   }
 }

@@ -1,8 +1,8 @@
 // These tests run the real main on a simulated machine. The filter is always in the folder f.
 import sim
 import server/scenarios {
-  CommandResult, check_all_or_nothing, power_loss, read_file, read_file_bytes, run_command,
-  start_command, becomes_true, write_file,
+  CommandResult, check_all_or_nothing, check_concurrent, set_disk_fault, wait, power_loss,
+  read_file, read_file_bytes, run_command, start_command, becomes_true, write_file,
 }
 
 const key_option = "--key 000102030405060708090a0b0c0d0e0f"
@@ -239,5 +239,53 @@ test "whatever fails, a removal that's repeated with its serial happens once" wi
 
     power_loss()
     expect output_of("count f a") == "2 a\n"
+  })
+}
+
+test "grow pauses and resumes, keeps the error rate, and stops at the minimum of bits"
+    with scenarios {
+  with_filter("--capacity 48 --fingerprint-bits 16", () => {
+    _ = output_of("add f", numbered(0, 40))
+    rate = stat("expected error rate")
+    expect output_of("grow f --steps 2 --step-slots 10") == "paused with 20 of 64 slots moved\n"
+    expect output_of("check f", numbered(0, 40)) == numbered(0, 40, "maybe ")
+    expect output_of("grow f --step-slots 10") == "doubled to 128 slots\n"
+    expect output_of("grow f") == "doubled to 256 slots\n"
+
+    before = output_of("stats f")
+    expect run_command("grow f")
+      == failure(1, "can't grow, as too few fingerprint bits would remain in a slot")
+    expect output_of("stats f") == before
+    expect stat("remainder bits") == "8" and stat("expected error rate") == rate
+    expect output_of("check f", numbered(0, 40)) == numbered(0, 40, "maybe ")
+    expect run_command("grow f --steps 0").exit_code == 2
+  })
+}
+
+test "whatever fails during grow, no name is lost, and it goes on from a whole step"
+    with scenarios {
+  with_filter("{wide_slots} --min-remainder-bits 45", () => {
+    _ = output_of("add f", numbered(0, 700))
+    _ = simulate(() => run_command("grow f --step-slots 400"))
+
+    expect output_of("count f", numbered(0, 700)) == numbered(0, 700, "1 ")
+    expect stat("doubling") is "no" | "400 of 1024 slots moved" | "800 of 1024 slots moved"
+    if stat("slots") == "1024" { expect output_of("grow f") == "doubled to 2048 slots\n" }
+
+    _ = output_of("add f name-700")
+    power_loss()
+    expect output_of("count f", numbered(0, 701)) == numbered(0, 701, "1 ")
+    expect stat("slots") == "2048" and read_file_bytes("f/table-10") is none
+  })
+}
+
+// An operator who sees the serial in `stats` won't send the change again.
+test "a change that a reader has seen survives a power cut, even if its writer was killed"
+    with scenarios {
+  with_filter("", () => {
+    _ = simulate(only: [:crash], () => run_command("add f a --serial 1"))
+    is_seen = stat("last serial") == "1"
+    power_loss()
+    expect output_of("check f a") == if is_seen { "maybe a\n" } else { "absent a\n" }
   })
 }
