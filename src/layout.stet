@@ -3,12 +3,14 @@
 //   head       the filter's state, and how many pages each table has
 //   table-N    the pages of the table with 2^N homes. There are two during a doubling
 //   journal    a change that has been made, but may not have reached the other files yet
+//   turnstile  an empty file, which a command locks while it waits for the folder's lock
 import bytes { Bytes }
 import ./filter
 import ./shape { Shape }
 
 pub const head_file = "head"
 pub const journal_file = "journal"
+pub const turnstile_file = "turnstile"
 const table_prefix = "table-"
 
 // A number that a caller gives to a change, so that it's safe to send again.

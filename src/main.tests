@@ -289,3 +289,42 @@ test "a change that a reader has seen survives a power cut, even if its writer w
     expect output_of("check f a") == if is_seen { "maybe a\n" } else { "absent a\n" }
   })
 }
+
+// The filter has 15 names, and 8 of its 32 slots have been moved.
+table Concurrent | arguments: Str {
+  add            | "add f name-1 new"
+  remove         | "remove f name-1 name-2"
+  count          | "count f name-1 name-2 new"
+  grow           | "grow f"
+}
+
+test "two commands at once act as if one ran after the other" (
+  first: Concurrent,
+  second: Concurrent,
+) with scenarios {
+  with_filter("--capacity 24", () => {
+    _ = output_of("add f", numbered(0, 15))
+    _ = output_of("grow f --steps 1 --step-slots 8")
+    check_concurrent(first.arguments, second.arguments, reads: [
+      "stats f",
+      "count f name-1 name-2 new",
+    ])
+  })
+}
+
+test "other commands get their turn between the steps of a long grow" with scenarios {
+  with_filter("", () => {
+    _ = output_of("add f a b")
+    set_disk_fault(:slow(20ms))
+    grower = start_command("grow f --step-slots 16")
+    wait(1s)
+
+    others = ["check f a", "add f c", "remove f b"].map(arguments => start_command(arguments))
+    for other in others { expect other.wait_for_exit(2s) == 0 }
+    expect others[0].stdout() == "maybe a\n"
+    expect stat("doubling") != "no" and grower.exit_code() is none
+
+    expect grower.wait_for_exit(1m) == 0
+    expect output_of("count f a b c") == "1 a\n0 b\n1 c\n" and stat("slots") == "4096"
+  })
+}

@@ -4,7 +4,7 @@ import file_trees
 import io
 import ./filter { Filter, HashKey, TableChanges }
 import ./journal { Journal }
-import ./layout { Head, Serial, head_file, table_file }
+import ./layout { Head, Serial, head_file, table_file, turnstile_file }
 import ./pages { Pages }
 import ./sealed
 import ./shape { Shape }
@@ -17,6 +17,7 @@ pub fn create(path: Path, key: HashKey, first: Shape) {
   _lock = folder.lock()
   if not folder.list_names().all(is_left_by_create) { fail Problem.not_empty }
 
+  _ = folder.open_to_write(turnstile_file)
   state = filter.first_state(key, first)
   label = filter.page_label(key, first)
   folder.save_with(table_file(first), add => {
@@ -27,7 +28,7 @@ pub fn create(path: Path, key: HashKey, first: Shape) {
 }
 
 fn is_left_by_create(name: Str) -> Bool {
-  layout.is_table_file(name) or file_trees.is_unfinished(name)
+  name == turnstile_file or layout.is_table_file(name) or file_trees.is_unfinished(name)
 }
 
 // Reads a filter any number of times, and keeps the pages that it has loaded until there's a
@@ -48,7 +49,7 @@ pub fn Reader.last_serial(self) -> Serial? { @last?.head.last_serial }
 
 pub fn Reader.read<T: Owned, E>(edit self, look: fn(edit Filter) -> T fails E) -> T {
   folder = io.Folder.open_to_read(@path)
-  _lock = folder.lock(shared: true)
+  _lock = take_turn(folder, shared: true)
   latest = journal.pending(folder) else Journal { head: read_head(folder), tables: [] }
   if @last?.head != latest.head {
     @last = View { head: latest.head, filter: open_filter(folder, latest.head, latest.tables) }
@@ -61,7 +62,7 @@ pub fn Reader.read<T: Owned, E>(edit self, look: fn(edit Filter) -> T fails E) -
 // Saves all that `work` does to the filter, or none of it if `work` fails.
 pub fn change<E>(path: Path, serial: Serial?, work: fn(edit Filter) fails E) {
   folder = io.Folder.open_to_edit(path)
-  _lock = folder.lock()
+  _lock = take_turn(folder, shared: false)
   journal.recover(folder)
 
   before = read_head(folder)
@@ -88,6 +89,20 @@ fn serial_after(last: Serial?, given: Serial?) -> Serial? {
   }
 
   given else last
+}
+
+// A lock's waiters aren't served in order, so `grow` could take it back after every step, or
+// overlapping readers could keep a writer out for good. With a turnstile, nobody gets past a
+// command that's already waiting there.
+fn take_turn(folder: io.Folder, shared: Bool) -> io.Lock {
+  turnstile = folder.open(turnstile_file) catch io.Error { reason: :missing, .. } {
+    fail Problem.no_filter
+  }
+
+  turnstile.lock(shared: shared)
+  lock = folder.lock(shared: shared)
+  turnstile.unlock()
+  lock
 }
 
 fn read_head(folder: io.Folder) -> Head {
