@@ -88,6 +88,12 @@ fn answer(folder: Path, given: [Operand], begin_line: fn(Size, edit List<u8>)) {
   })
 }
 
+pub fn verify(folder: Path) {
+  var reader = store.Reader(folder)
+  reader.read((edit opened) => opened.verify())
+  io.write_stdout("ok\n")
+}
+
 pub fn stats(folder: Path) {
   var reader = store.Reader(folder)
   report = reader.read((edit opened) => describe(opened))

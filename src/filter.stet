@@ -33,17 +33,16 @@ pub data DoublingState { larger: Summary, moved_homes: Size }
 // The state of an empty filter, whose table has just the pages that its homes are in.
 pub fn first_state(key: HashKey, first: Shape) -> State {
   page_count = slots.pages_for(first.homes(), first.remainder_bits)
-  State { key, shape: first, current: Summary { totals: Totals {}, page_count } }
+  State { key, shape: first, current: Summary { page_count } }
 }
 
 // `open_pages` is given each table's shape and its number of pages.
 pub fn restore<E>(state: State, open_pages: fn(Shape, Size) -> Pages fails E) -> Filter {
-  current =
-    Table(state.shape, state.current.totals, open_pages(state.shape, state.current.page_count))
+  current = Table(state.shape, state.current, open_pages(state.shape, state.current.page_count))
   var filter = Filter { key: state.key, current }
   if state.doubling is some(DoublingState { larger: saved, moved_homes }) {
     doubled = state.shape.doubled() else panic("a State only doubles with a bit to spare")
-    larger = Table(doubled, saved.totals, open_pages(doubled, saved.page_count))
+    larger = Table(doubled, saved, open_pages(doubled, saved.page_count))
     filter.doubling = Doubling { larger, moved_homes }
   }
 
@@ -74,6 +73,11 @@ pub fn Filter.changes(self) -> List<TableChanges> {
   }
 
   tables
+}
+
+pub fn Filter.verify(self) {
+  @current.verify()
+  if @doubling is some(doubling) { doubling.larger.verify() }
 }
 
 pub fn page_label(key: HashKey, its_shape: Shape) -> u64 {
@@ -125,7 +129,7 @@ fn next_move(current: Shape, used_slots: Size) -> Move {
 pub fn Filter.begin_doubling(edit self) {
   if @doubling is not none { return }
   doubled = @current.shape.doubled() else fail Refusal.too_few_bits
-  larger = Table(doubled, Totals {}, Pages(page_label(@key, doubled)))
+  larger = Table(doubled, Summary {}, Pages(page_label(@key, doubled)))
   @doubling = Doubling { larger, moved_homes: 0 }
 }
 

@@ -23,6 +23,7 @@ type Command =
   | count(dir: cli.File, names: List<Operand>)  // print how often each name may have been added
   | grow(dir: cli.File, Grow)  // double the filter, or finish doubling it
   | stats(dir: cli.File)  // print the filter's size and its expected error rate
+  | verify(dir: cli.File)  // check every page for damage
 
 data Create {
   capacity: Size = 1000,                   // how many names to make room for at first
@@ -79,6 +80,7 @@ fn run(command: Command) {
     :count(dir, given) => commands.count(dir.path(), given)
     :grow(dir, options) => commands.grow(dir.path(), options.step_slots, options.steps)
     :stats(dir) => commands.stats(dir.path())
+    :verify(dir) => commands.verify(dir.path())
   }
 }
 

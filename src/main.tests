@@ -1,8 +1,8 @@
 // These tests run the real main on a simulated machine. The filter is always in the folder f.
 import sim
 import server/scenarios {
-  CommandResult, check_all_or_nothing, check_concurrent, set_disk_fault, wait, power_loss,
-  read_file, read_file_bytes, run_command, start_command, becomes_true, write_file,
+  CommandResult, becomes_true, check_all_or_nothing, check_concurrent, power_loss, read_file,
+  read_file_bytes, remove_file, run_command, set_disk_fault, start_command, wait, write_file,
 }
 
 const key_option = "--key 000102030405060708090a0b0c0d0e0f"
@@ -67,7 +67,7 @@ test "create refuses bad options, and overwrites nothing" with scenarios {
 test "whatever fails, create makes a whole filter or none" with scenarios {
   with_tool(() => {
     write_file("f/table-5", "left by a create that was killed")
-    check_all_or_nothing("create f {key_option}", reads: ["stats f"])
+    check_all_or_nothing("create f {key_option}", reads: ["verify f", "stats f"])
   })
 }
 
@@ -275,6 +275,7 @@ test "whatever fails during grow, no name is lost, and it goes on from a whole s
     _ = output_of("add f name-700")
     power_loss()
     expect output_of("count f", numbered(0, 701)) == numbered(0, 701, "1 ")
+    expect output_of("verify f") == "ok\n"
     expect stat("slots") == "2048" and read_file_bytes("f/table-10") is none
   })
 }
@@ -326,5 +327,61 @@ test "other commands get their turn between the steps of a long grow" with scena
 
     expect grower.wait_for_exit(1m) == 0
     expect output_of("count f a b c") == "1 a\n0 b\n1 c\n" and stat("slots") == "4096"
+  })
+}
+
+fn bytes_of(path: Str) -> List<u8> { read_file_bytes(path) else panic("{path} is missing") }
+
+table File      | path: Str {
+  head          | "f/head"
+  smaller_table | "f/table-10"
+  larger_table  | "f/table-11"
+}
+
+type Harm = flip(u8) | cut | zero | delete
+
+test "a damaged file gives an error, and never a wrong answer" (
+  file: File,
+  position: u16,
+  harm: Harm,
+) with scenarios {
+  with_filter(wide_slots, () => {
+    _ = output_of("add f", numbered(0, 800))
+    var contents = bytes_of(file.path)
+    at = Int(position) % contents.size
+    match harm {
+      :flip(bit) => contents[at] ^= u8(1) << (bit % 8)
+      :cut => contents.truncate(at)
+      :zero => contents[at..].fill(0)
+      :delete => {}
+    }
+
+    if harm == :delete { remove_file(file.path) } else { write_file(file.path, contents) }
+
+    // A lookup only fails if it needs the damaged page.
+    checked = run_command("check f", input: numbered(0, 800))
+    expect checked == CommandResult { stdout: numbered(0, 800, "maybe ") }
+      or (checked.exit_code == 3 and checked.stdout == "")
+    expect run_command("verify f").exit_code == 3
+  })
+}
+
+test "a damaged journal is an error, and isn't skipped" with scenarios {
+  with_filter("", () => {
+    write_file("f/journal", "not a whole journal")
+    for command in ["check f a", "add f a"] {
+      expect run_command(command) == failure(3, "f/journal is damaged: it fails its checksum")
+    }
+  })
+}
+
+test "verify notices a table that's older than its head" with scenarios {
+  with_filter("", () => {
+    backup = bytes_of("f/table-11")
+    _ = output_of("add f a")
+    expect output_of("verify f") == "ok\n"
+    write_file("f/table-11", backup)
+    expect run_command("verify f")
+      == failure(3, "f/table-11 is damaged: its pages aren't the ones that were last saved")
   })
 }

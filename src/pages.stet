@@ -29,7 +29,8 @@ pub type Pages {
   words: List<u64> = [],  // The contents of the frames, end to end.
 }
 
-type Frame { number: Size, is_changed: Bool }
+// The checksum is the one that the page was loaded with, or 0 if it's new.
+type Frame { number: Size, is_changed: Bool, saved_checksum: u64 }
 
 // Returns a set of pages that has no file yet.
 pub fn Pages.new(label: u64) -> Pages { Pages { label } }
@@ -94,6 +95,39 @@ pub fn Pages.changes(self) -> Changes {
   Changes { kept_pages: @kept_pages, images }
 }
 
+// Returns the file's *digest*, which is the sum of its pages' checksums, once the changes are
+// saved.
+pub fn Pages.digest_after(self, saved_digest: u64) -> u64 {
+  var digest = saved_digest
+  for each in @changes().images {
+    digest =
+      digest -% @frames[Int(@frame_of[each.number]) - 1].saved_checksum +% checksum_in(each.bytes)
+  }
+
+  digest
+}
+
+// Checks every page. One that's out of date passes its own checksum, but changes the digest.
+pub fn Pages.verify(self, saved_digest: u64) {
+  var digest = u64(0)
+  for number, frame in @frame_of {
+    digest +%= if frame == 0 {
+      checksum_in(@read_from_file(number))
+    } else {
+      @frames[Int(frame) - 1].saved_checksum
+    }
+  }
+
+  if digest != saved_digest {
+    fail Damaged {
+      file: @file?.name else "the journal",
+      problem: "its pages aren't the ones that were last saved",
+    }
+  }
+}
+
+pub fn checksum_in(page: [u8]) -> u64 { page.load_le64(usable_bytes) }
+
 pub fn empty_image(label: u64, number: Size) -> Image {
   image(label, number, [u64(0); usable_words])
 }
@@ -112,18 +146,22 @@ fn Pages.load(edit self, number: Size) {
     return
   }
 
+  @add_frame(number, @read_from_file(number), is_changed: false)
+}
+
+fn Pages.read_from_file(self, number: Size) -> [u8; page_bytes] {
   some(file) = @file else panic("a page that isn't in memory is in the file")
   var bytes = [u8(0); page_bytes]
   size = file.read_at(number * page_bytes, edit bytes)
-  if size < page_bytes or bytes.load_le64(usable_bytes) != checksum(@label, number, bytes) {
+  if size < page_bytes or checksum_in(bytes) != checksum(@label, number, bytes) {
     fail Damaged { file: file.name, problem: "page {number} fails its checksum" }
   }
 
-  @add_frame(number, bytes, is_changed: false)
+  bytes
 }
 
 fn Pages.add_frame(edit self, number: Size, bytes: [u8], is_changed: Bool) {
-  @frames.push(Frame { number, is_changed })
+  @frames.push(Frame { number, is_changed, saved_checksum: checksum_in(bytes) })
   @frame_of[number] = u32(@frames.size)
   at = @words.size
   @words.grow_by(page_words, 0)

@@ -25,22 +25,38 @@ pub fn Totals.plus(self, other: Totals) -> Totals {
 }
 
 // What has to be saved beside a table's pages.
-pub data Summary { totals: Totals, page_count: Size }
+pub data Summary { totals: Totals = Totals {}, page_count: Size = 0, digest: u64 = 0 }
 
-pub type Table { pub readonly shape: Shape, pub readonly totals: Totals, slots: Slots }
+pub type Table {
+  pub readonly shape: Shape,
+  pub readonly totals: Totals,
+  slots: Slots,
+  saved_digest: u64,
+}
 
 // Where a remainder is in its run, or where it would go.
 type Place { at: Size, is_first: Bool, is_found: Bool }
 
-pub fn Table.new(shape: Shape, totals: Totals, take stored: Pages) -> Table {
-  Table { shape, totals, slots: Slots(stored, shape.remainder_bits) }
+pub fn Table.new(shape: Shape, saved: Summary, take stored: Pages) -> Table {
+  Table {
+    shape,
+    totals: saved.totals,
+    slots: Slots(stored, shape.remainder_bits),
+    saved_digest: saved.digest,
+  }
 }
 
 pub fn Table.summary(self) -> Summary {
-  Summary { totals: @totals, page_count: @slots.pages.count() }
+  Summary {
+    totals: @totals,
+    page_count: @slots.pages.count(),
+    digest: @slots.pages.digest_after(@saved_digest),
+  }
 }
 
 pub fn Table.changes(self) -> pages.Changes { @slots.pages.changes() }
+
+pub fn Table.verify(self) { @slots.pages.verify(@saved_digest) }
 
 // Adds the pages that the first `homes` homes are in. Those have to be there before they're used.
 pub fn Table.cover(edit self, homes: Size) {

@@ -18,10 +18,14 @@ pub fn create(path: Path, key: HashKey, first: Shape) {
   if not folder.list_names().all(is_left_by_create) { fail Problem.not_empty }
 
   _ = folder.open_to_write(turnstile_file)
-  state = filter.first_state(key, first)
+  var state = filter.first_state(key, first)
   label = filter.page_label(key, first)
   folder.save_with(table_file(first), add => {
-    for number in 0..state.current.page_count { add(pages.empty_image(label, number).bytes) }
+    for number in 0..state.current.page_count {
+      page = pages.empty_image(label, number).bytes
+      state.current.digest +%= pages.checksum_in(page)
+      add(page)
+    }
   })
 
   folder.save(head_file, sealed.encode(Head { state }))
