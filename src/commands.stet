@@ -6,6 +6,8 @@ import ./names { Operand }
 import ./shape { Shape }
 import ./store
 
+const names_per_group = 32
+
 pub type Positive = Size where it >= 1
 
 pub type Absent { pub name: Text }
@@ -13,16 +15,24 @@ pub type Absent { pub name: Text }
 // The names are all read before the filter is locked, so a slow source holds nobody up.
 pub fn add(folder: Path, given: [Operand], serial: Serial?) {
   lines = names.read_all(given)
-  store.change(folder, serial, (edit opened) => names.each_name(lines, name => opened.add(name)))
+  store.change(
+    folder,
+    serial,
+    (edit opened) => each_name(edit opened, lines, (edit target, name) => target.add(name)),
+  )
 }
 
 // A name that's certainly absent shows that the caller's list is wrong. Others on it may then only
 // share a fingerprint with a registered name, and would hide it, so none of them is removed.
 pub fn remove(folder: Path, given: [Operand], serial: Serial?) {
   lines = names.read_all(given)
-  store.change(folder, serial, (edit opened) => names.each_name(lines, name => {
-    if not opened.remove(name) { fail Absent { name: name.utf8_lossy() } }
-  }))
+  store.change(
+    folder,
+    serial,
+    (edit opened) => each_name(edit opened, lines, (edit target, name) => {
+      if not target.remove(name) { fail Absent { name: name.utf8_lossy() } }
+    }),
+  )
 }
 
 // Finishes the doubling that's under way, or else makes a new one. Each step is a change of its
@@ -77,14 +87,22 @@ fn answer(folder: Path, given: [Operand], begin_line: fn(Size, edit List<u8>)) {
   var reader = store.Reader(folder)
   names.each_batch(given, batch => {
     var output = List<u8>()
-    reader.read((edit opened) => names.each_name(batch, name => {
-      begin_line(opened.count(name), edit output)
+    reader.read((edit opened) => each_name(edit opened, batch, (edit target, name) => {
+      begin_line(target.count(name), edit output)
       output.push(' ')
       output.extend(name)
       output.push('\n')
     }))
 
     io.write_stdout(output)
+  })
+}
+
+// Most of a lookup's time goes on waiting for memory, so this has the waits of a group overlap.
+fn each_name<E>(edit opened: Filter, lines: [u8], visit: fn(edit Filter, [u8]) fails E) {
+  names.each_group(lines, names_per_group, group => {
+    for name in group { opened.prefetch(name) }
+    for name in group { visit(edit opened, name) }
   })
 }
 

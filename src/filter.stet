@@ -84,6 +84,12 @@ pub fn page_label(key: HashKey, its_shape: Shape) -> u64 {
   siphash.siphash(key, "\ntable {its_shape.address_bits}")  // No name has a line break.
 }
 
+// Says that the name will be used soon. It only affects speed.
+pub fn Filter.prefetch(self, name: [u8]) {
+  fingerprint = @fingerprint(name)
+  @table_for(fingerprint).prefetch(fingerprint)
+}
+
 // Returns how often the name, or any other with its fingerprint, has been added and not removed.
 pub fn Filter.count(edit self, name: [u8]) -> Size {
   fingerprint = @fingerprint(name)

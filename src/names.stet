@@ -33,12 +33,21 @@ pub fn each_batch<E>(given: [Operand], handle: fn([u8]) fails E | io.Error) {
   if not waiting.is_empty() { handle(waiting) }
 }
 
-pub fn each_name<E>(lines: [u8], visit: fn([u8]) fails E) {
+// Passes on the names in `lines` in order, at most `size` at a time.
+pub fn each_group<E>(lines: [u8], size: Size, visit: fn([[u8]]) fails E) {
   if lines.is_empty() { return }
+  var group = List<[u8]>()
   for line in (lines.strip_suffix("\n") else lines).split('\n') {
+    if group.size == size {
+      visit(group)
+      group.clear()
+    }
+
     unmarked = line.strip_prefix(byte_order_mark) else line
-    visit(unmarked.strip_suffix("\r") else unmarked)
+    group.push(unmarked.strip_suffix("\r") else unmarked)
   }
+
+  visit(group)
 }
 
 fn as_lines(given: [Operand]) -> List<u8> {

@@ -1,6 +1,6 @@
 fn names_in(lines: [u8]) -> List<Text> {
   var found = List<Text>()
-  each_name(lines, name => found.push(name.utf8_lossy()))
+  each_group(lines, 2, group => for name in group { found.push(name.utf8_lossy()) })
   found
 }
 

@@ -7,6 +7,7 @@ import io
 
 pub const page_bytes = 4096
 const page_words = page_bytes / 8
+const words_per_cache_line = 8
 
 // The last word of a page is its checksum.
 pub const usable_words = page_words - 1
@@ -81,6 +82,15 @@ pub inline fn Pages.change(edit self, number: Size, start: Size, size: Size) -> 
   @frames[frame].is_changed = true
   at = frame * page_words + start
   @words[at..at + size]
+}
+
+// Tells the processor that those words will be needed soon, if their page is in memory.
+pub fn Pages.prefetch(self, number: Size, start: Size, size: Size) {
+  if @frame_of.get(number) is some(frame) and frame > 0 {
+    at = (Int(frame) - 1) * page_words + start
+    @words.prefetch(at + size - 1)
+    for word in at..at + size by words_per_cache_line { @words.prefetch(word) }
+  }
 }
 
 pub fn Pages.changes(self) -> Changes {

@@ -63,6 +63,8 @@ pub fn Table.cover(edit self, homes: Size) {
   @slots.pages.extend_to(slots.pages_for(homes, @shape.remainder_bits))
 }
 
+pub fn Table.prefetch(self, fingerprint: Fingerprint) { @slots.prefetch(@shape.home(fingerprint)) }
+
 pub fn Table.count(edit self, fingerprint: Fingerprint) -> Size {
   home = @shape.home(fingerprint)
   if not @slots.has_run(home) { return 0 }

@@ -40,6 +40,11 @@ inline fn Slots.change(edit self, number: Size) -> edit [u64] fails pages.Damage
   @pages.change(page, start, @block_words)
 }
 
+pub fn Slots.prefetch(self, at: Size) {
+  (page, start) = @locate(at / slots_per_block)
+  @pages.prefetch(page, start, @block_words)
+}
+
 pub fn Slots.get(edit self, at: Size) -> Slot {
   @read(at / slots_per_block, words => block.slot_at(words, at % slots_per_block))
 }
