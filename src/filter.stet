@@ -19,6 +19,15 @@ pub type HashKey = [u8; 16]
 pub type Refusal = too_few_bits | full
 
 pub type Filter { key: HashKey, current: Table, doubling: Doubling? = none }
+  claim if @doubling is some(doubling) { @current.shape.doubled() == doubling.larger.shape }
+
+  // Whatever is done to a filter, each name keeps its fingerprint, and the operator's minimum
+  // stands.
+  claim every method except [table_for] {
+    @key == old @key
+      and @current.shape.fingerprint_bits() == (old @current.shape).fingerprint_bits()
+      and @current.shape.min_remainder_bits == old @current.shape.min_remainder_bits
+  }
 
 type Doubling { larger: Table, moved_homes: Size }
 
@@ -133,6 +142,11 @@ fn next_move(current: Shape, used_slots: Size) -> Move {
 
 // Does nothing if a doubling is already under way.
 pub fn Filter.begin_doubling(edit self) {
+  claim fails
+    == (old @doubling is none
+      and @current.shape.remainder_bits == @current.shape.min_remainder_bits)
+  claim if succeeds { @doubling is not none }
+
   if @doubling is not none { return }
   doubled = @current.shape.doubled() else fail Refusal.too_few_bits
   larger = Table(doubled, Summary {}, Pages(page_label(@key, doubled)))
@@ -141,6 +155,13 @@ pub fn Filter.begin_doubling(edit self) {
 
 // Moves up to `homes` more homes, if a doubling is under way, and ends it after the last.
 pub fn Filter.continue_doubling(edit self, homes: Size) {
+  // Each step starts where the last one stopped, and the old table is kept until the last home.
+  claim if succeeds and (old self).moved_homes() is some(from) {
+    end = @moved_homes() else (old self).shape().homes()
+    end == min(from + homes, (old self).shape().homes())
+      and Table.hand_over(from: from, end: end) returned _
+  }
+
   edit doubling = @doubling else return
   end = min(doubling.moved_homes + homes, @current.shape.homes())
   doubling.larger.cover(2 * end)

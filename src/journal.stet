@@ -23,6 +23,8 @@ pub type Unconfirmed { pub cause: io.Error }
 
 // Returns the change that an earlier run left in the journal, if any.
 pub fn pending(folder: io.Folder) -> Journal? {
+  claim if succeeds and result is not none { io.Folder.sync returned _ }
+
   journal = try sealed.read<Journal>(folder, journal_file)
 
   // That run may have been killed before the journal's name was durable. Nobody may act on the
@@ -33,6 +35,10 @@ pub fn pending(folder: io.Folder) -> Journal? {
 
 // Makes a change. There mustn't be a pending journal.
 pub fn commit(folder: io.Folder, journal: Journal) {
+  // No page is touched, and no success is reported, until the journal is durable.
+  claim before apply(_, _) { io.Folder.save(path: journal_file, durable: true) returned _ }
+  claim if succeeds { io.Folder.save(path: journal_file, durable: true) returned _ }
+
   folder.save(journal_file, sealed.encode(journal)) catch cause {
     may_be_in_place = folder.exists(journal_file) catch _ { true }
     if may_be_in_place { fail Unconfirmed { cause } }
@@ -52,6 +58,13 @@ pub fn recover(folder: io.Folder) {
 
 // This can be cut short and repeated any number of times.
 fn apply(folder: io.Folder, journal: Journal) {
+  // Neither the journal nor an old table is removed until the new head is durable.
+  claim before io.Folder.remove(_, _, _) {
+    io.Folder.save(path: head_file, durable: true) returned _
+  }
+
+  claim before io.Folder.save(_, _, _, _, _) { write_table never failed }
+
   for changed in journal.tables {
     if not changed.pages.images.is_empty() { write_table(folder, changed) }
   }
@@ -68,6 +81,10 @@ fn apply(folder: io.Folder, journal: Journal) {
 }
 
 fn write_table(folder: io.Folder, changed: TableChanges) {
+  claim if succeeds {
+    after io.File.write_at(_, _, _) returned _ { io.File.sync returned _ }
+  }
+
   kept_pages = changed.pages.kept_pages
   file = folder.open_to_write(table_file(changed.shape), create: kept_pages == 0)
 

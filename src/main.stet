@@ -13,6 +13,9 @@ import ./pages { Damaged }
 import ./shape { FingerprintBits, RemainderBits }
 import ./store
 
+// Pages are only ever written in place from a journal.
+claim never uses io.File.write_at except [journal.commit, journal.recover]
+
 // Keeps a filter in the folder DIR that says which names are certainly not registered.
 // A command that's given no names reads them from standard input, one on each line.
 type Command =

@@ -214,6 +214,9 @@ fn Table.recount(edit self, home: Size, entry: Size, before: Count, after: Count
 }
 
 fn digit_count(count: Count, bits: RemainderBits) -> Size {
+  // No part of a count is cut off.
+  claim result * bits >= u64(count - 1).bit_width()
+
   u64(count - 1).bit_width().ceil_div(bits)
 }
 
