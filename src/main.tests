@@ -385,3 +385,37 @@ test "verify notices a table that's older than its head" with scenarios {
       == failure(3, "f/table-11 is damaged: its pages aren't the ones that were last saved")
   })
 }
+
+type Name = Int where 0 <= it < 30
+type Action = add(Name) | add_many(Name) | remove(u8) | grow_a_little | lose_power
+type Actions = List<Action> where it.size <= 20
+
+// These fingerprints are so long that no two of the names share one, so every count is exact.
+test "the commands agree with a plain list of names" (actions: Actions) with scenarios {
+  with_filter("--capacity 1", () => {
+    var registered = List<Int>()
+    for action in actions {
+      match action {
+        :add(number) => {
+          _ = output_of("add f name-{number}")
+          registered.push(number)
+        }
+        :add_many(end) => {
+          _ = output_of("add f", numbered(0, end))
+          for number in 0..end { registered.push(number) }
+        }
+        :remove(choice) => if registered.size > 0 {
+          _ = output_of("remove f name-{registered.remove(Int(choice) % registered.size)}")
+        }
+        :grow_a_little => _ = output_of("grow f --steps 1 --step-slots 3")
+        :lose_power => power_loss()
+      }
+
+      expected =
+        List.filled_by(30, number => "{registered.count(each => each == number)} name-{number}\n")
+      expect output_of("count f", numbered(0, 30)) == expected.join("")
+    }
+
+    expect stat("names") == "{registered.size}" and output_of("verify f") == "ok\n"
+  })
+}

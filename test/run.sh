@@ -2,5 +2,37 @@
 # Tries each command of the built program, $PROGRAM, on real files. It runs in an empty folder.
 set -eu
 
-"$PROGRAM" create f
-"$PROGRAM" stats f | grep -qx 'names: 0'
+# Runs the program, and compares its exit code and output with the first two arguments.
+expect() {
+  expected="$1 $2"
+  shift 2
+  code=0
+  output=$("$PROGRAM" "$@") || code=$?
+  [ "$code $output" = "$expected" ] || { echo "$*: expected $expected, but got $code $output"; exit 1; }
+}
+
+expect 0 '' create f --key 000102030405060708090a0b0c0d0e0f --min-remainder-bits 24
+expect 0 '' add f left-pad left-pad
+expect 0 'maybe left-pad' check f left-pad
+expect 0 'absent right-pad' check f right-pad
+expect 0 'paused with 100 of 2048 slots moved' grow f --steps 1 --step-slots 100
+expect 0 '' remove f left-pad --serial 1
+expect 1 '' remove f left-pad --serial 1
+expect 0 'doubled to 4096 slots' grow f
+expect 1 '' grow f
+expect 0 '1 left-pad' count f left-pad
+expect 0 'ok' verify f
+expect 2 '' add f 'two
+lines'
+expect 3 '' check missing left-pad
+
+# A name needn't be UTF-8, and is the same name as an operand and on standard input.
+expect 0 '' add f "$(printf 'caf\351')"
+printf 'caf\351\n' | "$PROGRAM" count f > answer
+printf '1 caf\351\n' | cmp - answer
+
+# Nor is there a limit on its length.
+head -c 20000000 /dev/zero | tr '\0' x > long
+"$PROGRAM" add f < long
+"$PROGRAM" check f < long > answer
+[ "$(head -c 7 answer)" = 'maybe x' ]

@@ -1,0 +1,33 @@
+#!/bin/sh
+# Takes a registry of three million names through each command of the built program, $PROGRAM.
+set -eu
+
+stat() { "$PROGRAM" stats f | sed -n "s/^$1: //p"; }
+answers() { "$PROGRAM" check f < "$2" | grep -c "^$1 " || true; }
+
+seq 1 3000000 | sed 's/^/package-/' > names
+seq 1 3000000 | sed 's/^/missing-/' > unknown
+"$PROGRAM" create f --fingerprint-bits 32 --key 000102030405060708090a0b0c0d0e0f
+"$PROGRAM" add f < names
+[ "$(stat slots)" = 4194304 ]
+[ "$(answers maybe names)" = 3000000 ]
+
+# About 2,095 unknown names should get through, with a standard deviation of 46.
+predicted=$(stat 'expected error rate' | awk '{ printf "%d", $1 * 3000000 }')
+passed=$(answers maybe unknown)
+[ "$passed" -gt $((predicted - 150)) ]
+[ "$passed" -lt $((predicted + 150)) ]
+
+"$PROGRAM" grow f --steps 30
+[ "$(answers maybe unknown)" = "$passed" ]
+head -n 1500000 names | "$PROGRAM" remove f
+tail -n 1500000 names > kept
+"$PROGRAM" grow f
+[ "$(answers maybe kept)" = 1500000 ]
+
+# One name that's added a million times takes only a few slots.
+used=$(stat 'used slots')
+yes popular | head -n 1000000 | "$PROGRAM" add f
+[ "$("$PROGRAM" count f popular)" = '1000000 popular' ]
+[ "$(stat 'used slots')" -eq $((used + 4)) ]
+"$PROGRAM" verify f
