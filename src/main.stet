@@ -103,7 +103,7 @@ fn main() -> u8 {
       NoShape(_) => report(bad_usage, "that capacity leaves too few fingerprint bits in a slot")
       store.Problem(:not_empty) => report(refused, "the folder isn't empty")
       store.Problem(:old_serial(last)) =>
-        report(refused, "nothing was changed, as serial {last} has already been applied")
+        report(refused, "nothing was changed, as the last serial is already {last}")
       store.Problem(:no_filter) => report(file_trouble, "there's no filter in that folder")
       commands.Absent(absent) =>
         report(refused, "nothing was removed, as \"{absent.name}\" isn't in the filter")

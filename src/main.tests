@@ -218,7 +218,7 @@ test "a serial has to be above every earlier one" with scenarios {
     _ = output_of("add f b")
     for command in ["add f c --serial 7", "remove f a --serial 0"] {
       expect run_command(command)
-        == failure(1, "nothing was changed, as serial 7 has already been applied")
+        == failure(1, "nothing was changed, as the last serial is already 7")
     }
 
     expect run_command("remove f c --serial 9").exit_code == 1  // A refused change uses no serial.

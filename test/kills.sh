@@ -24,7 +24,7 @@ for round in $(seq 1 30); do
   wait
 
   # The serial has this refused if the killed add got through.
-  "$PROGRAM" add f --serial "$round" < new 2> error || grep -q 'already been applied' error
+  "$PROGRAM" add f --serial "$round" < new 2> error || grep -q "last serial is already $round" error
   cat new >> registered
 done
 
