@@ -22,3 +22,22 @@
    from where it stopped.
 6. A damaged file gives me an error, and never a wrong "absent".
 7. The error rate that's reported is the one I get.
+
+## Other rules
+- Names are compared byte for byte, so a registry that ignores case has to fold names first.
+- A name may be any bytes but a line feed, and an empty line is a name too. A byte-order mark before
+  a name and a carriage return after it are dropped.
+- Adding a name again raises its count, and takes a few more slots at most.
+- An add begins a doubling once 75% of the slots are in use, and each name that's added then moves
+  16 slots. Removals and lookups move none, and the filter never shrinks.
+- A filter that can't double takes names until 95% of its slots are in use. After that it refuses
+  every add, even of a name that it has, until some are removed.
+- Other commands wait while an add, a removal or one step of `grow` runs, so send a very large list
+  in parts if the filter is in use. A command waits for its turn as long as it takes.
+- If the disk fails after a change's journal is saved, the command warns and exits with 0, since the
+  change will last. The next command that changes the filter finishes writing it.
+- A filter has one sequence of serials, so they have to be sent in order. A change with no serial is
+  always allowed, and one that's refused doesn't use its serial up.
+- During a doubling, `stats` gives the slots and remainder bits of the old table, and counts the
+  names and used slots of both.
+- `create` refuses a folder that holds anything but what an interrupted `create` left there.
