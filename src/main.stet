@@ -1,5 +1,4 @@
 // The command line of name-filter, and its messages and exit codes.
-import arrays
 import cli
 import codec
 import io
@@ -65,13 +64,15 @@ fn create(folder: Path, options: Create) {
 }
 
 fn choose_key(given: HexKey?) -> HashKey {
-  key = if given is some(hex) {
+  chosen = if given is some(hex) {
     codec.from_hex(hex) else panic("a HexKey is hex")
   } else {
     Random.bytes(16)
   }
 
-  arrays.filled_by(i => key[i])
+  var key: HashKey = [0; 16]
+  key[..].copy_from(chosen)
+  key
 }
 
 fn run(command: Command) {

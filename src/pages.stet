@@ -2,7 +2,6 @@
 //
 // Nothing here writes to the file. `changes` hands the changed pages over to be journaled.
 import crc
-import hint
 import io
 
 pub const page_bytes = 4096
@@ -148,8 +147,6 @@ inline fn Pages.frame(edit self, number: Size) -> Size {
 }
 
 fn Pages.load(edit self, number: Size) {
-  hint.no_inline()
-
   // A run that's pushed off the end of the last page goes on in a new one.
   if number == @count() {
     @extend_to(number + 1)
