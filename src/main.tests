@@ -1,9 +1,11 @@
 // These tests run the real main on a simulated machine. The filter is always in the folder f.
 import sim
+import siphash
 import server/scenarios {
   CommandResult, becomes_true, check_all_or_nothing, check_concurrent, power_loss, read_file,
   read_file_bytes, remove_file, run_command, set_disk_fault, start_command, wait, write_file,
 }
+import ./pages { page_bytes }
 
 const key_option = "--key 000102030405060708090a0b0c0d0e0f"
 
@@ -331,6 +333,92 @@ test "other commands get their turn between the steps of a long grow" with scena
 }
 
 fn bytes_of(path: Str) -> List<u8> { read_file_bytes(path) else panic("{path} is missing") }
+
+// This table has 2,048 homes, which fill its two pages exactly. The next has 1,088 slots in a page.
+const two_full_pages = "--capacity 1536 --fingerprint-bits 39"
+
+// Returns names whose homes in that table are among the four just before `end`.
+fn names_just_before(end: Int, count: Int) -> List<Text> {
+  key: HashKey = [0, 1, 2, 3, 4, 5, 6, 7, 8, 9, 10, 11, 12, 13, 14, 15]
+  var found = List<Text>(), number = 0
+  while found.size < count {
+    name = "name-{number}"
+    if end - 4 <= Int(siphash.siphash(key, name) >> 53) < end { found.push(name) }
+    number += 1
+  }
+
+  found
+}
+
+// Returns the numbers of the pages that are new, or differ from what the file held `before`.
+fn changed_pages(path: Str, before: [u8]) -> List<Int> {
+  now = bytes_of(path)
+  List.filled_by(now.size / page_bytes, number => number).filter(number => {
+    (start, end) = (number * page_bytes, (number + 1) * page_bytes)
+    before.slice(start, end) != now[start..end]
+  })
+}
+
+// Each of these changes shifts the runs of twelve names over the end of a page.
+table Crossing          | end: Int | file: Str    | pages: [Int; 2] {
+  pushed_to_next_page   | 1024     | "f/table-11" | [0, 1]
+  pushed_to_new_page    | 2048     | "f/table-11" | [1, 2]
+  pulled_from_next_page | 1024     | "f/table-11" | [0, 1]
+  pulled_from_new_page  | 2048     | "f/table-11" | [1, 2]
+  moved_to_new_page     | 544      | "f/table-12" | [0, 1]
+}
+
+// Sets the filter up. Returns the command that makes the crossing, and the counts after it.
+fn Crossing.prepare(self, crowd: [Text]) -> (Text, Text) {
+  (few, rest) = (crowd[..3], crowd[3..])
+  _ = output_of("add f {few.join(" ")}")
+  match self {
+    :pushed_to_next_page | :pushed_to_new_page =>
+      ("add f {rest.join(" ")} --serial 1", prefixed("1 ", crowd))
+    :pulled_from_next_page | :pulled_from_new_page => {
+      _ = output_of("add f {rest.join(" ")}")
+      ("remove f {few.join(" ")} --serial 1", prefixed("0 ", few) + prefixed("1 ", rest))
+    }
+    :moved_to_new_page => {
+      _ = output_of("add f {rest.join(" ")}")
+      _ = output_of("grow f --steps 1 --step-slots {@end - 4}")
+      ("grow f --steps 1 --step-slots 4", prefixed("1 ", crowd))
+    }
+  }
+}
+
+fn prefixed(prefix: Str, lines: [Text]) -> Text { lines.map(line => "{prefix}{line}\n").join("") }
+
+test "whatever fails, runs cross the end of a page whole or not at all" with scenarios {
+  crossing = each(Crossing.all)
+  crowd = names_just_before(crossing.end, 12)
+  with_filter(two_full_pages, () => {
+    (command, _) = crossing.prepare(crowd)
+    check_all_or_nothing(command, reads: ["count f {crowd.join(" ")}", "stats f", "verify f"])
+  })
+}
+
+test "whatever fails as runs cross the end of a page, no name is lost" with scenarios {
+  crossing = each(Crossing.all)
+  crowd = names_just_before(crossing.end, 12)
+  with_filter(two_full_pages, () => {
+    (command, counts) = crossing.prepare(crowd)
+    (file_before, stats_before) = (bytes_of(crossing.file), output_of("stats f"))
+    is_page_new = crossing is :pushed_to_new_page | :moved_to_new_page
+    expect is_page_new == (file_before.size == crossing.pages[1] * page_bytes)
+
+    outcome = simulate(() => run_command(command))
+    if outcome.exit_code != 0 and output_of("stats f") == stats_before { _ = output_of(command) }
+    expect output_of("count f {crowd.join(" ")}") == counts
+
+    _ = output_of("add f")  // This adds nothing, but replays any journal.
+    expect changed_pages(crossing.file, file_before) == crossing.pages
+
+    // The rest of a doubling needs the new page for its own homes, and mustn't clear it.
+    _ = output_of("grow f")
+    expect output_of("count f {crowd.join(" ")}") == counts and output_of("verify f") == "ok\n"
+  })
+}
 
 table File      | path: Str {
   head          | "f/head"
