@@ -2,8 +2,9 @@
 import sim
 import siphash
 import server/scenarios {
-  CommandResult, becomes_true, check_all_or_nothing, check_concurrent, power_loss, read_file,
-  read_file_bytes, remove_file, run_command, set_disk_fault, start_command, wait, write_file,
+  CommandResult, HostProcess, becomes_true, check_all_or_nothing, check_concurrent, power_loss,
+  read_file, read_file_bytes, remove_file, run_command, set_disk_fault, start_command, wait,
+  write_file,
 }
 import ./pages { page_bytes }
 
@@ -417,6 +418,74 @@ test "whatever fails as runs cross the end of a page, no name is lost" with scen
     // The rest of a doubling needs the new page for its own homes, and mustn't clear it.
     _ = output_of("grow f")
     expect output_of("count f {crowd.join(" ")}") == counts and output_of("verify f") == "ok\n"
+  })
+}
+
+// Kills a command just before that file operation. Returns false if it ends sooner, with
+// `exit_code`.
+fn kill_at(operation: Int, arguments: Str, exit_code: Int = 0) -> Bool {
+  (outcome, kill) =
+    sim.pause_at_file_operation(operation, 1m, () => run_command(arguments), sim.kill)
+  expect outcome.exit_code == if kill is none { exit_code } else { 137 }
+  kill is not none
+}
+
+// Gives the names to a `check` that's running, which has to give this verdict on each.
+fn expect_verdicts(checker: HostProcess, asked: [Text], verdict: Str) {
+  expected = checker.stdout() + prefixed("{verdict} ", asked)
+  checker.type_text(prefixed("", asked))
+  _ = becomes_true(1s, () => checker.stdout() == expected)
+  expect checker.stdout() == expected
+}
+
+test "a check that keeps running is right while a journal is pending, and once it's replayed"
+    with scenarios {
+  crossing = each(Crossing.all)
+  ends_doubling = crossing == :moved_to_new_page and each(false, true)
+  crowd = names_just_before(crossing.end, 12)
+  elsewhere = names_just_before(if crossing.end == 2048 { 4 } else { 2000 }, 2)
+  (few, rest) = (crowd[..3], crowd[3..])
+  is_add = crossing is :pushed_to_next_page | :pushed_to_new_page
+  is_removal = crossing is :pulled_from_next_page | :pulled_from_new_page
+
+  with_tool(() => {
+    var operation = 0, journals_left = 0, was_killed = true
+    while was_killed {
+      operation += 1
+      for name in ["head", "table-12"] { remove_file("f/{name}") }
+      _ = output_of("create f {key_option} {two_full_pages}")
+      _ = output_of("add f {elsewhere.join(" ")}")
+      (command, _) = crossing.prepare(crowd)
+      stats_before = output_of("stats f")
+      checker = start_command("check f")
+      expect_verdicts(checker, few, "maybe")
+
+      was_killed = kill_at(operation, if ends_doubling { "grow f" } else { command })
+      is_pending = read_file_bytes("f/journal") is not none
+      is_made = output_of("stats f") != stats_before
+      expect is_made or (was_killed and not is_pending)
+      journals_left += Int(is_pending)
+
+      // A refused change replays the journal but keeps its head, so the checker goes on with the
+      // pages that it has. That replay is killed too, later each time, until it gets through.
+      var replay_operation = 0, is_replayed = false
+      loop {
+        expect_verdicts(checker, few, if is_removal and is_made { "absent" } else { "maybe" })
+        expect_verdicts(checker, rest, if is_add and not is_made { "absent" } else { "maybe" })
+        if is_replayed { break }
+        replay_operation += 1
+        is_replayed = not kill_at(replay_operation, "remove f unknown", exit_code: 1)
+      }
+
+      expect read_file_bytes("f/journal") is none
+      expect_verdicts(checker, elsewhere, "maybe")
+      _ = output_of("add f later")
+      expect_verdicts(checker, elsewhere + ["later"], "maybe")
+      checker.close_input()
+      expect checker.wait_for_exit(1s) == 0
+    }
+
+    expect journals_left >= 5
   })
 }
 
