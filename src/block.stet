@@ -9,6 +9,8 @@
 // pair marks the digits of a count, so counting takes no fourth bit.
 import ./shape { RemainderBits }
 
+part proofs/block
+
 pub const slots_per_block = 64
 pub const marker_words = 3
 
@@ -26,7 +28,7 @@ pub table Role  | continues: Bool | is_shifted: Bool {
 pub data Slot { role: Role, value: u64 }
 
 // Returns the role of a slot's contents once they've been pushed one slot further from home.
-fn Role.pushed(self) -> Role {
+pub fn Role.pushed(self) -> Role {
   if self == :anchor { :shifted_start } else { self }
 }
 
@@ -40,6 +42,43 @@ table role_of(continues: Bool, is_shifted: Bool) -> Role {
 claim every role: Role { role_of(role.continues, role.is_shifted) == role }
 
 fn width(block: [u64]) -> RemainderBits { block.size - marker_words }
+
+pub spec fn is_block(block: [u64]) -> Bool { 1 <= block.size - marker_words <= 54 }
+
+// What a block holds, for claims.
+pub spec fn value_in(block: [u64], index: Int) -> u64 {
+  opaque
+  if is_block(block) and 0 <= index < 64 { value_at(block, index) } else { 0 }
+}
+
+pub spec fn role_in(block: [u64], index: Int) -> Role {
+  opaque
+  role_of(
+    has_bit(block.get(block.size - 2) else 0, index),
+    has_bit(block.get(block.size - 1) else 0, index),
+  )
+}
+
+pub spec fn is_home_in(block: [u64], index: Int) -> Bool {
+  opaque
+  has_bit(block.get(block.size - 3) else 0, index)
+}
+
+pub spec fn is_empty_in(block: [u64], index: Int) -> Bool {
+  role_in(block, index) == :anchor and not is_home_in(block, index)
+}
+
+// The first empty slot from `index` on, or 64 if there's none.
+pub spec fn gap_in(block: [u64], index: Int) -> Int {
+  opaque
+
+  require 0 <= index <= 64
+  decreases 64 - index
+  claim index <= result <= 64 and (result == 64 or is_empty_in(block, result))
+  claim every other in index..result { not is_empty_in(block, other) }
+
+  if index == 64 or is_empty_in(block, index) { index } else { gap_in(block, index + 1) }
+}
 
 // Each of these has one bit for each slot.
 pub fn occupied(block: [u64]) -> u64 { block[block.size - 3] }
@@ -82,6 +121,8 @@ fn with_field(low: u64, high: u64, offset: Index, bits: RemainderBits, value: u6
     if 64 + index >= offset + bits { is_set(result.1, index) == is_set(high, index) }
   } by bits
 
+  claim if offset + bits <= 64 { result.1 == high } by bits
+
   change = field(low, high, offset, bits) ^ value
   (low ^ (change <<% offset), high ^ ((change >> 1) >> (63 - offset)))
 }
@@ -92,24 +133,58 @@ fn value_at(block: [u64], index: Index) -> u64 {
 }
 
 fn set_value(edit block: [u64], index: Index, value: u64) {
+  claim every other in 0..64 {
+    value_in(block, other) == if other == index { value } else { value_in(old block, other) }
+  }
+
+  claim every word in block.size - marker_words..block.size { block[word] == (old block)[word] }
+
   bit = index * width(block)
   word = bit / 64
   (low, high) = with_field(block[word], block[word + 1], bit % 64, width(block), value)
   block[word] = low
   block[word + 1] = high
+
+  prove every position in 0..64 * block.size {
+    bit <= position < bit + width(block) or bit_of(block, position) == bit_of(old block, position)
+  }
+
+  prove every other in 0..64 {
+    if other != index { value_in(block, other) == value_in(old block, other) }
+  } by {
+    value_is_kept(old block, block, other)
+  }
 }
 
 fn set_followers(edit block: [u64], continuing: u64, pushed: u64) {
+  proved require is_block(block)
+  claim every index in 0..64 {
+    role_in(block, index) == role_of(has_bit(continuing, index), has_bit(pushed, index))
+      and value_in(block, index) == value_in(old block, index)
+      and is_home_in(block, index) == is_home_in(old block, index)
+  }
+
   block[block.size - 2] = continuing
   block[block.size - 1] = pushed
+  proof markers_hold_no_value(old block, block)
 }
 
 pub fn slot_at(block: [u64], index: Index) -> Slot {
+  claim result.role == role_in(block, index) and result.value == value_in(block, index)
+
   role = role_of(is_set(continues(block), index), is_set(shifted(block), index))
   Slot { role, value: value_at(block, index) }
 }
 
 pub fn set_slot(edit block: [u64], index: Index, slot: Slot) {
+  // The slot reads back, and no other slot or marker changes.
+  claim every other in 0..64 {
+    role_in(block, other) == (if other == index { slot.role } else { role_in(old block, other) })
+      and value_in(block, other)
+        == (if other == index { slot.value } else { value_in(old block, other) })
+      and is_home_in(block, other) == is_home_in(old block, other)
+  }
+
   set_value(edit block, index, slot.value)
   set_followers(
     edit block,
@@ -119,25 +194,101 @@ pub fn set_slot(edit block: [u64], index: Index, slot: Slot) {
 }
 
 pub fn set_occupied(edit block: [u64], index: Index, is_occupied: Bool) {
+  require width(block) > 0
+  claim every other in 0..64 {
+    is_home_in(block, other)
+        == (if other == index { is_occupied } else { is_home_in(old block, other) })
+      and role_in(block, other) == role_in(old block, other)
+      and value_in(block, other) == value_in(old block, other)
+  }
+
   block[block.size - 3] = with_bit(occupied(block), index, is_occupied)
+  proof markers_hold_no_value(old block, block)
 }
 
 // Puts `slot` at `index`, and pushes what was there along as far as the next empty slot. If the
 // block has none, this returns what fell off its end, which belongs at the start of the next one.
 pub fn insert(edit block: [u64], index: Index, slot: Slot) -> Slot? {
+  spec gap = gap_in(old block, index)
+  claim role_in(block, index) == slot.role and value_in(block, index) == slot.value
+  claim every other in 0..64 {
+    if index < other <= gap {
+      role_in(block, other) == role_in(old block, other - 1).pushed()
+        and value_in(block, other) == value_in(old block, other - 1)
+    } else if other != index {
+      role_in(block, other) == role_in(old block, other)
+        and value_in(block, other) == value_in(old block, other)
+    }
+  }
+
+  claim every other in 0..64 { is_home_in(block, other) == is_home_in(old block, other) }
+  claim (result is none) == (gap < 64)
+  claim if result is some(spilled) {
+    spilled.role == role_in(old block, 63).pushed() and spilled.value == value_in(old block, 63)
+  }
+
   room = empties(block) & ~below(index)
   last = if room == 0 { slots_per_block - 1 } else { room.trailing_zeros() }
   overwritten = slot_at(block, last)
 
-  for from in reverse index..last { set_value(edit block, from + 1, value_at(block, from)) }
-  moved = through(last) & ~through(index)
-  set_followers(
-    edit block,
-    (continues(block) & ~moved) | ((continues(block) <<% 1) & moved),
-    (shifted(block) & ~moved) | (((shifted(block) | anchors(block)) <<% 1) & moved),
-  )
+  prove every k in 0..64 { has_bit(room, k) == (k >= index and is_empty_in(block, k)) }
+  prove (room == 0) == (gap == 64) and last == min(gap, 63)
+
+  push_values(edit block, index, last)
+  push_roles(edit block, index, last)
   set_slot(edit block, index, slot)
 
   if room != 0 { return none }
   Slot { ..overwritten, role: overwritten.role.pushed() }
+}
+
+inline fn push_values(edit block: [u64], index: Index, last: Index) {
+  claim every k in 0..64 {
+    value_in(block, k) == value_in(old block, if index < k <= last { k - 1 } else { k })
+  }
+
+  claim every k in 0..64 {
+    role_in(block, k) == role_in(old block, k) and is_home_in(block, k) == is_home_in(old block, k)
+  }
+
+  for from in reverse index..last {
+    invariant every k in 0..64 {
+      value_in(block, k) == value_in(old block, if from < k <= last { k - 1 } else { k })
+    }
+
+    invariant every word in 0..block.size {
+      word < block.size - marker_words or block[word] == (old block)[word]
+    }
+
+    set_value(edit block, from + 1, value_at(block, from))
+  }
+}
+
+inline fn push_roles(edit block: [u64], index: Index, last: Index) {
+  proved require is_block(block)
+  claim every k in 0..64 {
+    role_in(block, k)
+      == if index < k <= last { role_in(old block, k - 1).pushed() } else { role_in(old block, k) }
+  }
+
+  claim every k in 0..64 {
+    value_in(block, k) == value_in(old block, k)
+      and is_home_in(block, k) == is_home_in(old block, k)
+  }
+
+  set_followers(
+    edit block,
+    with_pushed(continues(block), continues(block), index, last),
+    with_pushed(shifted(block), shifted(block) | anchors(block), index, last),
+  )
+}
+
+// Replaces the bits after `index`, up to and including `last`, with those one lower in `source`.
+fn with_pushed(word: u64, source: u64, index: Index, last: Index) -> u64 {
+  claim every k in 0..64 {
+    has_bit(result, k) == if index < k <= last { has_bit(source, k - 1) } else { has_bit(word, k) }
+  }
+
+  moved = through(last) & ~through(index)
+  (word & ~moved) | ((source <<% 1) & moved)
 }
