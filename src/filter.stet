@@ -74,6 +74,16 @@ pub data TableChanges { shape: Shape, pages: pages.Changes }
 
 // Returns the changed pages of each table that's still in use.
 pub fn Filter.changes(self) -> List<TableChanges> {
+  claim result.size == 1 + Int(@doubling is not none)
+  claim result.get(0) is some(first)
+    and first.shape == @current.shape
+    and @current.is_saved_by(first.pages)
+  claim if @doubling is some(Doubling { larger, .. }) {
+    result.get(1) is some(second)
+      and second.shape == larger.shape
+      and larger.is_saved_by(second.pages)
+  }
+
   var tables: List<TableChanges> = [
     TableChanges { shape: @current.shape, pages: @current.changes() },
   ]

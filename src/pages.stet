@@ -3,6 +3,7 @@
 // Nothing here writes to the file. `changes` hands the changed pages over to be journaled.
 import crc
 import io
+import ./contents { Contents }
 
 pub const page_bytes = 4096
 const page_words = page_bytes / 8
@@ -27,6 +28,74 @@ pub type Pages {
   frame_of: List<u32> = [],  // For each page, 0 or else one more than its position in `frames`.
   frames: List<Frame> = [],
   words: List<u64> = [],  // The contents of the frames, end to end.
+
+  // The rest is for proofs, which can't know what a disk will return. They hold whatever `saved`
+  // is, for as long as `is_faithful` says that each page arrived just as `saved` has it.
+  pub readonly saved: ProofOnly<Contents> = proof_only(contents.blank()),
+  pub readonly is_faithful: ProofOnly<Bool> = proof_only(true),
+  // `saved`, as changed since
+  pub readonly now: ProofOnly<Contents> = proof_only(contents.blank()),
+  saved_count: ProofOnly<Size> = proof_only(0),  // The pages from here on are new.
+}
+  claim @words.size == @frames.size * page_words
+  claim every number, frame in @frame_of {
+    frame == 0 or (frame <= @frames.size and @frames[Int(frame) - 1].number == number)
+  }
+  claim every position, frame in @frames {
+    if frame.is_changed {
+      frame.number < @frame_of.size and @frame_of[frame.number] == position + 1
+    }
+  }
+
+  // Each page in memory has the words of `now`.
+  claim every number, frame in @frame_of {
+    if @is_faithful and frame > 0 {
+      every at in 0..usable_words {
+        @words[(Int(frame) - 1) * page_words + at] == @now.word(number, at)
+      }
+    }
+  }
+
+  // Each page that's new, or differs from the saved one, is marked.
+  claim every number in @saved_count..@frame_of.size { is_marked(@frame_of, @frames, number) }
+  claim every number: Size {
+    is_marked(@frame_of, @frames, number) or is_same_page(@now, @saved, number)
+  }
+
+  claim every method {
+    @saved == old @saved and (old @is_faithful or not @is_faithful)
+  }
+  claim every method except [change] { @now == old @now }
+
+spec fn is_marked(frame_of: [u32], frames: [Frame], number: Int) -> Bool {
+  0 <= number < frame_of.size
+    and 0 < frame_of[number] <= frames.size
+    and frames[Int(frame_of[number]) - 1].is_changed
+}
+
+spec fn is_same_page(a: Contents, b: Contents, number: Int) -> Bool {
+  every at in 0..usable_words { a.word(number, at) == b.word(number, at) }
+}
+
+spec fn is_blank_page(all: Contents, number: Int) -> Bool {
+  every at in 0..usable_words { all.word(number, at) == 0 }
+}
+
+// Whether these are the bytes of that page.
+spec fn spells(bytes: [u8], all: Contents, number: Int) -> Bool {
+  bytes.size == page_bytes
+    and every at in 0..usable_words { bytes.load_le64(8 * at) == all.word(number, at) }
+}
+
+// Every page that's new or changed has an image, and every image has its page's latest words.
+pub spec fn Pages.is_saved_by(self, changes: Changes) -> Bool {
+  changes.kept_pages == @kept_pages
+    and (every number: Size {
+      if @saved_count <= number < @frame_of.size or not is_same_page(@now, @saved, number) {
+        any each in changes.images { each.number == number }
+      }
+    })
+    and every each in changes.images { not @is_faithful or spells(each.bytes, @now, each.number) }
 }
 
 // The checksum is the one that the page was loaded with, or 0 if it's new.
@@ -41,25 +110,43 @@ pub fn open(take file: io.File, label: u64, count: Size) -> Pages {
     fail Damaged { file: file.name, problem: "it's cut short" }
   }
 
-  Pages { label, file, kept_pages: count, frame_of: List.filled(count, u32(0)) }
+  Pages {
+    label,
+    file,
+    kept_pages: count,
+    frame_of: List.filled(count, u32(0)),
+    saved_count: proof_only(count),
+  }
 }
 
 // Uses these images in place of the file's pages, which a crash may have left half written.
 pub fn Pages.overlay(edit self, images: [Image]) {
+  proved require @is_unchanged()
+
   for each in images {
+    invariant @is_unchanged()
+
+    @saved_count = proof_only(max(@saved_count, min(each.number + 1, 1 << 56)))
     @frame_of.grow_to(each.number + 1, 0)
     @add_frame(each.number, each.bytes, is_changed: false)
   }
+}
+
+pub spec fn Pages.is_unchanged(self) -> Bool {
+  every frame in @frames { not frame.is_changed }
 }
 
 pub fn Pages.count(self) -> Size { @frame_of.size }
 
 // Adds empty pages until there are at least `count`.
 pub fn Pages.extend_to(edit self, count: Size) {
-  for number in @count()..count {
-    @frame_of.push(0)
-    @add_frame(number, [u8(0); page_bytes], is_changed: true)
+  claim @frame_of.size == max(old @frame_of.size, count)
+  claim if old @is_faithful
+      and (every number in old @frame_of.size..count { is_blank_page(@saved, number) }) {
+    @is_faithful
   }
+
+  for number in @count()..count { @add_frame(number, [u8(0); page_bytes], is_changed: true) }
 }
 
 // Passes `size` words of a page to `look`, from `start` on.
@@ -70,17 +157,31 @@ pub inline fn Pages.read<T: Owned>(
   size: Size,
   look: fn([u64]) -> T,
 ) -> T {
+  proved require start + size <= usable_words
+  claim if succeeds and @is_faithful { identical(result, look(@now.words(number, start, size))) }
+
   at = @frame(number) * page_words + start
+  prove if @is_faithful { @words[at..at + size] == @now.words(number, start, size) }
   look(@words[at..at + size])
 }
 
-// Returns those words for the caller to change.
-pub inline fn Pages.change(edit self, number: Size, start: Size, size: Size) -> edit [u64]
-    fails Damaged | io.Error {
+// Lets `work` change those words.
+pub inline fn Pages.change<T: Owned>(
+  edit self,
+  number: Size,
+  start: Size,
+  size: Size,
+  work: fn(edit [u64]) -> T,
+) -> T {
+  proved require start + size <= usable_words
+
   frame = @frame(number)
-  @frames[frame].is_changed = true
   at = frame * page_words + start
-  @words[at..at + size]
+  prove if @is_faithful { @words[at..at + size] == @now.words(number, start, size) }
+  @frames[frame].is_changed = true
+  outcome = work(edit @words[at..at + size])
+  @now = proof_only(@now.with_words(number, start, @words[at..at + size]))
+  outcome
 }
 
 // Tells the processor that those words will be needed soon, if their page is in memory.
@@ -93,8 +194,18 @@ pub fn Pages.prefetch(self, number: Size, start: Size, size: Size) {
 }
 
 pub fn Pages.changes(self) -> Changes {
+  claim @is_saved_by(result)
+
   var images = List<Image>()
   for position, frame in @frames {
+    invariant every done in 0..position {
+      if @frames[done].is_changed {
+        any each in images { each.number == @frames[done].number }
+      }
+    }
+
+    invariant every each in images { not @is_faithful or spells(each.bytes, @now, each.number) }
+
     if not frame.is_changed { continue }
     at = position * page_words
     images.push(image(@label, frame.number, @words[at..at + usable_words]))
@@ -142,11 +253,32 @@ pub fn empty_image(label: u64, number: Size) -> Image {
 }
 
 inline fn Pages.frame(edit self, number: Size) -> Size {
+  claim if succeeds { number < @frame_of.size and @frame_of[number] == result + 1 }
+
   if number >= @count() or @frame_of[number] == 0 { @load(number) }
   Int(@frame_of[number]) - 1
 }
 
 fn Pages.load(edit self, number: Size) {
+  proved require number >= @frame_of.size or @frame_of[number] == 0
+
+  // All that `is_faithful` asks is that the file has the saved page, and that a new one was blank.
+  claim never uses files except [files.read]
+  claim if old @is_faithful and number == old @frame_of.size and is_blank_page(@saved, number) {
+    @is_faithful
+  }
+
+  claim every on_disk: List<u8> {
+    if old @is_faithful
+        and number < old @frame_of.size
+        and @file is some(file)
+        and io.holds(file.name, on_disk)
+        and (number + 1) * page_bytes <= on_disk.size
+        and spells(on_disk[number * page_bytes..(number + 1) * page_bytes], @saved, number) {
+      @is_faithful
+    }
+  }
+
   // A run that's pushed off the end of the last page goes on in a new one.
   if number == @count() {
     @extend_to(number + 1)
@@ -168,16 +300,38 @@ fn Pages.read_from_file(self, number: Size) -> [u8; page_bytes] {
 }
 
 fn Pages.add_frame(edit self, number: Size, bytes: [u8], is_changed: Bool) {
+  proved require not is_marked(@frame_of, @frames, number)
+  proved require is_changed or number != @frame_of.size
+  claim @is_faithful == (old @is_faithful and spells(bytes, @saved, number))
+  claim @frames == old @frames + [Frame { number, is_changed, saved_checksum: checksum_in(bytes) }]
+  claim @frame_of.size == max(old @frame_of.size, number + 1)
+
+  @is_faithful = proof_only(@is_faithful and spells(bytes, @saved, number))
+  if number == @frame_of.size { @frame_of.push(0) }
   @frames.push(Frame { number, is_changed, saved_checksum: checksum_in(bytes) })
   @frame_of[number] = u32(@frames.size)
   at = @words.size
   @words.grow_by(page_words, 0)
-  for i in 0..usable_words { @words[at + i] = bytes.load_le64(8 * i) }
+  for i in 0..usable_words {
+    invariant every k in 0..at { @words[k] == (old @words)[k] }
+    invariant every k in 0..i { @words[at + k] == bytes.load_le64(8 * k) }
+
+    @words[at + i] = bytes.load_le64(8 * i)
+  }
 }
 
 fn image(label: u64, number: Size, words: [u64]) -> Image {
+  require words.size == usable_words
+  claim result.number == number and result.bytes.size == page_bytes
+  claim every at in 0..usable_words { result.bytes.load_le64(8 * at) == words[at] }
+
   var bytes = List.filled(page_bytes, u8(0))
-  for i, word in words { bytes.store_le64(8 * i, word) }
+  for i, word in words {
+    invariant every at in 0..i { bytes.load_le64(8 * at) == words[at] }
+
+    bytes.store_le64(8 * i, word)
+  }
+
   bytes.store_le64(usable_bytes, checksum(label, number, bytes))
   Image { number, bytes }
 }

@@ -9,8 +9,7 @@ fn Pages.get(edit self, number: Size, word: Size) -> u64 {
 }
 
 fn Pages.set(edit self, number: Size, word: Size, value: u64) {
-  edit words = @change(number, word, 1)
-  words[0] = value
+  @change(number, word, 1, (edit words) => words[0] = value)
 }
 
 // Returns the bytes of a file of three pages. Each page's last usable word is its number plus 10.

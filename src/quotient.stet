@@ -56,6 +56,10 @@ pub fn Table.summary(self) -> Summary {
 
 pub fn Table.changes(self) -> pages.Changes { @slots.pages.changes() }
 
+pub spec fn Table.is_saved_by(self, changes: pages.Changes) -> Bool {
+  @slots.pages.is_saved_by(changes)
+}
+
 pub fn Table.verify(self) { @slots.pages.verify(@saved_digest) }
 
 // Adds the pages that the first `homes` homes are in. Those have to be there before they're used.

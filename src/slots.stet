@@ -3,12 +3,13 @@
 // The fingerprints that share a home are kept together as a *run*, and runs are in the order of
 // their homes. A run starts in its home unless earlier runs have pushed it along. The row doesn't
 // wrap around: runs near its end spill into extra pages, so there's always room for another slot.
-import io
 import ./block { Slot, below, slots_per_block, through }
 import ./pages { Pages }
 import ./shape { RemainderBits }
 
 pub type Slots { pub pages: Pages, block_words: u32, blocks_per_page: u32 }
+  claim 1 <= @block_words - block.marker_words <= 54
+  claim @blocks_per_page >= 1 and @blocks_per_page * @block_words <= pages.usable_words
 
 pub fn Slots.new(take stored: Pages, bits: RemainderBits) -> Slots {
   Slots {
@@ -27,6 +28,8 @@ pub fn pages_for(count: Size, bits: RemainderBits) -> Size {
 
 // Returns the page that a block is in, and the word of that page at which it starts.
 inline fn Slots.locate(self, number: Size) -> (Size, Size) {
+  claim result.1 + @block_words <= pages.usable_words
+
   (number / @blocks_per_page, number % @blocks_per_page * @block_words)
 }
 
@@ -35,9 +38,9 @@ inline fn Slots.read<T: Owned>(edit self, number: Size, look: fn([u64]) -> T) ->
   @pages.read(page, start, @block_words, look)
 }
 
-inline fn Slots.change(edit self, number: Size) -> edit [u64] fails pages.Damaged | io.Error {
+inline fn Slots.change<T: Owned>(edit self, number: Size, work: fn(edit [u64]) -> T) -> T {
   (page, start) = @locate(number)
-  @pages.change(page, start, @block_words)
+  @pages.change(page, start, @block_words, work)
 }
 
 pub fn Slots.prefetch(self, at: Size) {
@@ -50,7 +53,10 @@ pub fn Slots.get(edit self, at: Size) -> Slot {
 }
 
 pub fn Slots.set(edit self, at: Size, slot: Slot) {
-  block.set_slot(edit @change(at / slots_per_block), at % slots_per_block, slot)
+  @change(
+    at / slots_per_block,
+    (edit words) => block.set_slot(edit words, at % slots_per_block, slot),
+  )
 }
 
 pub fn Slots.has_run(edit self, home: Size) -> Bool {
@@ -58,7 +64,10 @@ pub fn Slots.has_run(edit self, home: Size) -> Bool {
 }
 
 pub fn Slots.set_has_run(edit self, home: Size, has_run: Bool) {
-  block.set_occupied(edit @change(home / slots_per_block), home % slots_per_block, has_run)
+  @change(
+    home / slots_per_block,
+    (edit words) => block.set_occupied(edit words, home % slots_per_block, has_run),
+  )
 }
 
 // Returns where the run for `home` starts, or where it would start if it has none yet.
@@ -94,10 +103,11 @@ pub fn Slots.run_start(edit self, home: Size) -> Size {
 // Puts `slot` at `at`, and pushes what follows along by one, as far as the next empty slot.
 pub fn Slots.insert(edit self, at: Size, slot: Slot) {
   var number = at / slots_per_block
-  var spilled = block.insert(edit @change(number), at % slots_per_block, slot)
+  var spilled =
+    @change(number, (edit words) => block.insert(edit words, at % slots_per_block, slot))
   while spilled is some(next) {
     number += 1
-    spilled = block.insert(edit @change(number), 0, next)
+    spilled = @change(number, (edit words) => block.insert(edit words, 0, next))
   }
 }
 

@@ -65,6 +65,9 @@ pub fn Reader.read<T: Owned, E>(edit self, look: fn(edit Filter) -> T fails E) -
 
 // Saves all that `work` does to the filter, or none of it if `work` fails.
 pub fn change<E>(path: Path, serial: Serial?, work: fn(edit Filter) fails E) {
+  claim before save(_, _, _, _) { journal.recover returned _ }
+  claim if succeeds { save returned _ }
+
   folder = io.Folder.open_to_edit(path)
   _lock = take_turn(folder, shared: false)
   journal.recover(folder)
@@ -73,7 +76,18 @@ pub fn change<E>(path: Path, serial: Serial?, work: fn(edit Filter) fails E) {
   last_serial = serial_after(before.last_serial, serial)
   var opened = open_filter(folder, before, [])
   work(edit opened)
-  head = Head { state: opened.state(), generation: before.generation + 1, last_serial }
+  save(folder, opened, before.generation + 1, last_serial)
+}
+
+fn save(folder: io.Folder, opened: Filter, generation: Size, last_serial: Serial?) {
+  // The journal gets all of the filter's changes.
+  claim before journal.commit(_, given) {
+    last Filter.changes returned tables and given.tables == tables
+  }
+
+  claim if succeeds { journal.commit returned _ }
+
+  head = Head { state: opened.state(), generation, last_serial }
   journal.commit(folder, Journal { head, tables: opened.changes() })
 }
 
