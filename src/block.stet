@@ -176,14 +176,18 @@ pub fn slot_at(block: [u64], index: Index) -> Slot {
   Slot { role, value: value_at(block, index) }
 }
 
-pub fn set_slot(edit block: [u64], index: Index, slot: Slot) {
-  // The slot reads back, and no other slot or marker changes.
-  claim every other in 0..64 {
-    role_in(block, other) == (if other == index { slot.role } else { role_in(old block, other) })
-      and value_in(block, other)
-        == (if other == index { slot.value } else { value_in(old block, other) })
-      and is_home_in(block, other) == is_home_in(old block, other)
+// The slot reads back, and no other slot or marker has changed.
+pub spec fn is_written(block: [u64], before: [u64], index: Int, slot: Slot) -> Bool {
+  opaque
+  every k in 0..64 {
+    role_in(block, k) == (if k == index { slot.role } else { role_in(before, k) })
+      and value_in(block, k) == (if k == index { slot.value } else { value_in(before, k) })
+      and is_home_in(block, k) == is_home_in(before, k)
   }
+}
+
+pub fn set_slot(edit block: [u64], index: Index, slot: Slot) {
+  claim is_written(block, old block, index, slot)
 
   set_value(edit block, index, slot.value)
   set_followers(
@@ -193,39 +197,55 @@ pub fn set_slot(edit block: [u64], index: Index, slot: Slot) {
   )
 }
 
-pub fn set_occupied(edit block: [u64], index: Index, is_occupied: Bool) {
-  require width(block) > 0
-  claim every other in 0..64 {
-    is_home_in(block, other)
-        == (if other == index { is_occupied } else { is_home_in(old block, other) })
-      and role_in(block, other) == role_in(old block, other)
-      and value_in(block, other) == value_in(old block, other)
+// The home's marker reads back, and no slot or other marker has changed.
+pub spec fn is_marked(block: [u64], before: [u64], index: Int, is_home: Bool) -> Bool {
+  opaque
+  every k in 0..64 {
+    is_home_in(block, k) == (if k == index { is_home } else { is_home_in(before, k) })
+      and role_in(block, k) == role_in(before, k)
+      and value_in(block, k) == value_in(before, k)
   }
+}
+
+pub fn set_occupied(edit block: [u64], index: Index, is_occupied: Bool) {
+  claim if is_block(block) { is_marked(block, old block, index, is_occupied) }
 
   block[block.size - 3] = with_bit(occupied(block), index, is_occupied)
-  proof markers_hold_no_value(old block, block)
+  proof if is_block(block) { markers_hold_no_value(old block, block) }
+}
+
+pub spec fn is_inserted(
+  block: [u64],
+  before: [u64],
+  index: Index,
+  slot: Slot,
+  spilled: Slot?,
+) -> Bool {
+  opaque
+  gap = gap_in(before, index)
+  (every k in 0..64 { is_home_in(block, k) == is_home_in(before, k) })
+    and (every k in 0..64 {
+      if k == index {
+        role_in(block, k) == slot.role and value_in(block, k) == slot.value
+      } else if index < k <= gap {
+        role_in(block, k) == role_in(before, k - 1).pushed()
+          and value_in(block, k) == value_in(before, k - 1)
+      } else {
+        role_in(block, k) == role_in(before, k) and value_in(block, k) == value_in(before, k)
+      }
+    })
+    and if spilled is some(last) {
+      gap == 64 and last.role == role_in(before, 63).pushed() and last.value == value_in(before, 63)
+    } else {
+      gap < 64
+    }
 }
 
 // Puts `slot` at `index`, and pushes what was there along as far as the next empty slot. If the
 // block has none, this returns what fell off its end, which belongs at the start of the next one.
 pub fn insert(edit block: [u64], index: Index, slot: Slot) -> Slot? {
   spec gap = gap_in(old block, index)
-  claim role_in(block, index) == slot.role and value_in(block, index) == slot.value
-  claim every other in 0..64 {
-    if index < other <= gap {
-      role_in(block, other) == role_in(old block, other - 1).pushed()
-        and value_in(block, other) == value_in(old block, other - 1)
-    } else if other != index {
-      role_in(block, other) == role_in(old block, other)
-        and value_in(block, other) == value_in(old block, other)
-    }
-  }
-
-  claim every other in 0..64 { is_home_in(block, other) == is_home_in(old block, other) }
-  claim (result is none) == (gap < 64)
-  claim if result is some(spilled) {
-    spilled.role == role_in(old block, 63).pushed() and spilled.value == value_in(old block, 63)
-  }
+  claim is_inserted(block, old block, index, slot, result)
 
   room = empties(block) & ~below(index)
   last = if room == 0 { slots_per_block - 1 } else { room.trailing_zeros() }

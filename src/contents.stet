@@ -19,9 +19,24 @@ pub spec fn Contents.words(self, number: Int, start: Int, size: Int) -> [u64] {
   range_list(0, size).map(i => @word(number, start + i))
 }
 
+pub spec fn Contents.differs_only_in(
+  self,
+  before: Contents,
+  number: Int,
+  start: Int,
+  size: Int,
+) -> Bool {
+  every page: Int {
+    every at: Int {
+      (page == number and start <= at < start + size) or @word(page, at) == before.word(page, at)
+    }
+  }
+}
+
 pub spec fn Contents.with_words(self, number: Size, start: Size, words: [u64]) -> Contents {
   opaque
 
+  claim result.words(number, start, words.size) == words
   claim every page: Int {
     every at: Int {
       result.word(page, at)

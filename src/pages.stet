@@ -174,6 +174,7 @@ pub inline fn Pages.change<T: Owned>(
   work: fn(edit [u64]) -> T,
 ) -> T {
   proved require start + size <= usable_words
+  claim @now.differs_only_in(old @now, number, start, size)
 
   frame = @frame(number)
   at = frame * page_words + start
@@ -181,6 +182,7 @@ pub inline fn Pages.change<T: Owned>(
   @frames[frame].is_changed = true
   outcome = work(edit @words[at..at + size])
   @now = proof_only(@now.with_words(number, start, @words[at..at + size]))
+  prove @words[at..at + size] == @now.words(number, start, size)
   outcome
 }
 

@@ -64,7 +64,7 @@ pub fn Table.verify(self) { @slots.pages.verify(@saved_digest) }
 
 // Adds the pages that the first `homes` homes are in. Those have to be there before they're used.
 pub fn Table.cover(edit self, homes: Size) {
-  @slots.pages.extend_to(slots.pages_for(homes, @shape.remainder_bits))
+  @slots.extend_to(slots.pages_for(homes, @shape.remainder_bits))
 }
 
 pub fn Table.prefetch(self, fingerprint: Fingerprint) { @slots.prefetch(@shape.home(fingerprint)) }

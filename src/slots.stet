@@ -5,11 +5,22 @@
 // wrap around: runs near its end spill into extra pages, so there's always room for another slot.
 import ./block { Slot, below, slots_per_block, through }
 import ./pages { Pages }
+import ./row { Row }
 import ./shape { RemainderBits }
 
-pub type Slots { pub pages: Pages, block_words: u32, blocks_per_page: u32 }
+pub type Slots { pub readonly pages: Pages, block_words: u32, blocks_per_page: u32 }
   claim 1 <= @block_words - block.marker_words <= 54
   claim @blocks_per_page >= 1 and @blocks_per_page * @block_words <= pages.usable_words
+  claim every method { (old self).is_faithful() or not @is_faithful() }
+  claim every method except [change, set, set_has_run, insert, insert_in_block, remove] {
+    @row() == (old self).row()
+  }
+
+pub spec fn Slots.row(self) -> Row {
+  Row { contents: @pages.now, block_words: @block_words, blocks_per_page: @blocks_per_page }
+}
+
+pub spec fn Slots.is_faithful(self) -> Bool { @pages.is_faithful }
 
 pub fn Slots.new(take stored: Pages, bits: RemainderBits) -> Slots {
   Slots {
@@ -26,6 +37,8 @@ pub fn pages_for(count: Size, bits: RemainderBits) -> Size {
   count.ceil_div(blocks_per_page(bits) * slots_per_block)
 }
 
+pub fn Slots.extend_to(edit self, page_count: Size) { @pages.extend_to(page_count) }
+
 // Returns the page that a block is in, and the word of that page at which it starts.
 inline fn Slots.locate(self, number: Size) -> (Size, Size) {
   claim result.1 + @block_words <= pages.usable_words
@@ -39,8 +52,12 @@ inline fn Slots.read<T: Owned>(edit self, number: Size, look: fn([u64]) -> T) ->
 }
 
 inline fn Slots.change<T: Owned>(edit self, number: Size, work: fn(edit [u64]) -> T) -> T {
+  claim if succeeds { @row().differs_only_in((old self).row(), number) }
+
   (page, start) = @locate(number)
-  @pages.change(page, start, @block_words, work)
+  outcome = @pages.change(page, start, @block_words, work)
+  proof row.blocks_are_apart(@row(), (old self).row(), number)
+  outcome
 }
 
 pub fn Slots.prefetch(self, at: Size) {
@@ -49,25 +66,37 @@ pub fn Slots.prefetch(self, at: Size) {
 }
 
 pub fn Slots.get(edit self, at: Size) -> Slot {
+  claim if succeeds and @is_faithful() {
+    result.role == @row().role(at) and result.value == @row().value(at)
+  }
+
   @read(at / slots_per_block, words => block.slot_at(words, at % slots_per_block))
 }
 
 pub fn Slots.set(edit self, at: Size, slot: Slot) {
+  claim if succeeds and @is_faithful() { @row().is_written((old self).row(), at, slot) }
+
   @change(
     at / slots_per_block,
     (edit words) => block.set_slot(edit words, at % slots_per_block, slot),
   )
+  proof if @is_faithful() { row.written_in_block(@row(), (old self).row(), at, slot) }
 }
 
 pub fn Slots.has_run(edit self, home: Size) -> Bool {
+  claim if succeeds and @is_faithful() { result == @row().has_run(home) }
+
   block.is_set(@read(home / slots_per_block, block.occupied), home % slots_per_block)
 }
 
 pub fn Slots.set_has_run(edit self, home: Size, has_run: Bool) {
+  claim if succeeds and @is_faithful() { @row().is_marked((old self).row(), home, has_run) }
+
   @change(
     home / slots_per_block,
     (edit words) => block.set_occupied(edit words, home % slots_per_block, has_run),
   )
+  proof if @is_faithful() { row.marked_in_block(@row(), (old self).row(), home, has_run) }
 }
 
 // Returns where the run for `home` starts, or where it would start if it has none yet.
@@ -102,13 +131,52 @@ pub fn Slots.run_start(edit self, home: Size) -> Size {
 
 // Puts `slot` at `at`, and pushes what follows along by one, as far as the next empty slot.
 pub fn Slots.insert(edit self, at: Size, slot: Slot) {
-  var number = at / slots_per_block
-  var spilled =
-    @change(number, (edit words) => block.insert(edit words, at % slots_per_block, slot))
-  while spilled is some(next) {
-    number += 1
-    spilled = @change(number, (edit words) => block.insert(edit words, 0, next))
+  spec before = (old self).row()
+  claim if succeeds and @is_faithful() {
+    @row().has_homes_of(before) and every i: Size { @row().is_pushed_at(before, at, slot, i) }
   }
+
+  var from = at, carried = slot
+  loop {
+    invariant at <= from
+    invariant if @is_faithful() {
+      from <= before.gap(at)
+        and @row().has_homes_of(before)
+        and (every i: Size {
+          if i < from {
+            @row().is_pushed_at(before, at, slot, i)
+          } else {
+            @row().is_same_at(before, i)
+          }
+        })
+        and if from == at {
+          carried == slot
+        } else {
+          carried.role == before.role(from - 1).pushed() and carried.value == before.value(from - 1)
+        }
+    }
+
+    prove if @is_faithful() { @row().gap(from) == before.gap(at) }
+    carried = @insert_in_block(from, carried) else return
+    from += slots_per_block - from % slots_per_block
+  }
+}
+
+// Does that as far as the end of the block, and returns any slot that fell off it.
+inline fn Slots.insert_in_block(edit self, at: Size, slot: Slot) -> Slot? {
+  claim if succeeds and @is_faithful() {
+    @row().is_pushed_in_block((old self).row(), at, slot, result)
+  }
+
+  spilled = @change(
+    at / slots_per_block,
+    (edit words) => block.insert(edit words, at % slots_per_block, slot),
+  )
+  proof if @is_faithful() {
+    row.inserted_in_block(@row(), (old self).row(), at, slot, spilled)
+  }
+
+  spilled
 }
 
 // Takes out the slot at `at`, which is in the run for `home`, and pulls what was pushed along

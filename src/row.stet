@@ -1,0 +1,163 @@
+// What a row of slots holds, as claims see it. Nothing here is compiled.
+import ./block { Role, Slot }
+import ./contents { Contents }
+
+pub spec data Row { contents: Contents, block_words: Int, blocks_per_page: Int }
+
+// One more than any slot's number.
+pub spec fn beyond() -> Int { (1 << 56) + 1 }
+
+pub spec fn Row.block(self, number: Int) -> [u64] {
+  opaque
+  per_page = max(@blocks_per_page, 1)
+  @contents.words(number / per_page, number % per_page * @block_words, @block_words)
+}
+
+pub spec fn Row.role(self, at: Int) -> Role {
+  opaque
+  block.role_in(@block(at / 64), at % 64)
+}
+
+pub spec fn Row.value(self, at: Int) -> u64 {
+  opaque
+  block.value_in(@block(at / 64), at % 64)
+}
+
+pub spec fn Row.has_run(self, home: Int) -> Bool {
+  opaque
+  block.is_home_in(@block(home / 64), home % 64)
+}
+
+pub spec fn Row.is_empty(self, at: Int) -> Bool { @role(at) == :anchor and not @has_run(at) }
+
+// The first empty slot from `from` on.
+pub spec fn Row.gap(self, from: Int) -> Int {
+  opaque
+
+  decreases beyond() - from
+  claim from <= result <= max(from, beyond()) and (result >= beyond() or @is_empty(result))
+  claim every at in from..result { not @is_empty(at) }
+
+  if from >= beyond() or @is_empty(from) { from } else { @gap(from + 1) }
+}
+
+pub spec fn Row.has_homes_of(self, before: Row) -> Bool {
+  every home: Size { @has_run(home) == before.has_run(home) }
+}
+
+// This is `before`, with one slot written.
+pub spec fn Row.is_written(self, before: Row, at: Int, slot: Slot) -> Bool {
+  @has_homes_of(before)
+    and (every i: Size {
+      @role(i) == if i == at { slot.role } else { before.role(i) }
+    })
+    and every i: Size {
+      @value(i) == if i == at { slot.value } else { before.value(i) }
+    }
+}
+
+// This is `before`, with one home's marker written.
+pub spec fn Row.is_marked(self, before: Row, home: Int, has_run: Bool) -> Bool {
+  (every i: Size {
+    @has_run(i) == if i == home { has_run } else { before.has_run(i) }
+  }) and every i: Size { @is_same_at(before, i) }
+}
+
+// The slot at `i` is what inserting `slot` at `at` in `before` should leave there.
+pub spec fn Row.is_pushed_at(self, before: Row, at: Int, slot: Slot, i: Int) -> Bool {
+  if i == at {
+    @role(i) == slot.role and @value(i) == slot.value
+  } else if at < i <= before.gap(at) {
+    @role(i) == before.role(i - 1).pushed() and @value(i) == before.value(i - 1)
+  } else {
+    @is_same_at(before, i)
+  }
+}
+
+pub spec fn Row.is_same_at(self, before: Row, i: Int) -> Bool {
+  @role(i) == before.role(i) and @value(i) == before.value(i)
+}
+
+pub proof fn gap_is_in_block(row: Row, at: Size) {
+  claim min(row.gap(at), at / 64 * 64 + 64)
+    == min(at / 64 * 64 + block.gap_in(row.block(at / 64), at % 64), beyond())
+
+  prove every k in 0..64 {
+    row.is_empty(at / 64 * 64 + k) == block.is_empty_in(row.block(at / 64), k)
+  }
+}
+
+pub spec fn Row.differs_only_in(self, before: Row, number: Int) -> Bool {
+  opaque
+  every other: Size { other == number or @block(other) == before.block(other) }
+}
+
+// No two blocks share a word.
+pub proof fn blocks_are_apart(after: Row, before: Row, number: Size) {
+  spec per_page = before.blocks_per_page
+  spec size = before.block_words
+
+  require after.blocks_per_page == per_page,
+    after.block_words == size,
+    per_page >= 1,
+    size >= 1,
+    per_page * size <= 512
+  require after.contents.differs_only_in(
+    before.contents,
+    number / per_page,
+    number % per_page * size,
+    size,
+  )
+
+  claim after.differs_only_in(before, number)
+
+  prove every other: Size {
+    if other != number { after.block(other) == before.block(other) }
+  } by {
+    prove other / per_page != number / per_page or other % per_page != number % per_page
+    unfold after.block(other)
+    unfold before.block(other)
+  }
+}
+
+pub proof fn marked_in_block(after: Row, before: Row, home: Size, has_run: Bool) {
+  require after.differs_only_in(before, home / 64)
+  require block.is_marked(after.block(home / 64), before.block(home / 64), home % 64, has_run)
+  claim after.is_marked(before, home, has_run)
+}
+
+pub proof fn written_in_block(after: Row, before: Row, at: Size, slot: Slot) {
+  require after.differs_only_in(before, at / 64)
+  require block.is_written(after.block(at / 64), before.block(at / 64), at % 64, slot)
+  claim after.is_written(before, at, slot)
+}
+
+// This is `before`, with `slot` inserted as far as the end of its block.
+pub spec fn Row.is_pushed_in_block(
+  self,
+  before: Row,
+  at: Size,
+  slot: Slot,
+  spilled: Slot?,
+) -> Bool {
+  end = at / 64 * 64 + 64
+  @has_homes_of(before)
+    and (every i: Size {
+      if i < end { @is_pushed_at(before, at, slot, i) } else { @is_same_at(before, i) }
+    })
+    and if spilled is some(last) {
+      before.gap(at) >= min(end, beyond())
+        and last.role == before.role(end - 1).pushed()
+        and last.value == before.value(end - 1)
+    } else {
+      before.gap(at) < end
+    }
+}
+
+pub proof fn inserted_in_block(after: Row, before: Row, at: Size, slot: Slot, spilled: Slot?) {
+  require after.differs_only_in(before, at / 64)
+  require block.is_inserted(after.block(at / 64), before.block(at / 64), at % 64, slot, spilled)
+  claim after.is_pushed_in_block(before, at, slot, spilled)
+
+  gap_is_in_block(before, at)
+}
