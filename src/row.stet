@@ -1,6 +1,7 @@
 // What a row of slots holds, as claims see it. Nothing here is compiled.
 import ./block { Role, Slot }
 import ./contents { Contents }
+import ./ranks
 
 pub spec data Row { contents: Contents, block_words: Int, blocks_per_page: Int }
 
@@ -160,4 +161,116 @@ pub proof fn inserted_in_block(after: Row, before: Row, at: Size, slot: Slot, sp
   claim after.is_pushed_in_block(before, at, slot, spilled)
 
   gap_is_in_block(before, at)
+}
+
+// A search counts two kinds of slot: homes that have runs, and slots that continue no run.
+pub spec type Marker = home | start
+
+pub spec fn Row.has(self, marker: Marker, at: Int) -> Bool {
+  if marker == :home { @has_run(at) } else { not @role(at).continues }
+}
+
+// How many slots before `end` have the marker.
+pub spec fn Row.rank(self, marker: Marker, end: Int) -> Int {
+  opaque
+  if end <= 0 { 0 } else { @rank(marker, end - 1) + Int(@has(marker, end - 1)) }
+}
+
+// `word` has the markers of those of a block's slots that are in `from..end`.
+pub spec fn Row.is_window(
+  self,
+  marker: Marker,
+  word: u64,
+  number: Int,
+  from: Int,
+  end: Int,
+) -> Bool {
+  0 <= from <= end <= 64 and every k in 0..64 {
+    has_bit(word, k) == (from <= k < end and @has(marker, 64 * number + k))
+  }
+}
+
+pub proof fn window_rank(
+  row: Row,
+  marker: Marker,
+  word: u64,
+  number: Size,
+  from: Int,
+  end: Int,
+  at: Int,
+) {
+  require row.is_window(marker, word, number, from, end), 0 <= at <= 64
+  claim ranks.rank(word, at)
+    == row.rank(marker, 64 * number + min(max(at, from), end))
+      - row.rank(marker, 64 * number + from)
+
+  if at > 0 { window_rank(row, marker, word, number, from, end, at - 1) }
+}
+
+pub proof fn window_ones(row: Row, marker: Marker, word: u64, number: Size, from: Int, end: Int) {
+  require row.is_window(marker, word, number, from, end)
+  claim word.count_ones()
+    == row.rank(marker, 64 * number + end) - row.rank(marker, 64 * number + from)
+
+  ranks.ones_are_rank(word)
+  window_rank(row, marker, word, number, from, end, 64)
+}
+
+// The last anchor up to and including `at`.
+pub spec fn Row.anchor(self, at: Int) -> Int {
+  opaque
+
+  claim result <= at and (result < 0 or @role(result) == :anchor)
+  claim every i in result + 1..at + 1 { @role(i) != :anchor }
+
+  if at < 0 or @role(at) == :anchor { at } else { @anchor(at - 1) }
+}
+
+// Since the anchor for `home`, as many runs start before `at` as have their homes before `home`.
+pub spec fn Row.is_run_start(self, home: Int, at: Int) -> Bool {
+  anchor = @anchor(home)
+  0 <= anchor <= at
+    and @has(:start, at)
+    and @rank(:start, at) - @rank(:start, anchor) == @rank(:home, home) - @rank(:home, anchor)
+}
+
+// `word` marks a block's anchors, up to and including the slot `last`.
+pub spec fn Row.has_anchors(self, word: u64, number: Int, last: Int) -> Bool {
+  every k in 0..64 {
+    has_bit(word, k) == (64 * number + k <= last and @role(64 * number + k) == :anchor)
+  }
+}
+
+pub proof fn highest_anchor(row: Row, word: u64, number: Size, home: Size) {
+  require row.has_anchors(word, number, home),
+    64 * number <= home,
+    row.anchor(home) < 64 * number + 64
+  claim if word == 0 {
+    row.anchor(home) < 64 * number
+  } else {
+    row.anchor(home) == 64 * number + 63 - word.leading_zeros()
+  }
+
+  prove word == 0 or has_bit(word, 63 - word.leading_zeros()) by bits
+  prove every k in 0..64 { k <= 63 - word.leading_zeros() or not has_bit(word, k) } by bits
+  prove row.anchor(home) < 64 * number or has_bit(word, row.anchor(home) - 64 * number)
+}
+
+pub proof fn lowest_home(row: Row, word: u64, at: Size) {
+  spec rest = word >> (at % 64)
+  spec skipped = if rest == 0 { 64 - at % 64 } else { rest.trailing_zeros() }
+
+  require row.is_window(:home, word, at / 64, 0, 64)
+
+  claim rest == 0 or row.has_run(at + skipped)
+  claim every home in at..at + skipped { not row.has_run(home) }
+
+  prove at % 64 + skipped <= 64 and (rest == 0 or has_bit(word, at % 64 + skipped)) by bits
+  prove every k in 0..64 {
+    if at % 64 <= k < at % 64 + skipped { not has_bit(word, k) }
+  } by bits
+
+  prove every home in at..at + skipped { not row.has_run(home) } by {
+    prove not has_bit(word, home - at / 64 * 64)
+  }
 }

@@ -5,6 +5,7 @@
 // wrap around: runs near its end spill into extra pages, so there's always room for another slot.
 import ./block { Slot, below, slots_per_block, through }
 import ./pages { Pages }
+import ./ranks
 import ./row { Row }
 import ./shape { RemainderBits }
 
@@ -104,29 +105,105 @@ pub fn Slots.set_has_run(edit self, home: Size, has_run: Bool) {
 // Each occupied home from the nearest anchor on has one run. So this counts those that come before
 // `home`, and then skips that many runs, 64 slots at a time.
 pub fn Slots.run_start(edit self, home: Size) -> Size {
-  var number = home / slots_per_block
-  var anchors = @read(number, block.anchors) & through(home % slots_per_block)
-  var homes = @read(number, block.occupied) & below(home % slots_per_block)
-  var runs_to_skip = 0
+  claim if succeeds and @is_faithful() { @row().is_run_start(home, result) }
+
+  (anchor, runs) = @runs_since_anchor(home)
+  @skip_runs(anchor, runs)
+}
+
+// Returns the nearest anchor, and how many homes from there up to `home` have runs.
+inline fn Slots.runs_since_anchor(edit self, home: Size) -> (Size, Size) {
+  spec all = (old self).row()
+  claim if succeeds and @is_faithful() {
+    result.0 == all.anchor(home) and result.1 == all.rank(:home, home) - all.rank(:home, result.0)
+  }
+
+  var number: Size = home / slots_per_block, runs = 0
+  var anchors = @anchors_in(number) & through(home % slots_per_block)
+  var homes = @homes_in(number) & below(home % slots_per_block)
   while anchors == 0 {
-    runs_to_skip += homes.count_ones()
+    spec end = min(home - 64 * number, 64)
+
+    invariant number <= home / 64
+    invariant if @is_faithful() { all.is_window(:home, homes, number, 0, end) }
+    invariant if @is_faithful() {
+      runs == all.rank(:home, home) - all.rank(:home, 64 * number + end)
+    }
+
+    invariant if @is_faithful() { all.anchor(home) < 64 * number + 64 }
+    invariant if @is_faithful() { all.has_anchors(anchors, number, home) }
+
+    proof if @is_faithful() {
+      row.window_ones(all, :home, homes, number, 0, end)
+      row.highest_anchor(all, anchors, number, home)
+    }
+
+    runs += homes.count_ones()
     number -= 1
-    anchors = @read(number, block.anchors)
-    homes = @read(number, block.occupied)
+    anchors = @anchors_in(number)
+    homes = @homes_in(number)
   }
 
-  from_anchor = ~below(63 - anchors.leading_zeros())
-  runs_to_skip += (homes & from_anchor).count_ones()
+  index = 63 - anchors.leading_zeros()
+  since_anchor = homes & ~below(index)
+  proof if @is_faithful() {
+    row.highest_anchor(all, anchors, number, home)
+    row.window_ones(all, :home, since_anchor, number, index, min(home - 64 * number, 64))
+  }
 
-  var starts = ~@read(number, block.continues) & from_anchor
-  while starts.count_ones() <= runs_to_skip {
-    runs_to_skip -= starts.count_ones()
+  (number * slots_per_block + index, runs + since_anchor.count_ones())
+}
+
+// Returns where the next run starts, after skipping that many from `from` on.
+inline fn Slots.skip_runs(edit self, from: Size, runs: Size) -> Size {
+  spec all = (old self).row()
+  claim if succeeds and @is_faithful() {
+    result >= from
+      and all.has(:start, result)
+      and all.rank(:start, result) == all.rank(:start, from) + runs
+  }
+
+  var number: Size = from / slots_per_block, left = runs
+  var starts = @starts_in(number) & ~below(from % slots_per_block)
+  while starts.count_ones() <= left {
+    spec first = max(from - 64 * number, 0)
+
+    invariant number >= from / 64 and left >= 0
+    invariant if @is_faithful() { all.is_window(:start, starts, number, first, 64) }
+    invariant if @is_faithful() {
+      all.rank(:start, 64 * number + first) + left == all.rank(:start, from) + runs
+    }
+
+    proof if @is_faithful() { row.window_ones(all, :start, starts, number, first, 64) }
+    left -= starts.count_ones()
     number += 1
-    starts = ~@read(number, block.continues)
+    starts = @starts_in(number)
   }
 
-  for _ in 0..runs_to_skip { starts &= starts - 1 }
-  number * slots_per_block + starts.trailing_zeros()
+  index = ranks.select(starts, left)
+  proof if @is_faithful() {
+    row.window_rank(all, :start, starts, number, max(from - 64 * number, 0), 64, index)
+  }
+
+  number * slots_per_block + index
+}
+
+inline fn Slots.homes_in(edit self, number: Size) -> u64 {
+  claim if succeeds and @is_faithful() { @row().is_window(:home, result, number, 0, 64) }
+
+  @read(number, block.occupied)
+}
+
+inline fn Slots.starts_in(edit self, number: Size) -> u64 {
+  claim if succeeds and @is_faithful() { @row().is_window(:start, result, number, 0, 64) }
+
+  ~@read(number, block.continues)
+}
+
+inline fn Slots.anchors_in(edit self, number: Size) -> u64 {
+  claim if succeeds and @is_faithful() { @row().has_anchors(result, number, 64 * number + 63) }
+
+  @read(number, block.anchors)
 }
 
 // Puts `slot` at `at`, and pushes what follows along by one, as far as the next empty slot.
@@ -200,9 +277,21 @@ pub fn Slots.remove(edit self, at: Size, home: Size) {
 
 // Returns the first home in `from..end` that has a run.
 pub fn Slots.next_home(edit self, from: Size, end: Size) -> Size? {
+  claim if succeeds and @is_faithful() {
+    (if result is some(home) { from <= home < end and @row().has_run(home) })
+      and every home in from..(result else end) { not @row().has_run(home) }
+  }
+
   var at = from
   while at < end {
-    homes = @read(at / slots_per_block, block.occupied) >> (at % slots_per_block)
+    invariant at >= from
+      and if @is_faithful() {
+        every home in from..at { not @row().has_run(home) }
+      }
+
+    in_block = @homes_in(at / slots_per_block)
+    proof if @is_faithful() { row.lowest_home(@row(), in_block, at) }
+    homes = in_block >> (at % slots_per_block)
     if homes != 0 {
       home = at + homes.trailing_zeros()
       return if home < end { home } else { none }
