@@ -5,6 +5,7 @@
 // was added once takes one slot, and one that was added a million times takes a few.
 import ./block { Slot }
 import ./pages { Pages }
+import ./plan { Plan }
 import ./shape { Fingerprint, RemainderBits, Shape }
 import ./slots { Slots }
 
@@ -32,6 +33,7 @@ pub type Table {
   pub readonly totals: Totals,
   slots: Slots,
   saved_digest: u64,
+  plan: ProofOnly<Plan> = proof_only(plan.empty()),
 }
 
 // Where a remainder is in its run, or where it would go.
@@ -180,9 +182,9 @@ fn Table.remove_entry(edit self, home: Size, place: Place) {
     // The next remainder becomes the start of the run.
     first = @slots.get(place.at)
     @slots.set(place.at, Slot { ..first, value: next.value })
-    @slots.remove(place.at + 1, home)
+    @slots.remove(place.at + 1, home, @plan)
   } else {
-    @slots.remove(place.at, home)
+    @slots.remove(place.at, home, @plan)
     if place.is_first { @slots.set_has_run(home, false) }
   }
 
@@ -211,7 +213,7 @@ fn Table.recount(edit self, home: Size, entry: Size, before: Count, after: Count
     if position < had { @slots.set(at, slot) } else { @slots.insert(at, slot) }
   }
 
-  for position in reverse needs..had { @slots.remove(entry + 1 + position, home) }
+  for position in reverse needs..had { @slots.remove(entry + 1 + position, home, @plan) }
 
   @totals.names += after - before
   @totals.used_slots += needs - had

@@ -226,6 +226,17 @@ pub spec fn Row.anchor(self, at: Int) -> Int {
   if at < 0 or @role(at) == :anchor { at } else { @anchor(at - 1) }
 }
 
+// The first anchor from `from` on.
+pub spec fn Row.next_anchor(self, from: Int) -> Int {
+  opaque
+
+  decreases beyond() - from
+  claim result >= from and (result >= beyond() or @role(result) == :anchor)
+  claim every at in from..result { @role(at) != :anchor }
+
+  if from >= beyond() or @role(from) == :anchor { from } else { @next_anchor(from + 1) }
+}
+
 // Since the anchor for `home`, as many runs start before `at` as have their homes before `home`.
 pub spec fn Row.is_run_start(self, home: Int, at: Int) -> Bool {
   anchor = @anchor(home)

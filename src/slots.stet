@@ -5,6 +5,7 @@
 // wrap around: runs near its end spill into extra pages, so there's always room for another slot.
 import ./block { Slot, below, slots_per_block, through }
 import ./pages { Pages }
+import ./plan { Plan }
 import ./ranks
 import ./row { Row }
 import ./shape { RemainderBits }
@@ -258,11 +259,33 @@ inline fn Slots.insert_in_block(edit self, at: Size, slot: Slot) -> Slot? {
 
 // Takes out the slot at `at`, which is in the run for `home`, and pulls what was pushed along
 // behind it back by one.
-pub fn Slots.remove(edit self, at: Size, home: Size) {
+pub fn Slots.remove(edit self, at: Size, home: Size, tags: ProofOnly<Plan>) {
+  spec before = (old self).row()
+  spec is_in_run = tags.has_runs_of(before) and tags.home(at) == home
+  claim if succeeds and @is_faithful() and is_in_run { tags.is_removed(@row(), before, at) }
+
   var gap = at, run_home = home
   loop {
+    invariant gap >= at
+    invariant if @is_faithful() and is_in_run {
+      run_home == tags.home(gap)
+        and gap < before.next_anchor(at + 1)
+        and @row().has_homes_of(before)
+    }
+
+    invariant if @is_faithful() and is_in_run {
+      every i: Size {
+        if at <= i < gap {
+          tags.is_pulled_at(@row(), before, i)
+        } else {
+          @row().is_same_at(before, i)
+        }
+      }
+    }
+
     var slot = @get(gap + 1)
     if slot.role == :anchor { break }
+    proof if is_in_run { plan.run_at(tags, before, gap + 1) }
     if slot.role == :shifted_start {
       run_home = @next_home(run_home + 1, gap + 1) else panic("a shifted run has an earlier home")
       if run_home == gap { slot.role = :anchor }
