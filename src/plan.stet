@@ -5,7 +5,7 @@
 import ./block { Role, Slot }
 import ./row { Row }
 
-part proofs/runs
+part proofs/runs, proofs/entries
 
 // A fingerprint, as its two parts.
 pub spec data Key { home: Int, remainder: Int }
@@ -22,9 +22,11 @@ pub spec fn empty_tag(at: Int) -> Tag {
   Tag { key: Key { home: at, remainder: 1 << 64 }, position: 0 }
 }
 
-pub spec type Plan { tags: List<Tag> }
+pub spec type Plan { tags: List<Tag>, entries: List<Entry> }
 
-pub spec fn empty() -> Plan { Plan { tags: [] } }
+spec data Entry { key: Key, values: List<u64> }
+
+pub spec fn empty() -> Plan { Plan { tags: [], entries: [] } }
 
 pub spec fn Plan.tag(self, at: Int) -> Tag {
   opaque
@@ -36,6 +38,15 @@ pub spec fn Plan.tag(self, at: Int) -> Tag {
 
 pub spec fn Plan.key(self, at: Int) -> Key { @tag(at).key }
 pub spec fn Plan.home(self, at: Int) -> Int { @tag(at).key.home }
+
+// What the key's slots hold, or nothing if it has no entry.
+pub spec fn Plan.entry(self, key: Key) -> [u64] { latest(@entries, key) }
+
+spec fn latest(entries: [Entry], key: Key) -> [u64] {
+  opaque
+  last = entries.last() else return []
+  if last.key == key { last.values } else { latest(entries[..entries.size - 1], key) }
+}
 
 // The slot's markers put it in the run that its tag names, and no run is missing before it.
 spec fn Plan.has_run_at(self, slots: Row, at: Int) -> Bool {
@@ -51,6 +62,55 @@ spec fn Plan.has_run_at(self, slots: Row, at: Int) -> Bool {
 pub spec fn Plan.has_runs_of(self, slots: Row) -> Bool {
   opaque
   every at: Size { @has_run_at(slots, at) }
+}
+
+// The slot holds what its tag names, and no value or entry is missing before it.
+spec fn Plan.has_entry_at(self, slots: Row, at: Int) -> Bool {
+  (previous, tag) = (@tag(at - 1), @tag(at))
+  is_held = if slots.has_run(tag.key.home) {
+    @entry(tag.key).get(tag.position) == slots.value(at)
+  } else {
+    tag == empty_tag(at)
+  }
+
+  is_next = if slots.role(at) == :digit {
+    tag.position > 0 and tag.key == previous.key and tag.position == previous.position + 1
+  } else {
+    tag.position == 0
+      and previous.key.is_before(tag.key)
+      and previous.position + 1 >= @entry(previous.key).size
+  }
+
+  is_held and is_next and @has_none_between(previous.key, tag.key)
+}
+
+pub spec fn Plan.has_none_between(self, low: Key, high: Key) -> Bool {
+  every key: Key {
+    if low.is_before(key) and key.is_before(high) { @entry(key).size == 0 }
+  }
+}
+
+spec fn Plan.has_entries_of(self, slots: Row) -> Bool {
+  opaque
+  every at: Size { @has_entry_at(slots, at) }
+}
+
+// Each entry begins with its remainder, and its home is marked.
+spec fn Plan.has_homes_of(self, slots: Row) -> Bool {
+  every key: Key {
+    if @entry(key).size > 0 {
+      @entry(key)[0] == key.remainder and 0 <= key.home < row.beyond() and slots.has_run(key.home)
+    }
+  }
+}
+
+pub spec fn Plan.is_followed_by(self, slots: Row) -> Bool {
+  @has_runs_of(slots) and @has_entries_of(slots) and @has_homes_of(slots)
+}
+
+// This is where the key's entry is, or where it would go.
+pub spec fn Plan.is_place(self, at: Int, key: Key) -> Bool {
+  key.remainder < 1 << 64 and @key(at - 1).is_before(key) and not @key(at).is_before(key)
 }
 
 // The slot at `at` has been pulled back from the next one, and is an anchor if it's now at home.

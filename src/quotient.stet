@@ -4,12 +4,11 @@
 // and then its count less one, as digits of the slot's width, lowest first. So a fingerprint that
 // was added once takes one slot, and one that was added a million times takes a few.
 import ./block { Slot }
+import ./digits { Count, digit, digit_count }
 import ./pages { Pages }
-import ./plan { Plan }
+import ./plan { Key, Plan }
 import ./shape { Fingerprint, RemainderBits, Shape }
 import ./slots { Slots }
-
-pub type Count = Size where it >= 1
 
 pub data Totals {
   names: Size = 0,         // the sum of the counts
@@ -34,6 +33,33 @@ pub type Table {
   slots: Slots,
   saved_digest: u64,
   plan: ProofOnly<Plan> = proof_only(plan.empty()),
+}
+  claim every method {
+    @shape == old @shape and ((old self).is_faithful() or not @is_faithful())
+  }
+
+// Every page that has been read so far was the one that had been saved.
+pub spec fn Table.is_faithful(self) -> Bool { @slots.is_faithful() }
+
+spec fn Table.follows_plan(self) -> Bool { @plan.is_followed_by(@slots.row()) }
+
+// The slots are laid out as the top of this file says.
+pub spec fn Table.is_sound(self) -> Bool {
+  @follows_plan() and every key: Key { digits.is_tidy(@plan.entry(key), @shape.remainder_bits) }
+}
+
+// The count that the slots hold for a fingerprint.
+pub spec fn Table.stored(self, fingerprint: Fingerprint) -> Int {
+  digits.count_in(@plan.entry(key_of(@shape, fingerprint)), @shape.remainder_bits)
+}
+
+// Nothing has changed but which pages are in memory.
+pub spec fn Table.is_same_as(self, before: Table) -> Bool {
+  @shape == before.shape and @plan == before.plan and @slots.row() == before.slots.row()
+}
+
+spec fn key_of(shape: Shape, fingerprint: Fingerprint) -> Key {
+  Key { home: shape.home(fingerprint), remainder: shape.remainder(fingerprint) }
 }
 
 // Where a remainder is in its run, or where it would go.
@@ -72,6 +98,9 @@ pub fn Table.cover(edit self, homes: Size) {
 pub fn Table.prefetch(self, fingerprint: Fingerprint) { @slots.prefetch(@shape.home(fingerprint)) }
 
 pub fn Table.count(edit self, fingerprint: Fingerprint) -> Size {
+  claim @is_same_as(old self)
+  claim if succeeds and @is_faithful() and @is_sound() { result == @stored(fingerprint) }
+
   home = @shape.home(fingerprint)
   if not @slots.has_run(home) { return 0 }
   place = @find(home, u64(@shape.remainder(fingerprint)))
@@ -139,16 +168,43 @@ pub fn Table.hand_over(edit self, from: Size, end: Size, edit larger: Table) {
 }
 
 fn Table.find(edit self, home: Size, remainder: u64) -> Place {
+  spec key = Key { home, remainder: Int(remainder) }
+  spec was_sound = (old self).follows_plan()
+  claim @is_same_as(old self)
+  claim if succeeds and @is_faithful() and was_sound {
+    @plan.is_place(result.at, key)
+      and result.is_found == (@plan.entry(key).size > 0)
+      and result.is_found == (@plan.key(result.at) == key)
+      and result.is_first == (@plan.home(result.at - 1) < home)
+  }
+
   start = @slots.run_start(home)
+  proof if @is_faithful() and was_sound {
+    plan.run_start_is_first(@plan, @slots.row(), home, start)
+    plan.slot_at(@plan, @slots.row(), start)
+  }
+
   if not @slots.has_run(home) { return Place { at: start, is_first: true, is_found: false } }
 
   var at = start, slot = @slots.get(start)
   while slot.role == :digit or slot.value < remainder {
+    invariant if @is_faithful() and was_sound {
+      slot.role == @slots.row().role(at)
+        and slot.value == @slots.row().value(at)
+        and @plan.home(at) == home
+        and @plan.key(at - 1).is_before(key)
+        and at >= start
+        and (at == start) == (@plan.home(at - 1) < home)
+    }
+
+    proof if was_sound { plan.slot_at(@plan, @slots.row(), at) }
     at += 1
     slot = @slots.get(at)
+    proof if was_sound { plan.slot_at(@plan, @slots.row(), at) }
     if not slot.role.continues { return Place { at, is_first: false, is_found: false } }
   }
 
+  proof if was_sound { plan.slot_at(@plan, @slots.row(), at) }
   Place { at, is_first: at == start, is_found: slot.value == remainder }
 }
 
@@ -194,13 +250,30 @@ fn Table.remove_entry(edit self, home: Size, place: Place) {
 }
 
 fn Table.count_at(edit self, entry: Size) -> Count {
-  var extra = u64(0), digits = 0
-  while @slots.get(entry + 1 + digits) is Slot { role: :digit, value } {
-    extra |= value << (digits * @shape.remainder_bits)
-    digits += 1
+  spec key = (old @plan).key(entry)
+  spec values = (old @plan).entry(key)
+  spec is_entry = (old self).follows_plan() and (old @plan).is_place(entry, key) and values.size > 0
+  claim @is_same_as(old self)
+  claim if succeeds and @is_faithful() and is_entry {
+    result == digits.count_in(values, @shape.remainder_bits)
   }
 
-  Int(extra) + 1
+  var extra = u64(0), size = 0
+  loop {
+    invariant size >= 0
+      and if @is_faithful() and is_entry {
+        size < values.size and extra == digits.joined(values, size, @shape.remainder_bits)
+      }
+
+    slot = @slots.get(entry + 1 + size)
+    proof if @is_faithful() and is_entry {
+      plan.within_entry(@plan, @slots.row(), key, entry, entry + 1 + size)
+    }
+
+    if slot.role != :digit { return Int(extra) + 1 }
+    extra |= slot.value << (size * @shape.remainder_bits)
+    size += 1
+  }
 }
 
 // Changes an entry's count from `before` to `after`.
@@ -217,15 +290,4 @@ fn Table.recount(edit self, home: Size, entry: Size, before: Count, after: Count
 
   @totals.names += after - before
   @totals.used_slots += needs - had
-}
-
-fn digit_count(count: Count, bits: RemainderBits) -> Size {
-  // No part of a count is cut off.
-  claim result * bits >= u64(count - 1).bit_width()
-
-  u64(count - 1).bit_width().ceil_div(bits)
-}
-
-fn digit(count: Count, position: Size, bits: RemainderBits) -> u64 {
-  (u64(count - 1) >> (position * bits)) & block.below(bits)
 }
