@@ -5,7 +5,7 @@
 import ./block { Role, Slot }
 import ./row { Row }
 
-part proofs/runs, proofs/entries
+part proofs/runs, proofs/entries, proofs/growing
 
 // A fingerprint, as its two parts.
 pub spec data Key { home: Int, remainder: Int }
@@ -131,6 +131,72 @@ pub spec fn Plan.is_removed(self, after: Row, before: Row, at: Int) -> Bool {
         @is_pulled_at(after, before, i)
       } else {
         i == end or after.is_same_at(before, i)
+      }
+    }
+}
+
+// The key's entry has these values, and every other entry is as it was.
+pub spec fn Plan.is_edit_of(self, before: Plan, key: Key, values: [u64]) -> Bool {
+  every other: Key {
+    @entry(other) == if other == key { values } else { before.entry(other) }
+  }
+}
+
+pub spec fn Plan.with_entry(self, key: Key, values: [u64]) -> Plan {
+  opaque
+
+  claim result.is_edit_of(self, key, values)
+  claim every i: Int { result.tag(i) == @tag(i) }
+
+  Plan { ..self, entries: @entries + [Entry { key, values }] }
+}
+
+// Puts a value at the end of the key's entry, in the slot `at`, and pushes the tags along to `gap`.
+pub spec fn Plan.grown(self, key: Key, value: u64, at: Size, gap: Int) -> Plan {
+  opaque
+
+  claim result.is_edit_of(self, key, @entry(key) + [value])
+  claim every i: Int { result.tag(i) == @pushed_tag(key, at, gap, i) }
+
+  size = max(@tags.size, max(at, gap) + 1)
+  Plan {
+    ..@with_entry(key, @entry(key) + [value]),
+    tags: range_list(0, size).map(i => @pushed_tag(key, at, gap, i)),
+  }
+}
+
+spec fn Plan.pushed_tag(self, key: Key, at: Int, gap: Int, i: Int) -> Tag {
+  if i == at {
+    Tag { key, position: @entry(key).size }
+  } else if at < i <= gap {
+    @tag(i - 1)
+  } else {
+    @tag(i)
+  }
+}
+
+// `after` is `before` with a slot inserted at `at`, for the end of the key's entry.
+pub spec fn Plan.is_grown(self, after: Row, before: Row, key: Key, at: Int, slot: Slot) -> Bool {
+  is_first = @home(at - 1) < key.home
+  role: Role = if @entry(key).size > 0 {
+    :digit
+  } else if not is_first {
+    :remainder
+  } else if at == key.home {
+    :anchor
+  } else {
+    :shifted_start
+  }
+
+  slot.role == role
+    and (every home: Size {
+      after.has_run(home) == (home == key.home or before.has_run(home))
+    })
+    and every i: Size {
+      if i == at + 1 and is_first and before.has_run(key.home) {
+        after.role(i) == :remainder and after.value(i) == before.value(at)
+      } else {
+        after.is_pushed_at(before, at, slot, i)
       }
     }
 }

@@ -65,6 +65,19 @@ spec fn key_of(shape: Shape, fingerprint: Fingerprint) -> Key {
 // Where a remainder is in its run, or where it would go.
 type Place { at: Size, is_first: Bool, is_found: Bool }
 
+spec fn Table.has_place(self, place: Place, key: Key) -> Bool {
+  @follows_plan()
+    and @plan.is_place(place.at, key)
+    and place.is_found == (@plan.entry(key).size > 0)
+    and place.is_found == (@plan.key(place.at) == key)
+    and place.is_first == (@plan.home(place.at - 1) < key.home)
+}
+
+// The key has an entry, which starts at this slot.
+spec fn Table.has_entry(self, at: Int, key: Key) -> Bool {
+  @follows_plan() and @plan.is_place(at, key) and @plan.key(at) == key and @plan.entry(key).size > 0
+}
+
 pub fn Table.new(shape: Shape, saved: Summary, take stored: Pages) -> Table {
   Table {
     shape,
@@ -171,12 +184,7 @@ fn Table.find(edit self, home: Size, remainder: u64) -> Place {
   spec key = Key { home, remainder: Int(remainder) }
   spec was_sound = (old self).follows_plan()
   claim @is_same_as(old self)
-  claim if succeeds and @is_faithful() and was_sound {
-    @plan.is_place(result.at, key)
-      and result.is_found == (@plan.entry(key).size > 0)
-      and result.is_found == (@plan.key(result.at) == key)
-      and result.is_first == (@plan.home(result.at - 1) < home)
-  }
+  claim if succeeds and @is_faithful() and was_sound { @has_place(result, key) }
 
   start = @slots.run_start(home)
   proof if @is_faithful() and was_sound {
@@ -210,6 +218,13 @@ fn Table.find(edit self, home: Size, remainder: u64) -> Place {
 
 // Makes an entry with a count of one.
 fn Table.insert_entry(edit self, home: Size, place: Place, remainder: u64) {
+  spec key = Key { home, remainder: Int(remainder) }
+  spec before = (old @slots).row()
+  spec is_new = (old self).has_place(place, key) and not place.is_found
+  claim if succeeds and @is_faithful() and is_new {
+    @has_entry(place.at, key) and @plan.is_edit_of(old @plan, key, [remainder])
+  }
+
   role: block.Role = if not place.is_first {
     :remainder
   } else if place.at == home {
@@ -225,6 +240,16 @@ fn Table.insert_entry(edit self, home: Size, place: Place, remainder: u64) {
     former_first = @slots.get(place.at + 1)
     @slots.set(place.at + 1, Slot { ..former_first, role: :remainder })
   }
+
+  proof if @is_faithful() and is_new {
+    plan.slot_at(@plan, before, place.at)
+    plan.growing_follows(@plan, @slots.row(), before, key, place.at, place.at, Slot {
+      role,
+      value: remainder,
+    })
+  }
+
+  @plan = proof_only(@plan.grown(key, remainder, place.at, before.gap(place.at)))
 
   @totals.names += 1
   @totals.fingerprints += 1
@@ -252,7 +277,7 @@ fn Table.remove_entry(edit self, home: Size, place: Place) {
 fn Table.count_at(edit self, entry: Size) -> Count {
   spec key = (old @plan).key(entry)
   spec values = (old @plan).entry(key)
-  spec is_entry = (old self).follows_plan() and (old @plan).is_place(entry, key) and values.size > 0
+  spec is_entry = (old self).has_entry(entry, key)
   claim @is_same_as(old self)
   claim if succeeds and @is_faithful() and is_entry {
     result == digits.count_in(values, @shape.remainder_bits)

@@ -25,3 +25,42 @@ pub proof fn within_entry(plan: Plan, slots: Row, key: Key, start: Size, at: Siz
   slot_at(plan, slots, at)
   if at > start { within_entry(plan, slots, key, start, at - 1) }
 }
+
+proof fn tags_rise(plan: Plan, slots: Row, low: Int, high: Int) {
+  require plan.is_followed_by(slots), -1 <= low <= high < row.beyond()
+  decreases high - low
+  claim plan.key(low).is_before(plan.key(high))
+    or (plan.key(low) == plan.key(high)
+      and plan.tag(high).position == plan.tag(low).position + high - low)
+
+  if low < high {
+    slot_at(plan, slots, high)
+    tags_rise(plan, slots, low, high - 1)
+  }
+}
+
+// Runs only depend on the markers.
+pub proof fn runs_are_kept(plan: Plan, after: Row, before: Row, at: Size, slot: Slot) {
+  require plan.has_runs_of(before), after.is_written(before, at, slot), slot.role == before.role(at)
+  claim plan.has_runs_of(after)
+
+  prove every i: Size { plan.has_run_at(after, i) } by { run_at(plan, before, i) }
+}
+
+pub proof fn rewriting_follows(plan: Plan, after: Row, before: Row, at: Size, slot: Slot) {
+  spec tag = plan.tag(at)
+
+  require plan.is_followed_by(before), after.is_written(before, at, slot)
+  require slot.role == :digit, 0 < tag.position < plan.entry(tag.key).size
+
+  claim plan.with_entry(tag.key, plan.entry(tag.key).with_item_at(tag.position, slot.value))
+    .is_followed_by(after)
+
+  next = plan.with_entry(tag.key, plan.entry(tag.key).with_item_at(tag.position, slot.value))
+  slot_at(plan, before, at)
+  prove every i: Size { next.has_run_at(after, i) } by { run_at(plan, before, i) }
+  prove every i: Size { next.has_entry_at(after, i) } by {
+    slot_at(plan, before, i)
+    tags_rise(plan, before, min(i, at), max(i, at))
+  }
+}
