@@ -5,7 +5,7 @@
 import ./block { Role, Slot }
 import ./row { Row }
 
-part proofs/runs, proofs/entries, proofs/growing
+part proofs/runs, proofs/entries, proofs/growing, proofs/shrinking
 
 // A fingerprint, as its two parts.
 pub spec data Key { home: Int, remainder: Int }
@@ -197,6 +197,46 @@ pub spec fn Plan.is_grown(self, after: Row, before: Row, key: Key, at: Int, slot
         after.role(i) == :remainder and after.value(i) == before.value(at)
       } else {
         after.is_pushed_at(before, at, slot, i)
+      }
+    }
+}
+
+// Drops the last value of the key's entry, from the slot `at`, and pulls the tags up to `end` back.
+pub spec fn Plan.shrunk(self, key: Key, at: Size, end: Int) -> Plan {
+  opaque
+
+  claim result.is_edit_of(self, key, without_last(@entry(key)))
+  claim every i: Int { result.tag(i) == @pulled_tag(at, end, i) }
+
+  size = max(@tags.size, end + 1)
+  Plan {
+    ..@with_entry(key, without_last(@entry(key))),
+    tags: range_list(0, size).map(i => @pulled_tag(at, end, i)),
+  }
+}
+
+pub spec fn without_last(values: [u64]) -> [u64] { values[..max(values.size - 1, 0)] }
+
+spec fn Plan.pulled_tag(self, at: Int, end: Int, i: Int) -> Tag {
+  if i < at or i > end { @tag(i) } else if i < end { @tag(i + 1) } else { empty_tag(i) }
+}
+
+// `after` is `before` without the slot at `at`. If that began a run, the next one in it now does.
+pub spec fn Plan.is_shrunk(self, after: Row, before: Row, at: Int) -> Bool {
+  (home, end) = (@home(at), before.next_anchor(at + 1) - 1)
+  (is_first, is_last) = (@home(at - 1) < home, home < @home(at + 1))
+  end + 1 < row.beyond()
+    and after.role(end) == :anchor
+    and (every i: Size {
+      after.has_run(i) == (before.has_run(i) and not (i == home and is_first and is_last))
+    })
+    and every i: Size {
+      if i == at and is_first and not is_last {
+        after.role(i) == before.role(i) and after.value(i) == before.value(i + 1)
+      } else if at <= i < end {
+        @is_pulled_at(after, before, i)
+      } else {
+        i == end or after.is_same_at(before, i)
       }
     }
 }

@@ -258,16 +258,39 @@ fn Table.insert_entry(edit self, home: Size, place: Place, remainder: u64) {
 
 // Takes out an entry whose count is one.
 fn Table.remove_entry(edit self, home: Size, place: Place) {
+  spec key = (old @plan).key(place.at)
+  spec before = (old @slots).row()
+  spec is_single =
+    (old self).has_place(place, key) and key.home == home and (old @plan).entry(key).size == 1
+  claim if succeeds and @is_faithful() and is_single {
+    @follows_plan() and @plan.is_edit_of(old @plan, key, [])
+  }
+
   next = @slots.get(place.at + 1)
+  proof if is_single {
+    plan.slot_at(@plan, before, place.at)
+    plan.slot_at(@plan, before, place.at + 1)
+  }
+
   if place.is_first and next.role == :remainder {
     // The next remainder becomes the start of the run.
     first = @slots.get(place.at)
     @slots.set(place.at, Slot { ..first, value: next.value })
+    proof if @is_faithful() and is_single {
+      plan.runs_are_kept(@plan, @slots.row(), before, place.at, Slot { ..first, value: next.value })
+    }
+
     @slots.remove(place.at + 1, home, @plan)
   } else {
     @slots.remove(place.at, home, @plan)
     if place.is_first { @slots.set_has_run(home, false) }
   }
+
+  proof if @is_faithful() and is_single {
+    plan.shrinking_follows(@plan, @slots.row(), before, key, place.at, place.at)
+  }
+
+  @plan = proof_only(@plan.shrunk(key, place.at, before.next_anchor(place.at + 1) - 1))
 
   @totals.names -= 1
   @totals.fingerprints -= 1
