@@ -78,6 +78,34 @@ spec fn Table.has_entry(self, at: Int, key: Key) -> Bool {
   @follows_plan() and @plan.is_place(at, key) and @plan.key(at) == key and @plan.entry(key).size > 0
 }
 
+// The key's entry still starts at this slot, and no other has changed.
+spec fn Table.has_edited(self, before: Table, at: Int, key: Key) -> Bool {
+  @has_entry(at, key) and @plan.is_edit_of(before.plan, key, @plan.entry(key))
+}
+
+// The table is sound, and one fingerprint's count has gone up by `more`. No other has changed.
+pub spec fn Table.has_gained(self, before: Table, fingerprint: Fingerprint, more: Int) -> Bool {
+  @is_sound() and every other: Fingerprint {
+    @stored(other) == before.stored(other) + if other == fingerprint { more } else { 0 }
+  }
+}
+
+proof fn one_entry_is_one_count(after: Table, before: Table, fingerprint: Fingerprint) {
+  spec key = key_of(before.shape, fingerprint)
+
+  require before.is_sound(), after.shape == before.shape, after.follows_plan()
+  require after.plan.is_edit_of(before.plan, key, after.plan.entry(key))
+  require digits.is_tidy(after.plan.entry(key), after.shape.remainder_bits)
+
+  claim after.has_gained(
+    before,
+    fingerprint,
+    after.stored(fingerprint) - before.stored(fingerprint),
+  )
+
+  prove every other: Fingerprint { other == fingerprint or key_of(before.shape, other) != key }
+}
+
 pub fn Table.new(shape: Shape, saved: Summary, take stored: Pages) -> Table {
   Table {
     shape,
@@ -121,6 +149,10 @@ pub fn Table.count(edit self, fingerprint: Fingerprint) -> Size {
 }
 
 pub fn Table.add(edit self, fingerprint: Fingerprint, times: Count) {
+  claim if succeeds and @is_faithful() and (old self).is_sound() {
+    @has_gained(old self, fingerprint, times)
+  }
+
   home = @shape.home(fingerprint)
   remainder = u64(@shape.remainder(fingerprint))
   place = @find(home, remainder)
@@ -131,16 +163,29 @@ pub fn Table.add(edit self, fingerprint: Fingerprint, times: Count) {
     @insert_entry(home, place, remainder)
     @recount(home, place.at, 1, times)
   }
+
+  proof if @is_faithful() and (old self).is_sound() {
+    one_entry_is_one_count(self, old self, fingerprint)
+  }
 }
 
 // Takes one from the fingerprint's count. Returns false if it has none.
 pub fn Table.remove(edit self, fingerprint: Fingerprint) -> Bool {
+  claim if succeeds and @is_faithful() and (old self).is_sound() {
+    result == ((old self).stored(fingerprint) > 0)
+      and @has_gained(old self, fingerprint, -Int(result))
+  }
+
   home = @shape.home(fingerprint)
   place = @find(home, u64(@shape.remainder(fingerprint)))
   if not place.is_found { return false }
 
   count = @count_at(place.at)
   if count > 1 { @recount(home, place.at, count, count - 1) } else { @remove_entry(home, place) }
+  proof if @is_faithful() and (old self).is_sound() {
+    one_entry_is_one_count(self, old self, fingerprint)
+  }
+
   true
 }
 
@@ -326,16 +371,113 @@ fn Table.count_at(edit self, entry: Size) -> Count {
 
 // Changes an entry's count from `before` to `after`.
 fn Table.recount(edit self, home: Size, entry: Size, before: Count, after: Count) {
+  spec key = (old @plan).key(entry)
+  spec is_entry = (old self).has_entry(entry, key)
+    and key.home == home
+    and (old @plan).entry(key).size == 1 + digit_count(before, (old @shape).remainder_bits)
+  claim if succeeds and @is_faithful() and is_entry {
+    @has_edited(old self, entry, key)
+      and digits.is_tidy(@plan.entry(key), @shape.remainder_bits)
+      and digits.count_in(@plan.entry(key), @shape.remainder_bits) == after
+  }
+
   bits = @shape.remainder_bits
   (had, needs) = (digit_count(before, bits), digit_count(after, bits))
   for position in 0..needs {
-    at = entry + 1 + position
-    slot = Slot { role: :digit, value: digit(after, position, bits) }
-    if position < had { @slots.set(at, slot) } else { @slots.insert(at, slot) }
+    invariant if @is_faithful() and is_entry {
+      @has_edited(old self, entry, key)
+        and @plan.entry(key).size == 1 + max(had, position)
+        and digits.has_digits(@plan.entry(key), position, after, bits)
+    }
+
+    value = digit(after, position, bits)
+    if position < had {
+      @set_digit(entry, position, value)
+    } else {
+      @push_digit(entry, position, value)
+    }
   }
 
-  for position in reverse needs..had { @slots.remove(entry + 1 + position, home, @plan) }
+  for position in reverse needs..had {
+    invariant if @is_faithful() and is_entry {
+      @has_edited(old self, entry, key)
+        and @plan.entry(key).size == 1 + max(needs, position)
+        and digits.has_digits(@plan.entry(key), needs, after, bits)
+    }
+
+    @pop_digit(home, entry, position)
+  }
+
+  proof if @is_faithful() and is_entry {
+    digits.digits_give_the_count_back(@plan.entry(key), after, bits)
+  }
 
   @totals.names += after - before
   @totals.used_slots += needs - had
+}
+
+fn Table.set_digit(edit self, entry: Size, position: Size, value: u64) {
+  spec key = (old @plan).key(entry)
+  spec values = (old @plan).entry(key)
+  spec before = (old @slots).row()
+  spec is_digit = (old self).has_entry(entry, key) and 1 + position < values.size
+  claim if succeeds and @is_faithful() and is_digit {
+    @has_edited(old self, entry, key)
+      and @plan.entry(key) == values.with_item_at(1 + position, value)
+  }
+
+  (at, slot) = (entry + 1 + position, Slot { role: :digit, value })
+  @slots.set(at, slot)
+  proof if @is_faithful() and is_digit {
+    plan.within_entry(@plan, before, key, entry, at)
+    plan.rewriting_follows(@plan, @slots.row(), before, at, slot)
+  }
+
+  @plan = proof_only(
+    if is_digit {
+      @plan.with_entry(key, values.with_item_at(1 + position, value))
+    } else {
+      @plan
+    }
+  )
+}
+
+fn Table.push_digit(edit self, entry: Size, position: Size, value: u64) {
+  spec key = (old @plan).key(entry)
+  spec values = (old @plan).entry(key)
+  spec before = (old @slots).row()
+  spec is_next = (old self).has_entry(entry, key) and 1 + position == values.size
+  claim if succeeds and @is_faithful() and is_next {
+    @has_edited(old self, entry, key) and @plan.entry(key) == values + [value]
+  }
+
+  (at, slot) = (entry + 1 + position, Slot { role: :digit, value })
+  @slots.insert(at, slot)
+  proof if @is_faithful() and is_next {
+    plan.within_entry(@plan, before, key, entry, at - 1)
+    plan.growing_follows(@plan, @slots.row(), before, key, entry, at, slot)
+  }
+
+  @plan = proof_only(@plan.grown(key, value, at, before.gap(at)))
+}
+
+fn Table.pop_digit(edit self, home: Size, entry: Size, position: Size) {
+  spec key = (old @plan).key(entry)
+  spec values = (old @plan).entry(key)
+  spec before = (old @slots).row()
+  spec is_last =
+    (old self).has_entry(entry, key) and key.home == home and 2 + position == values.size
+  claim if succeeds and @is_faithful() and is_last {
+    @has_edited(old self, entry, key) and @plan.entry(key) == values[..1 + position]
+  }
+
+  at = entry + 1 + position
+  @slots.remove(at, home, @plan)
+  proof if @is_faithful() and is_last {
+    plan.within_entry(@plan, before, key, entry, at - 1)
+    plan.within_entry(@plan, before, key, entry, at)
+    plan.shrinking_follows(@plan, @slots.row(), before, key, entry, at)
+  }
+
+  @plan = proof_only(@plan.shrunk(key, at, before.next_anchor(at + 1) - 1))
 }
