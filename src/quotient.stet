@@ -45,7 +45,10 @@ spec fn Table.follows_plan(self) -> Bool { @plan.is_followed_by(@slots.row()) }
 
 // The slots are laid out as the top of this file says.
 pub spec fn Table.is_sound(self) -> Bool {
-  @follows_plan() and every key: Key { digits.is_tidy(@plan.entry(key), @shape.remainder_bits) }
+  @follows_plan() and every key: Key {
+    digits.is_tidy(@plan.entry(key), @shape.remainder_bits)
+      and (@plan.entry(key).size == 0 or key.remainder < 1 << @shape.remainder_bits)
+  }
 }
 
 // The count that the slots hold for a fingerprint.
@@ -103,7 +106,13 @@ proof fn one_entry_is_one_count(after: Table, before: Table, fingerprint: Finger
     after.stored(fingerprint) - before.stored(fingerprint),
   )
 
-  prove every other: Fingerprint { other == fingerprint or key_of(before.shape, other) != key }
+  keys_differ(before.shape, fingerprint)
+}
+
+proof fn keys_differ(shape: Shape, fingerprint: Fingerprint) {
+  claim every other: Fingerprint {
+    other == fingerprint or key_of(shape, other) != key_of(shape, fingerprint)
+  }
 }
 
 pub fn Table.new(shape: Shape, saved: Summary, take stored: Pages) -> Table {
@@ -189,40 +198,116 @@ pub fn Table.remove(edit self, fingerprint: Fingerprint) -> Bool {
   true
 }
 
-// Passes each fingerprint whose home is in `from..end` to `visit`, in order and with its count.
-// Returns their totals.
-pub fn Table.each_entry<E>(
-  edit self,
-  from: Size,
-  end: Size,
-  visit: fn(Fingerprint, Count) fails E,
-) -> Totals {
-  var seen = Totals {}, at = @slots.run_start(from), next = from
-  while @slots.next_home(next, end) is some(home) {
-    at = max(at, home)
-    loop {
-      count = @count_at(at)
-      visit(@shape.join(home, Int(@slots.get(at).value)), count)
-      size = 1 + digit_count(count, @shape.remainder_bits)
-      seen = seen.plus(Totals { names: count, fingerprints: 1, used_slots: size })
-      at += size
-      if @slots.get(at).role != :remainder { break }
-    }
+// Where a walk through the entries has got to. Between runs, `home` is the first that's left.
+type Cursor { at: Size, home: Size, is_in_run: Bool = false }
 
-    next = home + 1
+type Entry { fingerprint: Fingerprint, count: Count, slot_count: Size }
+
+spec fn Table.has_cursor(self, cursor: Cursor, end: Int) -> Bool {
+  if cursor.is_in_run {
+    cursor.home < end
+      and @plan.home(cursor.at) == cursor.home
+      and @slots.row().role(cursor.at) == :remainder
+  } else {
+    @plan.home(cursor.at - 1) < cursor.home <= @plan.home(cursor.at)
+  }
+}
+
+spec fn Table.is_behind(self, cursor: Cursor, fingerprint: Fingerprint) -> Bool {
+  key = key_of(@shape, fingerprint)
+  if cursor.is_in_run { key.is_before(@plan.key(cursor.at)) } else { key.home < cursor.home }
+}
+
+// Returns the next entry whose home is before `end`.
+inline fn Table.next_entry(edit self, edit cursor: Cursor, end: Size) -> Entry? {
+  spec is_walking = (old self).is_sound() and (old self).has_cursor(old cursor, end)
+  claim @is_same_as(old self)
+
+  // The cursor passes that entry, and no other.
+  claim if succeeds and @is_faithful() and is_walking and result is some(entry) {
+    @has_cursor(cursor, end)
+      and @shape.home(entry.fingerprint) < end
+      and entry.count == @stored(entry.fingerprint)
+      and not @is_behind(old cursor, entry.fingerprint)
+      and every each: Fingerprint {
+        @stored(each) == 0
+          or @is_behind(cursor, each) == (each == entry.fingerprint or @is_behind(old cursor, each))
+      }
   }
 
-  seen
+  claim if succeeds and @is_faithful() and is_walking and result is none {
+    every each: Fingerprint {
+      @stored(each) == 0 or @is_behind(old cursor, each) or @shape.home(each) >= end
+    }
+  }
+
+  if not cursor.is_in_run {
+    home = try @slots.next_home(cursor.home, end)
+    proof if @is_faithful() and is_walking {
+      plan.next_run_start(@plan, @slots.row(), cursor.at, cursor.home, home)
+    }
+
+    cursor = Cursor { at: max(cursor.at, home), home }
+  }
+
+  (at, home) = (cursor.at, cursor.home)
+  spec key = @plan.key(at)
+  proof if is_walking { plan.slot_at(@plan, @slots.row(), at) }
+  prove if @is_faithful() and is_walking { @has_entry(at, key) and key.home == home }
+  count = @count_at(at)
+  remainder = Int(@slots.get(at).value)
+  fingerprint = @shape.join(home, remainder)
+  prove if @is_faithful() and is_walking { key_of(@shape, fingerprint) == key }
+  proof keys_differ(@shape, fingerprint)
+
+  slot_count = 1 + digit_count(count, @shape.remainder_bits)
+  is_in_run = @slots.get(at + slot_count).role == :remainder
+  proof if @is_faithful() and is_walking {
+    plan.within_entry(@plan, @slots.row(), key, at, at + slot_count - 1)
+    plan.within_entry(@plan, @slots.row(), key, at, at + slot_count)
+    plan.slot_at(@plan, @slots.row(), at + slot_count)
+  }
+
+  cursor = Cursor { at: at + slot_count, home: if is_in_run { home } else { home + 1 }, is_in_run }
+  Entry { fingerprint, count, slot_count }
 }
 
 // Adds the entries whose homes are in `from..end` to `larger`, and takes them off this table's
 // totals. Clearing their slots would only rewrite pages that are about to be deleted, so they stay,
 // and the caller must not use those homes again.
 pub fn Table.hand_over(edit self, from: Size, end: Size, edit larger: Table) {
-  moved = @each_entry(from, end, (fingerprint, count) => larger.add(fingerprint, count))
-  @totals.names -= moved.names
-  @totals.fingerprints -= moved.fingerprints
-  @totals.used_slots -= moved.used_slots
+  spec were_sound = (old self).is_sound() and (old larger).is_sound()
+  claim @is_same_as(old self) and larger.shape == old larger.shape
+  claim (old larger).is_faithful() or not larger.is_faithful()
+  claim if succeeds and @is_faithful() and larger.is_faithful() and were_sound {
+    larger.is_sound() and every each: Fingerprint {
+      larger.stored(each)
+        == (old larger).stored(each)
+          + if from <= @shape.home(each) < end { @stored(each) } else { 0 }
+    }
+  }
+
+  var cursor = Cursor { at: @slots.run_start(from), home: from }
+  proof if @is_faithful() and were_sound {
+    plan.run_start_is_first(@plan, @slots.row(), from, cursor.at)
+  }
+
+  while @next_entry(edit cursor, end) is some(entry) {
+    invariant @is_same_as(old self) and larger.shape == old larger.shape
+    invariant if @is_faithful() and larger.is_faithful() and were_sound {
+      @has_cursor(cursor, end) and larger.is_sound() and every each: Fingerprint {
+        is_moved = from <= @shape.home(each) < end and @is_behind(cursor, each)
+        larger.stored(each)
+            == (old larger).stored(each) + (if is_moved { @stored(each) } else { 0 })
+          and (@stored(each) == 0 or @shape.home(each) >= from or @is_behind(cursor, each))
+      }
+    }
+
+    larger.add(entry.fingerprint, entry.count)
+    @totals.names -= entry.count
+    @totals.fingerprints -= 1
+    @totals.used_slots -= entry.slot_count
+  }
 }
 
 fn Table.find(edit self, home: Size, remainder: u64) -> Place {

@@ -39,6 +39,17 @@ fn plain_layout(counts: Map<Int, Int>, remainder_bits: Int) -> List<Slot> {
   row + [empty]
 }
 
+// Passes each fingerprint whose home is in `from..end` to `visit`, and returns their totals.
+fn Table.each_entry(edit self, from: Size, end: Size, visit: fn(Fingerprint, Count)) -> Totals {
+  var seen = Totals {}, cursor = Cursor { at: @slots.run_start(from), home: from }
+  while @next_entry(edit cursor, end) is some(entry) {
+    visit(entry.fingerprint, entry.count)
+    seen = seen.plus(Totals { names: entry.count, fingerprints: 1, used_slots: entry.slot_count })
+  }
+
+  seen
+}
+
 // Every slot, marker, count and total has to be just what the model gives.
 fn Table.expect_to_hold(edit self, counts: Map<Int, Int>) {
   base = 1 << @shape.remainder_bits

@@ -70,6 +70,10 @@ pub fn Shape.remainder(self, fingerprint: Fingerprint) -> Size {
 }
 
 pub fn Shape.join(self, home: Size, remainder: Size) -> Fingerprint {
+  claim if remainder < 1 << @remainder_bits {
+    @home(result) == home and @remainder(result) == remainder
+  }
+
   (home << @remainder_bits) + remainder
 }
 

@@ -75,3 +75,13 @@ pub proof fn run_start_is_first(plan: Plan, slots: Row, home: Size, at: Size) {
     ranks_rise(slots, :home, plan.home(at), home)
   }
 }
+
+// The next run starts where the earlier ones end, or else in its home.
+pub proof fn next_run_start(plan: Plan, slots: Row, at: Size, from: Size, home: Size) {
+  require plan.has_runs_of(slots), plan.home(at - 1) < from <= plan.home(at)
+  require from <= home, slots.has_run(home), every other in from..home { not slots.has_run(other) }
+  claim plan.home(max(at, home) - 1) < home and plan.home(max(at, home)) == home
+
+  run_at(plan, slots, max(at, home))
+  homes_rise(plan, slots, at, max(at, home))
+}
