@@ -18,7 +18,12 @@ pub type HashKey = [u8; 16]
 
 pub type Refusal = too_few_bits | full
 
-pub type Filter { key: HashKey, current: Table, doubling: Doubling? = none }
+pub type Filter {
+  key: HashKey,
+  current: Table,
+  doubling: Doubling? = none,
+  were_faithful: ProofOnly<Bool> = proof_only(true),  // of the tables that it has finished with
+}
   claim if @doubling is some(doubling) { @current.shape.doubled() == doubling.larger.shape }
 
   // Whatever is done to a filter, each name keeps its fingerprint, and the operator's minimum
@@ -28,6 +33,52 @@ pub type Filter { key: HashKey, current: Table, doubling: Doubling? = none }
       and @current.shape.fingerprint_bits() == (old @current.shape).fingerprint_bits()
       and @current.shape.min_remainder_bits == old @current.shape.min_remainder_bits
   }
+
+  // No method leaves a sound filter unsound, unless it fails.
+  claim every method except [table_for] {
+    if @is_faithful() {
+      (old self).is_faithful() and (fails or @is_sound() or not (old self).is_sound())
+    }
+  }
+
+// Every page that has been read so far was the one that had been saved.
+pub spec fn Filter.is_faithful(self) -> Bool {
+  @were_faithful
+    and @current.is_faithful()
+    and if @doubling is some(doubling) { doubling.larger.is_faithful() }
+}
+
+// The tables are sound, and the larger has nothing from a home that's yet to be moved.
+pub spec fn Filter.is_sound(self) -> Bool {
+  @current.is_sound()
+    and if @doubling is some(Doubling { larger, moved_homes }) {
+      larger.is_sound() and moved_homes <= @current.shape.homes() and every each: Fingerprint {
+        @current.shape.home(each) < moved_homes or larger.stored(each) == 0
+      }
+    }
+}
+
+// The count that the filter holds for a name with this hash: what's in the larger table, and what
+// the current one has yet to hand over.
+pub spec fn Filter.stored(self, hash: u64) -> Int {
+  fingerprint = @current.shape.fingerprint_of(hash)
+  doubling = @doubling else return @current.stored(fingerprint)
+  is_waiting = @current.shape.home(fingerprint) >= doubling.moved_homes
+  doubling.larger.stored(fingerprint) + if is_waiting { @current.stored(fingerprint) } else { 0 }
+}
+
+// Each name with this fingerprint has `more` added to its count, and all others keep theirs.
+pub spec fn Filter.has_gained(self, before: Filter, fingerprint: Int, more: Int) -> Bool {
+  every hash: u64 {
+    @stored(hash)
+      == before.stored(hash)
+        + if before.current.shape.fingerprint_of(hash) == fingerprint { more } else { 0 }
+  }
+}
+
+pub spec fn Filter.has_counts_of(self, before: Filter) -> Bool {
+  every hash: u64 { @stored(hash) == before.stored(hash) }
+}
 
 type Doubling { larger: Table, moved_homes: Size }
 
@@ -111,11 +162,18 @@ pub fn Filter.prefetch(self, name: [u8]) {
 
 // Returns how often the name, or any other with its fingerprint, has been added and not removed.
 pub fn Filter.count(edit self, name: [u8]) -> Size {
+  claim @has_counts_of(old self)
+  claim if succeeds and @is_faithful() and (old self).is_sound() { result == @stored(@hash(name)) }
+
   fingerprint = @fingerprint(name)
   @table_for(fingerprint).count(fingerprint)
 }
 
 pub fn Filter.add(edit self, name: [u8]) {
+  claim if succeeds and @is_faithful() and (old self).is_sound() {
+    @has_gained(old self, @fingerprint(name), 1)
+  }
+
   if @doubling is none {
     match next_move(@current.shape, @current.totals.used_slots) {
       :stay => {}
@@ -131,6 +189,11 @@ pub fn Filter.add(edit self, name: [u8]) {
 
 // Returns false if the name is certainly absent.
 pub fn Filter.remove(edit self, name: [u8]) -> Bool {
+  claim if succeeds and @is_faithful() and (old self).is_sound() {
+    result == ((old self).stored(@hash(name)) > 0)
+      and @has_gained(old self, @fingerprint(name), -Int(result))
+  }
+
   fingerprint = @fingerprint(name)
   @table_for(fingerprint).remove(fingerprint)
 }
@@ -156,6 +219,7 @@ pub fn Filter.begin_doubling(edit self) {
     == (old @doubling is none
       and @current.shape.remainder_bits == @current.shape.min_remainder_bits)
   claim if succeeds { @doubling is not none }
+  claim @has_counts_of(old self)
 
   if @doubling is not none { return }
   doubled = @current.shape.doubled() else fail Refusal.too_few_bits
@@ -172,13 +236,24 @@ pub fn Filter.continue_doubling(edit self, homes: Size) {
       and Table.hand_over(from: from, end: end) returned _
   }
 
+  claim if succeeds and @is_faithful() and (old self).is_sound() { @has_counts_of(old self) }
+
   edit doubling = @doubling else return
   end = min(doubling.moved_homes + homes, @current.shape.homes())
   doubling.larger.cover(2 * end)
   @current.hand_over(doubling.moved_homes, end, edit doubling.larger)
   doubling.moved_homes = end
+  prove every hash: u64 {
+    fingerprint = @current.shape.fingerprint_of(hash)
+    doubling.larger.shape.fingerprint_of(hash) == fingerprint
+      and @current.shape.home(fingerprint) < @current.shape.homes()
+  } by {
+    shape.doubling_moves_one_bit(@current.shape, hash)
+    shape.every_name_has_a_home(@current.shape, hash)
+  }
 
   if end == @current.shape.homes() and @doubling.take() is some(done) {
+    @were_faithful = proof_only(@were_faithful and @current.is_faithful())
     @current = take done.larger
   }
 }
@@ -195,8 +270,10 @@ pub fn Filter.totals(self) -> Totals {
 
 pub fn Filter.error_rate(self) -> F64 { @current.shape.error_rate(@totals().fingerprints) }
 
+fn Filter.hash(self, name: [u8]) -> u64 { siphash.siphash(@key, name) }
+
 fn Filter.fingerprint(self, name: [u8]) -> Fingerprint {
-  @current.shape.fingerprint_of(siphash.siphash(@key, name))
+  @current.shape.fingerprint_of(@hash(name))
 }
 
 fn Filter.table_for(self, fingerprint: Fingerprint) -> edit Table {

@@ -3,6 +3,7 @@
 // A plan gives the values of each entry, and tags each slot with the entry that it belongs to. A
 // row *follows* a plan if its markers agree with the tags, and it has all the entries, in order.
 import ./block { Role, Slot }
+import ./contents
 import ./row { Row }
 
 part proofs/runs, proofs/entries, proofs/growing, proofs/shrinking

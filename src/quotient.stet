@@ -4,6 +4,7 @@
 // and then its count less one, as digits of the slot's width, lowest first. So a fingerprint that
 // was added once takes one slot, and one that was added a million times takes a few.
 import ./block { Slot }
+import ./contents
 import ./digits { Count, digit, digit_count }
 import ./pages { Pages }
 import ./plan { Key, Plan }
@@ -116,12 +117,16 @@ proof fn keys_differ(shape: Shape, fingerprint: Fingerprint) {
 }
 
 pub fn Table.new(shape: Shape, saved: Summary, take stored: Pages) -> Table {
-  Table {
-    shape,
-    totals: saved.totals,
-    slots: Slots(stored, shape.remainder_bits),
-    saved_digest: saved.digest,
+  claim result.shape == shape and result.is_faithful() == stored.is_faithful
+
+  // Blank pages make a sound table with nothing in it.
+  claim if stored.now == contents.blank() {
+    result.is_sound() and every each: Fingerprint { result.stored(each) == 0 }
   }
+
+  laid_out = Slots(stored, shape.remainder_bits)
+  proof if laid_out.row().contents == contents.blank() { plan.blank_row_is_empty(laid_out.row()) }
+  Table { shape, totals: saved.totals, slots: laid_out, saved_digest: saved.digest }
 }
 
 pub fn Table.summary(self) -> Summary {
@@ -142,6 +147,8 @@ pub fn Table.verify(self) { @slots.pages.verify(@saved_digest) }
 
 // Adds the pages that the first `homes` homes are in. Those have to be there before they're used.
 pub fn Table.cover(edit self, homes: Size) {
+  claim @is_same_as(old self)
+
   @slots.extend_to(slots.pages_for(homes, @shape.remainder_bits))
 }
 

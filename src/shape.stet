@@ -109,3 +109,7 @@ pub proof fn doubling_moves_one_bit(shape: Shape, hash: u64) {
       and larger.home(fingerprint) / 2 == shape.home(fingerprint)
   }
 }
+
+pub proof fn every_name_has_a_home(shape: Shape, hash: u64) {
+  claim shape.home(shape.fingerprint_of(hash)) < shape.homes()
+}

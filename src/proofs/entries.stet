@@ -64,3 +64,15 @@ pub proof fn rewriting_follows(plan: Plan, after: Row, before: Row, at: Size, sl
     tags_rise(plan, before, min(i, at), max(i, at))
   }
 }
+
+pub proof fn blank_row_is_empty(slots: Row) {
+  require slots.contents == contents.blank()
+  claim empty().is_followed_by(slots) and every key: Key { empty().entry(key).size == 0 }
+
+  prove every at: Size { slots.is_empty(at) } by {
+    unfold slots.block(at / 64)
+    prove every word in slots.block(at / 64) { word == 0 }
+  }
+
+  prove every at: Int { empty().tag(at) == empty_tag(at) }
+}
