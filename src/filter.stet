@@ -9,6 +9,8 @@ import ./quotient { Summary, Table, Totals }
 import ./shape { Fingerprint, Shape }
 import ./slots
 
+part rules
+
 // Each add moves this many homes. A doubling that begins at 75% full is then over before the homes
 // that are still waiting are 82% full.
 const homes_moved_per_add = 16
@@ -90,6 +92,13 @@ pub data State { key: HashKey, shape: Shape, current: Summary, doubling: Doublin
 
 pub data DoublingState { larger: Summary, moved_homes: Size }
 
+// The state has all that decides a name's fingerprint, and which table holds it.
+pub spec fn Filter.has_state(self, state: State) -> Bool {
+  state.key == @key
+    and state.shape == @current.shape
+    and state.doubling?.moved_homes == @moved_homes()
+}
+
 // The state of an empty filter, whose table has just the pages that its homes are in.
 pub fn first_state(key: HashKey, first: Shape) -> State {
   page_count = slots.pages_for(first.homes(), first.remainder_bits)
@@ -98,6 +107,8 @@ pub fn first_state(key: HashKey, first: Shape) -> State {
 
 // `open_pages` is given each table's shape and its number of pages.
 pub fn restore<E>(state: State, open_pages: fn(Shape, Size) -> Pages fails E) -> Filter {
+  claim if succeeds { result.has_state(state) }
+
   current = Table(state.shape, state.current, open_pages(state.shape, state.current.page_count))
   var filter = Filter { key: state.key, current }
   if state.doubling is some(DoublingState { larger: saved, moved_homes }) {
@@ -110,6 +121,8 @@ pub fn restore<E>(state: State, open_pages: fn(Shape, Size) -> Pages fails E) ->
 }
 
 pub fn Filter.state(self) -> State {
+  claim @has_state(result)
+
   var state = State { key: @key, shape: @current.shape, current: @current.summary() }
   if @doubling is some(doubling) {
     state.doubling = DoublingState {
