@@ -36,6 +36,8 @@ pub type Filter {
       and @current.shape.min_remainder_bits == old @current.shape.min_remainder_bits
   }
 
+  claim every method except [table_for] { @is_fresh() or not (old self).is_fresh() }
+
   // No method leaves a sound filter unsound, unless it fails.
   claim every method except [table_for] {
     if @is_faithful() {
@@ -48,6 +50,13 @@ pub spec fn Filter.is_faithful(self) -> Bool {
   @were_faithful
     and @current.is_faithful()
     and if @doubling is some(doubling) { doubling.larger.is_faithful() }
+}
+
+// It began empty and has never left memory, so it's faithful whatever a disk does.
+spec fn Filter.is_fresh(self) -> Bool {
+  @were_faithful
+    and @current.is_fresh()
+    and if @doubling is some(doubling) { doubling.larger.is_fresh() }
 }
 
 // The tables are sound, and the larger has nothing from a home that's yet to be moved.

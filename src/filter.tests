@@ -154,3 +154,16 @@ test "a filter is restored from its state and its pages, at any point of a doubl
   restored.continue_doubling(16)
   restored.expect_to_match(model, 40)
 }
+
+// The claim on `is_right_after` says nothing of a history that panics or is refused.
+test "the history that the rules are proved for runs to its end" (steps: Steps) {
+  first = shape.smallest_for(1, 56, 1) else panic("it fits")
+  history = steps.map(step => match step {
+    :add(number) => Event.add(copy "{number}".bytes)
+    :remove(choice) => :remove(copy "{choice % 40}".bytes)
+    :begin => :begin_doubling
+    :move(homes) => :move(homes)
+  })
+
+  expect is_right_after([7; 16], first, history, "0")
+}

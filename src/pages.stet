@@ -66,6 +66,12 @@ pub type Pages {
     @saved == old @saved and (old @is_faithful or not @is_faithful)
   }
   claim every method except [change] { @now == old @now }
+  claim every method except [overlay, add_frame] { @is_fresh() or not (old self).is_fresh() }
+
+// These pages began blank and have no file, so nothing has to be supposed of a disk.
+pub spec fn Pages.is_fresh(self) -> Bool {
+  @file is none and @saved == contents.blank() and @is_faithful
+}
 
 spec fn is_marked(frame_of: [u32], frames: [Frame], number: Int) -> Bool {
   0 <= number < frame_of.size

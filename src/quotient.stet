@@ -38,9 +38,12 @@ pub type Table {
   claim every method {
     @shape == old @shape and ((old self).is_faithful() or not @is_faithful())
   }
+  claim every method { @is_fresh() or not (old self).is_fresh() }
 
 // Every page that has been read so far was the one that had been saved.
 pub spec fn Table.is_faithful(self) -> Bool { @slots.is_faithful() }
+
+pub spec fn Table.is_fresh(self) -> Bool { @slots.pages.is_fresh() }
 
 spec fn Table.follows_plan(self) -> Bool { @plan.is_followed_by(@slots.row()) }
 
@@ -286,6 +289,7 @@ pub fn Table.hand_over(edit self, from: Size, end: Size, edit larger: Table) {
   spec were_sound = (old self).is_sound() and (old larger).is_sound()
   claim @is_same_as(old self) and larger.shape == old larger.shape
   claim (old larger).is_faithful() or not larger.is_faithful()
+  claim larger.is_fresh() or not (old larger).is_fresh()
   claim if succeeds and @is_faithful() and larger.is_faithful() and were_sound {
     larger.is_sound() and every each: Fingerprint {
       larger.stored(each)

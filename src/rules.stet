@@ -1,8 +1,7 @@
 // The spec's rules about names, which follow from what filter.stet claims about counts.
 //
 // `registered` lists the hash of each name that has been added and not removed, once for each add.
-// A new filter holds the empty list, and the lemmas here cover each way to change one. So a filter
-// holds its list after any history.
+// The lemmas cover each way to change any sound filter, and `is_right_after` puts them together.
 part of filter
 
 // Each name's count is the number of registered names that share its fingerprint.
@@ -56,4 +55,58 @@ pub proof fn a_removal_hides_no_other_name(
 pub proof fn a_doubling_loses_no_name(after: Filter, before: Filter, registered: [u64]) {
   require before.holds(registered), after.has_fingerprints_of(before), after.has_counts_of(before)
   claim after.holds(registered)
+}
+
+// The removal of a name that isn't registered is skipped.
+pub type Event = add(List<u8>) | remove(List<u8>) | look_up(List<u8>) | begin_doubling | move(Size)
+
+// Takes a new filter through any history, and looks a name up. The program never calls this. It's
+// here for its claim, which needs no word about plans, soundness or disks.
+pub fn is_right_after(key: HashKey, first: Shape, history: [Event], name: [u8]) -> Bool {
+  claim if succeeds { result }
+
+  var filter = in_memory(key, first), registered = List<u64>()
+  for event in history {
+    invariant filter.is_fresh() and filter.is_sound() and filter.holds(registered)
+
+    play(edit filter, edit registered, event)
+  }
+
+  // A registered name is never absent, and any other is unless it shares a fingerprint with one.
+  (hash, fingerprint) = (filter.hash(name), filter.fingerprint(name))
+  sharers = registered.count(other => filter.current.shape.fingerprint_of(other) == fingerprint)
+  count = filter.count(name)
+  count == sharers and (count > 0 or not registered.has(hash))
+}
+
+fn in_memory(key: HashKey, first: Shape) -> Filter {
+  claim result.is_fresh() and result.is_sound() and result.holds([])
+
+  var current = Table(first, Summary {}, Pages(page_label(key, first)))
+  current.cover(first.homes())
+  Filter { key, current }
+}
+
+fn play(edit filter: Filter, edit registered: List<u64>, event: Event) {
+  proved require filter.is_fresh() and filter.is_sound() and filter.holds(registered)
+  claim if succeeds {
+    filter.is_fresh() and filter.is_sound() and filter.holds(registered)
+  }
+
+  match event {
+    :add(name) => {
+      filter.add(name)
+      proof an_add_registers_its_name(filter, old filter, registered, filter.hash(name))
+      registered.push(filter.hash(name))
+    }
+    :remove(name) => if registered.find(filter.hash(name)) is some(at) {
+      proof a_registered_name_is_never_absent(filter, registered, filter.hash(name))
+      _ = filter.remove(name)
+      proof a_removal_hides_no_other_name(filter, old filter, registered, at)
+      _ = registered.remove(at)
+    }
+    :look_up(name) => _ = filter.count(name)
+    :begin_doubling => filter.begin_doubling()
+    :move(homes) => filter.continue_doubling(homes)
+  }
 }

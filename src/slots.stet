@@ -14,6 +14,7 @@ pub type Slots { pub readonly pages: Pages, block_words: u32, blocks_per_page: u
   claim 1 <= @block_words - block.marker_words <= 54
   claim @blocks_per_page >= 1 and @blocks_per_page * @block_words <= pages.usable_words
   claim every method { (old self).is_faithful() or not @is_faithful() }
+  claim every method { @pages.is_fresh() or not (old @pages).is_fresh() }
   claim every method except [change, set, set_has_run, insert, insert_in_block, remove] {
     @row() == (old self).row()
   }
