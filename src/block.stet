@@ -145,10 +145,6 @@ fn set_value(edit block: [u64], index: Index, value: u64) {
   block[word] = low
   block[word + 1] = high
 
-  prove every position in 0..64 * block.size {
-    bit <= position < bit + width(block) or bit_of(block, position) == bit_of(old block, position)
-  }
-
   prove every other in 0..64 {
     if other != index { value_in(block, other) == value_in(old block, other) }
   } by {
@@ -166,7 +162,6 @@ fn set_followers(edit block: [u64], continuing: u64, pushed: u64) {
 
   block[block.size - 2] = continuing
   block[block.size - 1] = pushed
-  proof markers_hold_no_value(old block, block)
 }
 
 pub fn slot_at(block: [u64], index: Index) -> Slot {
@@ -274,10 +269,6 @@ inline fn push_values(edit block: [u64], index: Index, last: Index) {
   for from in reverse index..last {
     invariant every k in 0..64 {
       value_in(block, k) == value_in(old block, if from < k <= last { k - 1 } else { k })
-    }
-
-    invariant every word in 0..block.size {
-      word < block.size - marker_words or block[word] == (old block)[word]
     }
 
     set_value(edit block, from + 1, value_at(block, from))

@@ -270,7 +270,6 @@ pub fn Filter.continue_doubling(edit self, homes: Size) {
     doubling.larger.shape.fingerprint_of(hash) == fingerprint
       and @current.shape.home(fingerprint) < @current.shape.homes()
   } by {
-    shape.doubling_moves_one_bit(@current.shape, hash)
     shape.every_name_has_a_home(@current.shape, hash)
   }
 

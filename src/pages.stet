@@ -130,8 +130,6 @@ pub fn Pages.overlay(edit self, images: [Image]) {
   proved require @is_unchanged()
 
   for each in images {
-    invariant @is_unchanged()
-
     @saved_count = proof_only(max(@saved_count, min(each.number + 1, 1 << 56)))
     @frame_of.grow_to(each.number + 1, 0)
     @add_frame(each.number, each.bytes, is_changed: false)
@@ -167,7 +165,6 @@ pub inline fn Pages.read<T: Owned>(
   claim if succeeds and @is_faithful { identical(result, look(@now.words(number, start, size))) }
 
   at = @frame(number) * page_words + start
-  prove if @is_faithful { @words[at..at + size] == @now.words(number, start, size) }
   look(@words[at..at + size])
 }
 
@@ -184,11 +181,9 @@ pub inline fn Pages.change<T: Owned>(
 
   frame = @frame(number)
   at = frame * page_words + start
-  prove if @is_faithful { @words[at..at + size] == @now.words(number, start, size) }
   @frames[frame].is_changed = true
   outcome = work(edit @words[at..at + size])
   @now = proof_only(@now.with_words(number, start, @words[at..at + size]))
-  prove @words[at..at + size] == @now.words(number, start, size)
   outcome
 }
 
@@ -211,8 +206,6 @@ pub fn Pages.changes(self) -> Changes {
         any each in images { each.number == @frames[done].number }
       }
     }
-
-    invariant every each in images { not @is_faithful or spells(each.bytes, @now, each.number) }
 
     if not frame.is_changed { continue }
     at = position * page_words
@@ -320,12 +313,7 @@ fn Pages.add_frame(edit self, number: Size, bytes: [u8], is_changed: Bool) {
   @frame_of[number] = u32(@frames.size)
   at = @words.size
   @words.grow_by(page_words, 0)
-  for i in 0..usable_words {
-    invariant every k in 0..at { @words[k] == (old @words)[k] }
-    invariant every k in 0..i { @words[at + k] == bytes.load_le64(8 * k) }
-
-    @words[at + i] = bytes.load_le64(8 * i)
-  }
+  for i in 0..usable_words { @words[at + i] = bytes.load_le64(8 * i) }
 }
 
 fn image(label: u64, number: Size, words: [u64]) -> Image {

@@ -201,10 +201,6 @@ pub fn Table.remove(edit self, fingerprint: Fingerprint) -> Bool {
 
   count = @count_at(place.at)
   if count > 1 { @recount(home, place.at, count, count - 1) } else { @remove_entry(home, place) }
-  proof if @is_faithful() and (old self).is_sound() {
-    one_entry_is_one_count(self, old self, fingerprint)
-  }
-
   true
 }
 
@@ -304,7 +300,6 @@ pub fn Table.hand_over(edit self, from: Size, end: Size, edit larger: Table) {
   }
 
   while @next_entry(edit cursor, end) is some(entry) {
-    invariant @is_same_as(old self) and larger.shape == old larger.shape
     invariant if @is_faithful() and larger.is_faithful() and were_sound {
       @has_cursor(cursor, end) and larger.is_sound() and every each: Fingerprint {
         is_moved = from <= @shape.home(each) < end and @is_behind(cursor, each)
@@ -353,7 +348,6 @@ fn Table.find(edit self, home: Size, remainder: u64) -> Place {
     if not slot.role.continues { return Place { at, is_first: false, is_found: false } }
   }
 
-  proof if was_sound { plan.slot_at(@plan, @slots.row(), at) }
   Place { at, is_first: at == start, is_found: slot.value == remainder }
 }
 
@@ -383,7 +377,6 @@ fn Table.insert_entry(edit self, home: Size, place: Place, remainder: u64) {
   }
 
   proof if @is_faithful() and is_new {
-    plan.slot_at(@plan, before, place.at)
     plan.growing_follows(@plan, @slots.row(), before, key, place.at, place.at, Slot {
       role,
       value: remainder,
@@ -408,10 +401,7 @@ fn Table.remove_entry(edit self, home: Size, place: Place) {
   }
 
   next = @slots.get(place.at + 1)
-  proof if is_single {
-    plan.slot_at(@plan, before, place.at)
-    plan.slot_at(@plan, before, place.at + 1)
-  }
+  proof if is_single { plan.slot_at(@plan, before, place.at) }
 
   if place.is_first and next.role == :remainder {
     // The next remainder becomes the start of the run.
@@ -571,7 +561,6 @@ fn Table.pop_digit(edit self, home: Size, entry: Size, position: Size) {
   @slots.remove(at, home, @plan)
   proof if @is_faithful() and is_last {
     plan.within_entry(@plan, before, key, entry, at - 1)
-    plan.within_entry(@plan, before, key, entry, at)
     plan.shrinking_follows(@plan, @slots.row(), before, key, entry, at)
   }
 

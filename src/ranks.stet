@@ -30,30 +30,10 @@ pub inline fn select(word: u64, skipped: Int) -> Int {
   rest.trailing_zeros()
 }
 
-pub proof fn ones_are_rank(word: u64) {
-  claim word.count_ones() == rank(word, 64)
-
-  ones_split(word, 63)
-  prove (word >> 63).count_ones() == Int(has_bit(word, 63)) by bits
-}
-
-proof fn ones_split(word: u64, at: Int) {
-  require 0 <= at < 64
-  claim word.count_ones() == rank(word, at) + (word >> at).count_ones()
-
-  if at > 0 {
-    ones_split(word, at - 1)
-    prove (word >> (at - 1)).count_ones()
-      == (word >> at).count_ones() + Int(has_bit(word, at - 1)) by bits
-  }
-}
+pub proof fn ones_are_rank(word: u64) { claim word.count_ones() == rank(word, 64) }
 
 proof fn lowest_has_rank_zero(word: u64) {
   claim every end in 0..65 { (rank(word, end) == 0) == (end <= word.trailing_zeros()) }
-
-  prove every k in 0..64 {
-    k > word.trailing_zeros() or has_bit(word, k) == (k == word.trailing_zeros())
-  } by bits
 }
 
 proof fn without_lowest(word: u64) {

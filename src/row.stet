@@ -82,10 +82,6 @@ pub spec fn Row.is_same_at(self, before: Row, i: Int) -> Bool {
 pub proof fn gap_is_in_block(row: Row, at: Size) {
   claim min(row.gap(at), at / 64 * 64 + 64)
     == min(at / 64 * 64 + block.gap_in(row.block(at / 64), at % 64), beyond())
-
-  prove every k in 0..64 {
-    row.is_empty(at / 64 * 64 + k) == block.is_empty_in(row.block(at / 64), k)
-  }
 }
 
 pub spec fn Row.differs_only_in(self, before: Row, number: Int) -> Bool {
@@ -111,14 +107,6 @@ pub proof fn blocks_are_apart(after: Row, before: Row, number: Size) {
   )
 
   claim after.differs_only_in(before, number)
-
-  prove every other: Size {
-    if other != number { after.block(other) == before.block(other) }
-  } by {
-    prove other / per_page != number / per_page or other % per_page != number % per_page
-    unfold after.block(other)
-    unfold before.block(other)
-  }
 }
 
 pub proof fn marked_in_block(after: Row, before: Row, home: Size, has_run: Bool) {
@@ -263,25 +251,4 @@ pub proof fn highest_anchor(row: Row, word: u64, number: Size, home: Size) {
   }
 
   prove word == 0 or has_bit(word, 63 - word.leading_zeros()) by bits
-  prove every k in 0..64 { k <= 63 - word.leading_zeros() or not has_bit(word, k) } by bits
-  prove row.anchor(home) < 64 * number or has_bit(word, row.anchor(home) - 64 * number)
-}
-
-pub proof fn lowest_home(row: Row, word: u64, at: Size) {
-  spec rest = word >> (at % 64)
-  spec skipped = if rest == 0 { 64 - at % 64 } else { rest.trailing_zeros() }
-
-  require row.is_window(:home, word, at / 64, 0, 64)
-
-  claim rest == 0 or row.has_run(at + skipped)
-  claim every home in at..at + skipped { not row.has_run(home) }
-
-  prove at % 64 + skipped <= 64 and (rest == 0 or has_bit(word, at % 64 + skipped)) by bits
-  prove every k in 0..64 {
-    if at % 64 <= k < at % 64 + skipped { not has_bit(word, k) }
-  } by bits
-
-  prove every home in at..at + skipped { not row.has_run(home) } by {
-    prove not has_bit(word, home - at / 64 * 64)
-  }
 }

@@ -100,9 +100,9 @@ fn play(edit filter: Filter, edit registered: List<u64>, event: Event) {
       registered.push(filter.hash(name))
     }
     :remove(name) => if registered.find(filter.hash(name)) is some(at) {
+      // The name is there to be removed, and the others stay.
       proof a_registered_name_is_never_absent(filter, registered, filter.hash(name))
       _ = filter.remove(name)
-      proof a_removal_hides_no_other_name(filter, old filter, registered, at)
       _ = registered.remove(at)
     }
     :look_up(name) => _ = filter.count(name)

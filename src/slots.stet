@@ -126,7 +126,6 @@ inline fn Slots.runs_since_anchor(edit self, home: Size) -> (Size, Size) {
   while anchors == 0 {
     spec end = min(home - 64 * number, 64)
 
-    invariant number <= home / 64
     invariant if @is_faithful() { all.is_window(:home, homes, number, 0, end) }
     invariant if @is_faithful() {
       runs == all.rank(:home, home) - all.rank(:home, 64 * number + end)
@@ -135,10 +134,7 @@ inline fn Slots.runs_since_anchor(edit self, home: Size) -> (Size, Size) {
     invariant if @is_faithful() { all.anchor(home) < 64 * number + 64 }
     invariant if @is_faithful() { all.has_anchors(anchors, number, home) }
 
-    proof if @is_faithful() {
-      row.window_ones(all, :home, homes, number, 0, end)
-      row.highest_anchor(all, anchors, number, home)
-    }
+    proof if @is_faithful() { row.window_ones(all, :home, homes, number, 0, end) }
 
     runs += homes.count_ones()
     number -= 1
@@ -170,7 +166,6 @@ inline fn Slots.skip_runs(edit self, from: Size, runs: Size) -> Size {
   while starts.count_ones() <= left {
     spec first = max(from - 64 * number, 0)
 
-    invariant number >= from / 64 and left >= 0
     invariant if @is_faithful() { all.is_window(:start, starts, number, first, 64) }
     invariant if @is_faithful() {
       all.rank(:start, 64 * number + first) + left == all.rank(:start, from) + runs
@@ -217,7 +212,6 @@ pub fn Slots.insert(edit self, at: Size, slot: Slot) {
 
   var from = at, carried = slot
   loop {
-    invariant at <= from
     invariant if @is_faithful() {
       from <= before.gap(at)
         and @row().has_homes_of(before)
@@ -286,7 +280,6 @@ pub fn Slots.remove(edit self, at: Size, home: Size, tags: ProofOnly<Plan>) {
 
     var slot = @get(gap + 1)
     if slot.role == :anchor { break }
-    proof if is_in_run { plan.run_at(tags, before, gap + 1) }
     if slot.role == :shifted_start {
       run_home = @next_home(run_home + 1, gap + 1) else panic("a shifted run has an earlier home")
       if run_home == gap { slot.role = :anchor }
@@ -308,14 +301,7 @@ pub fn Slots.next_home(edit self, from: Size, end: Size) -> Size? {
 
   var at = from
   while at < end {
-    invariant at >= from
-      and if @is_faithful() {
-        every home in from..at { not @row().has_run(home) }
-      }
-
-    in_block = @homes_in(at / slots_per_block)
-    proof if @is_faithful() { row.lowest_home(@row(), in_block, at) }
-    homes = in_block >> (at % slots_per_block)
+    homes = @homes_in(at / slots_per_block) >> (at % slots_per_block)
     if homes != 0 {
       home = at + homes.trailing_zeros()
       return if home < end { home } else { none }

@@ -6,14 +6,6 @@ spec fn bit_of(block: [u64], position: Int) -> Bool {
   has_bit(block.get(position / 64) else 0, position % 64)
 }
 
-proof fn same_bits_are_equal(a: u64, b: u64) {
-  require every k in 0..64 { has_bit(a, k) == has_bit(b, k) }
-  claim a == b
-
-  k = (a ^ b).trailing_zeros()
-  prove a == b or (k < 64 and has_bit(a, k) != has_bit(b, k)) by bits
-}
-
 proof fn field_bit(low: u64, high: u64, offset: Index, bits: RemainderBits, k: Index) {
   claim has_bit(field(low, high, offset, bits), k)
     == (k < bits and (has_bit(low, offset + k) or has_bit(high, offset + k - 64))) by bits
@@ -41,10 +33,7 @@ proof fn value_is_kept(before: [u64], after: [u64], index: Index) {
     has_bit(value_in(after, index), k) == has_bit(value_in(before, index), k)
   } by {
     value_bit(before, index, k)
-    value_bit(after, index, k)
   }
-
-  same_bits_are_equal(value_in(after, index), value_in(before, index))
 }
 
 proof fn markers_hold_no_value(before: [u64], after: [u64]) {

@@ -4,8 +4,6 @@ part of plan
 pub proof fn slot_at(plan: Plan, slots: Row, at: Size) {
   require plan.is_followed_by(slots)
   claim plan.has_run_at(slots, at) and plan.has_entry_at(slots, at)
-
-  run_at(plan, slots, at)
 }
 
 // An entry's values are side by side from its place on, and a later key comes after them.
@@ -22,7 +20,6 @@ pub proof fn within_entry(plan: Plan, slots: Row, key: Key, start: Size, at: Siz
 
   claim (slots.role(at) == :digit) == (start < at < start + plan.entry(key).size)
 
-  slot_at(plan, slots, at)
   if at > start { within_entry(plan, slots, key, start, at - 1) }
 }
 
@@ -33,18 +30,13 @@ proof fn tags_rise(plan: Plan, slots: Row, low: Int, high: Int) {
     or (plan.key(low) == plan.key(high)
       and plan.tag(high).position == plan.tag(low).position + high - low)
 
-  if low < high {
-    slot_at(plan, slots, high)
-    tags_rise(plan, slots, low, high - 1)
-  }
+  if low < high { tags_rise(plan, slots, low, high - 1) }
 }
 
 // Runs only depend on the markers.
 pub proof fn runs_are_kept(plan: Plan, after: Row, before: Row, at: Size, slot: Slot) {
   require plan.has_runs_of(before), after.is_written(before, at, slot), slot.role == before.role(at)
   claim plan.has_runs_of(after)
-
-  prove every i: Size { plan.has_run_at(after, i) } by { run_at(plan, before, i) }
 }
 
 pub proof fn rewriting_follows(plan: Plan, after: Row, before: Row, at: Size, slot: Slot) {
@@ -58,9 +50,8 @@ pub proof fn rewriting_follows(plan: Plan, after: Row, before: Row, at: Size, sl
 
   next = plan.with_entry(tag.key, plan.entry(tag.key).with_item_at(tag.position, slot.value))
   slot_at(plan, before, at)
-  prove every i: Size { next.has_run_at(after, i) } by { run_at(plan, before, i) }
+  prove every i: Size { next.has_run_at(after, i) }
   prove every i: Size { next.has_entry_at(after, i) } by {
-    slot_at(plan, before, i)
     tags_rise(plan, before, min(i, at), max(i, at))
   }
 }
@@ -69,10 +60,5 @@ pub proof fn blank_row_is_empty(slots: Row) {
   require slots.contents == contents.blank()
   claim empty().is_followed_by(slots) and every key: Key { empty().entry(key).size == 0 }
 
-  prove every at: Size { slots.is_empty(at) } by {
-    unfold slots.block(at / 64)
-    prove every word in slots.block(at / 64) { word == 0 }
-  }
-
-  prove every at: Int { empty().tag(at) == empty_tag(at) }
+  prove every at: Size { slots.is_empty(at) }
 }

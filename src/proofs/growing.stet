@@ -30,7 +30,6 @@ pub proof fn growing_follows(
 
   claim next.is_followed_by(after) and next.is_place(start, key)
 
-  within_entry(plan, before, key, start, at)
   if at > start { within_entry(plan, before, key, start, at - 1) }
   prove plan.can_grow(before, key, at, slot.value)
   prove every i: Size { next.has_run_at(after, i) } by {
@@ -49,12 +48,10 @@ proof fn grown_run(plan: Plan, after: Row, before: Row, key: Key, at: Size, slot
 
   claim plan.grown(key, slot.value, at, gap).has_run_at(after, i)
 
-  slot_at(plan, before, at)
   slot_at(plan, before, i)
   if i > 0 { slot_at(plan, before, i - 1) }
   if i < at { tags_rise(plan, before, i, at - 1) }
   if i > at + 1 { tags_rise(plan, before, at, i - 2) }
-  cases i < at, i == at, i == at + 1, i <= gap, i == gap + 1
 }
 
 proof fn grown_entry(plan: Plan, after: Row, before: Row, key: Key, at: Size, slot: Slot, i: Size) {
@@ -69,5 +66,4 @@ proof fn grown_entry(plan: Plan, after: Row, before: Row, key: Key, at: Size, sl
   if i > 0 { slot_at(plan, before, i - 1) }
   if i < at { tags_rise(plan, before, i, at - 1) }
   if i > at + 1 { tags_rise(plan, before, at, i - 2) }
-  cases i < at, i == at, i == at + 1, i <= gap, i == gap + 1
 }

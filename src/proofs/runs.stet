@@ -11,19 +11,7 @@ pub proof fn homes_rise(plan: Plan, slots: Row, low: Int, high: Int) {
   decreases high - low
   claim plan.home(low) <= plan.home(high)
 
-  if low < high {
-    run_at(plan, slots, high)
-    homes_rise(plan, slots, low, high - 1)
-  }
-}
-
-proof fn ranks_rise(slots: Row, marker: row.Marker, low: Int, high: Int) {
-  require 0 <= low <= high
-  decreases high - low
-  claim slots.rank(marker, high)
-    >= slots.rank(marker, low) + Int(low < high and slots.has(marker, low))
-
-  if low < high { ranks_rise(slots, marker, low, high - 1) }
+  if low < high { homes_rise(plan, slots, low, high - 1) }
 }
 
 proof fn no_homes_between(slots: Row, low: Int, high: Int) {
@@ -53,11 +41,8 @@ proof fn starts_match_homes(plan: Plan, slots: Row, home: Size, at: Size) {
   if at > anchor {
     run_at(plan, slots, at - 1)
     starts_match_homes(plan, slots, home, at - 1)
-    if plan.home(at - 1) >= home {
-      ranks_rise(slots, :home, home, plan.home(at - 1))
-    } else if plan.home(at - 1) < plan.home(at) {
+    if plan.home(at - 1) < min(home, plan.home(at)) {
       no_homes_between(slots, plan.home(at - 1), plan.home(at))
-      prove slots.has_run(plan.home(at - 1))
     }
   }
 }
@@ -67,13 +52,8 @@ pub proof fn run_start_is_first(plan: Plan, slots: Row, home: Size, at: Size) {
   require plan.has_runs_of(slots), slots.is_run_start(home, at)
   claim plan.home(at - 1) < home <= plan.home(at)
 
-  run_at(plan, slots, at)
   starts_match_homes(plan, slots, home, at)
-  if plan.home(at) < home {
-    if at < home { run_at(plan, slots, at + 1) }
-    prove slots.has_run(plan.home(at))
-    ranks_rise(slots, :home, plan.home(at), home)
-  }
+  if plan.home(at) < home { prove slots.has_run(plan.home(at)) }
 }
 
 // The next run starts where the earlier ones end, or else in its home.
@@ -82,6 +62,5 @@ pub proof fn next_run_start(plan: Plan, slots: Row, at: Size, from: Size, home: 
   require from <= home, slots.has_run(home), every other in from..home { not slots.has_run(other) }
   claim plan.home(max(at, home) - 1) < home and plan.home(max(at, home)) == home
 
-  run_at(plan, slots, max(at, home))
   homes_rise(plan, slots, at, max(at, home))
 }

@@ -47,12 +47,10 @@ proof fn shrunk_run(plan: Plan, after: Row, before: Row, key: Key, at: Size, i: 
   claim plan.shrunk(key, at, end).has_run_at(after, i)
 
   slot_at(plan, before, at)
-  slot_at(plan, before, at + 1)
   slot_at(plan, before, i)
   if i <= end { slot_at(plan, before, i + 1) }
   if i < at { tags_rise(plan, before, i, at - 1) }
   if i > at + 1 { tags_rise(plan, before, at + 1, i - 1) }
-  cases i < at, i == at, i < end, i == end, i == end + 1
 }
 
 proof fn shrunk_entry(plan: Plan, after: Row, before: Row, key: Key, at: Size, i: Size) {
