@@ -209,6 +209,7 @@ pub fn set_occupied(edit block: [u64], index: Index, is_occupied: Bool) {
   proof if is_block(block) { markers_hold_no_value(old block, block) }
 }
 
+// The slots from `index` to the gap have moved up by one, and nothing else has changed.
 pub spec fn is_inserted(
   block: [u64],
   before: [u64],
@@ -257,6 +258,7 @@ pub fn insert(edit block: [u64], index: Index, slot: Slot) -> Slot? {
   Slot { ..overwritten, role: overwritten.role.pushed() }
 }
 
+// Moves the values in `index..last` up by one slot.
 inline fn push_values(edit block: [u64], index: Index, last: Index) {
   claim every k in 0..64 {
     value_in(block, k) == value_in(old block, if index < k <= last { k - 1 } else { k })
@@ -275,6 +277,7 @@ inline fn push_values(edit block: [u64], index: Index, last: Index) {
   }
 }
 
+// Moves the roles in `index..last` up by one slot, where none of them is an anchor.
 inline fn push_roles(edit block: [u64], index: Index, last: Index) {
   proved require is_block(block)
   claim every k in 0..64 {

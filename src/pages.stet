@@ -29,11 +29,12 @@ pub type Pages {
   frames: List<Frame> = [],
   words: List<u64> = [],  // The contents of the frames, end to end.
 
-  // The rest is for proofs, which can't know what a disk will return. They hold whatever `saved`
-  // is, for as long as `is_faithful` says that each page arrived just as `saved` has it.
+  // The rest is for proofs, which can't know what a disk will return. `saved` stands for the pages
+  // as the last change left them, and `is_faithful` says that each has arrived just like that so
+  // far. No code can read `saved`, and the methods are proved for every value of it, so `open`
+  // needn't set it. `now` is `saved` with the changes that have been made since.
   pub readonly saved: ProofOnly<Contents> = proof_only(contents.blank()),
   pub readonly is_faithful: ProofOnly<Bool> = proof_only(true),
-  // `saved`, as changed since
   pub readonly now: ProofOnly<Contents> = proof_only(contents.blank()),
   saved_count: ProofOnly<Size> = proof_only(0),  // The pages from here on are new.
 }

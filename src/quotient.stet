@@ -8,8 +8,10 @@ import ./contents
 import ./digits { Count, digit, digit_count }
 import ./pages { Pages }
 import ./plan { Key, Plan }
-import ./shape { Fingerprint, RemainderBits, Shape }
+import ./shape { Fingerprint, Shape }
 import ./slots { Slots }
+
+part proofs/quotient
 
 pub data Totals {
   names: Size = 0,         // the sum of the counts
@@ -33,6 +35,9 @@ pub type Table {
   pub readonly totals: Totals,
   slots: Slots,
   saved_digest: u64,
+
+  // What the slots mean. The claims hold for any plan that the slots follow, so for a table that
+  // comes from a file, read this as the plan that it had when it was saved.
   plan: ProofOnly<Plan> = proof_only(plan.empty()),
 }
   claim every method {
@@ -72,50 +77,10 @@ spec fn key_of(shape: Shape, fingerprint: Fingerprint) -> Key {
 // Where a remainder is in its run, or where it would go.
 type Place { at: Size, is_first: Bool, is_found: Bool }
 
-spec fn Table.has_place(self, place: Place, key: Key) -> Bool {
-  @follows_plan()
-    and @plan.is_place(place.at, key)
-    and place.is_found == (@plan.entry(key).size > 0)
-    and place.is_found == (@plan.key(place.at) == key)
-    and place.is_first == (@plan.home(place.at - 1) < key.home)
-}
-
-// The key has an entry, which starts at this slot.
-spec fn Table.has_entry(self, at: Int, key: Key) -> Bool {
-  @follows_plan() and @plan.is_place(at, key) and @plan.key(at) == key and @plan.entry(key).size > 0
-}
-
-// The key's entry still starts at this slot, and no other has changed.
-spec fn Table.has_edited(self, before: Table, at: Int, key: Key) -> Bool {
-  @has_entry(at, key) and @plan.is_edit_of(before.plan, key, @plan.entry(key))
-}
-
 // The table is sound, and one fingerprint's count has gone up by `more`. No other has changed.
 pub spec fn Table.has_gained(self, before: Table, fingerprint: Fingerprint, more: Int) -> Bool {
   @is_sound() and every other: Fingerprint {
     @stored(other) == before.stored(other) + if other == fingerprint { more } else { 0 }
-  }
-}
-
-proof fn one_entry_is_one_count(after: Table, before: Table, fingerprint: Fingerprint) {
-  spec key = key_of(before.shape, fingerprint)
-
-  require before.is_sound(), after.shape == before.shape, after.follows_plan()
-  require after.plan.is_edit_of(before.plan, key, after.plan.entry(key))
-  require digits.is_tidy(after.plan.entry(key), after.shape.remainder_bits)
-
-  claim after.has_gained(
-    before,
-    fingerprint,
-    after.stored(fingerprint) - before.stored(fingerprint),
-  )
-
-  keys_differ(before.shape, fingerprint)
-}
-
-proof fn keys_differ(shape: Shape, fingerprint: Fingerprint) {
-  claim every other: Fingerprint {
-    other == fingerprint or key_of(shape, other) != key_of(shape, fingerprint)
   }
 }
 
@@ -208,21 +173,6 @@ pub fn Table.remove(edit self, fingerprint: Fingerprint) -> Bool {
 type Cursor { at: Size, home: Size, is_in_run: Bool = false }
 
 type Entry { fingerprint: Fingerprint, count: Count, slot_count: Size }
-
-spec fn Table.has_cursor(self, cursor: Cursor, end: Int) -> Bool {
-  if cursor.is_in_run {
-    cursor.home < end
-      and @plan.home(cursor.at) == cursor.home
-      and @slots.row().role(cursor.at) == :remainder
-  } else {
-    @plan.home(cursor.at - 1) < cursor.home <= @plan.home(cursor.at)
-  }
-}
-
-spec fn Table.is_behind(self, cursor: Cursor, fingerprint: Fingerprint) -> Bool {
-  key = key_of(@shape, fingerprint)
-  if cursor.is_in_run { key.is_before(@plan.key(cursor.at)) } else { key.home < cursor.home }
-}
 
 // Returns the next entry whose home is before `end`.
 inline fn Table.next_entry(edit self, edit cursor: Cursor, end: Size) -> Entry? {

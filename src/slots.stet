@@ -253,7 +253,7 @@ inline fn Slots.insert_in_block(edit self, at: Size, slot: Slot) -> Slot? {
 }
 
 // Takes out the slot at `at`, which is in the run for `home`, and pulls what was pushed along
-// behind it back by one.
+// behind it back by one. `tags` only tells the proof which run each slot is in.
 pub fn Slots.remove(edit self, at: Size, home: Size, tags: ProofOnly<Plan>) {
   spec before = (old self).row()
   spec is_in_run = tags.has_runs_of(before) and tags.home(at) == home

@@ -65,6 +65,7 @@ pub fn Reader.read<T: Owned, E>(edit self, look: fn(edit Filter) -> T fails E) -
 
 // Saves all that `work` does to the filter, or none of it if `work` fails.
 pub fn change<E>(path: Path, serial: Serial?, work: fn(edit Filter) fails E) {
+  // A new journal never replaces one that has yet to be replayed.
   claim before save(_, _, _, _) { journal.recover returned _ }
   claim if succeeds { save returned _ }
 

@@ -1,12 +1,12 @@
 // Lemmas about where runs are.
 part of plan
 
-pub proof fn run_at(plan: Plan, slots: Row, at: Size) {
+proof fn run_at(plan: Plan, slots: Row, at: Size) {
   require plan.has_runs_of(slots)
   claim plan.has_run_at(slots, at)
 }
 
-pub proof fn homes_rise(plan: Plan, slots: Row, low: Int, high: Int) {
+proof fn homes_rise(plan: Plan, slots: Row, low: Int, high: Int) {
   require plan.has_runs_of(slots), -1 <= low <= high < row.beyond()
   decreases high - low
   claim plan.home(low) <= plan.home(high)
