@@ -71,34 +71,51 @@ that it changes in memory, which came to 2.2 GB for that add.
 
 Each file in src/ begins with a description of its part. From the bottom up:
 
-- shape, block, pages and slots: fingerprints, packed slots with three marker bits, checksummed
-  pages, and runs that shift across them
-- quotient and filter: one table with counts, and the doubling from one table to the next
+- shape, block, ranks, pages and slots: fingerprints, packed slots with three marker bits,
+  checksummed pages, and runs that shift across them
+- digits, quotient and filter: one table with counts, and the doubling from one table to the next
 - layout, sealed, journal and store: the files, the redo journal and the locks
 - names, commands and main: the command line
 
+The rest is for proofs: contents, row and plan describe the pages, the slots and what those mean,
+rules has the spec's rules about names, and src/proofs/ has lemmas. Start reading at rules.
+
 ## What's proved
 
-- Growth is refused exactly when a slot would keep fewer bits than the minimum, and no table ever
-  has fewer.
-- A fingerprint can be rebuilt from its home and its remainder, and a doubling changes no name's
-  fingerprint. Each step of a doubling starts where the last one stopped, and the old table is kept
-  until its last home has been handed over. That the handover copies every entry is only tested.
+- **A registered name is never absent, and removing one never hides another.** After any history of
+  adds, removals of registered names, lookups and steps of a doubling, a filter in memory counts for
+  each name exactly the registered names that share its fingerprint. That covers the choice of table
+  during a doubling, the handover, runs that shift across pages, a count's digits and the packed
+  bits.
+- Each of those operations is proved for a filter that's read from files too, *supposing that* its
+  head and its pages arrive as a correct filter left them.
+- **Growth is refused** exactly when a slot would keep fewer bits than the minimum, and no table
+  ever has fewer.
+- Each step of a doubling starts where the last one stopped, and the old table is kept until its
+  last home has been handed over.
 - The rule for an add calls for a doubling at 75% full, and only turns a name away at 95% full with
   no bit to spare. The rule for serials refuses exactly those that aren't above the last.
-- A value that's packed into two words reads back, and leaves their other bits alone.
+- **A change's journal has every page that it changed or added,** with that page's latest slots, for
+  each table that's still in use.
 - A new change writes no page in place, and isn't reported as committed, until its journal has been
-  saved durably. The journal and the old table are only removed once the new head has been. That
-  the journal holds the right pages is only tested.
+  saved durably. That only happens once any earlier journal has been replayed. The journal and the
+  old table are only removed once the new head has been saved durably.
+
+The proofs are about calls that return. They don't rule out a panic or a search that never ends.
 
 ## What's only tested
 
-- **A registered name is never reported absent, and removing one never hides another.** Tables are
-  compared slot by slot with a plain layout. The filter is compared with a list of names at every
-  point of a doubling, with fingerprints short enough to collide.
-- **Changes happen whole or not at all, and last.** Simulations try a kill, a power cut and a failing
-  disk at each file operation of `create`, `add`, `remove` and `grow`. A script kills the real
-  program too.
+- **The supposition above, and so that no name is lost after a kill.** That takes in encoding the
+  journal and the head, writing pages in place, and reading through a journal that's pending.
+  Simulations try a kill, a power cut and a failing disk at each file operation of `create`, `add`,
+  `remove` and `grow`, also as runs cross the end of a page or of the file. Each change has to
+  happen whole or not at all, and last. A script kills the real program too, and fails unless it
+  catches adds, removals and steps of `grow` with their journals pending.
+- **The commands pass on each name and print its answer.** They're compared with a plain list of
+  names. A `check` that keeps running is asked while a killed writer's journal is pending, while its
+  replay is killed in turn, and afterward.
+- **The totals** of names, fingerprints and used slots, which `stats` prints and which decide when
+  the filter doubles or is full, are compared with a plain layout of the slots.
 - **The filter stays usable.** Pairs of commands are interleaved at each file operation, and others
   have to finish in the middle of a long `grow`.
 - **The reported error rate** is compared with a measured one, on up to three million names.

@@ -53,6 +53,8 @@ pub fn commit(folder: io.Folder, journal: Journal) {
 }
 
 pub fn recover(folder: io.Folder) {
+  claim if succeeds { pending returned none or apply returned _ }
+
   if pending(folder) is some(journal) { apply(folder, journal) }
 }
 
