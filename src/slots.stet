@@ -121,8 +121,9 @@ inline fn Slots.runs_since_anchor(edit self, home: Size) -> (Size, Size) {
   }
 
   var number: Size = home / slots_per_block, runs = 0
-  var anchors = @anchors_in(number) & through(home % slots_per_block)
-  var homes = @homes_in(number) & below(home % slots_per_block)
+  in_block = @anchors_and_homes_in(number)
+  var anchors = in_block.0 & through(home % slots_per_block)
+  var homes = in_block.1 & below(home % slots_per_block)
   while anchors == 0 {
     spec end = min(home - 64 * number, 64)
 
@@ -138,8 +139,7 @@ inline fn Slots.runs_since_anchor(edit self, home: Size) -> (Size, Size) {
 
     runs += homes.count_ones()
     number -= 1
-    anchors = @anchors_in(number)
-    homes = @homes_in(number)
+    (anchors, homes) = @anchors_and_homes_in(number)
   }
 
   index = 63 - anchors.leading_zeros()
@@ -197,10 +197,11 @@ inline fn Slots.starts_in(edit self, number: Size) -> u64 {
   ~@read(number, block.continues)
 }
 
-inline fn Slots.anchors_in(edit self, number: Size) -> u64 {
-  claim if succeeds and @is_faithful() { @row().has_anchors(result, number, 64 * number + 63) }
+inline fn Slots.anchors_and_homes_in(edit self, number: Size) -> (u64, u64) {
+  claim if succeeds and @is_faithful() { @row().has_anchors(result.0, number, 64 * number + 63) }
+  claim if succeeds and @is_faithful() { @row().is_window(:home, result.1, number, 0, 64) }
 
-  @read(number, block.anchors)
+  @read(number, words => (block.anchors(words), block.occupied(words)))
 }
 
 // Puts `slot` at `at`, and pushes what follows along by one, as far as the next empty slot.
