@@ -95,8 +95,8 @@ rules has the spec's rules about names, and src/proofs/ has lemmas. Start readin
   last home has been handed over.
 - The rule for an add calls for a doubling at 75% full, and only turns a name away at 95% full with
   no bit to spare. The rule for serials refuses exactly those that aren't above the last.
-- **A change's journal has every page that it changed or added,** with that page's latest slots, for
-  each table that's still in use.
+- **A change's journal has every page that it changed or added,** for each table that's still in
+  use. On the same supposition, each of those has the page's latest slots.
 - A new change writes no page in place, and isn't reported as committed, until its journal has been
   saved durably. That only happens once any earlier journal has been replayed. The journal and the
   old table are only removed once the new head has been saved durably.
