@@ -67,6 +67,22 @@ test "create refuses bad options, and overwrites nothing" with scenarios {
   })
 }
 
+test "create refuses a folder whose files are only named like tables" with scenarios {
+  with_tool(() => {
+    for name in ["table-00", "table-01"] { write_file("parts/{name}", "rows from split -d") }
+    expect run_command("create parts") == failure(1, "the folder isn't empty")
+  })
+}
+
+test "create doesn't put an empty filter in place of one that has lost its head" with scenarios {
+  with_filter("", () => {
+    _ = output_of("add f a")
+    remove_file("f/head")
+    expect run_command("create f") == failure(1, "the folder isn't empty")
+    expect run_command("check f a") == failure(3, "there's no filter in that folder")
+  })
+}
+
 test "whatever fails, create makes a whole filter or none" with scenarios {
   with_tool(() => {
     write_file("f/table-5", "left by a create that was killed")
