@@ -505,6 +505,52 @@ test "a check that keeps running is right while a journal is pending, and once i
   })
 }
 
+// Someone else's file. It has `size` zeros, and then some words.
+data Stranger { name: StrangeName, size: u16 }
+type StrangeName = numbered(u8) | padded(u8) | turnstile
+
+fn Stranger.file(self) -> Text {
+  match @name {
+    :numbered(number) => "table-{number}"
+    :padded(number) => "table-0{number}"
+    :turnstile => "turnstile"
+  }
+}
+
+fn Stranger.contents(self) -> List<u8> { concat([List.filled(Int(@size), u8(0)), "worth keeping"]) }
+
+test "create refuses a folder with anyone's data in it" (stranger: Stranger, has_leftovers: Bool)
+    with scenarios {
+  with_tool(() => {
+    if has_leftovers {
+      _ = output_of("create f")
+      remove_file("f/head")
+    }
+
+    write_file("f/{stranger.file()}", stranger.contents())
+    expect run_command("create f") == failure(1, "the folder isn't empty")
+    expect bytes_of("f/{stranger.file()}") == stranger.contents()
+  })
+}
+
+test "create refuses whatever is left of a filter that had a name" (name: u16) with scenarios {
+  with_filter("--capacity 10000", () => {
+    _ = output_of("add f name-{name}")
+    for lost in each(["head"], ["head", "turnstile"]) { remove_file("f/{lost}") }
+    expect run_command("create f") == failure(1, "the folder isn't empty")
+  })
+}
+
+test "a change deletes no file that couldn't be one of the filter's" (stranger: Stranger)
+    with scenarios {
+  if stranger.name is :turnstile | :numbered(2..=55) { return }
+  with_filter("", () => {
+    write_file("f/{stranger.file()}", stranger.contents())
+    _ = output_of("grow f")
+    expect read_file_bytes("f/{stranger.file()}") == stranger.contents()
+  })
+}
+
 table File      | path: Str {
   head          | "f/head"
   smaller_table | "f/table-10"
