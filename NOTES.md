@@ -40,4 +40,7 @@
   always allowed, and one that's refused doesn't use its serial up.
 - During a doubling, `stats` gives the slots and remainder bits of the old table, and counts the
   names and used slots of both.
-- `create` refuses a folder that holds anything but what an interrupted `create` left there.
+- `create` refuses a folder that holds anything but what an interrupted `create` left there, which
+  is never a table with a name in it.
+- In a filter's folder, the file names table-2 to table-55 are the filter's, and a change deletes
+  those that it isn't using.

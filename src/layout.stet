@@ -6,7 +6,7 @@
 //   turnstile  an empty file, which a command locks while it waits for the folder's lock
 import bytes { Bytes }
 import ./filter
-import ./shape { Shape }
+import ./shape { AddressBits, Shape }
 
 pub const head_file = "head"
 pub const journal_file = "journal"
@@ -23,6 +23,8 @@ pub Head is Bytes { is_saved = true }
 
 pub fn table_file(its_shape: Shape) -> Text { "{table_prefix}{its_shape.address_bits}" }
 
+// Whether `table_file` gives this name for some shape.
 pub fn is_table_file(name: Str) -> Bool {
-  name.strip_prefix(table_prefix)?.parse_digits(10) is not none
+  number = name.strip_prefix(table_prefix)?.parse_digits(10) else return false
+  AddressBits.of(number) is not none and name == "{table_prefix}{number}"
 }

@@ -85,8 +85,21 @@ test "create doesn't put an empty filter in place of one that has lost its head"
 
 test "whatever fails, create makes a whole filter or none" with scenarios {
   with_tool(() => {
-    write_file("f/table-5", "left by a create that was killed")
+    write_file("f/table-5", pages.empty_image(7, 0).bytes)  // left by a create that was killed
     check_all_or_nothing("create f {key_option}", reads: ["verify f", "stats f"])
+  })
+}
+
+test "a create that was killed at any point can be run again" with scenarios {
+  with_tool(() => {
+    var operation = 1
+    while kill_at(operation, "create f{operation} --capacity 10000") {
+      if read_file_bytes("f{operation}/head") is none { _ = output_of("create f{operation}") }
+      expect output_of("verify f{operation}") == "ok\n"
+      operation += 1
+    }
+
+    expect operation > 5
   })
 }
 
@@ -468,7 +481,7 @@ test "a check that keeps running is right while a journal is pending, and once i
     var operation = 0, journals_left = 0, was_killed = true
     while was_killed {
       operation += 1
-      for name in ["head", "table-12"] { remove_file("f/{name}") }
+      for name in ["head", "table-11", "table-12"] { remove_file("f/{name}") }
       _ = output_of("create f {key_option} {two_full_pages}")
       _ = output_of("add f {elsewhere.join(" ")}")
       (command, _) = crossing.prepare(crowd)

@@ -254,6 +254,18 @@ pub fn empty_image(label: u64, number: Size) -> Image {
   image(label, number, [u64(0); usable_words])
 }
 
+// Whether a file is one or more empty pages, with any label.
+pub fn are_all_empty(file: io.File) -> Bool {
+  size = file.size()
+  if size == 0 { return false }
+  for at in 0..size by page_bytes {
+    page = file.read_exact(at, page_bytes) else return false
+    if page[..usable_bytes].any(byte => byte != 0) { return false }
+  }
+
+  true
+}
+
 inline fn Pages.frame(edit self, number: Size) -> Size {
   claim if succeeds { number < @frame_of.size and @frame_of[number] == result + 1 }
 

@@ -15,7 +15,7 @@ pub type Problem = no_filter | not_empty | old_serial(last: Serial)
 pub fn create(path: Path, key: HashKey, first: Shape) {
   folder = io.Folder.open_or_create(path)
   _lock = folder.lock()
-  if not folder.list_names().all(is_left_by_create) { fail Problem.not_empty }
+  if not folder.list().all(entry => is_left_by_create(folder, entry)) { fail Problem.not_empty }
 
   _ = folder.open_to_write(turnstile_file)
   var state = filter.first_state(key, first)
@@ -31,8 +31,12 @@ pub fn create(path: Path, key: HashKey, first: Shape) {
   folder.save(head_file, sealed.encode(Head { state }))
 }
 
-fn is_left_by_create(name: Str) -> Bool {
-  name == turnstile_file or layout.is_table_file(name) or file_trees.is_unfinished(name)
+// A name alone doesn't show that, since a filter that has lost its head has the same files.
+fn is_left_by_create(folder: io.Folder, entry: io.Entry) -> Bool {
+  if file_trees.is_unfinished(entry.name) { return true }
+  if entry.stat.kind != :file { return false }
+  if entry.name == turnstile_file { return entry.stat.size == 0 }
+  layout.is_table_file(entry.name) and pages.are_all_empty(folder.open(entry.name))
 }
 
 // Reads a filter any number of times, and keeps the pages that it has loaded until there's a
