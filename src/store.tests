@@ -1,0 +1,38 @@
+import system { FakeDisk }
+
+with Fs, Disk, FileInfo, FileControl = FakeDisk.new()
+
+// Makes a filter in the folder f. Its slots are so wide that a page has just a few hundred.
+fn create_for(capacity: Int) {
+  create("f", [7; 16], shape.smallest_for(capacity, 56, 1) else panic("it fits"))
+}
+
+fn add_numbers(edit opened: Filter, from: Int, end: Int) {
+  for number in from..end { opened.add("{number}") }
+}
+
+// Leaves a change as its writer would, if it were killed just after saving the journal.
+fn leave_pending(from: Int, end: Int) {
+  folder = io.Folder.open_to_edit("f")
+  before = read_head(folder)
+  var opened = open_filter(folder, before, [])
+  add_numbers(edit opened, from, end)
+  head = Head { state: opened.state(), generation: before.generation + 1 }
+  folder.save(layout.journal_file, sealed.encode(Journal { head, tables: opened.changes() }))
+}
+
+fn bytes_read() -> Int {
+  Fs.read.calls.sum(call => if call.result is some(:ok(data)) { data.size } else { 0 })
+    + Disk.read_at.calls.sum(call => if call.result is some(:ok(size)) { size } else { 0 })
+}
+
+fn Reader.count(edit self, name: Str) -> Size { @read((edit opened) => opened.count(name)) }
+
+test "a reader reads a pending journal once, however many lookups it makes" {
+  create_for(1)
+  leave_pending(0, 5000)
+  (journal_size, before) = (io.read("f/journal").size, bytes_read())
+  var reader = Reader("f")
+  for number in 0..20 { expect reader.count("{number}") == 1 }
+  expect journal_size <= bytes_read() - before < 2 * journal_size
+}
