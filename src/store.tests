@@ -36,3 +36,29 @@ test "a reader reads a pending journal once, however many lookups it makes" {
   for number in 0..20 { expect reader.count("{number}") == 1 }
   expect journal_size <= bytes_read() - before < 2 * journal_size
 }
+
+type Names = Int where 0 <= it <= 3000
+
+test "whatever the files hold, asking again reads just a few bytes until there's a change" (
+  saved: Names,
+  is_doubling: Bool,
+  pending: Names?,
+) {
+  create_for(1)
+  change("f", none, (edit opened) => {
+    add_numbers(edit opened, 0, saved)
+    if is_doubling {
+      opened.begin_doubling()
+      opened.continue_doubling(1)
+    }
+  })
+
+  if pending is some(more) { leave_pending(saved, saved + more) }
+  var reader = Reader("f")
+  count = reader.count("0")
+  expect count == Int(saved + (pending else 0) > 0)
+
+  before = bytes_read()
+  expect reader.count("0") == count
+  expect bytes_read() - before <= 32
+}
