@@ -495,8 +495,8 @@ test "a check that keeps running is right while a journal is pending, and once i
       expect is_made or (was_killed and not is_pending)
       journals_left += Int(is_pending)
 
-      // A refused change replays the journal but keeps its head, so the checker goes on with the
-      // pages that it has. That replay is killed too, later each time, until it gets through.
+      // A refused change replays the journal, and until it saves the head, the checker goes on with
+      // the pages that it has. That replay is killed too, later each time, until it gets through.
       var replay_operation = 0, is_replayed = false
       loop {
         expect_verdicts(checker, few, if is_removal and is_made { "absent" } else { "maybe" })

@@ -21,3 +21,12 @@ pub fn read<T: Bytes<bytes.Anywhere> + Owned>(folder: io.Folder, name: Str) -> T
   bytes.try_decode<T>(contents[..end])
     else fail Damaged { file: folder.name_of(name), problem: "its format is unknown" }
 }
+
+// Shows whether a file has changed, without reading all of it.
+pub type Stamp { checksum: List<u8>? }
+
+// Returns none if there's no such file.
+pub fn stamp(folder: io.Folder, name: Str) -> Stamp? {
+  file = folder.open(name) catch io.Error { reason: :missing, .. } { return none }
+  Stamp { checksum: file.read_exact(max(file.size() - 8, 0), 8) }
+}

@@ -4,9 +4,9 @@ import file_trees
 import io
 import ./filter { Filter, HashKey, TableChanges }
 import ./journal { Journal }
-import ./layout { Head, Serial, head_file, table_file, turnstile_file }
+import ./layout { Head, Serial, head_file, journal_file, table_file, turnstile_file }
 import ./pages { Pages }
-import ./sealed
+import ./sealed { Stamp }
 import ./shape { Shape }
 
 pub type Problem = no_filter | not_empty | old_serial(last: Serial)
@@ -43,7 +43,8 @@ fn is_left_by_create(folder: io.Folder, entry: io.Entry) -> Bool {
 // change.
 pub type Reader { path: Path, last: View? = none }
 
-type View { head: Head, filter: Filter }
+// The stamps are those of the head and the journal. Every change gives one of them a new stamp.
+type View { stamps: (Stamp?, Stamp?), head: Head, filter: Filter }
 
 // Fails at once if there's no filter to read.
 pub fn Reader.new(path: Path) -> Reader {
@@ -58,9 +59,11 @@ pub fn Reader.last_serial(self) -> Serial? { @last?.head.last_serial }
 pub fn Reader.read<T: Owned, E>(edit self, look: fn(edit Filter) -> T fails E) -> T {
   folder = io.Folder.open_to_read(@path)
   _lock = take_turn(folder, shared: true)
-  latest = journal.pending(folder) else Journal { head: read_head(folder), tables: [] }
-  if @last?.head != latest.head {
-    @last = View { head: latest.head, filter: open_filter(folder, latest.head, latest.tables) }
+  stamps = (sealed.stamp(folder, head_file), sealed.stamp(folder, journal_file))
+  if @last?.stamps != stamps {
+    latest = journal.pending(folder) else Journal { head: read_head(folder), tables: [] }
+    opened = open_filter(folder, latest.head, latest.tables)
+    @last = View { stamps, head: latest.head, filter: opened }
   }
 
   edit view = @last else panic("it was just opened")
