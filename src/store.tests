@@ -62,3 +62,23 @@ test "whatever the files hold, asking again reads just a few bytes until there's
   expect reader.count("0") == count
   expect bytes_read() - before <= 32
 }
+
+// Like `cp from/* to`, this writes into the files that are there.
+fn copy_files(from: Path, to: Path) {
+  io.make_folders(to)
+  for name in io.list_names(from) {
+    file = io.open_to_write("{to}/{name}")
+    file.resize(0)
+    file.write_at(0, io.read("{from}/{name}"))
+  }
+}
+
+test "a reader follows a copy that takes the folder's place" {
+  create_for(1)
+  change("f", none, (edit opened) => opened.add("a"))
+  var reader = Reader("f")
+  io.rename("f", "old")
+  copy_files("old", "f")
+  change("old", none, (edit opened) => _ = opened.remove("a"))
+  expect reader.count("a") == 1
+}
