@@ -82,3 +82,46 @@ test "a reader follows a copy that takes the folder's place" {
   change("old", none, (edit opened) => _ = opened.remove("a"))
   expect reader.count("a") == 1
 }
+
+type Name = Int where 0 <= it < 4
+type Upkeep = toggle(Name) | toggle_in_spare(Name) | swap | copy_to_spare | copy_back | ask(Name)
+type Upkeeps = List<Upkeep> where it.size <= 12
+
+// Adds the name if it isn't registered, and otherwise removes it.
+fn toggle(path: Path, edit registered: Set<Int>, name: Int) {
+  is_there = registered.has(name)
+  change(path, none, (edit opened) => {
+    if is_there { expect opened.remove("{name}") } else { opened.add("{name}") }
+  })
+
+  if is_there { _ = registered.swap_remove(name) } else { _ = registered.add(name) }
+}
+
+test "a reader answers for whichever filter is in its folder now" (steps: Upkeeps) {
+  create_for(3000)
+  copy_files("f", "spare")
+  var reader = Reader("f"), here = Set<Int>(), spare = Set<Int>()
+  for step in steps {
+    match step {
+      :toggle(name) => toggle("f", edit here, name)
+      :toggle_in_spare(name) => toggle("spare", edit spare, name)
+      :swap => {
+        io.rename("f", "between")
+        io.rename("spare", "f")
+        io.rename("between", "spare")
+        swap(edit here, edit spare)
+      }
+      :copy_to_spare => {
+        copy_files("f", "spare")
+        spare = here
+      }
+      :copy_back => {
+        copy_files("spare", "f")
+        here = spare
+      }
+      :ask(name) => expect reader.count("{name}") == Int(here.has(name))
+    }
+  }
+
+  for name in 0..4 { expect reader.count("{name}") == Int(here.has(name)) }
+}
