@@ -16,7 +16,7 @@ const table_prefix = "table-"
 // A number that a caller gives to a change, so that it's safe to send again.
 pub type Serial = Int where it >= 0
 
-// The generation goes up with every change, so two equal heads stand for the same pages.
+// The generation goes up with every change, so no change leaves the head as it was.
 pub data Head { state: filter.State, generation: Size = 0, last_serial: Serial? = none }
 
 pub Head is Bytes { is_saved = true }

@@ -22,11 +22,12 @@ pub fn read<T: Bytes<bytes.Anywhere> + Owned>(folder: io.Folder, name: Str) -> T
     else fail Damaged { file: folder.name_of(name), problem: "its format is unknown" }
 }
 
-// Shows whether a file has changed, without reading all of it.
-pub type Stamp { checksum: List<u8>? }
+// Shows whether a file has changed or a copy has taken its place, without reading all of it.
+pub type Stamp { stat: io.Stat, checksum: List<u8>? }
 
 // Returns none if there's no such file.
 pub fn stamp(folder: io.Folder, name: Str) -> Stamp? {
   file = folder.open(name) catch io.Error { reason: :missing, .. } { return none }
-  Stamp { checksum: file.read_exact(max(file.size() - 8, 0), 8) }
+  stat = file.stat()
+  Stamp { stat, checksum: file.read_exact(max(stat.size, 8) - 8, 8) }
 }

@@ -43,7 +43,8 @@ fn is_left_by_create(folder: io.Folder, entry: io.Entry) -> Bool {
 // change.
 pub type Reader { path: Path, last: View? = none }
 
-// The stamps are those of the head and the journal. Every change gives one of them a new stamp.
+// The stamps are those of the head and the journal. Every change gives one of them a new stamp, and
+// so does replacing the folder, after which the files that the filter has open aren't its own.
 type View { stamps: (Stamp?, Stamp?), head: Head, filter: Filter }
 
 // Fails at once if there's no filter to read.
