@@ -607,6 +607,32 @@ test "a damaged journal is an error, and isn't skipped" with scenarios {
   })
 }
 
+// Kills a change as soon as its journal is there.
+fn leave_pending(arguments: Str) {
+  var operation = 1
+  while read_file_bytes("f/journal") is none {
+    expect kill_at(operation, arguments)
+    operation += 1
+  }
+}
+
+const stray_journal = "f/journal is damaged: it doesn't belong with the head"
+
+test "an old journal doesn't undo later changes" with scenarios {
+  with_filter("", () => {
+    leave_pending("add f a")
+    old_journal = bytes_of("f/journal")
+    _ = output_of("add f b")
+    write_file("f/journal", old_journal)
+    for command in ["check f b", "verify f", "add f c"] {
+      expect run_command(command) == failure(3, stray_journal)
+    }
+
+    remove_file("f/journal")
+    expect output_of("check f a b") == "maybe a\nmaybe b\n"
+  })
+}
+
 test "verify notices a table that's older than its head" with scenarios {
   with_filter("", () => {
     backup = bytes_of("f/table-11")
