@@ -633,6 +633,62 @@ test "an old journal doesn't undo later changes" with scenarios {
   })
 }
 
+// The files of a filter with at most 2^14 slots, by their paths.
+type Backup = Map<Text, List<u8>>
+
+fn backed_up_paths() -> List<Text> {
+  List.filled_by(13, i => "f/table-{i + 2}") + ["f/head", "f/journal"]
+}
+
+fn back_up() -> Backup {
+  Map.of_pairs(backed_up_paths().filter_map(path => (path, try read_file_bytes(path))))
+}
+
+fn put_back(backup: Backup) {
+  for path in backed_up_paths() {
+    if backup.get(path) is some(contents) { write_file(path, contents) } else { remove_file(path) }
+  }
+}
+
+type Turn = Int where 0 <= it < 4
+
+test "a journal is used only with the head from just before or after it" (
+  grows: [Bool; 4],
+  journal_turn: Turn,
+  other_turn: Turn,
+  is_foreign: Bool,
+) with scenarios {
+  with_filter("--capacity 1", () => {
+    var journals = List<List<u8>>(), backups = List<Backup>(), reports = List<Text>()
+    for turn, is_grow in grows {
+      leave_pending(if is_grow { "grow f" } else { "add f name-{turn}" })
+      journals.push(bytes_of("f/journal"))
+      expect run_command("remove f unknown").exit_code == 1  // This only replays the journal.
+      backups.push(back_up())
+      reports.push(output_of("stats f"))
+    }
+
+    put_back(backups[other_turn])
+    if is_foreign {
+      put_back(Map())
+      _ = output_of("create f")
+    }
+
+    write_file("f/journal", journals[journal_turn])
+    before = back_up()
+    if not is_foreign and journal_turn - other_turn is 0 | 1 {
+      expect output_of("stats f") == reports[journal_turn]
+      expect output_of("add f") == "" and output_of("verify f") == "ok\n"
+    } else {
+      for command in ["stats f", "check f a", "add f a", "grow f"] {
+        expect run_command(command) == failure(3, stray_journal)
+      }
+
+      expect back_up() == before
+    }
+  })
+}
+
 test "verify notices a table that's older than its head" with scenarios {
   with_filter("", () => {
     backup = bytes_of("f/table-11")
