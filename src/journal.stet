@@ -7,7 +7,7 @@ import bytes { Bytes }
 import io
 import ./filter { TableChanges }
 import ./layout { Head, head_file, journal_file, table_file }
-import ./pages { Image, page_bytes }
+import ./pages { Damaged, Image, page_bytes }
 import ./sealed
 
 // How many bytes of neighboring pages are gathered into one write.
@@ -26,11 +26,20 @@ pub fn pending(folder: io.Folder) -> Journal? {
   claim if succeeds and result is not none { io.Folder.sync returned _ }
 
   journal = try sealed.read<Journal>(folder, journal_file)
+  if not (sealed.read<Head>(folder, head_file) is some(head) and journal.belongs_with(head)) {
+    fail Damaged { file: folder.name_of(journal_file), problem: "it doesn't belong with the head" }
+  }
 
   // That run may have been killed before the journal's name was durable. Nobody may act on the
   // change, or even report it, while a power cut could still undo it.
   folder.sync()
   journal
+}
+
+// It's the change after `head`, or the one that made it. Any other came from a backup or from
+// another filter, and replaying it would lose names.
+fn Journal.belongs_with(self, head: Head) -> Bool {
+  @head == head or (@head.state.key == head.state.key and @head.generation == head.generation + 1)
 }
 
 // Makes a change. There mustn't be a pending journal.
