@@ -700,6 +700,19 @@ test "verify notices a table that's older than its head" with scenarios {
   })
 }
 
+test "a table or a head from a backup gives an error, even to a doubling" with scenarios {
+  path = each("f/table-11", "f/head")
+  with_filter("", () => {
+    backup = bytes_of(path)
+    _ = output_of("add f a")
+    write_file(path, backup)
+    for command in ["check f a", "remove f a", "add f b", "grow f", "verify f"] {
+      expect run_command(command)
+        == failure(3, "f/table-11 is damaged: its pages aren't the ones that were last saved")
+    }
+  })
+}
+
 type Name = Int where 0 <= it < 30
 type Action = add(Name) | add_many(Name) | remove(u8) | grow_a_little | lose_power
 type Actions = List<Action> where it.size <= 20
