@@ -713,6 +713,56 @@ test "a table or a head from a backup gives an error, even to a doubling" with s
   })
 }
 
+// Some of a backup: the head, a table, or one page of a table.
+type Piece = whole(File) | page(is_larger: Bool, number: u8)
+
+// Puts a piece of the backup in place of the filter's own, if both have it.
+fn Piece.put_back(self, backup: Backup) {
+  match self {
+    :whole(file) => if backup.get(file.path) is some(contents) { write_file(file.path, contents) }
+    :page(is_larger, number) => {
+      path = if is_larger { File.larger_table.path } else { File.smaller_table.path }
+      (some(saved), some(now)) = (backup.get(path), read_file_bytes(path)) else return
+      at = Int(number) * page_bytes % min(saved.size, now.size)
+      write_file(path, concat([now[..at], saved[at..at + page_bytes], now[at + page_bytes..]]))
+    }
+  }
+}
+
+test "files from two different times give the head's answers or an error" (piece: Piece)
+    with scenarios {
+  (head_turn, other_turn) = (each(0..4), each(0..4))
+  with_filter(wide_slots, () => {
+    var backups = List<Backup>(), counts = List<Text>()
+
+    // The second of these begins a doubling, and the last ends it.
+    for (command, from, end) in [
+      ("add f", 0, 700),
+      ("add f", 700, 790),
+      ("remove f", 0, 3),
+      ("add f", 790, 840),
+    ] {
+      _ = output_of(command, numbered(from, end))
+      backups.push(back_up())
+      counts.push(output_of("count f", numbered(0, 840)))
+    }
+
+    is_head = piece is :whole(:head)
+    put_back(backups[if is_head { other_turn } else { head_turn }])
+    piece.put_back(backups[if is_head { head_turn } else { other_turn }])
+
+    // Neither a change nor a doubling may turn the error into a wrong answer.
+    for command in ["verify f", "add f new", "grow f", "grow f"] {
+      exit_code = run_command(command).exit_code
+      counted = run_command("count f", input: numbered(0, 840))
+      expect counted == CommandResult { stdout: counts[head_turn] }
+        or (counted.exit_code == 3 and counted.stdout == "")
+      expect exit_code == 0 or (exit_code == 3 and head_turn != other_turn)
+      if command == "verify f" and exit_code == 0 { expect counted.exit_code == 0 }
+    }
+  })
+}
+
 type Name = Int where 0 <= it < 30
 type Action = add(Name) | add_many(Name) | remove(u8) | grow_a_little | lose_power
 type Actions = List<Action> where it.size <= 20
