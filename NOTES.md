@@ -20,7 +20,8 @@
    or a power cut.
 5. I can check, add and remove names while the filter doubles, and an interrupted doubling goes on
    from where it stopped.
-6. A damaged file gives me an error, and never a wrong "absent".
+6. A damaged file, or one that doesn't belong with the head, gives me an error, and never a wrong
+   "absent".
 7. The error rate that's reported is the one I get.
 
 ## Other rules
@@ -44,3 +45,7 @@
   is never a table with a name in it.
 - In a filter's folder, the file names table-2 to table-55 are the filter's, and a change deletes
   those that it isn't using.
+- Pages are matched with the head in groups of 32, so one that's out of date fails lookups in its
+  whole group. Other groups go on working.
+- A filter from before there were groups still works, and its next change upgrades it. After that,
+  an earlier build refuses it, with "its format is unknown".

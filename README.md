@@ -55,6 +55,11 @@ The exit code is 0 for success, 1 if the filter refuses, 2 for a bad command lin
 that's missing, damaged or failing. After 1, 2 or 3, an add or a removal has changed nothing. After
 4, the disk failed just as the change was being saved, so it may or may not last.
 
+To back up a filter that's in use, hold its lock as you copy it: `flock -s demo cp -r demo backup`.
+Restore the whole folder, and run `verify`. Files from different times give an error when they're
+read, unless they happen to make up an earlier state of the filter, which then passes for a backup
+of that state.
+
 ## Choosing the bits
 
 The chance that an unknown name gets `maybe` is the number of stored fingerprints divided by
@@ -120,5 +125,5 @@ The proofs are about calls that return. They don't rule out a panic or a search 
   have to finish in the middle of a long `grow`.
 - **The reported error rate** is compared with a measured one, on up to three million names.
 - **Damage gives an error.** At run time, the head, the journal and each page are checked against a
-  checksum as they're read. A page that's intact but out of date, as after restoring just one of the
-  files, is only noticed by `verify`. So run that after a restore.
+  checksum as they're read. The journal and each page also have to belong with the head, and tests
+  mix heads, tables, single pages and journals from different times.

@@ -118,15 +118,27 @@ pub fn first_state(key: HashKey, first: Shape) -> State {
 pub fn restore<E>(state: State, open_pages: fn(Shape, Size) -> Pages fails E) -> Filter {
   claim if succeeds { result.has_state(state) }
 
-  current = Table(state.shape, state.current, open_pages(state.shape, state.current.page_count))
+  current = restore_table(state.shape, state.current, open_pages)
   var filter = Filter { key: state.key, current }
   if state.doubling is some(DoublingState { larger: saved, moved_homes }) {
     doubled = state.shape.doubled() else panic("a State only doubles with a bit to spare")
-    larger = Table(doubled, saved, open_pages(doubled, saved.page_count))
+    larger = restore_table(doubled, saved, open_pages)
     filter.doubling = Doubling { larger, moved_homes }
   }
 
   filter
+}
+
+fn restore_table<E>(
+  its_shape: Shape,
+  saved: Summary,
+  open_pages: fn(Shape, Size) -> Pages fails E,
+) -> Table {
+  claim if succeeds { result.shape == its_shape }
+
+  var opened = open_pages(its_shape, saved.page_count)
+  opened.expect_digests(saved.group_digests, saved.digest)
+  Table(its_shape, saved.totals, opened)
 }
 
 pub fn Filter.state(self) -> State {
@@ -245,7 +257,7 @@ pub fn Filter.begin_doubling(edit self) {
 
   if @doubling is not none { return }
   doubled = @current.shape.doubled() else fail Refusal.too_few_bits
-  larger = Table(doubled, Summary {}, Pages(page_label(@key, doubled)))
+  larger = Table(doubled, Totals {}, Pages(page_label(@key, doubled)))
   @doubling = Doubling { larger, moved_homes: 0 }
 }
 

@@ -1,6 +1,6 @@
 // The files in a filter's folder:
 //
-//   head       the filter's state, and how many pages each table has
+//   head       the filter's state, how many pages each table has, and their digests
 //   table-N    the pages of the table with 2^N homes. There are two during a doubling
 //   journal    a change that has been made, but may not have reached the other files yet
 //   turnstile  an empty file, which a command locks while it waits for the folder's lock

@@ -1,5 +1,8 @@
 // A file of checksummed pages, which are read when they're first needed and changed in memory.
 //
+// A page that's out of date passes its own checksum. So the head keeps a *digest* for each group of
+// pages, which is the sum of their checksums, and no page is used until its group matches that.
+//
 // Nothing here writes to the file. `changes` hands the changed pages over to be journaled.
 import crc
 import io
@@ -12,6 +15,10 @@ const words_per_cache_line = 8
 // The last word of a page is its checksum.
 pub const usable_words = page_words - 1
 const usable_bytes = usable_words * 8
+
+// Larger groups would make the head smaller, and the first lookup in each one slower. This is part
+// of the files' format.
+const pages_per_group = 32
 
 pub type Damaged { pub file: Text, pub problem: Text }
 
@@ -27,7 +34,9 @@ pub type Pages {
   kept_pages: Size = 0,
   frame_of: List<u32> = [],  // For each page, 0 or else one more than its position in `frames`.
   frames: List<Frame> = [],
-  words: List<u64> = [],  // The contents of the frames, end to end.
+  words: List<u64> = [],                    // The contents of the frames, end to end.
+  digests: List<u64> = [],                  // For each group, as it was last saved.
+  checksums: Map<Size, List<u64>> = Map(),  // Of the pages in each group that has been matched.
 
   // The rest is for proofs, which can't know what a disk will return. `saved` stands for the pages
   // as the last change left them, and `is_faithful` says that each has arrived just like that so
@@ -111,11 +120,9 @@ type Frame { number: Size, is_changed: Bool, saved_checksum: u64 }
 // Returns a set of pages that has no file yet.
 pub fn Pages.new(label: u64) -> Pages { Pages { label } }
 
-// Uses the first `count` pages of the file.
+// Uses the first `count` pages of the file. Call `expect_digests` before reading any.
 pub fn open(take file: io.File, label: u64, count: Size) -> Pages {
-  if file.size() / page_bytes < count {
-    fail Damaged { file: file.name, problem: "it's cut short" }
-  }
+  if file.size() / page_bytes < count { fail cut_short(file) }
 
   Pages {
     label,
@@ -217,36 +224,80 @@ pub fn Pages.changes(self) -> Changes {
   Changes { kept_pages: @kept_pages, images }
 }
 
-// Returns the file's *digest*, which is the sum of its pages' checksums, once the changes are
-// saved.
-pub fn Pages.digest_after(self, saved_digest: u64) -> u64 {
-  var digest = saved_digest
+// Says which pages were last saved. A head from before there were groups has only the `total` of
+// all the checksums, so then this has to look at every page.
+pub fn Pages.expect_digests(edit self, digests: [u64], total: u64) {
+  @digests = if digests.is_empty() {
+    List.filled_by(@count().ceil_div(pages_per_group), group => digest(@find_checksums(group)))
+  } else {
+    copy digests
+  }
+
+  if digest(@digests) != total { fail @mismatch() }
+}
+
+// Returns the groups' digests, once the changes are saved.
+pub fn Pages.digests_after(self) -> List<u64> {
+  var digests = @digests
   for each in @changes().images {
-    digest =
-      digest -% @frames[Int(@frame_of[each.number]) - 1].saved_checksum +% checksum_in(each.bytes)
+    before = @frames[Int(@frame_of[each.number]) - 1].saved_checksum
+    add_to_digest(edit digests, each.number, checksum_in(each.bytes) -% before)
   }
 
-  digest
+  digests
 }
 
-// Checks every page. One that's out of date passes its own checksum, but changes the digest.
-pub fn Pages.verify(self, saved_digest: u64) {
-  var digest = u64(0)
+// Adds to the digest of the group that has this page.
+pub fn add_to_digest(edit digests: List<u64>, number: Size, more: u64) {
+  group = number / pages_per_group
+  digests.grow_to(group + 1, 0)
+  digests[group] +%= more
+}
+
+pub fn digest(checksums: [u64]) -> u64 {
+  var sum = u64(0)
+  for each in checksums { sum +%= each }
+  sum
+}
+
+// Checks every page, and every group.
+pub fn Pages.verify(self) {
   for number, frame in @frame_of {
-    digest +%= if frame == 0 {
-      checksum_in(@read_from_file(number))
-    } else {
-      @frames[Int(frame) - 1].saved_checksum
-    }
+    if frame == 0 { _ = @read_from_file(number) }
   }
 
-  if digest != saved_digest {
-    fail Damaged {
-      file: @file?.name else "the journal",
-      problem: "its pages aren't the ones that were last saved",
-    }
+  for group in 0..@digests.size { _ = @match_group(group) }
+}
+
+// Returns the checksums that a group's pages were last saved with.
+fn Pages.match_group(self, group: Size) -> List<u64> {
+  found = @find_checksums(group)
+  if digest(found) != @digests[group] { fail @mismatch() }
+  found
+}
+
+fn Pages.find_checksums(self, group: Size) -> List<u64> {
+  first = group * pages_per_group
+  List.filled_by(min(pages_per_group, @count() - first), i => @find_checksum(first + i))
+}
+
+fn Pages.find_checksum(self, number: Size) -> u64 {
+  frame = Int(@frame_of[number])
+  if frame > 0 { return @frames[frame - 1].saved_checksum }
+  some(file) = @file else panic("a page that isn't in memory is in the file")
+  var bytes = [u8(0); 8]
+  if file.read_at(number * page_bytes + usable_bytes, edit bytes) < 8 { fail cut_short(file) }
+  bytes.load_le64(0)
+}
+
+fn Pages.mismatch(self) -> Damaged {
+  Damaged {
+    file: @file?.name else "the journal",
+    problem: "its pages aren't the ones that were last saved",
   }
 }
+
+fn cut_short(file: io.File) -> Damaged { Damaged { file: file.name, problem: "it's cut short" } }
 
 pub fn checksum_in(page: [u8]) -> u64 { page.load_le64(usable_bytes) }
 
@@ -299,7 +350,18 @@ fn Pages.load(edit self, number: Size) {
     return
   }
 
-  @add_frame(number, @read_from_file(number), is_changed: false)
+  bytes = @read_from_file(number)
+  if checksum_in(bytes) != @expected_checksum(number) { fail @mismatch() }
+  @add_frame(number, bytes, is_changed: false)
+}
+
+// A group's checksums are kept, since the file could be overwritten after it has been matched.
+fn Pages.expected_checksum(edit self, number: Size) -> u64 {
+  (group, position) = (number / pages_per_group, number % pages_per_group)
+  if @checksums.get(group) is some(known) { return known[position] }
+  matched = @match_group(group)
+  @checksums[group] = matched
+  matched[position]
 }
 
 fn Pages.read_from_file(self, number: Size) -> [u8; page_bytes] {

@@ -12,17 +12,31 @@ fn Pages.set(edit self, number: Size, word: Size, value: u64) {
   @change(number, word, 1, (edit words) => words[0] = value)
 }
 
-// Returns the bytes of a file of three pages. Each page's last usable word is its number plus 10.
-fn three_pages() -> List<u8> {
+// Each page's last usable word is its number plus 10.
+fn numbered_pages(count: Size) -> Pages {
   var pages = Pages(label)
-  for number in 0..3 { pages.set(number, usable_words - 1, u64(number + 10)) }
-  pages.changes().images.flat_map(each => each.bytes)
+  for number in 0..count { pages.set(number, usable_words - 1, u64(number + 10)) }
+  pages
 }
 
-fn open_saved(bytes: [u8]) -> Pages {
+fn Pages.as_file(self) -> List<u8> { @changes().images.flat_map(each => each.bytes) }
+
+fn three_pages() -> List<u8> { numbered_pages(3).as_file() }
+
+// Opens a file that should hold the `latest` pages.
+fn open_as(latest: Pages, bytes: [u8]) -> Pages {
   io.save("pages", bytes)
-  open(io.open("pages"), label, 3)
+  var pages = open(io.open("pages"), label, latest.count())
+  pages.expect_to_be(latest)
+  pages
 }
+
+fn Pages.expect_to_be(edit self, latest: Pages) {
+  digests = latest.digests_after()
+  @expect_digests(digests, digest(digests))
+}
+
+fn open_saved(bytes: [u8]) -> Pages { open_as(numbered_pages(3), bytes) }
 
 test "pages read back from the file" {
   var pages = open_saved(three_pages())
@@ -67,6 +81,36 @@ test "an overlay hides a torn page, and supplies the new ones" {
   bytes[0] ^= 1
   var pages = open_saved(bytes)
   pages.overlay([empty_image(label, 0), empty_image(label, 3)])
+
+  var latest = numbered_pages(3)
+  latest.set(0, usable_words - 1, 0)
+  latest.extend_to(4)
+  pages.expect_to_be(latest)
   expect pages.count() == 4
   expect List.filled_by(4, number => pages.get(number, usable_words - 1)) == [0, 11, 12, 0]
+}
+
+const out_of_date = "its pages aren't the ones that were last saved"
+
+test "a page that's out of date fails its own group, and no other" {
+  stale = each(0, 31, 32, 63, 64, 69)
+  var latest = numbered_pages(70)
+  latest.set(stale, 0, 1)
+  var pages = open_as(latest, numbered_pages(70).as_file())
+  for number in 0..70 {
+    if number / 32 == stale / 32 {
+      expect pages.get(number, 0) fails Damaged { problem: out_of_date, .. }
+    } else {
+      expect pages.get(number, usable_words - 1) == number + 10
+    }
+  }
+
+  expect pages.verify() fails Damaged { problem: out_of_date, .. }
+}
+
+test "a page that's overwritten after its group was matched is noticed" {
+  var pages = open_saved(three_pages())
+  _ = pages.get(0, 0)
+  io.open_to_write("pages").write_at(page_bytes, empty_image(label, 1).bytes)
+  expect pages.get(1, 0) fails Damaged { problem: out_of_date, .. }
 }

@@ -28,13 +28,17 @@ pub fn Totals.plus(self, other: Totals) -> Totals {
 }
 
 // What has to be saved beside a table's pages.
-pub data Summary { totals: Totals = Totals {}, page_count: Size = 0, digest: u64 = 0 }
+pub data Summary {
+  totals: Totals = Totals {},
+  page_count: Size = 0,
+  digest: u64 = 0,                // of all the pages
+  group_digests: List<u64> = [],  // empty in a head from before there were groups
+}
 
 pub type Table {
   pub readonly shape: Shape,
   pub readonly totals: Totals,
   slots: Slots,
-  saved_digest: u64,
 
   // What the slots mean. The claims hold for any plan that the slots follow, so for a table that
   // comes from a file, read this as the plan that it had when it was saved.
@@ -84,7 +88,7 @@ pub spec fn Table.has_gained(self, before: Table, fingerprint: Fingerprint, more
   }
 }
 
-pub fn Table.new(shape: Shape, saved: Summary, take stored: Pages) -> Table {
+pub fn Table.new(shape: Shape, totals: Totals, take stored: Pages) -> Table {
   claim result.shape == shape and result.is_faithful() == stored.is_faithful
 
   // Blank pages make a sound table with nothing in it.
@@ -94,14 +98,16 @@ pub fn Table.new(shape: Shape, saved: Summary, take stored: Pages) -> Table {
 
   laid_out = Slots(stored, shape.remainder_bits)
   proof if laid_out.row().contents == contents.blank() { plan.blank_row_is_empty(laid_out.row()) }
-  Table { shape, totals: saved.totals, slots: laid_out, saved_digest: saved.digest }
+  Table { shape, totals, slots: laid_out }
 }
 
 pub fn Table.summary(self) -> Summary {
+  group_digests = @slots.pages.digests_after()
   Summary {
     totals: @totals,
     page_count: @slots.pages.count(),
-    digest: @slots.pages.digest_after(@saved_digest),
+    digest: pages.digest(group_digests),
+    group_digests,
   }
 }
 
@@ -111,7 +117,7 @@ pub spec fn Table.is_saved_by(self, changes: pages.Changes) -> Bool {
   @slots.pages.is_saved_by(changes)
 }
 
-pub fn Table.verify(self) { @slots.pages.verify(@saved_digest) }
+pub fn Table.verify(self) { @slots.pages.verify() }
 
 // Adds the pages that the first `homes` homes are in. Those have to be there before they're used.
 pub fn Table.cover(edit self, homes: Size) {

@@ -4,7 +4,7 @@ import ./block { Role }
 fn empty_table(address_bits: Int, remainder_bits: Int) -> Table {
   capacity = (1 << address_bits) / 4 * 3
   chosen = shape.smallest_for(capacity, address_bits + remainder_bits, 1) else panic("it fits")
-  var made = Table(chosen, Summary {}, Pages(0))
+  var made = Table(chosen, Totals {}, Pages(0))
   made.cover(chosen.homes())
   made
 }

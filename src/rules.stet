@@ -82,7 +82,7 @@ pub fn is_right_after(key: HashKey, first: Shape, history: [Event], name: [u8]) 
 fn in_memory(key: HashKey, first: Shape) -> Filter {
   claim result.is_fresh() and result.is_sound() and result.holds([])
 
-  var current = Table(first, Summary {}, Pages(page_label(key, first)))
+  var current = Table(first, Totals {}, Pages(page_label(key, first)))
   current.cover(first.homes())
   Filter { key, current }
 }

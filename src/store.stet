@@ -23,11 +23,12 @@ pub fn create(path: Path, key: HashKey, first: Shape) {
   folder.save_with(table_file(first), add => {
     for number in 0..state.current.page_count {
       page = pages.empty_image(label, number).bytes
-      state.current.digest +%= pages.checksum_in(page)
+      pages.add_to_digest(edit state.current.group_digests, number, pages.checksum_in(page))
       add(page)
     }
   })
 
+  state.current.digest = pages.digest(state.current.group_digests)
   folder.save(head_file, sealed.encode(Head { state }))
 }
 

@@ -1,3 +1,4 @@
+import codec
 import system { FakeDisk }
 
 with Fs, Disk, FileInfo, FileControl = FakeDisk.new()
@@ -124,4 +125,29 @@ test "a reader answers for whichever filter is in its folder now" (steps: Upkeep
   }
 
   for name in 0..4 { expect reader.count("{name}") == Int(here.has(name)) }
+}
+
+// The release before groups of pages wrote this head, for `create_for(30_000)` and the name "0".
+const head_without_groups =
+  "833604c74af4e80184e544bf6279a05cb683cb2a59d597ed0110182883dc975e99f9ac83522b8491"
+    + "6a97010101185e1f924019211ae678355007070707070707070707070707070707e0e0996b0cef77581512"
+
+test "a filter from before there were groups is checked as a whole, and upgraded by a change" {
+  create_for(30_000)
+  empty_table = io.read("f/table-16")
+  change("f", none, (edit opened) => opened.add("0"))
+  folder = io.Folder.open_to_edit("f")
+  (state, full_table) = (read_head(folder).state, io.read("f/table-16"))
+  folder.save(head_file, codec.from_hex(head_without_groups) else panic("it's hex"))
+  expect read_head(folder).state.current.group_digests.is_empty()
+
+  io.save("f/table-16", empty_table)
+  expect Reader("f") fails pages.Damaged { .. }
+  expect change("f", none, (edit _) => {}) fails pages.Damaged { .. }
+
+  io.save("f/table-16", full_table)
+  var reader = Reader("f")
+  expect reader.count("0") == 1
+  change("f", none, (edit _) => {})
+  expect read_head(folder).state == state and state.current.group_digests.size == 3
 }
