@@ -5,6 +5,9 @@
   tell such a name from a registered one with the same fingerprint, and removing it would hide that
   one. We read "removing one name" as removing a registered name, once for each time it was added.
   A removal that names anything certainly absent is refused as a whole.
+- **Should a last line with no line feed be refused?** We take it as a name. So if the program that
+  feeds `remove` dies after "lodash" of "lodash-es", lodash is removed. Refusing it would catch that,
+  but also turn away lists that were saved without a final line feed.
 - **How few fingerprint bits are too few?** The spec gives no number. We count the bits left in a
   slot, which set the error rate of a full filter. The operator chooses the minimum when creating
   the filter, and it's 8 by default.
@@ -49,3 +52,5 @@
   whole group. Other groups go on working.
 - A filter from before there were groups still works, and its next change upgrades it. After that,
   an earlier build refuses it, with "its format is unknown".
+- After a change is killed, each new `check` or `count` reads its whole journal once, until the next
+  change finishes it. An `add` with no input does that.

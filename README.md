@@ -43,8 +43,9 @@ Build it with `stet build -o tmp/name-filter`, and put tmp/ on your PATH.
 | `stats DIR` | Prints the size, the progress of a doubling and the expected error rate |
 | `verify DIR` | Checks every page for damage |
 
-A command that's given no names reads them from standard input, one on each line. `check` and
-`count` answer as the lines arrive, so a server can keep one running, and it sees each change.
+Put `--` before names that may begin with a dash. A command that's given no names reads them from
+standard input, one on each line. `check` and `count` answer as the lines arrive, so a server can
+keep one running, and it sees each change.
 
 **Only remove names that you added, once for each add.** The filter can't tell a name from another
 with the same fingerprint, so any other removal may hide a registered name. To make a change safe
@@ -56,9 +57,8 @@ that's missing, damaged or failing. After 1, 2 or 3, an add or a removal has cha
 4, the disk failed just as the change was being saved, so it may or may not last.
 
 To back up a filter that's in use, hold its lock as you copy it: `flock -s demo cp -r demo backup`.
-Restore the whole folder, and run `verify`. Files from different times give an error when they're
-read, unless they happen to make up an earlier state of the filter, which then passes for a backup
-of that state.
+Restore the whole folder, and run `verify`. If its files are from different times, a lookup gives
+either an error or the answer from when the head was saved.
 
 ## Choosing the bits
 
@@ -99,14 +99,17 @@ rules has the spec's rules about names, and src/proofs/ has lemmas. Start readin
 - Each step of a doubling starts where the last one stopped, and the old table is kept until its
   last home has been handed over.
 - The rule for an add calls for a doubling at 75% full, and only turns a name away at 95% full with
-  no bit to spare. The rule for serials refuses exactly those that aren't above the last.
+  no bit to spare. The rule for serials refuses exactly those that aren't above the last. That the
+  commands follow these two rules is only tested.
 - **A change's journal has every page that it changed or added,** for each table that's still in
   use. On the same supposition, each of those has the page's latest slots.
 - A new change writes no page in place, and isn't reported as committed, until its journal has been
-  saved durably. That only happens once any earlier journal has been replayed. The journal and the
-  old table are only removed once the new head has been saved durably.
+  saved durably. That only happens once any earlier journal that was found has been replayed.
+  Finding it is only tested. The journal and the old table are only removed once the new head has
+  been saved durably.
 
-The proofs are about calls that return. They don't rule out a panic or a search that never ends.
+The proofs about names are about calls that succeed. They don't rule out a needless error, a panic
+or a search that never ends.
 
 ## What's only tested
 
@@ -118,11 +121,14 @@ The proofs are about calls that return. They don't rule out a panic or a search 
   catches adds, removals and steps of `grow` with their journals pending.
 - **The commands pass on each name and print its answer.** They're compared with a plain list of
   names. A `check` that keeps running is asked while a killed writer's journal is pending, while its
-  replay is killed in turn, and afterward.
+  replay is killed in turn, and afterward. A reader is also asked as its folder is copied and
+  swapped, and may read only a few bytes to repeat an answer.
 - **The totals** of names, fingerprints and used slots, which `stats` prints and which decide when
   the filter doubles or is full, are compared with a plain layout of the slots.
 - **The filter stays usable.** Pairs of commands are interleaved at each file operation, and others
   have to finish in the middle of a long `grow`.
+- **`create` overwrites no data.** It's tried on other people's files with names like a table's, and
+  on a filter that has lost its head.
 - **The reported error rate** is compared with a measured one, on up to three million names.
 - **Damage gives an error.** At run time, the head, the journal and each page are checked against a
   checksum as they're read. The journal and each page also have to belong with the head, and tests
