@@ -274,6 +274,23 @@ test "whatever fails, a removal that's repeated with its serial happens once" wi
   })
 }
 
+const cut_off = "nothing was changed, as the last line has no line feed"
+
+test "a list that was cut off is refused, and can be sent again with its serial" with scenarios {
+  with_filter("", () => {
+    expect output_of("add f --serial 1", "lodash\nlodash-es\r\nreact\n") == ""
+    expect run_command("remove f --serial 2", input: "react\nlodash") == failure(2, cut_off)
+    expect run_command("add f --serial 2", input: "vue\r\nsvelte\r") == failure(2, cut_off)
+    expect output_of("count f", "lodash\nlodash-es\nreact\nvue\nsvelte")
+      == "1 lodash\n1 lodash-es\n1 react\n0 vue\n0 svelte\n"
+
+    expect output_of("remove f --serial 2", "react\nlodash-es\n") == ""
+    expect output_of("add f") == ""
+    expect output_of("check f", "react\nlodash-es\n\nlodash")
+      == "absent react\nabsent lodash-es\nabsent \nmaybe lodash\n"
+  })
+}
+
 test "grow pauses and resumes, keeps the error rate, and stops at the minimum of bits"
     with scenarios {
   with_filter("--capacity 48 --fingerprint-bits 16", () => {
