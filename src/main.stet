@@ -15,6 +15,16 @@ import ./store
 // Pages are only ever written in place from a journal.
 claim never uses io.File.write_at except [journal.commit, journal.recover]
 
+// No change begins once standard input has stopped in the middle of a line, or has been read only
+// in part. So such a list touches no file, and uses no serial.
+claim before store.change(_, _, _) {
+  io.read_stdin_chunk never called
+    and io.read_stdin never failed
+    and every io.read_stdin(_) returned input { input.last() is none | some('\n') }
+}
+
+claim never uses Stdin except [io.read_stdin, io.read_stdin_chunk]
+
 // Keeps a filter in the folder DIR that says which names are certainly not registered.
 // A command that's given no names reads them from standard input, one on each line.
 type Command =
