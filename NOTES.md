@@ -5,9 +5,6 @@
   tell such a name from a registered one with the same fingerprint, and removing it would hide that
   one. We read "removing one name" as removing a registered name, once for each time it was added.
   A removal that names anything certainly absent is refused as a whole.
-- **Should a last line with no line feed be refused?** We take it as a name. So if the program that
-  feeds `remove` dies after "lodash" of "lodash-es", lodash is removed. Refusing it would catch that,
-  but also turn away lists that were saved without a final line feed.
 - **How few fingerprint bits are too few?** The spec gives no number. We count the bits left in a
   slot, which set the error rate of a full filter. The operator chooses the minimum when creating
   the filter, and it's 8 by default.
@@ -26,6 +23,8 @@
 6. A damaged file, or one that doesn't belong with the head, gives me an error, and never a wrong
    "absent".
 7. The error rate that's reported is the one I get.
+8. A list that stops in the middle of a line changes nothing, however long it is and however it
+   arrives, and I can send it again whole with the same serial.
 
 ## Other rules
 - Names are compared byte for byte, so a registry that ignores case has to fold names first.

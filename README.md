@@ -52,9 +52,15 @@ with the same fingerprint, so any other removal may hide a registered name. To m
 to send again after a kill, number it with `--serial N`. It's refused unless N is above the last
 serial, which `stats` shows.
 
-The exit code is 0 for success, 1 if the filter refuses, 2 for a bad command line, and 3 for a file
-that's missing, damaged or failing. After 1, 2 or 3, an add or a removal has changed nothing. After
-4, the disk failed just as the change was being saved, so it may or may not last.
+**Finish writing a list to a file before you send it.** `add` and `remove` refuse a list whose last
+line has no line feed, since it may have been cut off, and you can send it again whole with the same
+serial. But a list that's cut just after a line feed, or before its first byte, can't be told from a
+whole one. It's taken, and uses up its serial. `check` and `count` answer any last line.
+
+The exit code is 0 for success, 1 if the filter refuses, 2 for a bad command line or a list that was
+cut off, and 3 for a file that's missing, damaged or failing. A 2 comes ahead of the others. After
+1, 2 or 3, an add or a removal has changed nothing. After 4, the disk failed just as the change was
+being saved, so it may or may not last.
 
 To back up a filter that's in use, hold its lock as you copy it: `flock -s demo cp -r demo backup`.
 Restore the whole folder, and run `verify`. If its files are from different times, a lookup gives
@@ -101,6 +107,9 @@ rules has the spec's rules about names, and src/proofs/ has lemmas. Start readin
 - The rule for an add calls for a doubling at 75% full, and only turns a name away at 95% full with
   no bit to spare. The rule for serials refuses exactly those that aren't above the last. That the
   commands follow these two rules is only tested.
+- **A list that stops in the middle of a line changes nothing.** No change to a filter begins after
+  such input, and the code that reads a list passes any other on whole. The exit code and the
+  message are only tested, on lists that stop at every byte and are then sent again.
 - **A change's journal has every page that it changed or added,** for each table that's still in
   use. On the same supposition, each of those has the page's latest slots.
 - A new change writes no page in place, and isn't reported as committed, until its journal has been

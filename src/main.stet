@@ -27,6 +27,7 @@ claim never uses Stdin except [io.read_stdin, io.read_stdin_chunk]
 
 // Keeps a filter in the folder DIR that says which names are certainly not registered.
 // A command that's given no names reads them from standard input, one on each line.
+// For add and remove, the last line has to end with a line feed too.
 type Command =
   | create(dir: cli.File, Create)  // make an empty filter
   | add(dir: cli.File, names: List<Operand>, Change)  // register names, all or none
@@ -112,6 +113,7 @@ fn main() -> u8 {
   run(command) catch failure {
     return match failure {
       NoShape(_) => report(bad_usage, "that capacity leaves too few fingerprint bits in a slot")
+      names.CutOff(_) => report(bad_usage, "nothing was changed, as the last line has no line feed")
       store.Problem(:not_empty) => report(refused, "the folder isn't empty")
       store.Problem(:old_serial(last)) =>
         report(refused, "nothing was changed, as the last serial is already {last}")

@@ -138,7 +138,7 @@ fn stat(label: Str) -> Text {
 test "added names are found and counted" with scenarios {
   with_filter("", () => {
     expect output_of("add f a b a") == ""
-    expect output_of("add f", input: "a\r\nc") == ""
+    expect output_of("add f", input: "a\r\nc\n") == ""
     expect output_of("check f a b c d A") == "maybe a\nmaybe b\nmaybe c\nabsent d\nabsent A\n"
     expect output_of("count f a b d") == "3 a\n1 b\n0 d\n"
     expect stat("names") == "5" and stat("fingerprints") == "3" and stat("used slots") == "4"

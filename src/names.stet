@@ -10,9 +10,21 @@ const byte_order_mark: [u8] = [0xef, 0xbb, 0xbf]
 
 pub type Operand = Text where not it.has('\n'), "can't have a line break"
 
-// Returns all the names, as lines.
+pub type CutOff {}
+
+// Returns all the names, as lines. A pipe ends the same way whether its writer finished or died, so
+// a last line with no line feed may be only the start of a name.
 pub fn read_all(given: [Operand]) -> List<u8> {
-  if given.is_empty() { io.read_stdin() } else { as_lines(given) }
+  // No other input is refused, and none of it is dropped.
+  claim every io.read_stdin(_) returned input {
+    if input.last() is none | some('\n') { succeeds and result == input } else { fails CutOff }
+  }
+
+  if not given.is_empty() { return as_lines(given) }
+
+  lines = io.read_stdin()
+  if not lines.is_empty() and not lines.ends_with("\n") { fail CutOff {} }
+  lines
 }
 
 // Passes on whole lines as soon as they arrive, so that a caller can wait for each answer.

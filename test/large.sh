@@ -5,10 +5,20 @@ set -eu
 stat() { "$PROGRAM" stats f | sed -n "s/^$1: //p"; }
 answers() { "$PROGRAM" check f < "$2" | grep -c "^$1 " || true; }
 
+# Without its last byte, a list has to be refused and change no file.
+send_cut_then_whole() {
+  list=$1 before=$(cksum f/*) code=0
+  shift
+  head -c $(($(wc -c < "$list") - 1)) "$list" | "$PROGRAM" "$@" || code=$?
+  [ "$code" = 2 ]
+  [ "$(cksum f/*)" = "$before" ]
+  "$PROGRAM" "$@" < "$list"
+}
+
 seq 1 3000000 | sed 's/^/package-/' > names
 seq 1 3000000 | sed 's/^/missing-/' > unknown
 "$PROGRAM" create f --fingerprint-bits 32 --key 000102030405060708090a0b0c0d0e0f
-"$PROGRAM" add f < names
+send_cut_then_whole names add f --serial 1
 [ "$(stat slots)" = 4194304 ]
 [ "$(answers maybe names)" = 3000000 ]
 
@@ -20,7 +30,8 @@ passed=$(answers maybe unknown)
 
 "$PROGRAM" grow f --steps 30
 [ "$(answers maybe unknown)" = "$passed" ]
-head -n 1500000 names | "$PROGRAM" remove f
+head -n 1500000 names > dropped
+send_cut_then_whole dropped remove f --serial 2
 tail -n 1500000 names > kept
 "$PROGRAM" grow f
 [ "$(answers maybe kept)" = 1500000 ]

@@ -26,6 +26,11 @@ expect 2 '' add f 'two
 lines'
 expect 3 '' check missing left-pad
 
+# A list whose sender is killed in mid-line is refused, even if there's no filter.
+sh -c 'printf "left-pad\nleft"; kill -9 $$' | expect 2 '' remove f --serial 2
+expect 0 '1 left-pad' count f left-pad
+printf left | expect 2 '' add missing/f
+
 # A name needn't be UTF-8, and is the same name as an operand and on standard input.
 expect 0 '' add f "$(printf 'caf\351')"
 printf 'caf\351\n' | "$PROGRAM" count f > answer
@@ -33,6 +38,8 @@ printf '1 caf\351\n' | cmp - answer
 
 # Nor is there a limit on its length.
 head -c 20000000 /dev/zero | tr '\0' x > long
+expect 2 '' add f < long
+echo >> long
 "$PROGRAM" add f < long
 "$PROGRAM" check f < long > answer
 [ "$(head -c 7 answer)" = 'maybe x' ]
