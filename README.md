@@ -131,7 +131,8 @@ or a search that never ends.
 - **The commands pass on each name and print its answer.** They're compared with a plain list of
   names. A `check` that keeps running is asked while a killed writer's journal is pending, while its
   replay is killed in turn, and afterward. A reader is also asked as its folder is copied and
-  swapped, and may read only a few bytes to repeat an answer.
+  swapped, or its files are overwritten with their times kept, and may read only a few bytes to
+  repeat an answer.
 - **The totals** of names, fingerprints and used slots, which `stats` prints and which decide when
   the filter doubles or is full, are compared with a plain layout of the slots.
 - **The filter stays usable.** Pairs of commands are interleaved at each file operation, and others

@@ -1,10 +1,11 @@
 // These tests run the real main on a simulated machine. The filter is always in the folder f.
+import file_details
 import sim
 import siphash
 import server/scenarios {
-  CommandResult, HostProcess, becomes_true, check_all_or_nothing, check_concurrent, power_loss,
-  read_file, read_file_bytes, remove_file, run_command, set_disk_fault, start_command, wait,
-  write_file,
+  CommandResult, HostProcess, becomes_true, check_all_or_nothing, check_concurrent, main_host,
+  power_loss, read_file, read_file_bytes, remove_file, run_command, set_disk_fault, start_command,
+  wait, write_file,
 }
 import ./pages { page_bytes }
 
@@ -744,6 +745,37 @@ fn put_back(backup: Backup) {
   for path in backed_up_paths() {
     if backup.get(path) is some(contents) { write_file(path, contents) } else { remove_file(path) }
   }
+}
+
+// Changes a file's contents, but not its identity, size or modification time.
+fn overwrite_unnoticed(name: Str, contents: [u8]) {
+  main_host().run_function(() => {
+    file = io.open_to_write("f/{name}")
+    before = file.stat()
+    file.write_at(0, contents)
+    file_details.set_metadata(file, modified: before.modified)
+    expect file.stat() == before and before.size == contents.size
+  })
+}
+
+test "a check that keeps running sees files that are overwritten with their times kept"
+    with scenarios {
+  is_pending = each(false, true)
+  with_filter("", () => {
+    empty = back_up()
+    files: List<Text> = if is_pending { ["journal"] } else { ["head", "table-11"] }
+    if is_pending { leave_pending("add f lodash") } else { _ = output_of("add f lodash") }
+    with_lodash = files.map(name => (name, bytes_of("f/{name}")))
+
+    put_back(empty)
+    if is_pending { leave_pending("add f react") } else { _ = output_of("add f react") }
+    checker = start_command("check f")
+    expect_verdicts(checker, ["lodash"], "absent")
+
+    for (name, contents) in with_lodash { overwrite_unnoticed(name, contents) }
+    expect_verdicts(checker, ["lodash"], "maybe")
+    expect_verdicts(checker, ["react"], "absent")
+  })
 }
 
 type Turn = Int where 0 <= it < 4

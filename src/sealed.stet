@@ -22,7 +22,8 @@ pub fn read<T: Bytes<bytes.Anywhere> + Owned>(folder: io.Folder, name: Str) -> T
     else fail Damaged { file: folder.name_of(name), problem: "its format is unknown" }
 }
 
-// Shows whether a file has changed or a copy has taken its place, without reading all of it.
+// Shows whether a file has changed or a copy has taken its place, without reading all of it. A
+// write may keep the file's size and time, and then only the checksum shows it.
 pub type Stamp { stat: io.Stat, checksum: List<u8>? }
 
 // Returns none if there's no such file.
