@@ -803,17 +803,39 @@ test "a journal is used only with the head from just before or after it" (
     }
 
     write_file("f/journal", journals[journal_turn])
-    before = back_up()
     if not is_foreign and journal_turn - other_turn is 0 | 1 {
       expect output_of("stats f") == reports[journal_turn]
       expect output_of("add f") == "" and output_of("verify f") == "ok\n"
     } else {
-      for command in ["stats f", "check f a", "add f a", "grow f"] {
-        expect run_command(command) == failure(3, stray_journal)
-      }
-
-      expect back_up() == before
+      expect_stray_journal()
     }
+  })
+}
+
+// Returns the journal of a change that's killed on a copy of the filter.
+fn journal_of_copy(arguments: Str) -> List<u8> {
+  original = back_up()
+  leave_pending(arguments)
+  contents = bytes_of("f/journal")
+  put_back(original)
+  contents
+}
+
+fn expect_stray_journal() {
+  before = back_up()
+  for command in ["check f lodash", "stats f", "add f a", "grow f"] {
+    expect run_command(command) == failure(3, stray_journal)
+  }
+
+  expect back_up() == before
+}
+
+test "a journal from a copy that has had other changes is an error" with scenarios {
+  with_filter("--capacity 10", () => {
+    stray = journal_of_copy("add f react")
+    _ = output_of("add f lodash")
+    write_file("f/journal", stray)
+    expect_stray_journal()
   })
 }
 
