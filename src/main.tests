@@ -839,6 +839,18 @@ test "a journal from a copy that has had other changes is an error" with scenari
   })
 }
 
+test "a journal from a copy is an error, even if it has had just one change more" with scenarios {
+  with_filter("--capacity 10", () => {
+    empty = back_up()
+    _ = output_of("add f vue")
+    stray = journal_of_copy("add f react")
+    put_back(empty)
+    _ = output_of("add f lodash")
+    write_file("f/journal", stray)
+    expect_stray_journal()
+  })
+}
+
 test "verify notices a table that's older than its head" with scenarios {
   with_filter("", () => {
     backup = bytes_of("f/table-11")
