@@ -851,6 +851,48 @@ test "a journal from a copy is an error, even if it has had just one change more
   })
 }
 
+table Update | arguments: Str {
+  add_lodash | "add f lodash"
+  add_react  | "add f react"
+  add_none   | "add f"
+  grow_a_bit | "grow f --steps 1 --step-slots 3"
+  grow       | "grow f"
+}
+
+type Updates = List<Update> where it.size <= 3
+
+test "however two copies go on, one's journal is used only with the files before or after it" (
+  ours: Updates,
+  theirs: Updates,
+  killed: Update,
+) with scenarios {
+  with_filter("--capacity 10", () => {
+    var our_history: List<Backup> = [back_up()]
+    for update in ours {
+      _ = output_of(update.arguments)
+      our_history.push(back_up())
+    }
+
+    put_back(our_history[0])
+    for update in theirs { _ = output_of(update.arguments) }
+    (before, their_journal) = (back_up(), journal_of_copy(killed.arguments))
+    _ = output_of(killed.arguments)
+    (after, counts) = (back_up(), output_of("count f lodash react"))
+
+    for files in our_history {
+      put_back(files)
+      write_file("f/journal", their_journal)
+      if files == before or files == after {
+        expect output_of("count f lodash react") == counts
+        expect run_command("remove f unknown").exit_code == 1  // This only replays the journal.
+        expect back_up() == after
+      } else {
+        expect_stray_journal()
+      }
+    }
+  })
+}
+
 test "verify notices a table that's older than its head" with scenarios {
   with_filter("", () => {
     backup = bytes_of("f/table-11")
