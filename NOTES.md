@@ -1,6 +1,10 @@
 # Notes
 
 ## Open questions about the spec
+- **Should a journal that an earlier build left be refused?** It doesn't record the head before its
+  change, so we take it for the next change if it has the filter's key and is one change ahead. One
+  that's copied in from another copy of the filter can pass for that, and hide names, against rules
+  1 and 6. Refusing them all would shut out a filter whose writer was killed before the upgrade.
 - **What if someone removes a name that was never added?** The filter keeps no names, so it can't
   tell such a name from a registered one with the same fingerprint, and removing it would hide that
   one. We read "removing one name" as removing a registered name, once for each time it was added.
@@ -51,5 +55,7 @@
   whole group. Other groups go on working.
 - A filter from before there were groups still works, and its next change upgrades it. After that,
   an earlier build refuses it, with "its format is unknown".
+- A journal belongs only with the head from just before or just after its change, and records both.
+  An earlier build refuses such a journal while it's pending, with "its format is unknown".
 - After a change is killed, each new `check` or `count` reads its whole journal once, until the next
   change finishes it. An `add` with no input does that.

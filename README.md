@@ -142,4 +142,5 @@ or a search that never ends.
 - **The reported error rate** is compared with a measured one, on up to three million names.
 - **Damage gives an error.** At run time, the head, the journal and each page are checked against a
   checksum as they're read. The journal and each page also have to belong with the head, and tests
-  mix heads, tables, single pages and journals from different times.
+  mix heads, tables, single pages and journals from different times, and journals from copies that
+  have had different changes. NOTES.md has one exception, for a journal that an earlier build left.

@@ -13,8 +13,11 @@ import ./sealed
 // How many bytes of neighboring pages are gathered into one write.
 const write_bytes = 1 << 20
 
-// It lists every table that the head uses, even one that has no changes.
-pub data Journal { head: Head, tables: List<TableChanges> }
+pub data Journal {
+  head: Head,
+  tables: List<TableChanges>,   // every table that the head uses, even one that has no changes
+  previous_head: Head? = none,  // none in a journal that an earlier build wrote
+}
 
 Journal is Bytes { is_saved = true }
 
@@ -38,8 +41,13 @@ pub fn pending(folder: io.Folder) -> Journal? {
 
 // It's the change after `head`, or the one that made it. Any other came from a backup or from
 // another filter, and replaying it would lose names.
-fn Journal.belongs_with(self, head: Head) -> Bool {
-  @head == head or (@head.state.key == head.state.key and @head.generation == head.generation + 1)
+fn Journal.belongs_with(self, head: Head) -> Bool { @head == head or @follows(head) }
+
+fn Journal.follows(self, head: Head) -> Bool {
+  if @previous_head is some(previous) { return previous == head }
+
+  // An earlier build's journal has only these to go by, though copies of a filter may share them.
+  @head.state.key == head.state.key and @head.generation == head.generation + 1
 }
 
 // Makes a change. There mustn't be a pending journal.

@@ -86,10 +86,10 @@ pub fn change<E>(path: Path, serial: Serial?, work: fn(edit Filter) fails E) {
   last_serial = serial_after(before.last_serial, serial)
   var opened = open_filter(folder, before, [])
   work(edit opened)
-  save(folder, opened, before.generation + 1, last_serial)
+  save(folder, opened, before, last_serial)
 }
 
-fn save(folder: io.Folder, opened: Filter, generation: Size, last_serial: Serial?) {
+fn save(folder: io.Folder, opened: Filter, previous_head: Head, last_serial: Serial?) {
   // The journal gets all of the filter's changes.
   claim before journal.commit(_, given) {
     last Filter.changes returned tables and given.tables == tables
@@ -97,8 +97,8 @@ fn save(folder: io.Folder, opened: Filter, generation: Size, last_serial: Serial
 
   claim if succeeds { journal.commit returned _ }
 
-  head = Head { state: opened.state(), generation, last_serial }
-  journal.commit(folder, Journal { head, tables: opened.changes() })
+  head = Head { state: opened.state(), generation: previous_head.generation + 1, last_serial }
+  journal.commit(folder, Journal { head, tables: opened.changes(), previous_head })
 }
 
 // Returns the last serial once a change has been made, or fails if the change may be a repeat.

@@ -19,7 +19,8 @@ fn leave_pending(from: Int, end: Int) {
   var opened = open_filter(folder, before, [])
   add_numbers(edit opened, from, end)
   head = Head { state: opened.state(), generation: before.generation + 1 }
-  folder.save(layout.journal_file, sealed.encode(Journal { head, tables: opened.changes() }))
+  pending = Journal { head, tables: opened.changes(), previous_head: before }
+  folder.save(layout.journal_file, sealed.encode(pending))
 }
 
 fn bytes_read() -> Int {
@@ -127,6 +128,8 @@ test "a reader answers for whichever filter is in its folder now" (steps: Upkeep
   for name in 0..4 { expect reader.count("{name}") == Int(here.has(name)) }
 }
 
+fn from_hex(hex: Str) -> List<u8> { codec.from_hex(hex) else panic("it's hex") }
+
 // The release before groups of pages wrote this head, for `create_for(30_000)` and the name "0".
 const head_without_groups =
   "833604c74af4e80184e544bf6279a05cb683cb2a59d597ed0110182883dc975e99f9ac83522b8491"
@@ -138,7 +141,7 @@ test "a filter from before there were groups is checked as a whole, and upgraded
   change("f", none, (edit opened) => opened.add("0"))
   folder = io.Folder.open_to_edit("f")
   (state, full_table) = (read_head(folder).state, io.read("f/table-16"))
-  folder.save(head_file, codec.from_hex(head_without_groups) else panic("it's hex"))
+  folder.save(head_file, from_hex(head_without_groups))
   expect read_head(folder).state.current.group_digests.is_empty()
 
   io.save("f/table-16", empty_table)
@@ -146,8 +149,40 @@ test "a filter from before there were groups is checked as a whole, and upgraded
   expect change("f", none, (edit _) => {}) fails pages.Damaged { .. }
 
   io.save("f/table-16", full_table)
+  if each(false, true) { leave_pending(0, 0) }
   var reader = Reader("f")
   expect reader.count("0") == 1
   change("f", none, (edit _) => {})
   expect read_head(folder).state == state and state.current.group_digests.size == 3
+}
+
+// The release before `previous_head` left this journal, for `create_for(1)` and the name "0".
+fn journal_without_previous_head() -> List<u8> {
+  concat([
+    from_hex("824d2faa79a1022f3ee544827c979d97a102766bb5b5005900100000000000008006a809c5a70304"),
+    List.filled(418, u8(0)),
+    from_hex("02"),
+    List.filled(3655, u8(0)),
+    from_hex("faef0467edb2d9c10183cb2a59d597ed01021836833604c74af4e80184e544bf6279a05cb683"),
+    from_hex("cb2a59d597ed0102183684dc975e995aa4f9ac83522b84916a9701010101eb01faef0467edb2"),
+    from_hex("d9c11ffaef0467edb2d9c15007070707070707070707070707070707e0e07e8b4e5be26b9511"),
+  ])
+}
+
+test "an earlier build's journal is read and replayed, unless it's out of date" {
+  create_for(1)
+  io.save("f/journal", journal_without_previous_head())
+  var reader = Reader("f")
+  expect reader.count("0") == 1
+  change("f", none, (edit opened) => opened.add("1"))
+  expect reader.count("0") == 1 and reader.count("1") == 1 and not io.exists("f/journal")
+
+  io.save("f/journal", journal_without_previous_head())
+  expect Reader("f") fails pages.Damaged { .. }
+}
+
+test "an earlier build's journal is an error in a filter with another key" {
+  create("f", [8; 16], shape.smallest_for(1, 56, 1) else panic("it fits"))
+  io.save("f/journal", journal_without_previous_head())
+  expect Reader("f") fails pages.Damaged { .. }
 }
