@@ -5,16 +5,6 @@
   change, so we take it for the next change if it has the filter's key and is one change ahead. One
   that's copied in from another copy of the filter can pass for that, and hide names, against rules
   1 and 6. Refusing them all would shut out a filter whose writer was killed before the upgrade.
-- **What if someone removes a name that was never added?** The filter keeps no names, so it can't
-  tell such a name from a registered one with the same fingerprint, and removing it would hide that
-  one. We read "removing one name" as removing a registered name, once for each time it was added.
-  A removal that names anything certainly absent is refused as a whole.
-- **How few fingerprint bits are too few?** The spec gives no number. We count the bits left in a
-  slot, which set the error rate of a full filter. The operator chooses the minimum when creating
-  the filter, and it's 8 by default.
-- **What does the filter count?** We take it to be how often each name has been added and not yet
-  removed. Names that share a fingerprint share a count, so a count may be too high, but never too
-  low.
 
 ## Rules that must always hold
 1. A registered name is never reported absent, even during a doubling or after a kill.
@@ -31,6 +21,11 @@
    arrives, and I can send it again whole with the same serial.
 
 ## Other rules
+- Only a registered name may be removed, once for each add. The filter keeps no names, so that's up
+  to the caller. A removal that names anything certainly absent is refused as a whole.
+- The operator chooses the fewest bits that a slot may keep when creating the filter, 8 by default.
+- A count is adds less removals, and names with one fingerprint share it. So it may be too high for
+  one of them, but never too low.
 - Names are compared byte for byte, so a registry that ignores case has to fold names first.
 - A name may be any bytes but a line feed, and an empty line is a name too. A byte-order mark before
   a name and a carriage return after it are dropped.
