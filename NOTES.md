@@ -1,10 +1,9 @@
 # Notes
 
 ## Open questions about the spec
-- **Should a journal that an earlier build left be refused?** It doesn't record the head before its
-  change, so we take it for the next change if it has the filter's key and is one change ahead. One
-  that's copied in from another copy of the filter can pass for that, and hide names, against rules
-  1 and 6. Refusing them all would shut out a filter whose writer was killed before the upgrade.
+- **Should a revision that I read before restoring a backup be refused?** A revision only counts
+  changes, and a restore puts the count back, so the same number can come round again for other
+  names. We take it, and rule 9 holds only if the revision is read after any restore.
 
 ## Rules that must always hold
 1. A registered name is never reported absent, even during a doubling or after a kill.
@@ -13,17 +12,25 @@
 4. An add or a removal happens whole or not at all, and once it's reported done, it survives a kill
    or a power cut.
 5. I can check, add and remove names while the filter doubles, and an interrupted doubling goes on
-   from where it stopped.
+   from where it stopped, unless a rebuild has ended it.
 6. A damaged file, or one that doesn't belong with the head, gives me an error, and never a wrong
-   "absent".
+   "absent". This has one limit. A journal that an earlier build left is replayed if it has the
+   filter's key and is one change ahead, so one that's copied in from another copy of the filter can
+   hide names.
 7. The error rate that's reported is the one I get.
 8. A list that stops in the middle of a line changes nothing, however long it is and however it
    arrives, and I can send it again whole with the same serial.
+9. A rebuild never undoes an add or a removal made after the revision that I gave it.
+10. Even after a kill or a power cut, the filter is wholly as before a rebuild or wholly as after, so
+    a name in both is never absent.
+11. After a rebuild, and until the names change, an audit of the same list finds nothing missing and
+    no surplus.
 
 ## Other rules
 - Only a registered name may be removed, once for each add. The filter keeps no names, so that's up
   to the caller. A removal that names anything certainly absent is refused as a whole.
-- The operator chooses the fewest bits that a slot may keep when creating the filter, 8 by default.
+- The operator chooses the fewest bits that a slot may keep when creating or rebuilding the filter,
+  8 at first by default.
 - A count is adds less removals, and names with one fingerprint share it. So it may be too high for
   one of them, but never too low.
 - Names are compared byte for byte, so a registry that ignores case has to fold names first.
@@ -31,7 +38,7 @@
   a name and a carriage return after it are dropped.
 - Adding a name again raises its count, and takes a few more slots at most.
 - An add begins a doubling once 75% of the slots are in use, and each name that's added then moves
-  16 slots. Removals and lookups move none, and the filter never shrinks.
+  16 slots. Removals and lookups move none, and only a rebuild shrinks the filter.
 - A filter that can't double takes names until 95% of its slots are in use. After that it refuses
   every add, even of a name that it has, until some are removed.
 - Other commands wait while an add, a removal or one step of `grow` runs, so send a very large list
@@ -54,3 +61,10 @@
   An earlier build refuses such a journal while it's pending, with "its format is unknown".
 - After a change is killed, each new `check` or `count` reads its whole journal once, until the next
   change finishes it. An `add` with no input does that.
+- An audit compares the list with the filter as it is once the list has ended. It reads every page,
+  so damage anywhere fails it with 3, and it prints nothing.
+- An audit that finds a difference prints only its report, with no message.
+- A rebuild with the wrong revision says so, whatever else the filter would refuse it for.
+- `grow`, or an add of no names, doesn't stop a rebuild that's under way. Of two rebuilds with one
+  revision, the first to reach its switch is made and the other is refused.
+- What a killed rebuild leaves is deleted by any change, even a step of `grow` or an add of no names.
