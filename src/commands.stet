@@ -112,6 +112,8 @@ pub fn verify(folder: Path) {
   io.write_stdout("ok\n")
 }
 
+pub fn revision(folder: Path) { io.write_stdout("{store.latest_head(folder).revision}\n") }
+
 pub fn stats(folder: Path) {
   var reader = store.Reader(folder)
   report = reader.read((edit opened) => describe(opened))

@@ -16,8 +16,15 @@ const table_prefix = "table-"
 // A number that a caller gives to a change, so that it's safe to send again.
 pub type Serial = Int where it >= 0
 
-// The generation goes up with every change, so no change leaves the head as it was.
-pub data Head { state: filter.State, generation: Size = 0, last_serial: Serial? = none }
+// How often the registered names have changed.
+pub type Revision = Int where it >= 0
+
+pub data Head {
+  state: filter.State,
+  generation: Size = 0,  // goes up with every change, so no change leaves the head as it was
+  last_serial: Serial? = none,
+  revision: Revision = 0,
+}
 
 pub Head is Bytes { is_saved = true }
 

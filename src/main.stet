@@ -37,6 +37,7 @@ type Command =
   | grow(dir: cli.File, Grow)  // double the filter, or finish doubling it
   | stats(dir: cli.File)  // print the filter's size and its expected error rate
   | verify(dir: cli.File)  // check every page for damage
+  | revision(dir: cli.File)  // print a number that goes up whenever the names change
 
 data Create {
   capacity: Size = 1000,                   // how many names to make room for at first
@@ -96,6 +97,7 @@ fn run(command: Command) {
     :grow(dir, options) => commands.grow(dir.path(), options.step_slots, options.steps)
     :stats(dir) => commands.stats(dir.path())
     :verify(dir) => commands.verify(dir.path())
+    :revision(dir) => commands.revision(dir.path())
   }
 }
 

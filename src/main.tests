@@ -967,6 +967,38 @@ test "files from two different times give the head's answers or an error" (piece
   })
 }
 
+test "only a change to the names raises the revision" with scenarios {
+  with_filter("--capacity 1 --fingerprint-bits 24 --min-remainder-bits 21", () => {
+    expect output_of("revision f") == "0\n"
+    for (command, exit_code, revision) in [
+      ("add f a b", 0, 1),
+      ("add f --serial 1", 0, 1),
+      ("remove f", 0, 1),
+      ("grow f --steps 1 --step-slots 2", 0, 1),
+      ("remove f a", 0, 2),
+      ("remove f b c", 1, 2),
+      ("add f c --serial 1", 1, 2),
+      ("add f b", 0, 3),
+      ("grow f", 1, 3),
+      ("add f c d e f g h i j", 1, 3),
+    ] {
+      expect run_command(command).exit_code == exit_code
+      expect output_of("revision f") == "{revision}\n"
+    }
+
+    expect run_command("revision g") == failure(3, "g: no such file or folder")
+  })
+}
+
+test "the revision counts a change whose journal is pending" with scenarios {
+  with_filter("", () => {
+    leave_pending("add f a")
+    expect output_of("revision f") == "1\n"
+    _ = output_of("add f")
+    expect output_of("revision f") == "1\n"
+  })
+}
+
 type Name = Int where 0 <= it < 30
 type Action = add(Name) | add_many(Name) | remove(u8) | grow_a_little | lose_power
 type Actions = List<Action> where it.size <= 20
@@ -974,19 +1006,22 @@ type Actions = List<Action> where it.size <= 20
 // These fingerprints are so long that no two of the names share one, so every count is exact.
 test "the commands agree with a plain list of names" (actions: Actions) with scenarios {
   with_filter("--capacity 1", () => {
-    var registered = List<Int>()
+    var registered = List<Int>(), revision = 0
     for action in actions {
       match action {
         :add(number) => {
           _ = output_of("add f name-{number}")
           registered.push(number)
+          revision += 1
         }
         :add_many(end) => {
           _ = output_of("add f", numbered(0, end))
           for number in 0..end { registered.push(number) }
+          if end > 0 { revision += 1 }
         }
         :remove(choice) => if registered.size > 0 {
           _ = output_of("remove f name-{registered.remove(Int(choice) % registered.size)}")
+          revision += 1
         }
         :grow_a_little => _ = output_of("grow f --steps 1 --step-slots 3")
         :lose_power => power_loss()
@@ -995,6 +1030,7 @@ test "the commands agree with a plain list of names" (actions: Actions) with sce
       expected =
         List.filled_by(30, number => "{registered.count(each => each == number)} name-{number}\n")
       expect output_of("count f", numbered(0, 30)) == expected.join("")
+      expect output_of("revision f") == "{revision}\n"
     }
 
     expect stat("names") == "{registered.size}" and output_of("verify f") == "ok\n"

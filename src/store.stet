@@ -63,13 +63,20 @@ pub fn Reader.read<T: Owned, E>(edit self, look: fn(edit Filter) -> T fails E) -
   _lock = take_turn(folder, shared: true)
   stamps = (sealed.stamp(folder, head_file), sealed.stamp(folder, journal_file))
   if @last?.stamps != stamps {
-    latest = journal.pending(folder) else Journal { head: read_head(folder), tables: [] }
+    latest = latest_change(folder)
     opened = open_filter(folder, latest.head, latest.tables)
     @last = View { stamps, head: latest.head, filter: opened }
   }
 
   edit view = @last else panic("it was just opened")
   look(edit view.filter)
+}
+
+// Opens no table, so it works even if one is damaged or missing.
+pub fn latest_head(path: Path) -> Head {
+  folder = io.Folder.open_to_read(path)
+  _lock = take_turn(folder, shared: true)
+  latest_change(folder).head
 }
 
 // Saves all that `work` does to the filter, or none of it if `work` fails.
@@ -97,7 +104,10 @@ fn save(folder: io.Folder, opened: Filter, previous_head: Head, last_serial: Ser
 
   claim if succeeds { journal.commit returned _ }
 
-  head = Head { state: opened.state(), generation: previous_head.generation + 1, last_serial }
+  // No change both adds and removes names, so their number shows whether it did either.
+  state = opened.state()
+  revision = previous_head.revision + Int(state.names() != previous_head.state.names())
+  head = Head { state, generation: previous_head.generation + 1, last_serial, revision }
   journal.commit(folder, Journal { head, tables: opened.changes(), previous_head })
 }
 
@@ -131,6 +141,11 @@ fn take_turn(folder: io.Folder, shared: Bool) -> io.Lock {
   lock = folder.lock(shared: shared)
   turnstile.unlock()
   lock
+}
+
+// Returns the pending journal, or else one that changes nothing.
+fn latest_change(folder: io.Folder) -> Journal {
+  journal.pending(folder) else Journal { head: read_head(folder), tables: [] }
 }
 
 fn read_head(folder: io.Folder) -> Head {

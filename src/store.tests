@@ -143,6 +143,7 @@ test "a filter from before there were groups is checked as a whole, and upgraded
   (state, full_table) = (read_head(folder).state, io.read("f/table-16"))
   folder.save(head_file, from_hex(head_without_groups))
   expect read_head(folder).state.current.group_digests.is_empty()
+  expect latest_head("f").revision == 0
 
   io.save("f/table-16", empty_table)
   expect Reader("f") fails pages.Damaged { .. }
@@ -173,8 +174,9 @@ test "an earlier build's journal is read and replayed, unless it's out of date" 
   create_for(1)
   io.save("f/journal", journal_without_previous_head())
   var reader = Reader("f")
-  expect reader.count("0") == 1
+  expect reader.count("0") == 1 and latest_head("f").revision == 0
   change("f", none, (edit opened) => opened.add("1"))
+  expect latest_head("f").revision == 1
   expect reader.count("0") == 1 and reader.count("1") == 1 and not io.exists("f/journal")
 
   io.save("f/journal", journal_without_previous_head())
