@@ -42,6 +42,7 @@ Build it with `stet build -o tmp/name-filter`, and put tmp/ on your PATH.
 | `grow DIR` | Finishes the doubling that's under way, or else makes one. It moves `--step-slots` (65536) in each step, and pauses after `--steps` |
 | `stats DIR` | Prints the size, the progress of a doubling and the expected error rate |
 | `verify DIR` | Checks every page for damage |
+| `audit DIR` | Compares the filter with the list on standard input, and changes nothing |
 | `revision DIR` | Prints a number that starts at 0, and goes up by 1 with each add or removal of at least one name |
 
 Put `--` before names that may begin with a dash. A command that's given no names reads them from

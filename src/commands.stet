@@ -12,6 +12,9 @@ pub type Positive = Size where it >= 1
 
 pub type Absent { pub name: Text }
 
+// An audit has found a difference, and has printed it.
+pub type Drifted {}
+
 // The names are all read before the filter is locked, so a slow source holds nobody up.
 pub fn add(folder: Path, given: [Operand], serial: Serial?) {
   lines = names.read_all(given)
@@ -110,6 +113,23 @@ pub fn verify(folder: Path) {
   var reader = store.Reader(folder)
   reader.read((edit opened) => opened.verify())
   io.write_stdout("ok\n")
+}
+
+// Takes each listed name out of a copy of the filter. What's left in that is the surplus.
+pub fn audit(folder: Path) {
+  lines = names.read_all([])
+  var left = store.snapshot(folder), report = List<u8>(), missing = 0
+  each_name(edit left, lines, (edit target, name) => if not target.remove(name) {
+    report.extend("missing ")
+    report.extend(name)
+    report.push('\n')
+    missing += 1
+  })
+
+  surplus = left.totals().names
+  report.extend("listed: {names.count(lines)}\nmissing: {missing}\nsurplus: {surplus}\n")
+  io.write_stdout(report)
+  if missing > 0 or surplus > 0 { fail Drifted {} }
 }
 
 pub fn revision(folder: Path) { io.write_stdout("{store.latest_head(folder).revision}\n") }

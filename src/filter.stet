@@ -189,6 +189,14 @@ pub fn Filter.verify(self) {
   if @doubling is some(doubling) { doubling.larger.verify() }
 }
 
+// Reads every page, so that the filter needs its files no more.
+pub fn Filter.load_all(edit self) {
+  claim @has_counts_of(old self)
+
+  @current.load_all()
+  if edit @doubling is some(doubling) { doubling.larger.load_all() }
+}
+
 pub fn page_label(key: HashKey, its_shape: Shape) -> u64 {
   siphash.siphash(key, "\ntable {its_shape.address_bits}")  // No name has a line break.
 }

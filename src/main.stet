@@ -27,7 +27,7 @@ claim never uses Stdin except [io.read_stdin, io.read_stdin_chunk]
 
 // Keeps a filter in the folder DIR that says which names are certainly not registered.
 // A command that's given no names reads them from standard input, one on each line.
-// For add and remove, the last line has to end with a line feed too.
+// Except for check and count, the last line has to end with a line feed too.
 type Command =
   | create(dir: cli.File, Create)  // make an empty filter
   | add(dir: cli.File, names: List<Operand>, Change)  // register names, all or none
@@ -37,6 +37,7 @@ type Command =
   | grow(dir: cli.File, Grow)  // double the filter, or finish doubling it
   | stats(dir: cli.File)  // print the filter's size and its expected error rate
   | verify(dir: cli.File)  // check every page for damage
+  | audit(dir: cli.File)  // compare the filter with the list on standard input
   | revision(dir: cli.File)  // print a number that goes up whenever the names change
 
 data Create {
@@ -63,6 +64,7 @@ Grow is cli.Cli
 Create is cli.Cli { key as "--key HEX" }
 
 const refused: u8 = 1
+const differs: u8 = 1
 const bad_usage: u8 = 2
 const file_trouble: u8 = 3
 const outcome_unknown: u8 = 4
@@ -97,6 +99,7 @@ fn run(command: Command) {
     :grow(dir, options) => commands.grow(dir.path(), options.step_slots, options.steps)
     :stats(dir) => commands.stats(dir.path())
     :verify(dir) => commands.verify(dir.path())
+    :audit(dir) => commands.audit(dir.path())
     :revision(dir) => commands.revision(dir.path())
   }
 }
@@ -122,6 +125,7 @@ fn main() -> u8 {
       store.Problem(:no_filter) => report(file_trouble, "there's no filter in that folder")
       commands.Absent(absent) =>
         report(refused, "nothing was removed, as \"{absent.name}\" isn't in the filter")
+      commands.Drifted(_) => differs
       Refusal(reason) => report(refused, explain(reason))
       Unconfirmed(change) =>
         report(outcome_unknown, "the change may or may not last: {change.cause.unquoted()}")

@@ -464,13 +464,16 @@ fn bytes_of(path: Str) -> List<u8> { read_file_bytes(path) else panic("{path} is
 // This table has 2,048 homes, which fill its two pages exactly. The next has 1,088 slots in a page.
 const two_full_pages = "--capacity 1536 --fingerprint-bits 39"
 
+fn hash_of(name: Str) -> u64 {
+  siphash.siphash([0, 1, 2, 3, 4, 5, 6, 7, 8, 9, 10, 11, 12, 13, 14, 15], name)
+}
+
 // Returns names whose homes in that table are among the four just before `end`.
 fn names_just_before(end: Int, count: Int) -> List<Text> {
-  key: HashKey = [0, 1, 2, 3, 4, 5, 6, 7, 8, 9, 10, 11, 12, 13, 14, 15]
   var found = List<Text>(), number = 0
   while found.size < count {
     name = "name-{number}"
-    if end - 4 <= Int(siphash.siphash(key, name) >> 53) < end { found.push(name) }
+    if end - 4 <= Int(hash_of(name) >> 53) < end { found.push(name) }
     number += 1
   }
 
@@ -692,6 +695,8 @@ test "a damaged file gives an error, and never a wrong answer" (
     expect checked == CommandResult { stdout: numbered(0, 800, "maybe ") }
       or (checked.exit_code == 3 and checked.stdout == "")
     expect run_command("verify f").exit_code == 3
+    audited = run_command("audit f", input: numbered(0, 1))
+    expect audited.exit_code == 3 and audited.stdout == ""
   })
 }
 
@@ -996,6 +1001,103 @@ test "the revision counts a change whose journal is pending" with scenarios {
     expect output_of("revision f") == "1\n"
     _ = output_of("add f")
     expect output_of("revision f") == "1\n"
+  })
+}
+
+fn audit_report(missing: [Text], listed: Int, surplus: Int) -> CommandResult {
+  totals = "listed: {listed}\nmissing: {missing.size}\nsurplus: {surplus}\n"
+  CommandResult {
+    exit_code: Int(missing.size + surplus > 0),
+    stdout: prefixed("missing ", missing) + totals,
+  }
+}
+
+test "an audit prints what's missing and counts what's left, and changes nothing" with scenarios {
+  with_filter("--capacity 10 --fingerprint-bits 12", () => {
+    expect output_of("audit f") == "listed: 0\nmissing: 0\nsurplus: 0\n"
+    _ = output_of("add f --serial 7", "lodash\nlodash\nreact\nleft-pad\n")
+    before = back_up()
+    expect run_command("audit f", input: "react\nvue\r\nlodash\nreact\n") == CommandResult {
+      exit_code: 1,
+      stdout: "missing vue\nmissing react\nlisted: 4\nmissing: 2\nsurplus: 2\n",
+    }
+
+    whole = "\u{feff}lodash\r\nreact\nleft-pad\nlodash\n"
+    expect run_command("audit f", input: whole) == audit_report([], 4, 0)
+    expect run_command("audit f", input: "{whole}\n") == audit_report([""], 5, 0)
+    expect run_command("audit f") == audit_report([], 0, 4)
+
+    expect run_command("audit f", input: "react\nlodash") == failure(2, cut_off)
+    expect run_command("audit g", input: "react\nlodash") == failure(2, cut_off)
+    expect run_command("audit g", input: whole) == failure(3, "g: no such file or folder")
+    expect run_command("audit f react").exit_code == 2
+    expect back_up() == before
+  })
+}
+
+type Moved = Int where 1 <= it <= 64
+type Listing = List<Name> where it.size <= 40
+
+// With 7-bit fingerprints, some of the 30 names share one.
+test "an audit agrees with a count of fingerprints, at any point of a doubling" (
+  added: Listing,
+  listed: Listing,
+  moved: Moved?,
+) with scenarios {
+  var counts = Map<u64, Int>(), missing = List<Text>()
+  for number in added { counts.increment(hash_of("name-{number}") >> 57) }
+  for number in listed {
+    edit left = counts.get_or_insert(hash_of("name-{number}") >> 57, 0)
+    if left > 0 { left -= 1 } else { missing.push("name-{number}") }
+  }
+
+  with_filter("--capacity 24 --fingerprint-bits 7 --min-remainder-bits 1", () => {
+    _ = output_of("add f", lines_of(added))
+    if moved is some(slots) and stat("slots") == "32" {
+      _ = output_of("grow f --steps 1 --step-slots {slots}")
+    }
+
+    expect run_command("audit f", input: lines_of(listed))
+      == audit_report(missing, listed.size, counts.values().sum())
+  })
+}
+
+fn lines_of(numbers: [Name]) -> Text { numbers.map(number => "name-{number}\n").join("") }
+
+test "an audit reads through a pending journal, and leaves it" with scenarios {
+  with_filter(wide_slots, () => {
+    _ = output_of("add f", numbered(1, 800))
+    leave_pending("add f name-0")
+    before = back_up()
+    expect run_command("audit f", input: numbered(0, 800)) == audit_report([], 800, 0)
+    expect back_up() == before
+  })
+}
+
+test "an audit sees one state of a filter that's being changed" with scenarios {
+  other = each("add f", "remove f", "grow f")
+  with_filter(wide_slots, () => {
+    _ = output_of("add f", numbered(0, 800))
+    (whole, some_names) = (numbered(0, 800), numbered(0, 40))
+    check_concurrent(
+      "audit f",
+      other,
+      reads: ["stats f"],
+      first_input: whole,
+      second_input: some_names,
+    )
+  })
+}
+
+test "an audit's slow sender holds nobody up" with scenarios {
+  with_filter("", () => {
+    auditor = start_command("audit f")
+    auditor.type_text("a\n")
+    wait(1s)
+    _ = output_of("add f a b")
+    auditor.type_text("b\n")
+    auditor.close_input()
+    expect auditor.wait_for_exit(1s) == 0
   })
 }
 

@@ -27,6 +27,9 @@ pub fn read_all(given: [Operand]) -> List<u8> {
   lines
 }
 
+// How many names `read_all` has returned.
+pub fn count(lines: [u8]) -> Size { lines.count(byte => byte == '\n') }
+
 // Passes on whole lines as soon as they arrive, so that a caller can wait for each answer.
 pub fn each_batch<E>(given: [Operand], handle: fn([u8]) fails E | io.Error) {
   if not given.is_empty() { return handle(as_lines(given)) }

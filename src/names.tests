@@ -12,4 +12,9 @@ test names_in {
   "\u{feff}a\r\nb\r\n" => ["a", "b"]
 }
 
+test "each line counts as one name" (text: List<u8>) {
+  lines = text + ['\n']
+  expect count(lines) == names_in(lines).size and count("") == 0
+}
+
 test "operands become lines" { expect names_in(as_lines(["a", "", "é"])) == ["a", "", "é"] }

@@ -260,6 +260,11 @@ pub fn digest(checksums: [u64]) -> u64 {
   sum
 }
 
+// Reads and checks every page, after which it doesn't matter what happens to the file.
+pub fn Pages.load_all(edit self) {
+  for number in 0..@count() { _ = @frame(number) }
+}
+
 // Checks every page, and every group.
 pub fn Pages.verify(self) {
   for number, frame in @frame_of {

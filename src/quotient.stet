@@ -119,6 +119,12 @@ pub spec fn Table.is_saved_by(self, changes: pages.Changes) -> Bool {
 
 pub fn Table.verify(self) { @slots.pages.verify() }
 
+pub fn Table.load_all(edit self) {
+  claim @is_same_as(old self)
+
+  @slots.load_all()
+}
+
 // Adds the pages that the first `homes` homes are in. Those have to be there before they're used.
 pub fn Table.cover(edit self, homes: Size) {
   claim @is_same_as(old self)

@@ -42,6 +42,8 @@ pub fn pages_for(count: Size, bits: RemainderBits) -> Size {
 
 pub fn Slots.extend_to(edit self, page_count: Size) { @pages.extend_to(page_count) }
 
+pub fn Slots.load_all(edit self) { @pages.load_all() }
+
 // Returns the page that a block is in, and the word of that page at which it starts.
 inline fn Slots.locate(self, number: Size) -> (Size, Size) {
   claim result.1 + @block_words <= pages.usable_words

@@ -72,6 +72,16 @@ pub fn Reader.read<T: Owned, E>(edit self, look: fn(edit Filter) -> T fails E) -
   look(edit view.filter)
 }
 
+// Returns a copy of the filter in memory. Nothing that's done to it is saved, or holds anyone up.
+pub fn snapshot(path: Path) -> Filter {
+  folder = io.Folder.open_to_read(path)
+  _lock = take_turn(folder, shared: true)
+  latest = latest_change(folder)
+  var opened = open_filter(folder, latest.head, latest.tables)
+  opened.load_all()
+  opened
+}
+
 // Opens no table, so it works even if one is damaged or missing.
 pub fn latest_head(path: Path) -> Head {
   folder = io.Folder.open_to_read(path)

@@ -85,6 +85,19 @@ test "a reader follows a copy that takes the folder's place" {
   expect reader.count("a") == 1
 }
 
+test "a snapshot holds no lock, and stays as it was while the filter changes" {
+  create_for(3000)
+  change("f", none, (edit opened) => {
+    add_numbers(edit opened, 0, 2000)
+    opened.begin_doubling()
+    opened.continue_doubling(2000)
+  })
+
+  var taken = snapshot("f")
+  change("f", none, (edit opened) => for number in 0..2000 { expect opened.remove("{number}") })
+  for number in 0..2000 { expect taken.count("{number}") == 1 }
+}
+
 type Name = Int where 0 <= it < 4
 type Upkeep = toggle(Name) | toggle_in_spare(Name) | swap | copy_to_spare | copy_back | ask(Name)
 type Upkeeps = List<Upkeep> where it.size <= 12
