@@ -24,6 +24,7 @@ pub type Filter {
   key: HashKey,
   current: Table,
   doubling: Doubling? = none,
+  pub readonly rebuilds: Size = 0,  // how many filters have been replaced on the way to this one
   were_faithful: ProofOnly<Bool> = proof_only(true),  // of the tables that it has finished with
 }
   claim if @doubling is some(doubling) { @current.shape.doubled() == doubling.larger.shape }
@@ -96,8 +97,13 @@ type Doubling { larger: Table, moved_homes: Size }
 type Move = stay | double | refuse
 
 // Everything about a filter that isn't in its pages.
-pub data State { key: HashKey, shape: Shape, current: Summary, doubling: DoublingState? = none }
-  where doubling is none or shape.remainder_bits > shape.min_remainder_bits
+pub data State {
+  key: HashKey,
+  shape: Shape,
+  current: Summary,
+  doubling: DoublingState? = none,
+  rebuilds: Size = 0,
+} where doubling is none or shape.remainder_bits > shape.min_remainder_bits
 
 pub data DoublingState { larger: Summary, moved_homes: Size }
 
@@ -119,12 +125,29 @@ pub fn first_state(key: HashKey, first: Shape) -> State {
   State { key, shape: first, current: Summary { page_count } }
 }
 
+// An empty filter that has no files.
+fn in_memory(key: HashKey, first: Shape) -> Filter {
+  claim result.is_fresh() and result.is_sound() and result.holds([])
+
+  var current = Table(first, Totals {}, Pages(page_label(key, first)))
+  current.cover(first.homes())
+  Filter { key, current }
+}
+
+// An empty filter to take the place of the one with this state.
+pub fn successor(state: State, first: Shape) -> Filter {
+  claim result.is_fresh() and result.is_sound() and result.holds([])
+  claim result.key == state.key and result.shape() == first
+
+  Filter { ..in_memory(state.key, first), rebuilds: state.rebuilds + 1 }
+}
+
 // `open_pages` is given each table's shape and its number of pages.
 pub fn restore<E>(state: State, open_pages: fn(Shape, Size) -> Pages fails E) -> Filter {
   claim if succeeds { result.has_state(state) }
 
   current = restore_table(state.shape, state.current, open_pages)
-  var filter = Filter { key: state.key, current }
+  var filter = Filter { key: state.key, current, rebuilds: state.rebuilds }
   if state.doubling is some(DoublingState { larger: saved, moved_homes }) {
     doubled = state.shape.doubled() else panic("a State only doubles with a bit to spare")
     larger = restore_table(doubled, saved, open_pages)
@@ -149,7 +172,13 @@ fn restore_table<E>(
 pub fn Filter.state(self) -> State {
   claim @has_state(result)
 
-  var state = State { key: @key, shape: @current.shape, current: @current.summary() }
+  var state = State {
+    key: @key,
+    shape: @current.shape,
+    current: @current.summary(),
+    rebuilds: @rebuilds,
+  }
+
   if @doubling is some(doubling) {
     state.doubling = DoublingState {
       larger: doubling.larger.summary(),

@@ -155,6 +155,31 @@ test "a filter is restored from its state and its pages, at any point of a doubl
   restored.expect_to_match(model, 40)
 }
 
+type Listed = List<Name> where it.size <= 100
+
+// With one bit in a slot, counts take the most room that they can.
+test "a successor has the key and none of the names, and takes its list with no doubling" (
+  listed: Listed,
+  has_narrow_slots: Bool,
+) {
+  var before = new_filter(1, 20, 1)
+  before.add("0")
+  before.begin_doubling()
+
+  roomy = shape.best_for(listed.size, 9, 1) else panic("it fits")
+  fingerprint_bits = if has_narrow_slots { roomy.address_bits + 1 } else { 9 }
+  first = shape.best_for(listed.size, fingerprint_bits, 1) else panic("it fits")
+  var rebuilt = successor(before.state(), first), model = Model { fingerprint_bits }
+  for number in listed {
+    rebuilt.add("{number}")
+    model.names.push("{number}")
+  }
+
+  rebuilt.expect_to_match(model, 40)
+  expect rebuilt.shape() == first and rebuilt.moved_homes() is none
+  expect rebuilt.state().rebuilds == 1
+}
+
 // The claim on `is_right_after` says nothing of a history that panics or is refused.
 test "the history that the rules are proved for runs to its end" (steps: Steps) {
   first = shape.smallest_for(1, 56, 1) else panic("it fits")

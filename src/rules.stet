@@ -79,14 +79,6 @@ pub fn is_right_after(key: HashKey, first: Shape, history: [Event], name: [u8]) 
   count == sharers and (count > 0 or not registered.has(hash))
 }
 
-fn in_memory(key: HashKey, first: Shape) -> Filter {
-  claim result.is_fresh() and result.is_sound() and result.holds([])
-
-  var current = Table(first, Totals {}, Pages(page_label(key, first)))
-  current.cover(first.homes())
-  Filter { key, current }
-}
-
 fn play(edit filter: Filter, edit registered: List<u64>, event: Event) {
   proved require filter.is_fresh() and filter.is_sound() and filter.holds(registered)
   claim if succeeds {

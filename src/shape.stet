@@ -47,6 +47,28 @@ pub fn smallest_for(
   none
 }
 
+// Like `smallest_for`, but settles for the largest shape, if the bits allow any.
+pub fn best_for(
+  names: Size,
+  fingerprint_bits: FingerprintBits,
+  min_remainder_bits: RemainderBits,
+) -> Shape? {
+  claim (result is none) == (fingerprint_bits - min_remainder_bits < min_address_bits)
+  claim if result is some(shape) {
+    shape.fingerprint_bits() == fingerprint_bits and shape.min_remainder_bits == min_remainder_bits
+  }
+
+  // The names fill it to 75% at most, unless it can't be larger, and would overfill half of it.
+  claim if result is some(shape) {
+    (4 * names <= 3 * shape.homes() or shape.remainder_bits == min_remainder_bits)
+      and (8 * names > 3 * shape.homes() or shape.homes() == 4)
+  }
+
+  most_bits = AddressBits.of(fingerprint_bits - min_remainder_bits) else return none
+  smallest_for(names, fingerprint_bits, min_remainder_bits)
+    else Shape { address_bits: most_bits, remainder_bits: min_remainder_bits, min_remainder_bits }
+}
+
 pub fn Shape.fingerprint_bits(self) -> FingerprintBits { @address_bits + @remainder_bits }
 
 pub fn Shape.homes(self) -> Size { 1 << @address_bits }

@@ -22,6 +22,14 @@ test "the smallest shape is chosen, if it leaves enough bits" {
   expect smallest_for(Int.max_value(), 56, 1) is none
 }
 
+test "a rebuild gets the smallest shape with room, or else the largest" {
+  expect best_for(0, 8, 3)?.homes() == 4 and best_for(3, 8, 3)?.homes() == 4
+  expect best_for(12, 8, 3) == sixteen_homes()
+  for names in [13, 24, 25, 1 << 56] { expect best_for(names, 8, 3) == sixteen_homes().doubled() }
+  expect best_for(0, 8, 6)?.homes() == 4
+  expect best_for(0, 8, each(7, 8, 54)) is none
+}
+
 test "the error rate is the share of all fingerprints that are stored" {
   expect sixteen_homes().error_rate(0) == 0.0
   expect sixteen_homes().error_rate(8) == 0.03125
