@@ -43,7 +43,8 @@ Build it with `stet build -o tmp/name-filter`, and put tmp/ on your PATH.
 | `stats DIR` | Prints the size, the progress of a doubling and the expected error rate |
 | `verify DIR` | Checks every page for damage |
 | `audit DIR` | Compares the filter with the list on standard input, and changes nothing |
-| `revision DIR` | Prints a number that starts at 0, and goes up by 1 with each add or removal of at least one name |
+| `revision DIR` | Prints a number that starts at 0, and goes up by 1 with each rebuild, and each add or removal of at least one name |
+| `rebuild DIR --revision R --names N` | Replaces the names with the N on standard input, if the revision is still R. It takes `--fingerprint-bits` and `--min-remainder-bits` (the filter's own), and `--serial` |
 
 Put `--` before names that may begin with a dash. A command that's given no names reads them from
 standard input, one on each line. `check` and `count` answer as the lines arrive, so a server can

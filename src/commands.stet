@@ -1,9 +1,9 @@
 // What each command does with a filter's folder, and what it prints.
 import io
 import ./filter { Filter }
-import ./layout { Serial }
+import ./layout { Revision, Serial }
 import ./names { Operand }
-import ./shape { Shape }
+import ./shape { FingerprintBits, RemainderBits, Shape }
 import ./store
 
 const names_per_group = 32
@@ -14,6 +14,10 @@ pub type Absent { pub name: Text }
 
 // An audit has found a difference, and has printed it.
 pub type Drifted {}
+
+pub type Miscounted { pub listed: Size, pub expected: Size }
+
+pub type NoTable {}
 
 // The names are all read before the filter is locked, so a slow source holds nobody up.
 pub fn add(folder: Path, given: [Operand], serial: Serial?) {
@@ -36,6 +40,29 @@ pub fn remove(folder: Path, given: [Operand], serial: Serial?) {
       if not target.remove(name) { fail Absent { name: name.utf8_lossy() } }
     }),
   )
+}
+
+// A list that's cut between two lines looks whole, so it has to match the catalog's own count.
+pub fn rebuild(
+  folder: Path,
+  given_revision: Revision,
+  expected: Size,
+  fingerprint_bits: FingerprintBits?,
+  min_remainder_bits: RemainderBits?,
+  serial: Serial?,
+) {
+  lines = names.read_all([])
+  listed = names.count(lines)
+  if listed != expected { fail Miscounted { listed, expected } }
+
+  store.rebuild(folder, given_revision, serial, before => {
+    bits = fingerprint_bits else before.shape.fingerprint_bits()
+    min_bits = min_remainder_bits else before.shape.min_remainder_bits
+    chosen = shape.best_for(listed, bits, min_bits) else fail NoTable {}
+    var built = filter.successor(before, chosen)
+    each_name(edit built, lines, (edit target, name) => target.add(name))
+    built
+  })
 }
 
 // Finishes the doubling that's under way, or else makes a new one. Each step is a change of its

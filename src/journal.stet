@@ -3,6 +3,8 @@
 // A change is made at the moment that its journal is saved. The pages are then written in place,
 // and the journal is removed. Until then, readers take those pages from the journal, and the next
 // writer writes them again. All of this needs the folder's lock.
+//
+// A rebuild's journal has no pages. It names a draft, which is renamed to be the table.
 import bytes { Bytes }
 import io
 import ./filter { TableChanges }
@@ -17,6 +19,7 @@ pub data Journal {
   head: Head,
   tables: List<TableChanges>,   // every table that the head uses, even one that has no changes
   previous_head: Head? = none,  // none in a journal that an earlier build wrote
+  draft: Text? = none,          // the file that a rebuild wrote the head's table to
 }
 
 Journal is Bytes { is_saved = true }
@@ -48,6 +51,12 @@ fn Journal.follows(self, head: Head) -> Bool {
 
   // An earlier build's journal has only these to go by, though copies of a filter may share them.
   @head.state.key == head.state.key and @head.generation == head.generation + 1
+}
+
+// The name of a rebuild's draft, until that has been renamed.
+pub fn Journal.waiting_draft(self, folder: io.Folder) -> Text? {
+  name = try @draft
+  if folder.exists(name) { name } else { none }
 }
 
 // Makes a change. There mustn't be a pending journal.
@@ -83,6 +92,10 @@ fn apply(folder: io.Folder, journal: Journal) {
   }
 
   claim before io.Folder.save(_, _, _, _, _) { write_table never failed }
+
+  if journal.waiting_draft(folder) is some(draft) {
+    folder.rename(draft, table_file(journal.head.state.shape))
+  }
 
   for changed in journal.tables {
     if not changed.pages.images.is_empty() { write_table(folder, changed) }

@@ -3,8 +3,10 @@
 //   head       the filter's state, how many pages each table has, and their digests
 //   table-N    the pages of the table with 2^N homes. There are two during a doubling
 //   journal    a change that has been made, but may not have reached the other files yet
+//   draft-ID   the table that a rebuild is making, until it's renamed to table-N
 //   turnstile  an empty file, which a command locks while it waits for the folder's lock
 import bytes { Bytes }
+import codec
 import ./filter
 import ./shape { AddressBits, Shape }
 
@@ -12,6 +14,11 @@ pub const head_file = "head"
 pub const journal_file = "journal"
 pub const turnstile_file = "turnstile"
 const table_prefix = "table-"
+const draft_prefix = "draft-"
+
+// No two drafts have the same name, so a journal that's replayed can't take a later one for its
+// own.
+pub const draft_id_bytes = 16
 
 // A number that a caller gives to a change, so that it's safe to send again.
 pub type Serial = Int where it >= 0
@@ -35,3 +42,5 @@ pub fn is_table_file(name: Str) -> Bool {
   number = name.strip_prefix(table_prefix)?.parse_digits(10) else return false
   AddressBits.of(number) is not none and name == "{table_prefix}{number}"
 }
+
+pub fn draft_file(id: [u8]) -> Text { "{draft_prefix}{codec.hex(id)}" }

@@ -6,7 +6,7 @@ import system
 import ./commands { Positive }
 import ./filter { HashKey, Refusal }
 import ./journal { Unconfirmed }
-import ./layout { Serial }
+import ./layout { Revision, Serial }
 import ./names { Operand }
 import ./pages { Damaged }
 import ./shape { FingerprintBits, RemainderBits }
@@ -39,6 +39,7 @@ type Command =
   | verify(dir: cli.File)  // check every page for damage
   | audit(dir: cli.File)  // compare the filter with the list on standard input
   | revision(dir: cli.File)  // print a number that goes up whenever the names change
+  | rebuild(dir: cli.File, Rebuild)  // replace the names with the list on standard input
 
 data Create {
   capacity: Size = 1000,                   // how many names to make room for at first
@@ -56,11 +57,20 @@ data Grow {
   step_slots: Positive = 65_536,  // how many slots to move in each step
 }
 
+data Rebuild {
+  revision: Revision,                  // what `revision` printed before the list was exported
+  names: Size,                         // how many names the catalog has
+  fingerprint_bits: FingerprintBits?,  // in place of the filter's own
+  min_remainder_bits: RemainderBits?,  // in place of the filter's own
+  serial: Serial?,                     // refuse the rebuild unless N is above every earlier serial
+}
+
 type HexKey = Text where it.size == 32 and codec.from_hex(it) is not none, "takes 32 hex digits"
 
 Command is cli.Cli
 Change is cli.Cli
 Grow is cli.Cli
+Rebuild is cli.Cli
 Create is cli.Cli { key as "--key HEX" }
 
 const refused: u8 = 1
@@ -101,6 +111,14 @@ fn run(command: Command) {
     :verify(dir) => commands.verify(dir.path())
     :audit(dir) => commands.audit(dir.path())
     :revision(dir) => commands.revision(dir.path())
+    :rebuild(dir, options) => commands.rebuild(
+      dir.path(),
+      options.revision,
+      options.names,
+      options.fingerprint_bits,
+      options.min_remainder_bits,
+      options.serial,
+    )
   }
 }
 
@@ -119,6 +137,16 @@ fn main() -> u8 {
     return match failure {
       NoShape(_) => report(bad_usage, "that capacity leaves too few fingerprint bits in a slot")
       names.CutOff(_) => report(bad_usage, "nothing was changed, as the last line has no line feed")
+      commands.Miscounted(count) => report(
+        bad_usage,
+        "nothing was changed, as --names is {count.expected} but the list has {count.listed}",
+      )
+      commands.NoTable(_) =>
+        report(refused, "nothing was changed, as any table would keep too few bits in a slot")
+      store.Problem(:wrong_revision(current)) =>
+        report(refused, "nothing was changed, as the current revision is {current}")
+      store.Problem(:files_replaced) =>
+        report(file_trouble, "nothing was changed, as files were replaced during the rebuild")
       store.Problem(:not_empty) => report(refused, "the folder isn't empty")
       store.Problem(:old_serial(last)) =>
         report(refused, "nothing was changed, as the last serial is already {last}")

@@ -1101,8 +1101,106 @@ test "an audit's slow sender holds nobody up" with scenarios {
   })
 }
 
+fn wrong_revision(current: Int) -> CommandResult {
+  failure(1, "nothing was changed, as the current revision is {current}")
+}
+
+fn file_names() -> List<Text> { main_host().run_function(() => io.list_names("f")) }
+
+test "a rebuild needs the current revision and the list's count, and replaces the names"
+    with scenarios {
+  with_filter("--capacity 10 --fingerprint-bits 12", () => {
+    _ = output_of("add f --serial 7", "lodash\nlodash\nreact\nleft-pad\n")
+    (before, list) = (back_up(), "react\nvue\nlodash\n")
+    expect run_command("rebuild f --revision 0 --names 3 --serial 8", input: list)
+      == wrong_revision(1)
+    expect run_command("rebuild f --revision 0 --names 3", input: "react\nvue\n")
+      == failure(2, "nothing was changed, as --names is 3 but the list has 2")
+    expect back_up() == before
+
+    expect output_of("rebuild f --revision 1 --names 3 --fingerprint-bits 40", list) == ""
+    expect output_of("stats f") == """
+      names: 3
+      fingerprints: 3
+      slots: 4
+      used slots: 3
+      fingerprint bits: 40
+      remainder bits: 38
+      min remainder bits: 8
+      doubling: no
+      expected error rate: 0.00000000000273 (1 in 366503875925)
+      last serial: 7
+
+      """
+    expect output_of("revision f") == "2\n"
+    expect output_of("count f lodash vue left-pad") == "1 lodash\n1 vue\n0 left-pad\n"
+    expect run_command("audit f", input: list) == audit_report([], 3, 0)
+    expect file_names() == ["head", "table-2", "turnstile"]
+
+    expect output_of("rebuild f --revision 2 --names 0 --serial 8 --min-remainder-bits 3") == ""
+    expect stat("names") == "0" and stat("last serial") == "8"
+    expect stat("fingerprint bits") == "40" and stat("min remainder bits") == "3"
+  })
+}
+
+// The filter has revision 1, serial 5 and 24 bits, of which a slot keeps 20. The list has 16 names.
+table BadRebuild | options: Str                                     | exit_code: Int {
+  no_revision    | "--names 16"                                     | 2
+  no_count       | "--revision 1"                                   | 2
+  operand        | "a --revision 1 --names 16"                      | 2
+  too_many_bits  | "--revision 1 --names 16 --fingerprint-bits 57"  | 2
+  no_bits        | "--revision 1 --names 16 --min-remainder-bits 0" | 2
+  long_list      | "--revision 0 --names 15 --serial 5"             | 2
+  short_list     | "--revision 1 --names 72057594037927936"         | 2
+  later_revision | "--revision 2 --names 16 --fingerprint-bits 30"  | 1
+  used_serial    | "--revision 1 --names 16 --fingerprint-bits 30 --serial 5" | 1
+  no_table       | "--revision 1 --names 16 --fingerprint-bits 21"  | 1
+  overfull       | "--revision 1 --names 16 --serial 6"             | 1
+}
+
+test "a rebuild that's refused changes no file, and a 2 comes first" with scenarios {
+  bad = each(BadRebuild.all)
+  with_filter("--capacity 1 --fingerprint-bits 24 --min-remainder-bits 20", () => {
+    _ = output_of("add f a --serial 5")
+    before = (back_up(), file_names())
+    refusal = run_command("rebuild f {bad.options}", input: numbered(0, 16))
+    expect refusal.exit_code == bad.exit_code and refusal.stdout == ""
+    expect run_command("rebuild f {bad.options}", input: "{numbered(0, 16)}a").exit_code == 2
+    expect (back_up(), file_names()) == before
+    expect run_command("rebuild g {bad.options}", input: numbered(0, 16)).exit_code
+      == if bad.exit_code == 2 { 2 } else { 3 }
+  })
+}
+
+test "a rebuild fills the largest table just as far as an add would" (listed: Listing)
+    with scenarios {
+  bits = "--fingerprint-bits 6 --min-remainder-bits 2"
+  with_filter("--capacity 1", () => {
+    _ = output_of("create g {key_option} --capacity 12 {bits}")
+    added = run_command("add g", input: lines_of(listed))
+    expect run_command(
+      "rebuild f --revision 0 --names {listed.size} {bits}",
+      input: lines_of(listed),
+    ) == added
+    if added.exit_code == 0 {
+      expect stat("slots")
+        == if listed.size <= 3 { "4" } else if listed.size <= 6 { "8" } else { "16" }
+      expect output_of("count f", numbered(0, 30)) == output_of("count g", numbered(0, 30))
+      expect run_command("audit f", input: lines_of(listed)) == audit_report([], listed.size, 0)
+    }
+  })
+}
+
 type Name = Int where 0 <= it < 30
-type Action = add(Name) | add_many(Name) | remove(u8) | grow_a_little | lose_power
+
+type Action =
+  | add(Name)
+  | add_many(Name)
+  | remove(u8)
+  | rebuild(Listing)
+  | grow_a_little
+  | lose_power
+
 type Actions = List<Action> where it.size <= 20
 
 // These fingerprints are so long that no two of the names share one, so every count is exact.
@@ -1123,6 +1221,13 @@ test "the commands agree with a plain list of names" (actions: Actions) with sce
         }
         :remove(choice) => if registered.size > 0 {
           _ = output_of("remove f name-{registered.remove(Int(choice) % registered.size)}")
+          revision += 1
+        }
+        :rebuild(listed) => {
+          _ = output_of("rebuild f --revision {revision} --names {listed.size}", lines_of(listed))
+          expect stat("doubling") == "no"
+          expect run_command("audit f", input: lines_of(listed)) == audit_report([], listed.size, 0)
+          registered = listed.map(number => number)
           revision += 1
         }
         :grow_a_little => _ = output_of("grow f --steps 1 --step-slots 3")

@@ -2,14 +2,20 @@
 // has it alone.
 import file_trees
 import io
-import ./filter { Filter, HashKey, TableChanges }
-import ./journal { Journal }
-import ./layout { Head, Serial, head_file, journal_file, table_file, turnstile_file }
+import ./drafts { Draft }
+import ./filter { Filter, HashKey, State, TableChanges }
+import ./journal { Journal, Unconfirmed }
+import ./layout { Head, Revision, Serial, head_file, journal_file, table_file, turnstile_file }
 import ./pages { Pages }
 import ./sealed { Stamp }
 import ./shape { Shape }
 
-pub type Problem = no_filter | not_empty | old_serial(last: Serial)
+pub type Problem =
+  | no_filter
+  | not_empty
+  | old_serial(last: Serial)
+  | wrong_revision(current: Revision)
+  | files_replaced
 
 // Makes an empty filter. It exists once its head does, and anything before that can be done again.
 pub fn create(path: Path, key: HashKey, first: Shape) {
@@ -64,7 +70,7 @@ pub fn Reader.read<T: Owned, E>(edit self, look: fn(edit Filter) -> T fails E) -
   stamps = (sealed.stamp(folder, head_file), sealed.stamp(folder, journal_file))
   if @last?.stamps != stamps {
     latest = latest_change(folder)
-    opened = open_filter(folder, latest.head, latest.tables)
+    opened = open_filter(folder, latest.head, latest.tables, latest.waiting_draft(folder))
     @last = View { stamps, head: latest.head, filter: opened }
   }
 
@@ -77,7 +83,7 @@ pub fn snapshot(path: Path) -> Filter {
   folder = io.Folder.open_to_read(path)
   _lock = take_turn(folder, shared: true)
   latest = latest_change(folder)
-  var opened = open_filter(folder, latest.head, latest.tables)
+  var opened = open_filter(folder, latest.head, latest.tables, latest.waiting_draft(folder))
   opened.load_all()
   opened
 }
@@ -121,6 +127,61 @@ fn save(folder: io.Folder, opened: Filter, previous_head: Head, last_serial: Ser
   journal.commit(folder, Journal { head, tables: opened.changes(), previous_head })
 }
 
+// Puts the filter that `build` makes in place of the one whose state it's given, and opens none of
+// that one's tables. Other commands go on until the new table is on the disk.
+pub fn rebuild<E>(
+  path: Path,
+  revision: Revision,
+  serial: Serial?,
+  build: fn(State) -> Filter fails E,
+) {
+  // The switch checks these again. This only saves building a table that would be refused.
+  at_first = latest_head(path)
+  check_revision(at_first, revision)
+  _ = serial_after(at_first.last_serial, serial)
+
+  built = build(at_first.state)
+  state = built.state()
+  [whole] = built.changes() else panic("a rebuild's table has no need to double")
+  folder = io.Folder.open_to_edit(path)
+  draft = drafts.create(folder)
+  {
+    draft.fill(folder, whole.pages.images)
+    switch_to(path, draft, state, revision, serial)
+  } catch failure {
+    // An unconfirmed journal may last, and then it needs its draft.
+    if failure is not Unconfirmed(_) {
+      folder.remove(draft.name) catch _ {}
+    }
+
+    fail failure
+  }
+}
+
+fn switch_to(path: Path, draft: Draft, state: State, revision: Revision, serial: Serial?) {
+  folder = io.Folder.open_to_edit(path)
+  _lock = take_turn(folder, shared: false)
+  journal.recover(folder)
+
+  before = read_head(folder)
+  check_revision(before, revision)
+  last_serial = serial_after(before.last_serial, serial)
+  if before.state.key != state.key or not draft.is_in(folder) { fail Problem.files_replaced }
+
+  head = Head { state, generation: before.generation + 1, last_serial, revision: revision + 1 }
+  unchanged = pages.Changes { kept_pages: state.current.page_count, images: [] }
+  journal.commit(folder, Journal {
+    head,
+    tables: [TableChanges { shape: state.shape, pages: unchanged }],
+    previous_head: before,
+    draft: draft.name,
+  })
+}
+
+fn check_revision(head: Head, given: Revision) {
+  if head.revision != given { fail Problem.wrong_revision(head.revision) }
+}
+
 // Returns the last serial once a change has been made, or fails if the change may be a repeat.
 fn serial_after(last: Serial?, given: Serial?) -> Serial? {
   claim fails == (last is some(used) and given is some(serial) and serial <= used)
@@ -162,8 +223,14 @@ fn read_head(folder: io.Folder) -> Head {
   sealed.read<Head>(folder, head_file) else fail Problem.no_filter
 }
 
-// `pending` has the changes that may not have reached the tables' files.
-fn open_filter(folder: io.Folder, head: Head, pending: [TableChanges]) -> Filter {
+// `pending` has the changes that may not have reached the tables' files, and `draft` is a file
+// that has yet to take the table's place.
+fn open_filter(
+  folder: io.Folder,
+  head: Head,
+  pending: [TableChanges],
+  draft: Str? = none,
+) -> Filter {
   filter.restore(head.state, (its_shape, page_count) => {
     label = filter.page_label(head.state.key, its_shape)
     changes = pending.first_where(each => each.shape == its_shape)?.pages
@@ -171,7 +238,7 @@ fn open_filter(folder: io.Folder, head: Head, pending: [TableChanges]) -> Filter
     var opened = if in_file == 0 {
       Pages(label)
     } else {
-      pages.open(folder.open(table_file(its_shape)), label, in_file)
+      pages.open(folder.open(draft else table_file(its_shape)), label, in_file)
     }
 
     if changes is some(unwritten) { opened.overlay(unwritten.images) }

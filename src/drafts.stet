@@ -1,0 +1,35 @@
+// The file that a rebuild writes its table to, while other commands go on using the old one.
+import io
+import ./layout { head_file }
+import ./pages { Image }
+
+// How many pages are gathered into one write.
+const pages_per_write = 256
+
+pub type Draft { pub readonly name: Text, file: io.File }
+
+// Whoever may use the head may use the new table.
+pub fn create(folder: io.Folder) -> Draft {
+  name = layout.draft_file(Random.bytes(layout.draft_id_bytes))
+  Draft { name, file: folder.create_new(name, replacing: head_file) }
+}
+
+// Writes all the pages of a table, and makes them and the draft's name durable.
+pub fn Draft.fill(self, folder: io.Folder, images: [Image]) {
+  claim if succeeds { io.File.sync returned _ and io.Folder.sync returned _ }
+  claim before io.File.add(_, _) { io.File.sync never called }
+
+  for chunk in images.chunks(pages_per_write) {
+    var gathered = List<u8>()
+    for image in chunk { gathered.extend(image.bytes) }
+    @file.add(gathered)
+  }
+
+  @file.sync()
+  folder.sync()
+}
+
+// It isn't if someone has deleted it, or has put a copy in the folder's place.
+pub fn Draft.is_in(self, folder: io.Folder) -> Bool {
+  folder.stat(@name) is some(found) and found.is_same_file(@file.stat())
+}
