@@ -1,4 +1,6 @@
 // The file that a rebuild writes its table to, while other commands go on using the old one.
+//
+// The rebuild keeps its draft locked, so one that isn't locked has been abandoned.
 import io
 import ./layout { head_file }
 import ./pages { Image }
@@ -8,10 +10,22 @@ const pages_per_write = 256
 
 pub type Draft { pub readonly name: Text, file: io.File }
 
-// Whoever may use the head may use the new table.
+// This needs the folder's lock, or a change could delete the draft before it's locked. Whoever may
+// use the head may use the new table.
 pub fn create(folder: io.Folder) -> Draft {
   name = layout.draft_file(Random.bytes(layout.draft_id_bytes))
-  Draft { name, file: folder.create_new(name, replacing: head_file) }
+  file = folder.create_new(name, replacing: head_file)
+  file.lock()
+  Draft { name, file }
+}
+
+pub fn is_abandoned(folder: io.Folder, name: Str) -> Bool {
+  if not layout.is_draft_file(name) { return false }
+
+  // A rebuild that fails deletes its own draft, without waiting for a turn.
+  file = folder.open(name) catch io.Error { reason: :missing, .. } { return false }
+  file.lock(wait: 0s, shared: true) catch io.Error { reason: :busy, .. } { return false }
+  true
 }
 
 // Writes all the pages of a table, and makes them and the draft's name durable.

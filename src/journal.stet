@@ -7,6 +7,7 @@
 // A rebuild's journal has no pages. It names a draft, which is renamed to be the table.
 import bytes { Bytes }
 import io
+import ./drafts
 import ./filter { TableChanges }
 import ./layout { Head, head_file, journal_file, table_file }
 import ./pages { Damaged, Image, page_bytes }
@@ -105,7 +106,8 @@ fn apply(folder: io.Folder, journal: Journal) {
 
   in_use = journal.tables.map(each => table_file(each.shape))
   for name in folder.list_names() {
-    if layout.is_table_file(name) and not in_use.has(name) { folder.remove(name) }
+    is_old_table = layout.is_table_file(name) and not in_use.has(name)
+    if is_old_table or drafts.is_abandoned(folder, name) { folder.remove(name) }
   }
 
   // If a power cut brings the journal back, it's still the latest, since the next one replaces it.

@@ -44,3 +44,8 @@ pub fn is_table_file(name: Str) -> Bool {
 }
 
 pub fn draft_file(id: [u8]) -> Text { "{draft_prefix}{codec.hex(id)}" }
+
+pub fn is_draft_file(name: Str) -> Bool {
+  hex = name.strip_prefix(draft_prefix) else return false
+  codec.from_hex(hex) is some(id) and id.size == draft_id_bytes and name == draft_file(id)
+}

@@ -552,9 +552,9 @@ test "whatever fails as runs cross the end of a page, no name is lost" with scen
 
 // Kills a command just before that file operation. Returns false if it ends sooner, with
 // `exit_code`.
-fn kill_at(operation: Int, arguments: Str, exit_code: Int = 0) -> Bool {
+fn kill_at(operation: Int, arguments: Str, exit_code: Int = 0, input: Str = "") -> Bool {
   (outcome, kill) =
-    sim.pause_at_file_operation(operation, 1m, () => run_command(arguments), sim.kill)
+    sim.pause_at_file_operation(operation, 1m, () => run_command(arguments, input: input), sim.kill)
   expect outcome.exit_code == if kill is none { exit_code } else { 137 }
   kill is not none
 }
@@ -620,12 +620,13 @@ test "a check that keeps running is right while a journal is pending, and once i
 
 // Someone else's file. It has `size` zeros, and then some words.
 data Stranger { name: StrangeName, size: u16 }
-type StrangeName = numbered(u8) | padded(u8) | turnstile
+type StrangeName = numbered(u8) | padded(u8) | draft(u8) | turnstile
 
 fn Stranger.file(self) -> Text {
   match @name {
     :numbered(number) => "table-{number}"
     :padded(number) => "table-0{number}"
+    :draft(number) => "draft-{number}"
     :turnstile => "turnstile"
   }
 }
@@ -1188,6 +1189,91 @@ test "a rebuild fills the largest table just as far as an add would" (listed: Li
       expect output_of("count f", numbered(0, 30)) == output_of("count g", numbered(0, 30))
       expect run_command("audit f", input: lines_of(listed)) == audit_report([], listed.size, 0)
     }
+  })
+}
+
+// How many names there are before a rebuild, and after it. From 769 on, the filter is doubling.
+table Resize    | before: Int | after: Int | file: Str {
+  same_table    | 700         | 720        | "table-10"
+  smaller_table | 700         | 100        | "table-8"
+  ends_doubling | 790         | 780        | "table-11"
+}
+
+// Sets the filter up. Returns a rebuild and its list, which leaves out the first ten names.
+fn Resize.prepare(self) -> (Text, Text) {
+  _ = output_of("add f", numbered(0, @before))
+  ("rebuild f --revision 1 --names {@after} --serial 3", numbered(10, 10 + @after))
+}
+
+fn whole_state() -> Text {
+  output_of("revision f") + output_of("stats f") + output_of("count f", numbered(0, 800))
+}
+
+test "whatever fails, a rebuild happens whole or not at all" with scenarios {
+  resize = each(Resize.all)
+  with_filter(wide_slots, () => {
+    (command, list) = resize.prepare()
+    check_all_or_nothing(command, input: list, reads: [
+      "revision f",
+      "stats f",
+      "count f name-0 name-10 name-99 name-699 name-729",
+      "verify f",
+      "add f",  // If the disk fails once the journal is saved, the old table waits for this.
+    ])
+  })
+}
+
+test "whatever fails, a rebuild's exit code is true, and the next change tidies up" with scenarios {
+  with_filter("--capacity 10", () => {
+    _ = output_of("add f old both")
+    outcome = simulate(
+      () => run_command("rebuild f --revision 1 --names 7", input: "both\n{numbered(0, 6)}")
+    )
+    is_made = output_of("revision f") == "2\n"
+    if outcome.exit_code is 0 | 1 | 2 | 3 { expect is_made == (outcome.exit_code == 0) }
+
+    power_loss()
+    counts = "{Int(not is_made)} old\n1 both\n{Int(is_made)} name-0\n"
+    expect output_of("count f old both name-0") == counts
+    _ = output_of("add f later")
+    expect output_of("count f old both name-0") == counts
+
+    // `simulate` may cut the power again, which can bring back the journal of that add.
+    expect file_names().filter(name => name != "journal") == ["head", "table-4", "turnstile"]
+  })
+}
+
+test "a check that keeps running is right wherever a rebuild is killed" with scenarios {
+  resize = each(Resize.all)
+  with_filter(wide_slots, () => {
+    (command, list) = resize.prepare()
+    (original, names_before, before) = (back_up(), file_names(), whole_state())
+    _ = output_of(command, list)
+    after = whole_state()
+
+    var operation = 0, drafts_left = 0, was_killed = true
+    while was_killed {
+      operation += 1
+      put_back(original)
+      checker = start_command("check f")
+      expect_verdicts(checker, ["name-0"], "maybe")
+      was_killed = kill_at(operation, command, input: list)
+      drafts_left += file_names().count(name => name.starts_with("draft-"))
+      is_made = whole_state() == after
+
+      for _ in ["pending", "replayed"] {
+        expect whole_state() == if is_made { after } else { before }
+        expect_verdicts(checker, ["name-0"], if is_made { "absent" } else { "maybe" })
+        expect_verdicts(checker, ["name-10", "name-50", "name-99"], "maybe")
+        _ = output_of("add f")
+      }
+
+      expect file_names() == if is_made { ["head", resize.file, "turnstile"] } else { names_before }
+      checker.close_input()
+      expect checker.wait_for_exit(1s) == 0
+    }
+
+    expect drafts_left >= 5
   })
 }
 

@@ -144,7 +144,7 @@ pub fn rebuild<E>(
   state = built.state()
   [whole] = built.changes() else panic("a rebuild's table has no need to double")
   folder = io.Folder.open_to_edit(path)
-  draft = drafts.create(folder)
+  draft = begin_draft(folder)
   {
     draft.fill(folder, whole.pages.images)
     switch_to(path, draft, state, revision, serial)
@@ -156,6 +156,11 @@ pub fn rebuild<E>(
 
     fail failure
   }
+}
+
+fn begin_draft(folder: io.Folder) -> Draft {
+  _lock = take_turn(folder, shared: true)
+  drafts.create(folder)
 }
 
 fn switch_to(path: Path, draft: Draft, state: State, revision: Revision, serial: Serial?) {
