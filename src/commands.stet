@@ -19,6 +19,9 @@ pub type Miscounted { pub listed: Size, pub expected: Size }
 
 pub type NoTable {}
 
+// A rebuild has ended the doubling that `grow` was making.
+pub type Rebuilt {}
+
 // The names are all read before the filter is locked, so a slow source holds nobody up.
 pub fn add(folder: Path, given: [Operand], serial: Serial?) {
   lines = names.read_all(given)
@@ -68,13 +71,16 @@ pub fn rebuild(
 // Finishes the doubling that's under way, or else makes a new one. Each step is a change of its
 // own, so other commands run between them, and a kill loses at most one.
 pub fn grow(folder: Path, homes_per_step: Positive, max_steps: Positive?) {
-  var from: Shape? = none, steps = 0, is_done = false, progress = ""
+  var from: Shape? = none, rebuilds = 0, steps = 0, is_done = false, progress = ""
   while not is_done and steps != max_steps {
     store.change(folder, none, (edit opened) => {
       if from is none {
         opened.begin_doubling()
         from = opened.shape()
+        rebuilds = opened.rebuilds
       }
+
+      if opened.rebuilds != rebuilds { fail Rebuilt {} }
 
       // Other commands may have finished this doubling since the last step, and begun the next.
       if opened.shape() == from { opened.continue_doubling(homes_per_step) }

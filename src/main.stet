@@ -153,6 +153,7 @@ fn main() -> u8 {
       store.Problem(:no_filter) => report(file_trouble, "there's no filter in that folder")
       commands.Absent(absent) =>
         report(refused, "nothing was removed, as \"{absent.name}\" isn't in the filter")
+      commands.Rebuilt(_) => report(refused, "stopped growing, as the filter was rebuilt")
       commands.Drifted(_) => differs
       Refusal(reason) => report(refused, explain(reason))
       Unconfirmed(change) =>

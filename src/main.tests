@@ -1277,6 +1277,23 @@ test "a check that keeps running is right wherever a rebuild is killed" with sce
   })
 }
 
+// The new table is smaller than the one that's doubling, the same size, or as large as its double.
+test "a running grow stops when the filter is rebuilt" with scenarios {
+  (names, slots) = each((3, "4"), (1000, "2048"), (2000, "4096"))
+  with_filter("", () => {
+    set_disk_fault(:slow(20ms))
+    grower = start_command("grow f --step-slots 16")
+    wait(1s)
+    _ = output_of("rebuild f --revision 0 --names {names}", numbered(0, names))
+    expect grower.wait_for_exit(1s) == 1 and grower.stdout() == ""
+    expect grower.stderr() == "name-filter: stopped growing, as the filter was rebuilt\n"
+    expect stat("doubling") == "no" and stat("slots") == slots
+
+    expect output_of("grow f --step-slots 1000").starts_with("doubled")
+    expect run_command("audit f", input: numbered(0, names)) == audit_report([], names, 0)
+  })
+}
+
 type Name = Int where 0 <= it < 30
 
 type Action =
