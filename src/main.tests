@@ -698,6 +698,16 @@ test "a damaged file gives an error, and never a wrong answer" (
     expect run_command("verify f").exit_code == 3
     audited = run_command("audit f", input: numbered(0, 1))
     expect audited.exit_code == 3 and audited.stdout == ""
+
+    // Only the head is needed to mend it.
+    revision = run_command("revision f")
+    rebuilt = run_command("rebuild f --revision 1 --names 700", input: numbered(0, 700))
+    if file == :head {
+      expect revision.exit_code == 3 and rebuilt.exit_code == 3
+    } else {
+      expect revision == CommandResult { stdout: "1\n" } and rebuilt == CommandResult {}
+      expect run_command("audit f", input: numbered(0, 700)) == audit_report([], 700, 0)
+    }
   })
 }
 
@@ -711,10 +721,10 @@ test "a damaged journal is an error, and isn't skipped" with scenarios {
 }
 
 // Kills a change as soon as its journal is there.
-fn leave_pending(arguments: Str) {
+fn leave_pending(arguments: Str, input: Str = "") {
   var operation = 1
   while read_file_bytes("f/journal") is none {
-    expect kill_at(operation, arguments)
+    expect kill_at(operation, arguments, input: input)
     operation += 1
   }
 }
@@ -1258,7 +1268,7 @@ test "a check that keeps running is right wherever a rebuild is killed" with sce
       checker = start_command("check f")
       expect_verdicts(checker, ["name-0"], "maybe")
       was_killed = kill_at(operation, command, input: list)
-      drafts_left += file_names().count(name => name.starts_with("draft-"))
+      drafts_left += draft_paths().size
       is_made = whole_state() == after
 
       for _ in ["pending", "replayed"] {
@@ -1291,6 +1301,118 @@ test "a running grow stops when the filter is rebuilt" with scenarios {
 
     expect output_of("grow f --step-slots 1000").starts_with("doubled")
     expect run_command("audit f", input: numbered(0, names)) == audit_report([], names, 0)
+  })
+}
+
+table Rival   | arguments: Str {
+  add         | "add f new"
+  remove      | "remove f name-1"
+  take_serial | "add f --serial 9"
+  keep_serial | "add f --serial 2"
+  grow        | "grow f --steps 1 --step-slots 8"
+  count       | "count f name-1 name-2 name-20"
+  revision    | "revision f"
+  rebuild     | "rebuild f --revision 1 --names 0"
+}
+
+test "a rebuild and another command at once act as if one ran after the other" with scenarios {
+  (rival, is_first) = (each(Rival.all), each(true, false))
+  serial = if rival == :take_serial { "--serial 5" } else { "" }
+  (command, list) = ("rebuild f --revision 1 --names 20 {serial}", numbered(2, 22))
+  reads: List<Text> = ["revision f", "stats f", "count f name-1 name-2 name-20 new"]
+  with_filter("--capacity 24", () => {
+    _ = output_of("add f", numbered(0, 15))
+    if is_first {
+      check_concurrent(command, rival.arguments, reads: reads, first_input: list)
+    } else {
+      check_concurrent(rival.arguments, command, reads: reads, second_input: list)
+    }
+  })
+}
+
+fn draft_paths() -> List<Text> {
+  file_names().filter(name => name.starts_with("draft-")).map(name => "f/{name}")
+}
+
+// Rebuilds a new filter with the name a, and runs `meanwhile` as the draft is being synced, or
+// else its name. That's the last thing before the switch.
+fn rebuild_beside(is_late: Bool = false, meanwhile: fn()) -> CommandResult {
+  set_disk_fault(:slow(10s))
+  rebuilder = start_command("rebuild f --revision 0 --names 1")
+  rebuilder.type_text("a\n")
+  wait(1s)
+  expect output_of("check f a") == "absent a\n" and draft_paths().is_empty()
+  rebuilder.close_input()
+  expect becomes_true(1s, () => draft_paths().any(path => bytes_of(path).size > 0))
+  if is_late { wait(11s) }
+
+  set_disk_fault(:ok)
+  meanwhile()
+  expect rebuilder.exit_code() is none
+  exit_code = rebuilder.wait_for_exit(1m) else panic("it's still running")
+  expect draft_paths().is_empty()
+  CommandResult { exit_code, stdout: rebuilder.stdout(), stderr: rebuilder.stderr() }
+}
+
+test "other commands go on while a rebuild reads its list and writes its table" with scenarios {
+  with_filter("", () => {
+    outcome = rebuild_beside(() => {
+      for command in ["check f a", "grow f", "add f --serial 4"] { _ = output_of(command) }
+      leave_pending("grow f --steps 1 --step-slots 1")
+    })
+
+    expect outcome == CommandResult {} and output_of("check f a") == "maybe a\n"
+    expect stat("last serial") == "4" and file_names() == ["head", "table-2", "turnstile"]
+  })
+}
+
+test "a rebuild doesn't undo a change that's made while it works, even a killed one"
+    with scenarios {
+  is_killed = each(false, true)
+  with_filter("", () => {
+    outcome = rebuild_beside(() => if is_killed {
+      leave_pending("add f b")
+    } else {
+      _ = output_of("add f b")
+    })
+
+    expect outcome == wrong_revision(1) and output_of("check f a b") == "absent a\nmaybe b\n"
+  })
+}
+
+test "a rebuild changes nothing if its draft or the filter is replaced meanwhile" with scenarios {
+  mishap = each("draft deleted", "draft replaced", "another key")
+  with_filter("", () => {
+    _ = output_of("create g")
+    var before = Backup()
+    outcome = rebuild_beside(is_late: true, () => {
+      [draft] = draft_paths() else panic("there's one draft")
+      if mishap == "another key" {
+        for name in ["head", "table-11"] { write_file("f/{name}", bytes_of("g/{name}")) }
+      } else {
+        remove_file(draft)
+        if mishap == "draft replaced" { write_file(draft, "part of a copy") }
+      }
+
+      before = back_up()
+    })
+
+    expect outcome == failure(3, "nothing was changed, as files were replaced during the rebuild")
+    expect back_up() == before
+  })
+}
+
+test "a journal whose draft is lost gives errors, until another rebuild" with scenarios {
+  with_filter("--capacity {each(1, 1000)}", () => {
+    _ = output_of("add f old")
+    leave_pending("rebuild f --revision 1 --names 1", input: "new\n")
+    for path in draft_paths() { remove_file(path) }
+    for command in ["check f new", "add f a", "check f new", "verify f"] {
+      expect run_command(command).exit_code == 3
+    }
+
+    _ = output_of("rebuild f --revision 2 --names 1", "new\n")
+    expect output_of("check f new") == "maybe new\n"
   })
 }
 
