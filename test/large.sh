@@ -42,3 +42,28 @@ yes popular | head -n 1000000 | "$PROGRAM" add f
 [ "$("$PROGRAM" count f popular)" = '1000000 popular' ]
 [ "$(stat 'used slots')" -eq $((used + 4)) ]
 "$PROGRAM" verify f
+
+# An audit with a long report holds nobody up, though its reader stops after the first line.
+mkfifo report
+"$PROGRAM" audit f < names > report &
+auditor=$!
+exec 3< report
+read -r _ <&3
+timeout 60 "$PROGRAM" add f late
+cat <&3 > rest
+exec 3<&-
+code=0
+wait "$auditor" || code=$?
+[ "$code" = 1 ]
+
+# Each dropped name is missing, or else uses up the count of a kept one, which is missing instead.
+[ "$(tail -n 3 rest)" = "$(printf 'listed: 3000000\nmissing: 1500000\nsurplus: 1000000')" ]
+[ "$(grep -c '^missing package-' rest)" = 1499999 ]
+
+# A rebuild mends a lost table, and shrinks the filter.
+rm f/table-23
+send_cut_then_whole names rebuild f --revision 4 --names 3000000 --fingerprint-bits 40
+[ "$("$PROGRAM" audit f < names)" = "$(printf 'listed: 3000000\nmissing: 0\nsurplus: 0')" ]
+[ "$(answers maybe names)" = 3000000 ]
+[ "$(stat slots) $(stat 'last serial') $("$PROGRAM" revision f)" = '4194304 2 5' ]
+"$PROGRAM" verify f
