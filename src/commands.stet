@@ -150,6 +150,9 @@ pub fn verify(folder: Path) {
 
 // Takes each listed name out of a copy of the filter. What's left in that is the surplus.
 pub fn audit(folder: Path) {
+  // It changes nothing.
+  claim never uses files except [files.read, store.take_turn, io.Folder.sync]
+
   lines = names.read_all([])
   var left = store.snapshot(folder), report = List<u8>(), missing = 0
   each_name(edit left, lines, (edit target, name) => if not target.remove(name) {

@@ -178,6 +178,9 @@ test "a successor has the key and none of the names, and takes its list with no 
   rebuilt.expect_to_match(model, 40)
   expect rebuilt.shape() == first and rebuilt.moved_homes() is none
   expect rebuilt.state().rebuilds == 1
+
+  // The claim on this says nothing of a call that panics or is refused.
+  expect passes_audit(before.state(), first, model.names.map(name => copy name.bytes), "0")
 }
 
 // The claim on `is_right_after` says nothing of a history that panics or is refused.

@@ -94,6 +94,11 @@ fn apply(folder: io.Folder, journal: Journal) {
 
   claim before io.Folder.save(_, _, _, _, _) { write_table never failed }
 
+  // The old table is only replaced durably, and the head waits for that.
+  claim before io.Folder.save(_, _, _, _, _) {
+    last Journal.waiting_draft returned none or io.Folder.rename(durable: true) returned _
+  }
+
   if journal.waiting_draft(folder) is some(draft) {
     folder.rename(draft, table_file(journal.head.state.shape))
   }

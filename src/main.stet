@@ -23,6 +23,15 @@ claim before store.change(_, _, _) {
     and every io.read_stdin(_) returned input { input.last() is none | some('\n') }
 }
 
+claim before store.rebuild(_, _, _, _) {
+  io.read_stdin_chunk never called
+    and io.read_stdin never failed
+    and every io.read_stdin(_) returned input { input.last() is none | some('\n') }
+}
+
+// There's no other way to change a filter.
+claim never uses journal.commit except [store.change, store.rebuild]
+
 claim never uses Stdin except [io.read_stdin, io.read_stdin_chunk]
 
 // Keeps a filter in the folder DIR that says which names are certainly not registered.

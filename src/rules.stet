@@ -102,3 +102,33 @@ fn play(edit filter: Filter, edit registered: List<u64>, event: Event) {
     :move(homes) => filter.continue_doubling(homes)
   }
 }
+
+// Does to a filter in memory what a rebuild and then an audit of the same list do. Like
+// `is_right_after`, it's only here for its claim: nothing is missing, and no name has a count left.
+pub fn passes_audit(before: State, first: Shape, listed: [List<u8>], other: [u8]) -> Bool {
+  claim if succeeds { result }
+
+  var filter = successor(before, first), registered = List<u64>()
+  for at, name in listed {
+    invariant filter.is_fresh() and filter.is_sound() and filter.holds(registered)
+    invariant filter.key == before.key and registered == listed[..at].map(each => filter.hash(each))
+
+    spec previous = filter
+    filter.add(name)
+    proof an_add_registers_its_name(filter, previous, registered, filter.hash(name))
+    registered.push(filter.hash(name))
+  }
+
+  for at, name in listed {
+    invariant filter.is_fresh() and filter.is_sound() and filter.holds(registered)
+    invariant filter.key == before.key and registered == listed[at..].map(each => filter.hash(each))
+
+    spec previous = filter
+    proof a_registered_name_is_never_absent(filter, registered, filter.hash(name))
+    if not filter.remove(name) { return false }
+    proof a_removal_hides_no_other_name(filter, previous, registered, 0)
+    _ = registered.remove(0)
+  }
+
+  filter.count(other) == 0
+}

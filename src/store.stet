@@ -135,6 +135,11 @@ pub fn rebuild<E>(
   serial: Serial?,
   build: fn(State) -> Filter fails E,
 ) {
+  // No journal names a draft that isn't whole and durable.
+  claim before journal.commit(_, given) {
+    Draft.fill returned _ and given.head.revision == revision + 1
+  }
+
   // The switch checks these again. This only saves building a table that would be refused.
   at_first = latest_head(path)
   check_revision(at_first, revision)
@@ -164,6 +169,22 @@ fn begin_draft(folder: io.Folder) -> Draft {
 }
 
 fn switch_to(path: Path, draft: Draft, state: State, revision: Revision, serial: Serial?) {
+  // What's replaced has the given revision, even counting a change that was still in its journal.
+  claim before read_head(_) {
+    take_turn(shared: false) returned _ and journal.recover returned _
+  }
+
+  claim before journal.commit(_, given) {
+    last read_head returned replaced
+      and replaced.revision == revision
+      and given.previous_head == replaced
+      and given.head.revision == revision + 1
+      and given.head.state.key == replaced.state.key
+      and given.head.last_serial == (serial else replaced.last_serial)
+  }
+
+  claim if succeeds { journal.commit returned _ }
+
   folder = io.Folder.open_to_edit(path)
   _lock = take_turn(folder, shared: false)
   journal.recover(folder)
