@@ -37,7 +37,6 @@ proof fn starts_match_homes(plan: Plan, slots: Row, home: Size, at: Size) {
       > slots.rank(:home, home) - slots.rank(:home, anchor)
   }
 
-  run_at(plan, slots, at)
   if at > anchor {
     run_at(plan, slots, at - 1)
     starts_match_homes(plan, slots, home, at - 1)
