@@ -20,17 +20,18 @@
 7. The error rate that's reported is the one I get.
 8. A list that stops in the middle of a line changes nothing, however long it is and however it
    arrives, and I can send it again whole with the same serial.
-9. A rebuild never undoes an add or a removal made after the revision that I gave it.
-10. Even after a kill or a power cut, the filter is wholly as before a rebuild or wholly as after, so
-    a name in both is never absent.
+9. A rebuild never undoes an add or a removal made after the revision that I gave it. An earlier
+   build's changes don't raise the revision, so that has to be shut out first, as below.
+10. Even after a kill or a power cut, the filter is wholly as before a rebuild or wholly as after,
+    so a name in both is never absent.
 11. After a rebuild, and until the names change, an audit of the same list finds nothing missing and
     no surplus.
 
 ## Other rules
 - Only a registered name may be removed, once for each add. The filter keeps no names, so that's up
   to the caller. A removal that names anything certainly absent is refused as a whole.
-- The operator chooses the fewest bits that a slot may keep when creating or rebuilding the filter,
-  8 at first by default.
+- The operator chooses the fewest bits that a slot may keep when creating the filter, 8 by default.
+  Only a rebuild changes that.
 - A count is adds less removals, and names with one fingerprint share it. So it may be too high for
   one of them, but never too low.
 - Names are compared byte for byte, so a registry that ignores case has to fold names first.
@@ -51,12 +52,12 @@
   names and used slots of both.
 - `create` refuses a folder that holds anything but what an interrupted `create` left there, which
   is never a table with a name in it.
-- In a filter's folder, the file names table-2 to table-55 are the filter's, and a change deletes
-  those that it isn't using.
+- In a filter's folder, the file names table-2 to table-55, and draft- with 32 hex digits, are the
+  filter's, and a change deletes those that aren't in use.
 - Pages are matched with the head in groups of 32, so one that's out of date fails lookups in its
   whole group. Other groups go on working.
-- A filter from before there were groups still works, and its next change upgrades it. After that,
-  an earlier build refuses it, with "its format is unknown".
+- A filter from before there were groups or revisions still works, and its next change upgrades it,
+  even an add of no names. After that, an earlier build refuses it, with "its format is unknown".
 - A journal belongs only with the head from just before or just after its change, and records both.
   An earlier build refuses such a journal while it's pending, with "its format is unknown".
 - After a change is killed, each new `check` or `count` reads its whole journal once, until the next
@@ -67,4 +68,7 @@
 - A rebuild with the wrong revision says so, whatever else the filter would refuse it for.
 - `grow`, or an add of no names, doesn't stop a rebuild that's under way. Of two rebuilds with one
   revision, the first to reach its switch is made and the other is refused.
-- What a killed rebuild leaves is deleted by any change, even a step of `grow` or an add of no names.
+- What a killed rebuild leaves is deleted by any change, even a step of `grow` or an add of no
+  names.
+- A rebuild fails with 3 if its draft is deleted, or the folder is swapped, before its switch.
+- A rebuilt table gets the head's permissions.

@@ -47,39 +47,75 @@ Build it with `stet build -o tmp/name-filter`, and put tmp/ on your PATH.
 | `rebuild DIR --revision R --names N` | Replaces the names with the N on standard input, if the revision is still R. It takes `--fingerprint-bits` and `--min-remainder-bits` (the filter's own), and `--serial` |
 
 Put `--` before names that may begin with a dash. A command that's given no names reads them from
-standard input, one on each line. `check` and `count` answer as the lines arrive, so a server can
-keep one running, and it sees each change.
+standard input, one on each line, as `audit` and `rebuild` always do. `check` and `count` answer as
+the lines arrive, so a server can keep one running, and it sees each change.
 
 **Only remove names that you added, once for each add.** The filter can't tell a name from another
 with the same fingerprint, so any other removal may hide a registered name. To make a change safe
 to send again after a kill, number it with `--serial N`. It's refused unless N is above the last
 serial, which `stats` shows.
 
-**Finish writing a list to a file before you send it.** `add` and `remove` refuse a list whose last
-line has no line feed, since it may have been cut off, and you can send it again whole with the same
-serial. But a list that's cut just after a line feed, or before its first byte, can't be told from a
-whole one. It's taken, and uses up its serial. `check` and `count` answer any last line.
+**Finish writing a list to a file before you send it.** `add`, `remove`, `audit` and `rebuild`
+refuse a list whose last line has no line feed, since it may have been cut off, and you can send it
+again whole with the same serial. But a list that's cut just after a line feed, or before its first
+byte, can't be told from a whole one, except by `rebuild`'s `--names`. It's taken, and uses up its
+serial. `check` and `count` answer any last line.
 
-The exit code is 0 for success, 1 if the filter refuses, 2 for a bad command line or a list that was
-cut off, and 3 for a file that's missing, damaged or failing. A 2 comes ahead of the others. After
-1, 2 or 3, an add or a removal has changed nothing. After 4, the disk failed just as the change was
-being saved, so it may or may not last.
+The exit code is 0 for success, 1 if the filter refuses or an audit finds a difference, 2 for a bad
+command line or a list that was cut off or miscounted, and 3 for a file that's missing, damaged or
+failing. A 2 comes ahead of the others. After 1, 2 or 3, an add, a removal or a rebuild has changed
+nothing. After 4, the disk failed just as the change was being saved, so it may or may not last.
 
 To back up a filter that's in use, hold its lock as you copy it: `flock -s demo cp -r demo backup`.
 Restore the whole folder, and run `verify`. If its files are from different times, a lookup gives
 either an error or the answer from when the head was saved.
+
+## Auditing and rebuilding
+
+`verify` only finds damage. To find a missed or a repeated add, give `audit` the whole catalog:
+
+    $ printf 'lodash\nvue\n' | name-filter audit demo
+    missing vue
+    listed: 2
+    missing: 1
+    surplus: 1
+
+Each line uses up one of its fingerprint's count, so a name that's listed twice counts twice. A line
+that finds none left is missing, and the surplus is the sum of the counts that are left over.
+
+`rebuild` replaces the filter's names with the catalog's. That mends any drift, or a table that's
+damaged or missing, and can give the filter more bits. **A name that's left off the list becomes
+absent.**
+
+1. Pause publishing.
+2. Let the adds and removals that are under way finish.
+3. Read the revision: `revision=$(name-filter revision demo)`.
+4. Export the catalog's names to a file, and ask the catalog how many it has. Don't count the file's
+   lines, since the count is there to catch an export that stopped early.
+5. Rebuild: `name-filter rebuild demo --revision "$revision" --names "$count" < catalog.txt`.
+6. Resume publishing.
+
+If the names have changed since step 3, the rebuild is refused, so start again from step 2. Don't
+just send the old list with the new revision, which would undo that change.
+
+The filter keeps its key, and its last serial unless you give `--serial`. It gets the smallest table
+that the names fill to 75% at most, or else the largest that the bits allow. Any doubling ends, and
+a running `grow` stops with 1. The new table is written beside the old one, so the disk needs room
+for both, and other commands wait only for the switch.
 
 ## Choosing the bits
 
 The chance that an unknown name gets `maybe` is the number of stored fingerprints divided by
 2^(fingerprint bits). Each doubling moves one of those bits from the slots into their addresses, and
 is refused if a slot would keep fewer than `--min-remainder-bits`. So the defaults allow 2^28 slots,
-or 255 million names, at which point 1 unknown name in 270 gets through. Neither number can be
-changed later.
+or 255 million names, at which point 1 unknown name in 270 gets through. Only a rebuild can
+change either number.
 
 On one test machine, 100 million names took 196 MB on disk, 31 s to add in one command and 20 s to
 check. A command with one name took 1 to 3 ms. An add or a removal holds its input and the pages
-that it changes in memory, which came to 2.2 GB for that add.
+that it changes in memory, which came to 2.2 GB for that add. A rebuild or an audit holds its
+input and the whole table. With those names, each took about 30 s and 2 GB, and no other command
+waited for much more than 0.1 s.
 
 ## How it works
 
@@ -88,7 +124,7 @@ Each file in src/ begins with a description of its part. From the bottom up:
 - shape, block, ranks, pages and slots: fingerprints, packed slots with three marker bits,
   checksummed pages, and runs that shift across them
 - digits, quotient and filter: one table with counts, and the doubling from one table to the next
-- layout, sealed, journal and store: the files, the redo journal and the locks
+- layout, sealed, drafts, journal and store: the files, the redo journal and the locks
 - names, commands and main: the command line
 
 The rest is for proofs: contents, row and plan describe the pages, the slots and what those mean,
@@ -110,15 +146,26 @@ rules has the spec's rules about names, and src/proofs/ has lemmas. Start readin
 - The rule for an add calls for a doubling at 75% full, and only turns a name away at 95% full with
   no bit to spare. The rule for serials refuses exactly those that aren't above the last. That the
   commands follow these two rules is only tested.
-- **A list that stops in the middle of a line changes nothing.** No change to a filter begins after
+- **A list that stops in the middle of a line changes nothing.** No change or rebuild begins after
   such input, and the code that reads a list passes any other on whole. The exit code and the
-  message are only tested, on lists that stop at every byte and are then sent again.
+  message are only tested, for adds and removals on lists that stop at every byte and are then sent
+  again.
 - **A change's journal has every page that it changed or added,** for each table that's still in
   use. On the same supposition, each of those has the page's latest slots.
 - A new change writes no page in place, and isn't reported as committed, until its journal has been
   saved durably. That only happens once any earlier journal that was found has been replayed.
   Finding it is only tested. The journal and the old table are only removed once the new head has
-  been saved durably.
+  been saved durably, but a rebuild's table replaces one of the same size once its journal has been.
+- **A rebuild only replaces a head that has the revision it was given.** That head is read after
+  taking the writer's turn and replaying any journal that's found. The new one has the next
+  revision, the same key and the right serial, and its journal isn't saved until the new table's
+  file has been synced. That each add and removal raises the revision, and that the turn keeps
+  others out, are only tested.
+- **The same list passes an audit,** in memory: once a list has been added to a rebuild's empty
+  filter, each of its names can be taken out again, and then no name has a count left. That the
+  commands do just this, and the surplus that's printed, are only tested. An audit writes no file.
+- The rule for a rebuild's table picks the smallest that the names fill to 75% at most, or else the
+  largest, and picks none only if the bits allow none. That the command follows it is only tested.
 
 The proofs about names are about calls that succeed. They don't rule out a needless error, a panic
 or a search that never ends.
@@ -128,9 +175,10 @@ or a search that never ends.
 - **The supposition above, and so that no name is lost after a kill.** That takes in encoding the
   journal and the head, writing pages in place, and reading through a journal that's pending.
   Simulations try a kill, a power cut and a failing disk at each file operation of `create`, `add`,
-  `remove` and `grow`, also as runs cross the end of a page or of the file. Each change has to
-  happen whole or not at all, and last. A script kills the real program too, and fails unless it
-  catches adds, removals and steps of `grow` with their journals pending.
+  `remove`, `grow` and `rebuild`, also as runs cross the end of a page or of the file. Each change
+  has to happen whole or not at all, and last, and the next has to delete what a rebuild left.
+  Scripts kill the real program too, and fail unless they catch adds, removals, steps of `grow` and
+  rebuilds with their journals pending.
 - **The commands pass on each name and print its answer.** They're compared with a plain list of
   names. A `check` that keeps running is asked while a killed writer's journal is pending, while its
   replay is killed in turn, and afterward. A reader is also asked as its folder is copied and
@@ -139,11 +187,13 @@ or a search that never ends.
 - **The totals** of names, fingerprints and used slots, which `stats` prints and which decide when
   the filter doubles or is full, are compared with a plain layout of the slots.
 - **The filter stays usable.** Pairs of commands are interleaved at each file operation, and others
-  have to finish in the middle of a long `grow`.
+  have to finish in the middle of a long `grow`, as a rebuild reads its list and writes its table,
+  and as an audit waits for its sender or its reader.
+- **An audit's report** is compared with a plain count of fingerprints, also during a doubling.
 - **`create` overwrites no data.** It's tried on other people's files with names like a table's, and
   on a filter that has lost its head.
 - **The reported error rate** is compared with a measured one, on up to three million names.
 - **Damage gives an error.** At run time, the head, the journal and each page are checked against a
   checksum as they're read. The journal and each page also have to belong with the head, and tests
   mix heads, tables, single pages and journals from different times, and journals from copies that
-  have had different changes. NOTES.md has one exception, for a journal that an earlier build left.
+  have had different changes. NOTES.md states one limit, for a journal that an earlier build left.
