@@ -1,9 +1,10 @@
 # Notes
 
 ## Open questions about the spec
-- **Should a revision that I read before restoring a backup be refused?** A revision only counts
-  changes, and a restore puts the count back, so the same number can come round again for other
-  names. We take it, and rule 9 holds only if the revision is read after any restore.
+- **If I added `Flask_SQLAlchemy`, and not its plain form, should `check --fold Flask_SQLAlchemy`
+  say "absent"?** Looking up only the plain form would, which breaks rule 1. So we look the name up
+  as it was asked too, and say "maybe" if either is there. An unknown name that isn't in its plain
+  form then gets through up to twice as often.
 
 ## Rules that must always hold
 1. A registered name is never reported absent, even during a doubling or after a kill.
@@ -17,15 +18,19 @@
    "absent". This has one limit. A journal that an earlier build left is replayed if it has the
    filter's key and is one change ahead, so one that's copied in from another copy of the filter can
    hide names.
-7. The error rate that's reported is the one I get.
+7. The error rate that's reported is the one I get without `--fold`.
 8. A list that stops in the middle of a line changes nothing, however long it is and however it
    arrives, and I can send it again whole with the same serial.
-9. A rebuild never undoes an add or a removal made after the revision that I gave it. An earlier
-   build's changes don't raise the revision, so that has to be shut out first, as below.
+9. A rebuild never undoes an add or a removal made after the revision that I gave it. This has two
+   limits. A revision is a plain count, which restoring a backup puts back, so I have to read it
+   after any restore. And an earlier build's changes don't raise it, so that build has to be shut
+   out first, as below.
 10. Even after a kill or a power cut, the filter is wholly as before a rebuild or wholly as after,
     so a name in both is never absent.
 11. After a rebuild, and until the names change, an audit of the same list finds nothing missing and
     no surplus.
+12. With `check --fold`, every spelling of a name that I added in its plain form gets "maybe", until
+    I remove it.
 
 ## Other rules
 - Only a registered name may be removed, once for each add. The filter keeps no names, so that's up
@@ -34,7 +39,9 @@
   Only a rebuild changes that.
 - A count is adds less removals, and names with one fingerprint share it. So it may be too high for
   one of them, but never too low.
-- Names are compared byte for byte, so a registry that ignores case has to fold names first.
+- Except by `check --fold`, names are compared byte for byte, so a registry that ignores spelling
+  has to add and remove them in their plain form. One that's added in another form is only found as
+  it was added, even with `--fold`.
 - A name may be any bytes but a line feed, and an empty line is a name too. A byte-order mark before
   a name and a carriage return after it are dropped.
 - Adding a name again raises its count, and takes a few more slots at most.
