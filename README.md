@@ -89,13 +89,18 @@ absent.**
 
 1. Pause publishing.
 2. Let the adds and removals that are under way finish.
-3. Read the revision: `revision=$(name-filter revision demo)`.
-4. Export the catalog's names to a file, and ask the catalog how many it has. Don't count the file's
+3. If a build from before there were revisions has used the filter, shut it out with an add of no
+   names: `name-filter add demo < /dev/null`. **That build's changes don't raise the revision,** so
+   a rebuild could undo one. It then refuses the filter, so restart its `check`s with this build.
+4. Read the revision: `revision=$(name-filter revision demo)`. **It has to be read after any
+   restore.** It's a plain count, which a restore puts back, so a number from before can come round
+   again and be accepted. If a backup is restored before you finish, start again from step 2.
+5. Export the catalog's names to a file, and ask the catalog how many it has. Don't count the file's
    lines, since the count is there to catch an export that stopped early.
-5. Rebuild: `name-filter rebuild demo --revision "$revision" --names "$count" < catalog.txt`.
-6. Resume publishing.
+6. Rebuild: `name-filter rebuild demo --revision "$revision" --names "$count" < catalog.txt`.
+7. Resume publishing.
 
-If the names have changed since step 3, the rebuild is refused, so start again from step 2. Don't
+If the names have changed since step 4, the rebuild is refused, so start again from step 2. Don't
 just send the old list with the new revision, which would undo that change.
 
 The filter keeps its key, and its last serial unless you give `--serial`. It gets the smallest table
