@@ -103,8 +103,10 @@ fn doubling_progress(opened: Filter) -> Text {
   "{moved} of {opened.shape().homes()} slots moved"
 }
 
-pub fn check(folder: Path, given: [Operand]) {
-  answer(folder, given, (count, edit line) => line.extend(verdict(count)))
+pub fn check(folder: Path, given: [Operand], fold: Bool) {
+  answer(folder, given, (edit opened, name, edit line) => {
+    line.extend(verdict(if fold { opened.count_folded(name) } else { opened.count(name) }))
+  })
 }
 
 fn verdict(count: Size) -> Str {
@@ -114,17 +116,21 @@ fn verdict(count: Size) -> Str {
 }
 
 pub fn count(folder: Path, given: [Operand]) {
-  answer(folder, given, (count, edit line) => line.extend("{count}"))
+  answer(folder, given, (edit opened, name, edit line) => line.extend("{opened.count(name)}"))
 }
 
 // Prints a line for each name, which `begin_line` starts. The filter is only locked while a batch
 // is looked up, so a slow caller holds nobody up, and each answer reflects every finished change.
-fn answer(folder: Path, given: [Operand], begin_line: fn(Size, edit List<u8>)) {
+fn answer<E>(
+  folder: Path,
+  given: [Operand],
+  begin_line: fn(edit Filter, [u8], edit List<u8>) fails E,
+) {
   var reader = store.Reader(folder)
   names.each_batch(given, batch => {
     var output = List<u8>()
     reader.read((edit opened) => each_name(edit opened, batch, (edit target, name) => {
-      begin_line(target.count(name), edit output)
+      begin_line(edit target, name, edit output)
       output.push(' ')
       output.extend(name)
       output.push('\n')

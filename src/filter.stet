@@ -8,6 +8,7 @@ import ./pages { Pages }
 import ./quotient { Summary, Table, Totals }
 import ./shape { Fingerprint, Shape }
 import ./slots
+import ./spelling { plain_form }
 
 part rules
 
@@ -243,6 +244,14 @@ pub fn Filter.count(edit self, name: [u8]) -> Size {
 
   fingerprint = @fingerprint(name)
   @table_for(fingerprint).count(fingerprint)
+}
+
+// Returns the count of the name's plain form, or else its own. It may have been registered just as
+// it's spelled, and then it mustn't be absent.
+pub fn Filter.count_folded(edit self, name: [u8]) -> Size {
+  plain = plain_form(name)
+  count = @count(plain)
+  if count > 0 or plain == name { count } else { @count(name) }
 }
 
 pub fn Filter.add(edit self, name: [u8]) {

@@ -41,7 +41,7 @@ type Command =
   | create(dir: cli.File, Create)  // make an empty filter
   | add(dir: cli.File, names: List<Operand>, Change)  // register names, all or none
   | remove(dir: cli.File, names: List<Operand>, Change)  // take out added names, all or none
-  | check(dir: cli.File, names: List<Operand>)  // print "absent" or "maybe" before each name
+  | check(dir: cli.File, names: List<Operand>, Check)  // print "absent" or "maybe" before each name
   | count(dir: cli.File, names: List<Operand>)  // print how often each name may have been added
   | grow(dir: cli.File, Grow)  // double the filter, or finish doubling it
   | stats(dir: cli.File)  // print the filter's size and its expected error rate
@@ -61,6 +61,10 @@ data Change {
   serial: Serial?,  // refuse the change unless N is above every earlier serial
 }
 
+data Check {
+  fold: Bool,  // look up each name's plain form too, such as a-b for A_.b
+}
+
 data Grow {
   steps: Positive?,               // pause after this many steps
   step_slots: Positive = 65_536,  // how many slots to move in each step
@@ -78,6 +82,7 @@ type HexKey = Text where it.size == 32 and codec.from_hex(it) is not none, "take
 
 Command is cli.Cli
 Change is cli.Cli
+Check is cli.Cli
 Grow is cli.Cli
 Rebuild is cli.Cli
 Create is cli.Cli { key as "--key HEX" }
@@ -113,7 +118,7 @@ fn run(command: Command) {
     :create(dir, options) => create(dir.path(), options)
     :add(dir, given, change) => commands.add(dir.path(), given, change.serial)
     :remove(dir, given, change) => commands.remove(dir.path(), given, change.serial)
-    :check(dir, given) => commands.check(dir.path(), given)
+    :check(dir, given, options) => commands.check(dir.path(), given, options.fold)
     :count(dir, given) => commands.count(dir.path(), given)
     :grow(dir, options) => commands.grow(dir.path(), options.step_slots, options.steps)
     :stats(dir) => commands.stats(dir.path())

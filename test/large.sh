@@ -30,6 +30,14 @@ passed=$(answers maybe unknown)
 
 "$PROGRAM" grow f --steps 30
 [ "$(answers maybe unknown)" = "$passed" ]
+
+# With --fold, an unknown name has a second chance to get through, unless it's in its plain form.
+respell() { sed 's/-/_./' "$1" | tr a-m A-M; }
+folded_maybes() { "$PROGRAM" check f --fold | grep -c '^maybe '; }
+[ "$(respell names | folded_maybes)" = 3000000 ]
+[ "$(folded_maybes < unknown)" = "$passed" ]
+[ "$(respell unknown | folded_maybes)" -lt $((2 * predicted + 210)) ]
+
 head -n 1500000 names > dropped
 send_cut_then_whole dropped remove f --serial 2
 tail -n 1500000 names > kept

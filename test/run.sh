@@ -15,6 +15,8 @@ expect 0 '' create f --key 000102030405060708090a0b0c0d0e0f --min-remainder-bits
 expect 0 '' add f left-pad left-pad
 expect 0 'maybe left-pad' check f left-pad
 expect 0 'absent right-pad' check f right-pad
+expect 0 'maybe Left_.Pad' check f --fold Left_.Pad
+expect 0 'maybe Left_.Pad' check --fold f Left_.Pad
 expect 0 'paused with 100 of 2048 slots moved' grow f --steps 1 --step-slots 100
 expect 0 '' remove f left-pad --serial 1
 expect 1 '' remove f left-pad --serial 1
@@ -35,6 +37,8 @@ printf left | expect 2 '' add missing/f
 expect 0 '' add f "$(printf 'caf\351')"
 printf 'caf\351\n' | "$PROGRAM" count f > answer
 printf '1 caf\351\n' | cmp - answer
+printf 'CAF\351\nCAF\311\n' | "$PROGRAM" check f --fold > answer
+printf 'maybe CAF\351\nabsent CAF\311\n' | cmp - answer
 
 # Nor is there a limit on its length.
 head -c 20000000 /dev/zero | tr '\0' x > long
@@ -43,3 +47,5 @@ echo >> long
 "$PROGRAM" add f < long
 "$PROGRAM" check f < long > answer
 [ "$(head -c 7 answer)" = 'maybe x' ]
+tr x X < long | "$PROGRAM" check f --fold > answer
+[ "$(head -c 7 answer)" = 'maybe X' ]
