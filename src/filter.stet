@@ -8,7 +8,7 @@ import ./pages { Pages }
 import ./quotient { Summary, Table, Totals }
 import ./shape { Fingerprint, Shape }
 import ./slots
-import ./spelling { plain_form }
+import ./spelling { folded, plain_form }
 
 part rules
 
@@ -249,6 +249,11 @@ pub fn Filter.count(edit self, name: [u8]) -> Size {
 // Returns the count of the name's plain form, or else its own. It may have been registered just as
 // it's spelled, and then it mustn't be absent.
 pub fn Filter.count_folded(edit self, name: [u8]) -> Size {
+  claim @has_counts_of(old self)
+  claim if succeeds and @is_faithful() and (old self).is_sound() {
+    (result > 0) == (@stored(@hash(plain_form(name))) > 0 or @stored(@hash(name)) > 0)
+  }
+
   plain = plain_form(name)
   count = @count(plain)
   if count > 0 or plain == name { count } else { @count(name) }

@@ -58,7 +58,13 @@ pub proof fn a_doubling_loses_no_name(after: Filter, before: Filter, registered:
 }
 
 // The removal of a name that isn't registered is skipped.
-pub type Event = add(List<u8>) | remove(List<u8>) | look_up(List<u8>) | begin_doubling | move(Size)
+pub type Event =
+  | add(List<u8>)
+  | remove(List<u8>)
+  | look_up(List<u8>)
+  | look_up_folded(List<u8>)
+  | begin_doubling
+  | move(Size)
 
 // Takes a new filter through any history, and looks a name up. The program never calls this. It's
 // here for its claim, which needs no word about plans, soundness or disks.
@@ -77,6 +83,30 @@ pub fn is_right_after(key: HashKey, first: Shape, history: [Event], name: [u8]) 
   sharers = registered.count(other => filter.current.shape.fingerprint_of(other) == fingerprint)
   count = filter.count(name)
   count == sharers and (count > 0 or not registered.has(hash))
+}
+
+// The same for `check --fold`. A registered name is found as it was added, and by any spelling
+// whose plain form it is.
+pub fn is_found_folded_after(
+  key: HashKey,
+  first: Shape,
+  history: [Event],
+  name: [u8],
+  asked: [u8],
+) -> Bool {
+  proved require asked == name or folded(asked) == name
+  claim if succeeds { result }
+
+  var filter = in_memory(key, first), registered = List<u64>()
+  for event in history {
+    invariant filter.is_fresh() and filter.is_sound() and filter.holds(registered)
+
+    play(edit filter, edit registered, event)
+  }
+
+  if not registered.has(filter.hash(name)) { return true }
+  proof a_registered_name_is_never_absent(filter, registered, filter.hash(name))
+  filter.count_folded(asked) > 0
 }
 
 fn play(edit filter: Filter, edit registered: List<u64>, event: Event) {
@@ -98,6 +128,7 @@ fn play(edit filter: Filter, edit registered: List<u64>, event: Event) {
       _ = registered.remove(at)
     }
     :look_up(name) => _ = filter.count(name)
+    :look_up_folded(name) => _ = filter.count_folded(name)
     :begin_doubling => filter.begin_doubling()
     :move(homes) => filter.continue_doubling(homes)
   }
