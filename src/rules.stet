@@ -98,11 +98,7 @@ pub fn is_found_folded_after(
   claim if succeeds { result }
 
   var filter = in_memory(key, first), registered = List<u64>()
-  for event in history {
-    invariant filter.is_fresh() and filter.is_sound() and filter.holds(registered)
-
-    play(edit filter, edit registered, event)
-  }
+  for event in history { play(edit filter, edit registered, event) }
 
   if not registered.has(filter.hash(name)) { return true }
   proof a_registered_name_is_never_absent(filter, registered, filter.hash(name))

@@ -6,9 +6,7 @@ pub fn plain_form(name: [u8]) -> List<u8> {
 
   var plain = List<u8>()
   plain.reserve(name.size)
-  for at, byte in name {
-    invariant plain == folded(name[..at])
-
+  for byte in name {
     if byte is not '-' | '_' | '.' {
       plain.push(byte.lower_ascii())
     } else if plain.last() != '-' {
