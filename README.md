@@ -37,7 +37,7 @@ Build it with `stet build -o tmp/name-filter`, and put tmp/ on your PATH.
 | `create DIR` | Makes an empty filter. It takes `--capacity` (1000), `--fingerprint-bits` (36, at most 56), `--min-remainder-bits` (8) and `--key` (random) |
 | `add DIR [NAME...]` | Registers the names, all or none |
 | `remove DIR [NAME...]` | Takes each name out once, all or none |
-| `check DIR [NAME...]` | Prints `absent` or `maybe` before each name |
+| `check DIR [NAME...]` | Prints `absent` or `maybe` before each name. With `--fold`, it finds any spelling of a name that was added in its plain form |
 | `count DIR [NAME...]` | Prints how often each name, or another with its fingerprint, has been added and not removed |
 | `grow DIR` | Finishes the doubling that's under way, or else makes one. It moves `--step-slots` (65536) in each step, and pauses after `--steps` |
 | `stats DIR` | Prints the size, the progress of a doubling and the expected error rate |
@@ -69,6 +69,24 @@ nothing. After 4, the disk failed just as the change was being saved, so it may 
 To back up a filter that's in use, hold its lock as you copy it: `flock -s demo cp -r demo backup`.
 Restore the whole folder, and run `verify`. If its files are from different times, a lookup gives
 either an error or the answer from when the head was saved.
+
+## Checking any spelling
+
+`check --fold` looks each name up by its *plain form*, and prints it as it was asked. In the plain
+form, A to Z become a to z, and each run of `-`, `_` and `.` becomes one `-`, even at either end.
+Every other byte stays, so `É` doesn't become `é`.
+
+    $ name-filter create python
+    $ name-filter add python flask-sqlalchemy
+    $ name-filter check python --fold Flask_SQLAlchemy flask.sqlalchemy FlaskSQLAlchemy
+    maybe Flask_SQLAlchemy
+    maybe flask.sqlalchemy
+    absent FlaskSQLAlchemy
+
+**Add and remove names in their plain form,** since no other command takes `--fold`. A name that you
+add in another form is only found as you added it. So that it's never absent, `check --fold` also
+looks up each name as it was asked. An unknown name that isn't in its plain form therefore gets
+`maybe` up to twice as often as `stats` says.
 
 ## Auditing and rebuilding
 
@@ -128,6 +146,7 @@ Each file in src/ begins with a description of its part. From the bottom up:
 
 - shape, block, ranks, pages and slots: fingerprints, packed slots with three marker bits,
   checksummed pages, and runs that shift across them
+- spelling: the plain form of a name
 - digits, quotient and filter: one table with counts, and the doubling from one table to the next
 - layout, sealed, drafts, journal and store: the files, the redo journal and the locks
 - names, commands and main: the command line
@@ -142,6 +161,10 @@ rules has the spec's rules about names, and src/proofs/ has lemmas. Start readin
   each name exactly the registered names that share its fingerprint. That covers the choice of table
   during a doubling, the handover, runs that shift across pages, a count's digits and the packed
   bits.
+- **A folded lookup finds a registered name,** after any such history, both as it was added and by
+  every spelling whose plain form it is. It finds nothing unless the name or its plain form has a
+  count. The plain form of any bytes is as described above. That `--fold` chooses this lookup is
+  only tested.
 - Each of those operations is proved for a filter that's read from files too, *supposing that* its
   head and its pages arrive as a correct filter left them.
 - **Growth is refused** exactly when a slot would keep fewer bits than the minimum, and no table
@@ -185,10 +208,10 @@ or a search that never ends.
   Scripts kill the real program too, and fail unless they catch adds, removals, steps of `grow` and
   rebuilds with their journals pending.
 - **The commands pass on each name and print its answer.** They're compared with a plain list of
-  names. A `check` that keeps running is asked while a killed writer's journal is pending, while its
-  replay is killed in turn, and afterward. A reader is also asked as its folder is copied and
-  swapped, or its files are overwritten with their times kept, and may read only a few bytes to
-  repeat an answer.
+  names, with and without `--fold`. A `check` that keeps running is asked while a killed writer's
+  journal is pending, while its replay is killed in turn, and afterward. A reader is also asked as
+  its folder is copied and swapped, or its files are overwritten with their times kept, and may read
+  only a few bytes to repeat an answer.
 - **The totals** of names, fingerprints and used slots, which `stats` prints and which decide when
   the filter doubles or is full, are compared with a plain layout of the slots.
 - **The filter stays usable.** Pairs of commands are interleaved at each file operation, and others
