@@ -156,52 +156,60 @@ rules has the spec's rules about names, and src/proofs/ has lemmas. Start readin
 
 ## What's proved
 
-- **A registered name is never absent, and removing one never hides another.** After any history of
-  adds, removals of registered names, lookups and steps of a doubling, a filter in memory counts for
-  each name exactly the registered names that share its fingerprint. That covers the choice of table
-  during a doubling, the handover, runs that shift across pages, a count's digits and the packed
-  bits.
-- **A folded lookup finds a registered name,** after any such history, both as it was added and by
-  every spelling whose plain form it is. It finds nothing unless the name or its plain form has a
-  count. The plain form of any bytes is as described above. That `--fold` chooses this lookup is
-  only tested.
-- Each of those operations is proved for a filter that's read from files too, *supposing that* its
-  head and its pages arrive as a correct filter left them.
+About names, for a filter in memory:
+
+- **A registered name is never absent, and removing one never hides another.** A name's count is
+  exactly the number of registered names that share its fingerprint. That holds after any history of
+  adds, removals of registered names, lookups and steps of a doubling.
+- **A folded lookup finds a registered name** as it was added, and by any spelling if it was added
+  in its plain form. It finds nothing unless the name that's asked, or its plain form, has a count.
+  The plain form of any bytes is as described above.
+- **A rebuilt filter passes an audit of its own list.** Each listed name can be taken out again, and
+  then no name has a count left.
+
+Adds, removals, lookups and steps of a doubling are proved for a filter that's read from files too,
+*supposing that* the files give back just what a correct filter saved. That they do is only tested.
+
+About size and serials:
+
 - **Growth is refused** exactly when a slot would keep fewer bits than the minimum, and no table
   ever has fewer.
-- Each step of a doubling starts where the last one stopped, and the old table is kept until its
-  last home has been handed over.
+- Each step of a doubling starts where the last one stopped, and the old table is kept until all of
+  it has been moved.
 - The rule for an add calls for a doubling at 75% full, and only turns a name away at 95% full with
-  no bit to spare. The rule for serials refuses exactly those that aren't above the last. That the
-  commands follow these two rules is only tested.
-- **A list that stops in the middle of a line changes nothing.** No change or rebuild begins after
-  such input, and the code that reads a list passes any other on whole. The exit code and the
-  message are only tested, for adds and removals on lists that stop at every byte and are then sent
-  again.
-- **A change's journal has every page that it changed or added,** for each table that's still in
-  use. On the same supposition, each of those has the page's latest slots.
-- A new change writes no page in place, and isn't reported as committed, until its journal has been
-  saved durably. That only happens once any earlier journal that was found has been replayed.
-  Finding it is only tested. The journal and the old table are only removed once the new head has
-  been saved durably, but a rebuild's table replaces one of the same size once its journal has been.
-- **A rebuild only replaces a head that has the revision it was given.** That head is read after
-  taking the writer's turn and replaying any journal that's found. The new one has the next
-  revision, the same key and the right serial, and its journal isn't saved until the new table's
-  file has been synced. That each add and removal raises the revision, and that the turn keeps
-  others out, are only tested.
-- **The same list passes an audit,** in memory: once a list has been added to a rebuild's empty
-  filter, each of its names can be taken out again, and then no name has a count left. That the
-  commands do just this, and the surplus that's printed, are only tested. An audit writes no file.
-- The rule for a rebuild's table picks the smallest that the names fill to 75% at most, or else the
-  largest, and picks none only if the bits allow none. That the command follows it is only tested.
+  no bit to spare.
+- The rule for a rebuild picks the smallest table that the names fill to 75% at most, or else the
+  largest. It picks none only if the bits allow none.
+- The rule for serials refuses exactly those that aren't above the last.
 
-The proofs about names are about calls that succeed. They don't rule out a needless error, a panic
-or a search that never ends.
+About saving:
+
+- **A list that stops in the middle of a line changes nothing.** Any other list is read whole.
+- **A change's journal has every page that it changed or added** in the tables that are still in
+  use. If the files gave back what was saved, each of those pages has its latest contents.
+- **A change's journal is safely on the disk before** the change writes to a table or is reported
+  done. If an earlier journal was found, that one is replayed first.
+- The journal and the old table are only removed once the new head is safely on the disk. The
+  exception is a rebuild to the same size, which replaces the table as soon as its journal is safe.
+- **A rebuild only replaces a filter that has the revision it was given,** as read after taking the
+  lock and replaying any journal that's found. The filter then has the next revision, the same key,
+  and the serial that was given or else its last. The new table is on the disk before the journal.
+- An audit writes no file.
+
+The proofs have these limits:
+
+- Those about names cover calls that succeed. They don't rule out a needless error, a panic or a
+  search that never ends.
+- It's only tested that the commands use the lookups and rules above, and give the right output and
+  exit code. So are finding a pending journal, raising the revision at each add and removal, and
+  that the lock keeps others out.
+- Those about saving cover the folder that a command opened. **If another is moved into its place
+  meanwhile, a change can go to the old folder and still be reported done** (see REVIEWS.md).
 
 ## What's only tested
 
-- **The supposition above, and so that no name is lost after a kill.** That takes in encoding the
-  journal and the head, writing pages in place, and reading through a journal that's pending.
+- **The files give back what was saved, so no name is lost after a kill.** That takes in encoding
+  the journal and the head, writing pages in place, and reading through a journal that's pending.
   Simulations try a kill, a power cut and a failing disk at each file operation of `create`, `add`,
   `remove`, `grow` and `rebuild`, also as runs cross the end of a page or of the file. Each change
   has to happen whole or not at all, and last, and the next has to delete what a rebuild left.
@@ -212,6 +220,8 @@ or a search that never ends.
   journal is pending, while its replay is killed in turn, and afterward. A reader is also asked as
   its folder is copied and swapped, or its files are overwritten with their times kept, and may read
   only a few bytes to repeat an answer.
+- **A list that's cut off can be sent again.** Adds and removals are tried on lists that stop at
+  every byte, and are then sent whole.
 - **The totals** of names, fingerprints and used slots, which `stats` prints and which decide when
   the filter doubles or is full, are compared with a plain layout of the slots.
 - **The filter stays usable.** Pairs of commands are interleaved at each file operation, and others
