@@ -1,10 +1,7 @@
 # Notes
 
 ## Open questions about the spec
-- **If I added `Flask_SQLAlchemy`, and not its plain form, should `check --fold Flask_SQLAlchemy`
-  say "absent"?** Looking up only the plain form would, which breaks rule 1. So we look the name up
-  as it was asked too, and say "maybe" if either is there. An unknown name that isn't in its plain
-  form then gets through up to twice as often.
+None.
 
 ## Rules that must always hold
 1. A registered name is never reported absent, even during a doubling or after a kill.
@@ -31,6 +28,9 @@
     no surplus.
 12. With `check --fold`, every spelling of a name that I added in its plain form gets "maybe", until
     I remove it.
+13. `check --fold` looks up both the plain form and the name as I asked it, and says "maybe" if
+    either is there. So an unknown name that isn't in its plain form gets "maybe" up to twice as
+    often as `stats` says.
 
 ## Other rules
 - Only a registered name may be removed, once for each add. The filter keeps no names, so that's up
