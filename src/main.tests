@@ -1591,3 +1591,74 @@ test "the commands agree with a plain list of names" (actions: Actions) with sce
     expect stat("names") == "{registered.size}" and output_of("verify f") == "ok\n"
   })
 }
+
+fn files_in(folder: Path) -> List<(Text, List<u8>)> {
+  main_host()
+    .run_function(() => io.list_names(folder).map(name => (name, io.read("{folder}/{name}"))))
+}
+
+// How the folder called copy takes f's place. The one that was there is then called old.
+type Swap = moved | linked
+
+fn Swap.prepare(self) {
+  if self == :moved { return }
+  main_host().run_function(() => {
+    io.rename("f", "old")
+    file_details.make_symlink("old", "f")
+  })
+}
+
+fn Swap.make(self) {
+  for (name, contents) in files_in("f") { write_file("copy/{name}", contents) }
+  main_host().run_function(() => if self == :moved {
+    io.rename("f", "old")
+    io.rename("copy", "f")
+  } else {
+    io.remove("f")
+    file_details.make_symlink("copy", "f")
+  })
+}
+
+// Starts a command while f's lock is held, and lets go of that after `meanwhile`.
+fn run_after_waiting(arguments: Str, input: Str, shared: Bool, meanwhile: fn()) -> CommandResult {
+  process = main_host().run_function(() => {
+    _lock = io.lock("f/", shared: shared)
+    waiting = start_command(arguments)
+    waiting.type_text(input)
+    waiting.close_input()
+    wait(1s)
+    expect waiting.exit_code() is none
+    meanwhile()
+    waiting
+  })
+
+  exit_code = process.wait_for_exit(1s) else panic("it's still running")
+  CommandResult { exit_code, stdout: process.stdout(), stderr: process.stderr() }
+}
+
+// Each kind of change, for a filter that has had one add, of lodash and react.
+table Edit | arguments: Str                     | input: Str {
+  add      | "add f --serial 1 vue"             | ""
+  remove   | "remove f react"                   | ""
+  rebuild  | "rebuild f --revision 1 --names 3" | "lodash\nreact\nvue\n"
+  grow     | "grow f --step-slots 1024"         | ""
+}
+
+const swapped = "the change wasn't made, as the folder was moved or swapped while it waited"
+
+test "a change whose folder is swapped while it waits changes neither folder" with scenarios {
+  (change, how) = (each(Edit.all), each(Swap.all))
+  with_filter("", () => {
+    _ = output_of("add f lodash react")
+    how.prepare()
+    before = files_in("f")
+    var copied = before
+    outcome = run_after_waiting(change.arguments, change.input, each(true, false), () => {
+      how.make()
+      copied = files_in("f")
+    })
+
+    expect outcome == failure(3, swapped)
+    expect files_in("old") == before and files_in("f") == copied
+  })
+}
