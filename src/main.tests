@@ -1662,3 +1662,97 @@ test "a change whose folder is swapped while it waits changes neither folder" wi
     expect files_in("old") == before and files_in("f") == copied
   })
 }
+
+// Swaps the folder as README.md says, unless a command has its lock. Returns the files that it had.
+fn Swap.make_if_unlocked(self) -> Backup? {
+  main_host().run_function(() => {
+    _lock = io.lock("f/", 0s) catch io.Error { reason: :busy, .. } { return none }
+    @make()
+    back_up()
+  })
+}
+
+fn start_again() {
+  main_host().run_function(() => for name in ["f", "old", "copy"] { io.remove_tree("./{name}") })
+  _ = output_of("create f {key_option}")
+  _ = output_of("add f lodash react")
+}
+
+test "whenever a folder is swapped, a change is made at its path, or else fails and does no more"
+    with scenarios {
+  set_time_limit(120s)
+  (change, how) = (each(Edit.all), each(Swap.all))
+  with_tool(() => {
+    start_again()
+    _ = output_of(change.arguments, change.input)
+    made = back_up()
+
+    var operation = 0, failures = 0
+    loop {
+      operation += 1
+      start_again()
+      how.prepare()
+      (outcome, attempt) = sim.pause_at_file_operation(
+        operation,
+        1m,
+        () => run_command(change.arguments, input: change.input),
+        _ => how.make_if_unlocked(),
+      )
+
+      at_swap = attempt else break
+      if outcome.exit_code == 0 {
+        expect back_up() == made
+      } else {
+        expect outcome == failure(3, swapped) and back_up() == at_swap
+        expect files_in("old")
+          == files_in("f").filter(((name, _)) => not name.starts_with("draft-"))
+        failures += 1
+      }
+    }
+
+    expect failures > 0
+  })
+}
+
+test "a command that only reads answers for the folder that's there after its wait" with scenarios {
+  command = each("check f vue", "count f vue", "stats f", "verify f", "audit f", "revision f")
+  how = each(Swap.all)
+  with_filter("", () => {
+    how.prepare()
+    outcome = run_after_waiting(command, "vue\n", shared: false, () => {
+      how.make()
+      _ = output_of("add f vue")
+      remove_file("old/table-11")
+    })
+
+    expect outcome == CommandResult { stdout: output_of(command, "vue\n") }
+  })
+}
+
+test "a create whose folder is swapped while it waits makes no filter" with scenarios {
+  with_tool(() => {
+    write_file("f/turnstile", "")
+    before = files_in("f")
+    expect run_after_waiting("create f", "", shared: true, () => Swap.moved.make())
+      == failure(3, swapped)
+    expect files_in("f") == before and files_in("old") == before
+  })
+}
+
+test "grow doesn't report a doubling that a restore has undone" with scenarios {
+  with_filter("", () => {
+    backup = back_up()
+    if each(false, true) { _ = output_of("grow f") }
+    set_disk_fault(:slow(20ms))
+    grower = start_command("grow f --step-slots 16")
+    wait(1s)
+    main_host().run_function(() => {
+      _turn = (io.lock("f/turnstile"), io.lock("f/"))
+      put_back(backup)
+    })
+
+    expect grower.wait_for_exit(1s) == 3 and grower.stdout() == ""
+    expect grower.stderr() == "name-filter: stopped growing, as the filter's files were replaced\n"
+    expect back_up() == backup
+  })
+}
