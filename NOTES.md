@@ -31,6 +31,9 @@ None.
 13. `check --fold` looks up both the plain form and the name as I asked it, and says "maybe" if
     either is there. So an unknown name that isn't in its plain form gets "maybe" up to twice as
     often as `stats` says.
+14. Once an add is reported done, the filter at the path that I gave never says that its names are
+    absent, until I remove or replace them. This has one limit. If I copy or swap the folder without
+    holding its lock throughout, a change that's made meanwhile can be lost.
 
 ## Other rules
 - Only a registered name may be removed, once for each add. The filter keeps no names, so that's up
@@ -77,5 +80,8 @@ None.
   revision, the first to reach its switch is made and the other is refused.
 - What a killed rebuild leaves is deleted by any change, even a step of `grow` or an add of no
   names.
-- A rebuild fails with 3 if its draft is deleted, or the folder is swapped, before its switch.
+- A rebuild fails with 3 if its draft is deleted before its switch.
+- A change opens the folder once it has read its list, so it goes to whichever is at the path then.
+  `create` fails with 3 like any change, if the folder is swapped while it waits.
+- A running `grow` stops with 3 if files from before its doubling are copied back in.
 - A rebuilt table gets the head's permissions.

@@ -70,6 +70,22 @@ To back up a filter that's in use, hold its lock as you copy it: `flock -s demo 
 Restore the whole folder, and run `verify`. If its files are from different times, a lookup gives
 either an error or the answer from when the head was saved.
 
+## Swapping a folder
+
+To put a copy in a filter's place, hold the lock from before the copy until after the swap, and make
+one swap at a time:
+
+    flock -s demo sh -c 'cp -a demo/. copy && mv demo old && mv copy demo'
+
+Neither copy nor old may exist yet. If demo is a link, `ln -sfn copy demo` takes the place of the two
+moves. A change that was waiting exits with 3 and changes neither folder, so send it again. A `grow`
+keeps the steps that it had made. A command that only reads goes on with the new folder. But one
+that comes between the two moves finds no folder, and exits with 3.
+
+**A swap without the lock can lose a change that's reported done.** A change only checks its path as
+it gets its turn. So any that's made after the copy begins, or has its turn as the folder is moved,
+may be only in the old folder.
+
 ## Checking any spelling
 
 `check --fold` looks each name up by its *plain form*, and prints it as it was asked. In the plain

@@ -22,11 +22,13 @@ pub type NoTable {}
 // A rebuild has ended the doubling that `grow` was making.
 pub type Rebuilt {}
 
+// Files from before that doubling have been put back.
+pub type Restored {}
+
 // The names are all read before the filter is locked, so a slow source holds nobody up.
 pub fn add(folder: Path, given: [Operand], serial: Serial?) {
   lines = names.read_all(given)
-  store.change(
-    folder,
+  store.Writer(folder).change(
     serial,
     (edit opened) => each_name(edit opened, lines, (edit target, name) => target.add(name)),
   )
@@ -36,13 +38,10 @@ pub fn add(folder: Path, given: [Operand], serial: Serial?) {
 // share a fingerprint with a registered name, and would hide it, so none of them is removed.
 pub fn remove(folder: Path, given: [Operand], serial: Serial?) {
   lines = names.read_all(given)
-  store.change(
-    folder,
-    serial,
-    (edit opened) => each_name(edit opened, lines, (edit target, name) => {
+  store.Writer(folder)
+    .change(serial, (edit opened) => each_name(edit opened, lines, (edit target, name) => {
       if not target.remove(name) { fail Absent { name: name.utf8_lossy() } }
-    }),
-  )
+    }))
 }
 
 // A list that's cut between two lines looks whole, so it has to match the catalog's own count.
@@ -58,7 +57,7 @@ pub fn rebuild(
   listed = names.count(lines)
   if listed != expected { fail Miscounted { listed, expected } }
 
-  store.rebuild(folder, given_revision, serial, before => {
+  store.Writer(folder).rebuild(given_revision, serial, before => {
     bits = fingerprint_bits else before.shape.fingerprint_bits()
     min_bits = min_remainder_bits else before.shape.min_remainder_bits
     chosen = shape.best_for(listed, bits, min_bits) else fail NoTable {}
@@ -71,9 +70,10 @@ pub fn rebuild(
 // Finishes the doubling that's under way, or else makes a new one. Each step is a change of its
 // own, so other commands run between them, and a kill loses at most one.
 pub fn grow(folder: Path, homes_per_step: Positive, max_steps: Positive?) {
+  writer = store.Writer(folder)
   var from: Shape? = none, rebuilds = 0, steps = 0, is_done = false, progress = ""
   while not is_done and steps != max_steps {
-    store.change(folder, none, (edit opened) => {
+    writer.change(none, (edit opened) => {
       if from is none {
         opened.begin_doubling()
         from = opened.shape()
@@ -85,6 +85,10 @@ pub fn grow(folder: Path, homes_per_step: Positive, max_steps: Positive?) {
       // Other commands may have finished this doubling since the last step, and begun the next.
       if opened.shape() == from { opened.continue_doubling(homes_per_step) }
       is_done = opened.shape() != from or opened.moved_homes() is none
+      if is_done and from is some(first) and opened.shape().homes() <= first.homes() {
+        fail Restored {}
+      }
+
       progress = if is_done {
         "doubled to {opened.shape().homes()} slots"
       } else {

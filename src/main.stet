@@ -17,20 +17,20 @@ claim never uses io.File.write_at except [journal.commit, journal.recover]
 
 // No change begins once standard input has stopped in the middle of a line, or has been read only
 // in part. So such a list touches no file, and uses no serial.
-claim before store.change(_, _, _) {
+claim before store.Writer.change(_, _, _) {
   io.read_stdin_chunk never called
     and io.read_stdin never failed
     and every io.read_stdin(_) returned input { input.last() is none | some('\n') }
 }
 
-claim before store.rebuild(_, _, _, _) {
+claim before store.Writer.rebuild(_, _, _, _) {
   io.read_stdin_chunk never called
     and io.read_stdin never failed
     and every io.read_stdin(_) returned input { input.last() is none | some('\n') }
 }
 
 // There's no other way to change a filter.
-claim never uses journal.commit except [store.change, store.rebuild]
+claim never uses journal.commit except [store.Writer.change, store.Writer.rebuild]
 
 claim never uses Stdin except [io.read_stdin, io.read_stdin_chunk]
 
@@ -161,6 +161,10 @@ fn main() -> u8 {
         report(refused, "nothing was changed, as the current revision is {current}")
       store.Problem(:files_replaced) =>
         report(file_trouble, "nothing was changed, as files were replaced during the rebuild")
+      store.Problem(:folder_swapped) => report(
+        file_trouble,
+        "the change wasn't made, as the folder was moved or swapped while it waited",
+      )
       store.Problem(:not_empty) => report(refused, "the folder isn't empty")
       store.Problem(:old_serial(last)) =>
         report(refused, "nothing was changed, as the last serial is already {last}")
@@ -168,6 +172,8 @@ fn main() -> u8 {
       commands.Absent(absent) =>
         report(refused, "nothing was removed, as \"{absent.name}\" isn't in the filter")
       commands.Rebuilt(_) => report(refused, "stopped growing, as the filter was rebuilt")
+      commands.Restored(_) =>
+        report(file_trouble, "stopped growing, as the filter's files were replaced")
       commands.Drifted(_) => differs
       Refusal(reason) => report(refused, explain(reason))
       Unconfirmed(change) =>

@@ -1592,7 +1592,9 @@ test "the commands agree with a plain list of names" (actions: Actions) with sce
   })
 }
 
-fn files_in(folder: Path) -> List<(Text, List<u8>)> {
+type Files = List<(Text, List<u8>)>
+
+fn files_in(folder: Path) -> Files {
   main_host()
     .run_function(() => io.list_names(folder).map(name => (name, io.read("{folder}/{name}"))))
 }
@@ -1664,11 +1666,11 @@ test "a change whose folder is swapped while it waits changes neither folder" wi
 }
 
 // Swaps the folder as README.md says, unless a command has its lock. Returns the files that it had.
-fn Swap.make_if_unlocked(self) -> Backup? {
+fn Swap.make_if_unlocked(self) -> Files? {
   main_host().run_function(() => {
     _lock = io.lock("f/", 0s) catch io.Error { reason: :busy, .. } { return none }
     @make()
-    back_up()
+    files_in("f")
   })
 }
 
@@ -1685,7 +1687,7 @@ test "whenever a folder is swapped, a change is made at its path, or else fails 
   with_tool(() => {
     start_again()
     _ = output_of(change.arguments, change.input)
-    made = back_up()
+    made = files_in("f")
 
     var operation = 0, failures = 0
     loop {
@@ -1701,9 +1703,9 @@ test "whenever a folder is swapped, a change is made at its path, or else fails 
 
       at_swap = attempt else break
       if outcome.exit_code == 0 {
-        expect back_up() == made
+        expect files_in("f") == made
       } else {
-        expect outcome == failure(3, swapped) and back_up() == at_swap
+        expect outcome == failure(3, swapped) and files_in("f") == at_swap
         expect files_in("old")
           == files_in("f").filter(((name, _)) => not name.starts_with("draft-"))
         failures += 1

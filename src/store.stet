@@ -16,11 +16,13 @@ pub type Problem =
   | old_serial(last: Serial)
   | wrong_revision(current: Revision)
   | files_replaced
+  | folder_swapped
 
 // Makes an empty filter. It exists once its head does, and anything before that can be done again.
 pub fn create(path: Path, key: HashKey, first: Shape) {
   folder = io.Folder.open_or_create(path)
   _lock = folder.lock()
+  if not is_at(folder, path) { fail Problem.folder_swapped }
   if not folder.list().all(entry => is_left_by_create(folder, entry)) { fail Problem.not_empty }
 
   _ = folder.open_to_write(turnstile_file)
@@ -65,8 +67,7 @@ pub fn Reader.new(path: Path) -> Reader {
 pub fn Reader.last_serial(self) -> Serial? { @last?.head.last_serial }
 
 pub fn Reader.read<T: Owned, E>(edit self, look: fn(edit Filter) -> T fails E) -> T {
-  folder = io.Folder.open_to_read(@path)
-  _lock = take_turn(folder, shared: true)
+  (folder, _lock) = turn_to_read(@path)
   stamps = (sealed.stamp(folder, head_file), sealed.stamp(folder, journal_file))
   if @last?.stamps != stamps {
     latest = latest_change(folder)
@@ -80,8 +81,7 @@ pub fn Reader.read<T: Owned, E>(edit self, look: fn(edit Filter) -> T fails E) -
 
 // Returns a copy of the filter in memory. Nothing that's done to it is saved, or holds anyone up.
 pub fn snapshot(path: Path) -> Filter {
-  folder = io.Folder.open_to_read(path)
-  _lock = take_turn(folder, shared: true)
+  (folder, _lock) = turn_to_read(path)
   latest = latest_change(folder)
   var opened = open_filter(folder, latest.head, latest.tables, latest.waiting_draft(folder))
   opened.load_all()
@@ -90,26 +90,36 @@ pub fn snapshot(path: Path) -> Filter {
 
 // Opens no table, so it works even if one is damaged or missing.
 pub fn latest_head(path: Path) -> Head {
-  folder = io.Folder.open_to_read(path)
-  _lock = take_turn(folder, shared: true)
+  (folder, _lock) = turn_to_read(path)
   latest_change(folder).head
 }
 
+// Changes a filter any number of times, for as long as its folder stays at the path.
+pub type Writer { path: Path, folder: io.Folder }
+
+pub fn Writer.new(path: Path) -> Writer { Writer { path, folder: io.Folder.open_to_edit(path) } }
+
+// Whoever had the lock may have put another folder at the path. A change to ours would be lost.
+fn Writer.lock(self, shared: Bool) -> io.Lock {
+  lock = take_turn(@folder, shared)
+  if not is_at(@folder, @path) { fail Problem.folder_swapped }
+  lock
+}
+
 // Saves all that `work` does to the filter, or none of it if `work` fails.
-pub fn change<E>(path: Path, serial: Serial?, work: fn(edit Filter) fails E) {
+pub fn Writer.change<E>(self, serial: Serial?, work: fn(edit Filter) fails E) {
   // A new journal never replaces one that has yet to be replayed.
   claim before save(_, _, _, _) { journal.recover returned _ }
   claim if succeeds { save returned _ }
 
-  folder = io.Folder.open_to_edit(path)
-  _lock = take_turn(folder, shared: false)
-  journal.recover(folder)
+  _lock = @lock(shared: false)
+  journal.recover(@folder)
 
-  before = read_head(folder)
+  before = read_head(@folder)
   last_serial = serial_after(before.last_serial, serial)
-  var opened = open_filter(folder, before, [])
+  var opened = open_filter(@folder, before, [])
   work(edit opened)
-  save(folder, opened, before, last_serial)
+  save(@folder, opened, before, last_serial)
 }
 
 fn save(folder: io.Folder, opened: Filter, previous_head: Head, last_serial: Serial?) {
@@ -129,8 +139,8 @@ fn save(folder: io.Folder, opened: Filter, previous_head: Head, last_serial: Ser
 
 // Puts the filter that `build` makes in place of the one whose state it's given, and opens none of
 // that one's tables. Other commands go on until the new table is on the disk.
-pub fn rebuild<E>(
-  path: Path,
+pub fn Writer.rebuild<E>(
+  self,
   revision: Revision,
   serial: Serial?,
   build: fn(State) -> Filter fails E,
@@ -141,34 +151,38 @@ pub fn rebuild<E>(
   }
 
   // The switch checks these again. This only saves building a table that would be refused.
-  at_first = latest_head(path)
+  at_first = @latest_head()
   check_revision(at_first, revision)
   _ = serial_after(at_first.last_serial, serial)
 
   built = build(at_first.state)
   state = built.state()
   [whole] = built.changes() else panic("a rebuild's table has no need to double")
-  folder = io.Folder.open_to_edit(path)
-  draft = begin_draft(folder)
+  draft = @begin_draft()
   {
-    draft.fill(folder, whole.pages.images)
-    switch_to(path, draft, state, revision, serial)
+    draft.fill(@folder, whole.pages.images)
+    @switch_to(draft, state, revision, serial)
   } catch failure {
     // An unconfirmed journal may last, and then it needs its draft.
     if failure is not Unconfirmed(_) {
-      folder.remove(draft.name) catch _ {}
+      @folder.remove(draft.name) catch _ {}
     }
 
     fail failure
   }
 }
 
-fn begin_draft(folder: io.Folder) -> Draft {
-  _lock = take_turn(folder, shared: true)
-  drafts.create(folder)
+fn Writer.latest_head(self) -> Head {
+  _lock = @lock(shared: true)
+  latest_change(@folder).head
 }
 
-fn switch_to(path: Path, draft: Draft, state: State, revision: Revision, serial: Serial?) {
+fn Writer.begin_draft(self) -> Draft {
+  _lock = @lock(shared: true)
+  drafts.create(@folder)
+}
+
+fn Writer.switch_to(self, draft: Draft, state: State, revision: Revision, serial: Serial?) {
   // What's replaced has the given revision, even counting a change that was still in its journal.
   claim before read_head(_) {
     take_turn(shared: false) returned _ and journal.recover returned _
@@ -185,18 +199,17 @@ fn switch_to(path: Path, draft: Draft, state: State, revision: Revision, serial:
 
   claim if succeeds { journal.commit returned _ }
 
-  folder = io.Folder.open_to_edit(path)
-  _lock = take_turn(folder, shared: false)
-  journal.recover(folder)
+  _lock = @lock(shared: false)
+  journal.recover(@folder)
 
-  before = read_head(folder)
+  before = read_head(@folder)
   check_revision(before, revision)
   last_serial = serial_after(before.last_serial, serial)
-  if before.state.key != state.key or not draft.is_in(folder) { fail Problem.files_replaced }
+  if before.state.key != state.key or not draft.is_in(@folder) { fail Problem.files_replaced }
 
   head = Head { state, generation: before.generation + 1, last_serial, revision: revision + 1 }
   unchanged = pages.Changes { kept_pages: state.current.page_count, images: [] }
-  journal.commit(folder, Journal {
+  journal.commit(@folder, Journal {
     head,
     tables: [TableChanges { shape: state.shape, pages: unchanged }],
     previous_head: before,
@@ -226,16 +239,37 @@ fn serial_after(last: Serial?, given: Serial?) -> Serial? {
   given else last
 }
 
+// Locks whichever folder is at the path once any wait is over.
+fn turn_to_read(path: Path) -> (io.Folder, io.Lock) {
+  loop {
+    folder = io.Folder.open_to_read(path)
+
+    // Looking the path up twice for every batch would slow a `check` down.
+    lock = take_turn(folder, shared: true, wait: 0s) catch io.Error { reason: :busy, .. } {
+      waited_for = take_turn(folder, shared: true)
+      if not is_at(folder, path) { continue }
+      waited_for
+    }
+
+    return (folder, lock)
+  }
+}
+
+// Whether the path leads to this folder now, through any links.
+fn is_at(folder: io.Folder, path: Path) -> Bool {
+  folder.stat() is some(opened) and io.stat(path) is some(found) and found.is_same_file(opened)
+}
+
 // A lock's waiters aren't served in order, so `grow` could take it back after every step, or
 // overlapping readers could keep a writer out for good. With a turnstile, nobody gets past a
 // command that's already waiting there.
-fn take_turn(folder: io.Folder, shared: Bool) -> io.Lock {
+fn take_turn(folder: io.Folder, shared: Bool, wait: Duration = forever) -> io.Lock {
   turnstile = folder.open(turnstile_file) catch io.Error { reason: :missing, .. } {
     fail Problem.no_filter
   }
 
-  turnstile.lock(shared: shared)
-  lock = folder.lock(shared: shared)
+  turnstile.lock(wait, shared)
+  lock = folder.lock(wait, shared)
   turnstile.unlock()
   lock
 }

@@ -47,7 +47,7 @@ test "whatever the files hold, asking again reads just a few bytes until there's
   pending: Names?,
 ) {
   create_for(1)
-  change("f", none, (edit opened) => {
+  Writer("f").change(none, (edit opened) => {
     add_numbers(edit opened, 0, saved)
     if is_doubling {
       opened.begin_doubling()
@@ -77,24 +77,25 @@ fn copy_files(from: Path, to: Path) {
 
 test "a reader follows a copy that takes the folder's place" {
   create_for(1)
-  change("f", none, (edit opened) => opened.add("a"))
+  Writer("f").change(none, (edit opened) => opened.add("a"))
   var reader = Reader("f")
   io.rename("f", "old")
   copy_files("old", "f")
-  change("old", none, (edit opened) => _ = opened.remove("a"))
+  Writer("old").change(none, (edit opened) => _ = opened.remove("a"))
   expect reader.count("a") == 1
 }
 
 test "a snapshot holds no lock, and stays as it was while the filter changes" {
   create_for(3000)
-  change("f", none, (edit opened) => {
+  Writer("f").change(none, (edit opened) => {
     add_numbers(edit opened, 0, 2000)
     opened.begin_doubling()
     opened.continue_doubling(2000)
   })
 
   var taken = snapshot("f")
-  change("f", none, (edit opened) => for number in 0..2000 { expect opened.remove("{number}") })
+  Writer("f")
+    .change(none, (edit opened) => for number in 0..2000 { expect opened.remove("{number}") })
   for number in 0..2000 { expect taken.count("{number}") == 1 }
 }
 
@@ -105,7 +106,7 @@ type Upkeeps = List<Upkeep> where it.size <= 12
 // Adds the name if it isn't registered, and otherwise removes it.
 fn toggle(path: Path, edit registered: Set<Int>, name: Int) {
   is_there = registered.has(name)
-  change(path, none, (edit opened) => {
+  Writer(path).change(none, (edit opened) => {
     if is_there { expect opened.remove("{name}") } else { opened.add("{name}") }
   })
 
@@ -151,7 +152,7 @@ const head_without_groups =
 test "a filter from before there were groups is checked as a whole, and upgraded by a change" {
   create_for(30_000)
   empty_table = io.read("f/table-16")
-  change("f", none, (edit opened) => opened.add("0"))
+  Writer("f").change(none, (edit opened) => opened.add("0"))
   folder = io.Folder.open_to_edit("f")
   (state, full_table) = (read_head(folder).state, io.read("f/table-16"))
   folder.save(head_file, from_hex(head_without_groups))
@@ -160,13 +161,13 @@ test "a filter from before there were groups is checked as a whole, and upgraded
 
   io.save("f/table-16", empty_table)
   expect Reader("f") fails pages.Damaged { .. }
-  expect change("f", none, (edit _) => {}) fails pages.Damaged { .. }
+  expect Writer("f").change(none, (edit _) => {}) fails pages.Damaged { .. }
 
   io.save("f/table-16", full_table)
   if each(false, true) { leave_pending(0, 0) }
   var reader = Reader("f")
   expect reader.count("0") == 1
-  change("f", none, (edit _) => {})
+  Writer("f").change(none, (edit _) => {})
   expect read_head(folder).state == state and state.current.group_digests.size == 3
 }
 
@@ -188,7 +189,7 @@ test "an earlier build's journal is read and replayed, unless it's out of date" 
   io.save("f/journal", journal_without_previous_head())
   var reader = Reader("f")
   expect reader.count("0") == 1 and latest_head("f").revision == 0
-  change("f", none, (edit opened) => opened.add("1"))
+  Writer("f").change(none, (edit opened) => opened.add("1"))
   expect latest_head("f").revision == 1
   expect reader.count("0") == 1 and reader.count("1") == 1 and not io.exists("f/journal")
 

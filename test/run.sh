@@ -49,3 +49,21 @@ echo >> long
 [ "$(head -c 7 answer)" = 'maybe x' ]
 tr x X < long | "$PROGRAM" check f --fold > answer
 [ "$(head -c 7 answer)" = 'maybe X' ]
+
+# A change that waits is refused if the folder is swapped, or its link is pointed at a copy.
+swap_under_add() {
+  exec 3< "$1"
+  flock -s 3
+  expect 3 '' add "$1" vue &
+  while flock -n -s "$1/turnstile" true; do kill -0 $!; done
+  cp -a "$1/." copy
+  sh -c "$2"
+  flock -u 3
+  wait $!
+  expect 0 'absent vue' check "$1" vue
+  diff -r old "$1/"
+}
+
+swap_under_add f 'mv f old && mv copy f'
+ln -s "$PWD/old" link
+swap_under_add link 'ln -sfn copy link'
