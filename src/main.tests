@@ -1758,3 +1758,36 @@ test "grow doesn't report a doubling that a restore has undone" with scenarios {
     expect back_up() == backup
   })
 }
+
+fn set_permissions(mode: Int, umask: Int, group: Int = 0) {
+  main_host().edit_disk(disk => disk.default_umask = umask)
+  main_host().run_function(
+    () => for name in io.list_names("f") {
+      file_details.chown("f/{name}", none, group)
+      file_details.chmod("f/{name}", mode)
+    }
+  )
+}
+
+// Returns a file's mode and its group.
+fn permissions_of(name: Str) -> (Int, Int) {
+  found = main_host().run_function(() => file_details.metadata("f/{name}", follow: false))
+    else panic("{name} is missing")
+  (found.mode, found.group)
+}
+
+test "a doubled table has the head's mode under a strict umask" with scenarios {
+  with_filter("--capacity 1", () => {
+    set_permissions(0o640, umask: 0o077)
+    _ = output_of(each("grow f", "add f a b c d"))
+    expect permissions_of("table-3").0 == 0o640
+  })
+}
+
+test "a private filter's journal is private under a loose umask" with scenarios {
+  with_filter("", () => {
+    set_permissions(0o600, umask: 0o022)
+    leave_pending("add f a")
+    expect permissions_of("journal").0 == 0o600
+  })
+}
