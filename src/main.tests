@@ -1791,3 +1791,50 @@ test "a private filter's journal is private under a loose umask" with scenarios 
     expect permissions_of("journal").0 == 0o600
   })
 }
+
+// What the group and everyone else may do, or in a umask may not.
+type Rights = Int where 0 <= it <= 0o077
+
+test "wherever a change stops, no file is more or less open than the head" (
+  change: Edit,
+  rights: Rights,
+  umask: Rights,
+  group: u8,
+) with scenarios {
+  set_time_limit(120s)
+  mode = 0o600 + rights
+  with_tool(() => {
+    var operation = 0, was_killed = true
+    while was_killed {
+      operation += 1
+      start_again()
+      set_permissions(mode, umask, group)
+      was_killed = kill_at(operation, change.arguments, input: change.input)
+      for (name, contents) in files_in("f") {
+        // A file may begin as its owner's alone, while it's empty and no other command would use
+        // it.
+        is_unused = contents.is_empty() and (name.starts_with(".") or name.starts_with("draft-"))
+        found = permissions_of(name)
+        expect found == (mode, Int(group)) or (is_unused and found.0 == 0o600)
+      }
+
+      _ = output_of("add f later")
+      for name in file_names() { expect permissions_of(name) == (mode, Int(group)) }
+    }
+  })
+}
+
+test "a user who can't give a file the head's group changes nothing" with scenarios {
+  change = each(Edit.all)
+  with_tool(() => {
+    main_host().edit_disk(disk => (disk.user, disk.group) = (1000, 7))
+    start_again()
+    set_permissions(0o640, umask: 0o022, group: 7)
+    main_host().edit_disk(disk => disk.group = 1000)
+
+    before = files_in("f")
+    outcome = run_command(change.arguments, input: change.input)
+    expect outcome.exit_code == 3 and outcome.stderr.contains("the head's permissions")
+    expect files_in("f") == before
+  })
+}
