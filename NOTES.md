@@ -34,6 +34,8 @@ None.
 14. Once an add is reported done, the filter at the path that I gave never says that its names are
     absent, until I remove or replace them. This has one limit. If I copy or swap the folder without
     holding its lock throughout, a change that's made meanwhile can be lost.
+15. No change makes a file more or less open than the head. A file that's made in an existing filter
+    has the head's permissions before anything is written to it, whatever the umask.
 
 ## Other rules
 - Only a registered name may be removed, once for each add. The filter keeps no names, so that's up
@@ -62,8 +64,8 @@ None.
   names and used slots of both.
 - `create` refuses a folder that holds anything but what an interrupted `create` left there, which
   is never a table with a name in it.
-- In a filter's folder, the file names table-2 to table-55, and draft- with 32 hex digits, are the
-  filter's, and a change deletes those that aren't in use.
+- In a filter's folder, the file names table-2 to table-55, draft- with 32 hex digits, and
+  .unfinished are the filter's, and a change deletes those that aren't in use.
 - Pages are matched with the head in groups of 32, so one that's out of date fails lookups in its
   whole group. Other groups go on working.
 - A filter from before there were groups or revisions still works, and its next change upgrades it,
@@ -84,4 +86,3 @@ None.
 - A change opens the folder once it has read its list, so it goes to whichever is at the path then.
   `create` fails with 3 like any change, if the folder is swapped while it waits.
 - A running `grow` stops with 3 if files from before its doubling are copied back in.
-- A rebuilt table gets the head's permissions.

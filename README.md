@@ -70,6 +70,10 @@ To back up a filter that's in use, hold its lock as you copy it: `flock -s demo 
 Restore the whole folder, and run `verify`. If its files are from different times, a lookup gives
 either an error or the answer from when the head was saved.
 
+The head and the journal hold the secret key. To choose who may use a filter, run `chmod` or `chgrp`
+on all of its files. Each file that's made later gets the head's mode, group and ACL, whatever the
+umask, and a user who would have to make it less open gets 3. Files that are already there keep theirs.
+
 ## Swapping a folder
 
 To put a copy in a filter's place, hold the lock from before the copy until after the swap, and make
@@ -164,7 +168,7 @@ Each file in src/ begins with a description of its part. From the bottom up:
   checksummed pages, and runs that shift across them
 - spelling: the plain form of a name
 - digits, quotient and filter: one table with counts, and the doubling from one table to the next
-- layout, sealed, drafts, journal and store: the files, the redo journal and the locks
+- layout, sealed, new_files, drafts, journal and store: the files, the redo journal and the locks
 - names, commands and main: the command line
 
 The rest is for proofs: contents, row and plan describe the pages, the slots and what those mean,

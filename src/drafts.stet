@@ -2,7 +2,8 @@
 //
 // The rebuild keeps its draft locked, so one that isn't locked has been abandoned.
 import io
-import ./layout { head_file }
+import ./layout
+import ./new_files
 import ./pages { Image }
 
 // How many pages are gathered into one write.
@@ -10,11 +11,10 @@ const pages_per_write = 256
 
 pub type Draft { pub readonly name: Text, file: io.File }
 
-// This needs the folder's lock, or a change could delete the draft before it's locked. Whoever may
-// use the head may use the new table.
+// This needs the folder's lock, or a change could delete the draft before it's locked.
 pub fn create(folder: io.Folder) -> Draft {
   name = layout.draft_file(Random.bytes(layout.draft_id_bytes))
-  file = folder.create_new(name, replacing: head_file)
+  file = new_files.create(folder, name)
   file.lock()
   Draft { name, file }
 }

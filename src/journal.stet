@@ -6,10 +6,12 @@
 //
 // A rebuild's journal has no pages. It names a draft, which is renamed to be the table.
 import bytes { Bytes }
+import file_trees
 import io
 import ./drafts
 import ./filter { TableChanges }
-import ./layout { Head, head_file, journal_file, table_file }
+import ./layout { Head, head_file, journal_file, table_file, unfinished_file }
+import ./new_files
 import ./pages { Damaged, Image, page_bytes }
 import ./sealed
 
@@ -63,10 +65,10 @@ pub fn Journal.waiting_draft(self, folder: io.Folder) -> Text? {
 // Makes a change. There mustn't be a pending journal.
 pub fn commit(folder: io.Folder, journal: Journal) {
   // No page is touched, and no success is reported, until the journal is durable.
-  claim before apply(_, _) { io.Folder.save(path: journal_file, durable: true) returned _ }
-  claim if succeeds { io.Folder.save(path: journal_file, durable: true) returned _ }
+  claim before apply(_, _) { new_files.save(name: journal_file) returned _ }
+  claim if succeeds { new_files.save(name: journal_file) returned _ }
 
-  folder.save(journal_file, sealed.encode(journal)) catch cause {
+  new_files.save(folder, journal_file, sealed.encode(journal)) catch io.Error(cause) {
     may_be_in_place = folder.exists(journal_file) catch _ { true }
     if may_be_in_place { fail Unconfirmed { cause } }
     fail cause
@@ -88,8 +90,8 @@ pub fn recover(folder: io.Folder) {
 // This can be cut short and repeated any number of times.
 fn apply(folder: io.Folder, journal: Journal) {
   // Neither the journal nor an old table is removed until the new head is durable.
-  claim before io.Folder.remove(_, _, _) {
-    io.Folder.save(path: head_file, durable: true) returned _
+  claim before io.Folder.remove(_, name, _) {
+    name == unfinished_file or io.Folder.save(path: head_file, durable: true) returned _
   }
 
   claim before io.Folder.save(_, _, _, _, _) { write_table never failed }
@@ -112,11 +114,18 @@ fn apply(folder: io.Folder, journal: Journal) {
   in_use = journal.tables.map(each => table_file(each.shape))
   for name in folder.list_names() {
     is_old_table = layout.is_table_file(name) and not in_use.has(name)
-    if is_old_table or drafts.is_abandoned(folder, name) { folder.remove(name) }
+    if is_old_table or is_left_by_earlier_build(name) or drafts.is_abandoned(folder, name) {
+      folder.remove(name)
+    }
   }
 
   // If a power cut brings the journal back, it's still the latest, since the next one replaces it.
   folder.remove(journal_file, durable: false)
+}
+
+// It was killed as it saved a journal, which others may be able to read.
+fn is_left_by_earlier_build(name: Str) -> Bool {
+  name.starts_with(".{journal_file}.") and file_trees.is_unfinished(name)
 }
 
 fn write_table(folder: io.Folder, changed: TableChanges) {
@@ -124,8 +133,9 @@ fn write_table(folder: io.Folder, changed: TableChanges) {
     after io.File.write_at(_, _, _) returned _ { io.File.sync returned _ }
   }
 
-  kept_pages = changed.pages.kept_pages
-  file = folder.open_to_write(table_file(changed.shape), create: kept_pages == 0)
+  (name, kept_pages) = (table_file(changed.shape), changed.pages.kept_pages)
+  if kept_pages == 0 { new_files.save(folder, name, []) }
+  file = folder.open_to_write(name, create: false)
 
   // After a failed sync, pages that were added to a file can stay lost until they're cut off.
   if file.size() > kept_pages * page_bytes { file.resize(kept_pages * page_bytes) }

@@ -1,10 +1,11 @@
 // The files in a filter's folder:
 //
-//   head       the filter's state, how many pages each table has, and their digests
-//   table-N    the pages of the table with 2^N homes. There are two during a doubling
-//   journal    a change that has been made, but may not have reached the other files yet
-//   draft-ID   the table that a rebuild is making, until it's renamed to table-N
-//   turnstile  an empty file, which a command locks while it waits for the folder's lock
+//   head         the filter's state, how many pages each table has, and their digests
+//   table-N      the pages of the table with 2^N homes. There are two during a doubling
+//   journal      a change that has been made, but may not have reached the other files yet
+//   draft-ID     the table that a rebuild is making, until it's renamed to table-N
+//   turnstile    an empty file, which a command locks while it waits for the folder's lock
+//   .unfinished  a file that a change is making, until it's renamed
 import bytes { Bytes }
 import codec
 import ./filter
@@ -13,6 +14,7 @@ import ./shape { AddressBits, Shape }
 pub const head_file = "head"
 pub const journal_file = "journal"
 pub const turnstile_file = "turnstile"
+pub const unfinished_file = ".unfinished"
 const table_prefix = "table-"
 const draft_prefix = "draft-"
 

@@ -8,6 +8,7 @@ import ./filter { HashKey, Refusal }
 import ./journal { Unconfirmed }
 import ./layout { Revision, Serial }
 import ./names { Operand }
+import ./new_files
 import ./pages { Damaged }
 import ./shape { FingerprintBits, RemainderBits }
 import ./store
@@ -178,6 +179,7 @@ fn main() -> u8 {
       Refusal(reason) => report(refused, explain(reason))
       Unconfirmed(change) =>
         report(outcome_unknown, "the change may or may not last: {change.cause.unquoted()}")
+      new_files.Narrowed(reason) => report(file_trouble, "{reason}")
       Damaged(damage) => report(file_trouble, "{damage.file} is damaged: {damage.problem}")
       io.Error(error) => report(file_trouble, error.unquoted())
     }

@@ -1838,3 +1838,11 @@ test "a user who can't give a file the head's group changes nothing" with scenar
     expect files_in("f") == before
   })
 }
+
+test "a change deletes the part of a journal that an earlier build left" with scenarios {
+  with_filter("", () => {
+    write_file("f/.journal.380681e886cb2118.saving~", "the key")
+    _ = output_of("add f a")
+    expect file_names() == ["head", "table-11", "turnstile"]
+  })
+}

@@ -61,7 +61,9 @@ for round in $(seq 1 10); do
   [ "$("$PROGRAM" check f "late-$round")" = "maybe late-$round" ]
 done
 
-# Others can still read a filter that was rebuilt by someone who keeps new files private.
+# Others can still read a filter that was rebuilt or doubled by someone who keeps new files private.
 chmod 644 f/*
 (umask 077 && "$PROGRAM" rebuild f --revision "$("$PROGRAM" revision f)" --names 0 < /dev/null)
 [ "$(ls -l f/table-2 | cut -c 1-10)" = -rw-r--r-- ]
+(umask 077 && "$PROGRAM" grow f)
+[ "$(ls -l f/table-3 | cut -c 1-10)" = -rw-r--r-- ]
