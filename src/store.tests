@@ -26,6 +26,7 @@ fn leave_pending(from: Int, end: Int) {
 fn bytes_read() -> Int {
   Fs.read.calls.sum(call => if call.result is some(:ok(data)) { data.size } else { 0 })
     + Disk.read_at.calls.sum(call => if call.result is some(:ok(size)) { size } else { 0 })
+    + Disk.read_at_yielding.calls.sum(call => if call.result is some(:ok(size)) { size } else { 0 })
 }
 
 fn Reader.count(edit self, name: Str) -> Size { @read((edit opened) => opened.count(name)) }
@@ -63,6 +64,18 @@ test "whatever the files hold, asking again reads just a few bytes until there's
   before = bytes_read()
   expect reader.count("0") == count
   expect bytes_read() - before <= 32
+}
+
+test "after an add of one name, a reader reads little of the table again" {
+  create_for(100_000)
+  var reader = Reader("f")
+  reader.read((edit opened) => opened.load_all())
+  Writer("f").change(none, (edit opened) => opened.add("a"))
+
+  before = bytes_read()
+  reader.read((edit opened) => opened.load_all())
+  expect bytes_read() - before < Fs.files["f/table-18"].size / 10
+  expect reader.count("a") == 1
 }
 
 // Like `cp from/* to`, this writes into the files that are there.
