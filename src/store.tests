@@ -155,6 +155,93 @@ test "a reader answers for whichever filter is in its folder now" (steps: Upkeep
   for name in 0..4 { expect reader.count("{name}") == Int(here.has(name)) }
 }
 
+// Something that happens to a filter between two lookups.
+type Happening =
+  | add(u8)
+  | remove(u8)
+  | killed_add(u8)
+  | move(u16)
+  | rebuild(u8, is_larger: Bool)
+  | back_up
+  | restore
+
+type Happenings = List<Happening> where it.size <= 8
+
+fn Happening.make(self) {
+  writer = Writer("f")
+  match self {
+    :add(name) => writer.change(none, (edit opened) => opened.add("{name % 16}"))
+    :remove(name) => writer.change(none, (edit opened) => _ = opened.remove("{name % 16}"))
+    :killed_add(name) => {
+      journal.recover(writer.folder)
+      leave_pending(name % 16, name % 16 + 1)
+    }
+    :move(homes) => writer.change(none, (edit opened) => {
+      opened.begin_doubling()
+      opened.continue_doubling(2 * Int(homes))
+    })
+    :rebuild(names, is_larger) => writer.rebuild(latest_head("f").revision, none, before => {
+      chosen = shape.smallest_for(if is_larger { 60_000 } else { 30_000 }, 56, 1)
+      var built = filter.successor(before, chosen else panic("it fits"))
+      add_numbers(edit built, 0, names % 16)
+      built
+    })
+    :back_up => {
+      io.remove_tree("spare")
+      copy_files("f", "spare")
+    }
+    :restore => {
+      io.remove_tree("f")
+      copy_files("spare", "f")
+    }
+  }
+}
+
+// The checksum of each page of each table, counting a change that's still in the journal.
+fn page_checksums() -> Map<(Text, Int), u64> {
+  var found = Map<(Text, Int), u64>()
+  for name in io.list_names("f").filter(name => layout.is_table_file(name)) {
+    contents = io.read("f/{name}")
+    for number in 0..contents.size / pages.page_bytes {
+      found[(name, number)] = pages.checksum_in(contents[number * pages.page_bytes..])
+    }
+  }
+
+  for changed in latest_change(io.Folder.open_to_read("f")).tables {
+    for image in changed.pages.images {
+      found[(table_file(changed.shape), image.number)] = pages.checksum_in(image.bytes)
+    }
+  }
+
+  found
+}
+
+test "whatever happens, a reader is right, and only reads the pages near those that changed" (
+  history: Happenings,
+) {
+  set_time_limit(120s)
+  create_for(30_000)
+  Writer("f").change(none, (edit opened) => add_numbers(edit opened, 0, 8))
+  copy_files("f", "spare")
+  var reader = Reader("f")
+  reader.read((edit opened) => opened.load_all())
+
+  for happening in history {
+    known = page_checksums()
+    happening.make()
+    changed = page_checksums().count((page, checksum) => known.get(page) != checksum)
+    journal_size = io.stat("f/journal")?.size else 0
+
+    // A changed page costs at most its group of 32, and their checksums. A head is under 500 bytes.
+    before = bytes_read()
+    reader.read((edit opened) => opened.load_all())
+    expect bytes_read() - before <= changed * 32 * (pages.page_bytes + 8) + journal_size + 500
+
+    var fresh = Reader("f")
+    for name in 0..16 { expect reader.count("{name}") == fresh.count("{name}") }
+  }
+}
+
 fn from_hex(hex: Str) -> List<u8> { codec.from_hex(hex) else panic("it's hex") }
 
 // The release before groups of pages wrote this head, for `create_for(30_000)` and the name "0".
