@@ -36,6 +36,7 @@ None.
     holding its lock throughout, a change that's made meanwhile can be lost.
 15. No change makes a file more or less open than the head. A file that's made in an existing filter
     has the head's permissions before anything is written to it, whatever the umask.
+16. A running `check` or `count` sees each finished change.
 
 ## Other rules
 - Only a registered name may be removed, once for each add. The filter keeps no names, so that's up
@@ -82,6 +83,8 @@ None.
   revision, the first to reach its switch is made and the other is refused.
 - What a killed rebuild leaves is deleted by any change, even a step of `grow` or an add of no
   names.
+- Beside `grow` or a stream of one-name adds, a busy `check` or `count` uses at most three times the
+  processor time that it does alone, and `grow` takes at most twice as long.
 - A rebuild fails with 3 if its draft is deleted before its switch.
 - A change opens the folder once it has read its list, so it goes to whichever is at the path then.
   `create` fails with 3 like any change, if the folder is swapped while it waits.

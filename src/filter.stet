@@ -143,8 +143,8 @@ pub fn successor(state: State, first: Shape) -> Filter {
   Filter { ..in_memory(state.key, first), rebuilds: state.rebuilds + 1 }
 }
 
-// `open_pages` is given each table's shape and its number of pages.
-pub fn restore<E>(state: State, open_pages: fn(Shape, Size) -> Pages fails E) -> Filter {
+// `open_pages` is given each table's shape and summary.
+pub fn restore<E>(state: State, open_pages: fn(Shape, Summary) -> Pages fails E) -> Filter {
   claim if succeeds { result.has_state(state) }
 
   current = restore_table(state.shape, state.current, open_pages)
@@ -161,13 +161,26 @@ pub fn restore<E>(state: State, open_pages: fn(Shape, Size) -> Pages fails E) ->
 fn restore_table<E>(
   its_shape: Shape,
   saved: Summary,
-  open_pages: fn(Shape, Size) -> Pages fails E,
+  open_pages: fn(Shape, Summary) -> Pages fails E,
 ) -> Table {
   claim if succeeds { result.shape == its_shape }
 
-  var opened = open_pages(its_shape, saved.page_count)
+  var opened = open_pages(its_shape, saved)
   opened.expect_digests(saved.group_digests, saved.digest)
   Table(its_shape, saved.totals, opened)
+}
+
+// Returns each table's pages, by their label.
+pub fn into_pages(take filter: Filter) -> Map<u64, Pages> {
+  Filter { key, current, doubling, .. } = take filter
+  var tables: List<Table> = [current], by_label = Map<u64, Pages>()
+  if take doubling is some(Doubling { larger, .. }) { tables.push(larger) }
+  for each in take tables {
+    label = page_label(key, each.shape)
+    by_label[label] = quotient.into_pages(each)
+  }
+
+  by_label
 }
 
 pub fn Filter.state(self) -> State {

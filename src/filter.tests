@@ -2,9 +2,9 @@ import random
 
 fn new_filter(capacity: Int, fingerprint_bits: Int, min_remainder_bits: Int) -> Filter {
   first = shape.smallest_for(capacity, fingerprint_bits, min_remainder_bits) else panic("it fits")
-  restore(first_state([7; 16], first), (_, page_count) => {
+  restore(first_state([7; 16], first), (_, summary) => {
     var in_memory = Pages(0)
-    in_memory.extend_to(page_count)
+    in_memory.extend_to(summary.page_count)
     in_memory
   })
 }
@@ -142,11 +142,11 @@ test "a filter is restored from its state and its pages, at any point of a doubl
   filter.continue_doubling(each(0..=16))
 
   changes = filter.changes()
-  var restored = restore(filter.state(), (its_shape, page_count) => {
+  var restored = restore(filter.state(), (its_shape, summary) => {
     saved = changes.first_where(each => each.shape == its_shape) else panic("it was saved")
     var in_memory = Pages(0)
     in_memory.overlay(saved.pages.images)
-    expect in_memory.count() == page_count
+    expect in_memory.count() == summary.page_count
     in_memory
   })
 

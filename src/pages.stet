@@ -2,6 +2,7 @@
 //
 // A page that's out of date passes its own checksum. So the head keeps a *digest* for each group of
 // pages, which is the sum of their checksums, and no page is used until its group matches that.
+// The digests also show a reader which of its pages are still good after a change.
 //
 // Nothing here writes to the file. `changes` hands the changed pages over to be journaled.
 import crc
@@ -120,32 +121,60 @@ type Frame { number: Size, is_changed: Bool, saved_checksum: u64 }
 // Returns a set of pages that has no file yet.
 pub fn Pages.new(label: u64) -> Pages { Pages { label } }
 
-// Uses the first `count` pages of the file. Call `expect_digests` before reading any.
-pub fn open(take file: io.File, label: u64, count: Size) -> Pages {
+// Uses the first `count` pages of the file. Those that `earlier` has in memory stay there, if their
+// group has the same digest in `digests`. Call `expect_digests` before reading any.
+pub fn open(take file: io.File, count: Size, digests: [u64], take earlier: Pages) -> Pages {
   if file.size() / page_bytes < count { fail cut_short(file) }
 
-  Pages {
-    label,
-    file,
-    kept_pages: count,
-    frame_of: List.filled(count, u32(0)),
-    saved_count: proof_only(count),
+  var opened = Pages { ..earlier, file, kept_pages: count }
+  opened.saved = proof_only(opened.now)
+  opened.saved_count = proof_only(max(count, opened.count()))
+  for group in 0..opened.count().ceil_div(pages_per_group) {
+    if digests.get(group) != opened.digests.get(group) { opened.forget_group(group) }
   }
+
+  for number in count..opened.count() { opened.forget(number) }
+  opened.frame_of.truncate(count)
+  opened.frame_of.grow_to(count, 0)
+  opened.saved_count = proof_only(count)
+  opened
 }
 
-// Uses these images in place of the file's pages, which a crash may have left half written.
-pub fn Pages.overlay(edit self, images: [Image]) {
+spec fn Pages.is_unchanged(self) -> Bool { @now == @saved and @saved_count >= @frame_of.size }
+
+fn Pages.forget_group(edit self, group: Size) {
   proved require @is_unchanged()
 
+  _ = @checksums.swap_remove(group)
+  first = group * pages_per_group
+  for number in first..min(first + pages_per_group, @count()) { @forget(number) }
+}
+
+// The last frame takes the place of the page's own, so a reader never has more than a table's
+// worth.
+fn Pages.forget(edit self, number: Size) {
+  proved require @is_unchanged()
+
+  if @frame_of[number] == 0 { return }
+  (freed, last) = (Int(@frame_of[number]) - 1, @frames.size - 1)
+  for i in 0..page_words {
+    @words[freed * page_words + i] = @words[last * page_words + i]
+  }
+
+  @words.truncate(last * page_words)
+  @frame_of[@frames[last].number] = u32(freed + 1)
+  @frame_of[number] = 0
+  _ = @frames.swap_remove(freed)
+}
+
+// Uses these images in place of the file's pages, which a crash may have left half written. A page
+// that `open` has kept is already the same as its image.
+pub fn Pages.overlay(edit self, images: [Image]) {
   for each in images {
     @saved_count = proof_only(max(@saved_count, min(each.number + 1, 1 << 56)))
     @frame_of.grow_to(each.number + 1, 0)
-    @add_frame(each.number, each.bytes, is_changed: false)
+    if @frame_of[each.number] == 0 { @add_frame(each.number, each.bytes, is_changed: false) }
   }
-}
-
-pub spec fn Pages.is_unchanged(self) -> Bool {
-  every frame in @frames { not frame.is_changed }
 }
 
 pub fn Pages.count(self) -> Size { @frame_of.size }

@@ -26,7 +26,7 @@ fn three_pages() -> List<u8> { numbered_pages(3).as_file() }
 // Opens a file that should hold the `latest` pages.
 fn open_as(latest: Pages, bytes: [u8]) -> Pages {
   io.save("pages", bytes)
-  var pages = open(io.open("pages"), label, latest.count())
+  var pages = open(io.open("pages"), latest.count(), latest.digests_after(), Pages(label))
   pages.expect_to_be(latest)
   pages
 }
@@ -112,5 +112,40 @@ test "a page that's overwritten after its group was matched is noticed" {
   var pages = open_saved(three_pages())
   _ = pages.get(0, 0)
   io.open_to_write("pages").write_at(page_bytes, empty_image(label, 1).bytes)
+  expect pages.get(1, 0) fails Damaged { problem: out_of_date, .. }
+}
+
+type PageCount = Int where 1 <= it <= 100
+
+test "pages that are opened again are the latest, and none is in memory twice" (
+  first_count: PageCount,
+  looked_at: List<u8>,
+  second_count: PageCount,
+  changed: u8?,
+) {
+  first = numbered_pages(first_count)
+  var earlier = open_as(first, first.as_file())
+
+  // A lookup may go one page past the end.
+  for number in looked_at { _ = earlier.get(Int(number) % (first_count + 1), 0) }
+
+  var latest = numbered_pages(second_count)
+  if changed is some(number) { latest.set(Int(number) % second_count, usable_words - 1, 1) }
+  io.save("pages", latest.as_file())
+  var pages = open(io.open("pages"), second_count, latest.digests_after(), earlier)
+  pages.expect_to_be(latest)
+  for number in 0..second_count {
+    expect pages.get(number, usable_words - 1) == latest.get(number, usable_words - 1)
+  }
+
+  expect pages.frames.size == second_count and pages.changes().images.is_empty()
+}
+
+test "a page that has missed its change is noticed, even if it was in memory" {
+  var earlier = open_saved(three_pages()), latest = numbered_pages(3)
+  earlier.load_all()
+  latest.set(1, 0, 1)
+  var pages = open(io.open("pages"), 3, latest.digests_after(), earlier)
+  pages.expect_to_be(latest)
   expect pages.get(1, 0) fails Damaged { problem: out_of_date, .. }
 }

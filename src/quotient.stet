@@ -101,6 +101,8 @@ pub fn Table.new(shape: Shape, totals: Totals, take stored: Pages) -> Table {
   Table { shape, totals, slots: laid_out }
 }
 
+pub fn into_pages(take finished: Table) -> Pages { slots.into_pages(take finished.slots) }
+
 pub fn Table.summary(self) -> Summary {
   group_digests = @slots.pages.digests_after()
   Summary {

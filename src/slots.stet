@@ -33,6 +33,8 @@ pub fn Slots.new(take stored: Pages, bits: RemainderBits) -> Slots {
   }
 }
 
+pub fn into_pages(take slots: Slots) -> Pages { take slots.pages }
+
 fn blocks_per_page(bits: RemainderBits) -> Size { pages.usable_words / (bits + block.marker_words) }
 
 // How many pages it takes to hold `count` slots.

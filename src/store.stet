@@ -48,8 +48,8 @@ fn is_left_by_create(folder: io.Folder, entry: io.Entry) -> Bool {
   layout.is_table_file(entry.name) and pages.are_all_empty(folder.open(entry.name))
 }
 
-// Reads a filter any number of times, and keeps the pages that it has loaded until there's a
-// change.
+// Reads a filter any number of times, and keeps each page that it has loaded until a change comes
+// near it.
 pub type Reader { path: Path, last: View? = none }
 
 // The stamps are those of the head and the journal. Every change gives one of them a new stamp, and
@@ -71,7 +71,13 @@ pub fn Reader.read<T: Owned, E>(edit self, look: fn(edit Filter) -> T fails E) -
   stamps = (sealed.stamp(folder, head_file), sealed.stamp(folder, journal_file))
   if @last?.stamps != stamps {
     latest = latest_change(folder)
-    opened = open_filter(folder, latest.head, latest.tables, latest.waiting_draft(folder))
+    loaded = if @last.take() is some(earlier) {
+      filter.into_pages(take earlier.filter)
+    } else {
+      Map()
+    }
+
+    opened = open_filter(folder, latest.head, latest.tables, latest.waiting_draft(folder), loaded)
     @last = View { stamps, head: latest.head, filter: opened }
   }
 
@@ -284,21 +290,24 @@ fn read_head(folder: io.Folder) -> Head {
 }
 
 // `pending` has the changes that may not have reached the tables' files, and `draft` is a file
-// that has yet to take the table's place.
+// that has yet to take the table's place. `loaded` has the pages of a filter that was opened
+// before.
 fn open_filter(
   folder: io.Folder,
   head: Head,
   pending: [TableChanges],
   draft: Str? = none,
+  take loaded: Map<u64, Pages> = Map(),
 ) -> Filter {
-  filter.restore(head.state, (its_shape, page_count) => {
+  filter.restore(head.state, (its_shape, summary) => {
     label = filter.page_label(head.state.key, its_shape)
     changes = pending.first_where(each => each.shape == its_shape)?.pages
-    in_file = changes?.kept_pages else page_count
+    in_file = changes?.kept_pages else summary.page_count
     var opened = if in_file == 0 {
       Pages(label)
     } else {
-      pages.open(folder.open(draft else table_file(its_shape)), label, in_file)
+      file = folder.open(draft else table_file(its_shape))
+      pages.open(file, in_file, summary.group_digests, loaded.swap_remove(label) else Pages(label))
     }
 
     if changes is some(unwritten) { opened.overlay(unwritten.images) }
