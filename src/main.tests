@@ -1846,3 +1846,14 @@ test "a change deletes the part of a journal that an earlier build left" with sc
     expect file_names() == ["head", "table-11", "turnstile"]
   })
 }
+
+test "a rebuild mends a table that was lost while a journal was pending" with scenarios {
+  with_filter("", () => {
+    _ = output_of("add f", numbered(0, 500))
+    leave_pending("add f name-500")
+    remove_file("f/table-11")
+    expect output_of("revision f") == "2\n"
+    expect output_of("rebuild f --revision 2 --names 501", numbered(0, 501)) == ""
+    expect run_command("audit f", input: numbered(0, 501)) == audit_report([], 501, 0)
+  })
+}
