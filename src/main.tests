@@ -674,6 +674,19 @@ table File      | path: Str {
 
 type Harm = flip(u8) | cut | zero | delete
 
+fn Harm.befall(self, path: Str, position: u16) {
+  var contents = bytes_of(path)
+  at = Int(position) % contents.size
+  match self {
+    :flip(bit) => contents[at] ^= u8(1) << (bit % 8)
+    :cut => contents.truncate(at)
+    :zero => contents[at..].fill(0)
+    :delete => {}
+  }
+
+  if self == :delete { remove_file(path) } else { write_file(path, contents) }
+}
+
 test "a damaged file gives an error, and never a wrong answer" (
   file: File,
   position: u16,
@@ -681,16 +694,7 @@ test "a damaged file gives an error, and never a wrong answer" (
 ) with scenarios {
   with_filter(wide_slots, () => {
     _ = output_of("add f", numbered(0, 800))
-    var contents = bytes_of(file.path)
-    at = Int(position) % contents.size
-    match harm {
-      :flip(bit) => contents[at] ^= u8(1) << (bit % 8)
-      :cut => contents.truncate(at)
-      :zero => contents[at..].fill(0)
-      :delete => {}
-    }
-
-    if harm == :delete { remove_file(file.path) } else { write_file(file.path, contents) }
+    harm.befall(file.path, position)
 
     // A lookup only fails if it needs the damaged page.
     checked = run_command("check f", input: numbered(0, 800))
@@ -1855,5 +1859,91 @@ test "a rebuild mends a table that was lost while a journal was pending" with sc
     expect output_of("revision f") == "2\n"
     expect output_of("rebuild f --revision 2 --names 501", numbered(0, 501)) == ""
     expect run_command("audit f", input: numbered(0, 501)) == audit_report([], 501, 0)
+  })
+}
+
+// A change that's left in its journal, and the number of names that were added before it.
+table Pending      | names: Int | arguments: Str                                | revision: Int {
+  one_table        | 700        | "add f new --serial 5"                        | 2
+  doubling_begins  | 768        | "add f new --serial 5"                        | 2
+  doubling_goes_on | 790        | "add f a b c d e f g h --serial 5"            | 2
+  doubling_ends    | 831        | "add f new --serial 5"                        | 2
+  removal          | 800        | "remove f name-1 name-2 name-3 --serial 5"    | 2
+  step             | 790        | "grow f --step-slots 100"                     | 1
+  rebuild          | 790        | "rebuild f --revision 1 --names 0 --serial 5" | 2
+}
+
+fn Pending.leave(self) {
+  _ = output_of("add f --serial {if self == :step { 5 } else { 4 }}", numbered(0, @names))
+  leave_pending(@arguments)
+}
+
+test "whatever is pending and whatever has become of the tables, a rebuild needs none of them" (
+  pending: Pending,
+  harms: [Harm?; 3],
+  position: u16,
+) with scenarios {
+  set_time_limit(120s)
+  with_filter(wide_slots, () => {
+    pending.leave()
+    paths = [File.smaller_table.path, File.larger_table.path, draft_paths().first() else "none"]
+    for at, path in paths {
+      if harms[at] is some(harm) and read_file_bytes(path)?.is_empty() == false {
+        harm.befall(path, position)
+      }
+    }
+
+    (command, list) = ("rebuild f --names 700 --revision", numbered(10, 710))
+    expect run_command("{command} {pending.revision - 1}", input: list)
+      == wrong_revision(pending.revision)
+    expect run_command("{command} {pending.revision} --serial 5", input: list)
+      == failure(1, "nothing was changed, as the last serial is already 5")
+
+    expect output_of("{command} {pending.revision}", list) == ""
+    expect run_command("audit f", input: list) == audit_report([], 700, 0)
+    expect output_of("revision f") == "{pending.revision + 1}\n" and stat("last serial") == "5"
+    expect file_names() == ["head", "table-10", "turnstile"]
+  })
+}
+
+test "a rebuild fails if the head or the pending journal is damaged" (harm: Harm, position: u16)
+    with scenarios {
+  path = if harm == :delete { "f/head" } else { each("f/head", "f/journal") }
+  with_filter("", () => {
+    leave_pending("add f a")
+    harm.befall(path, position)
+    before = files_in("f")
+    expect run_command("rebuild f --revision 1 --names 1", input: "a\n").exit_code == 3
+    expect files_in("f") == before
+  })
+}
+
+test "whatever fails, a rebuild over a pending journal is made, or else keeps that change"
+    with scenarios {
+  with_filter("--capacity 10", () => {
+    leave_pending("add f old both --serial 1")
+    expect output_of("revision f") == "1\n"  // Once it has been seen, the change has to last.
+    outcome = simulate(() => run_command("rebuild f --revision 1 --names 2", input: "both\nnew\n"))
+    is_made = output_of("revision f") == "2\n"
+    if outcome.exit_code is 0 | 1 | 2 | 3 { expect is_made == (outcome.exit_code == 0) }
+
+    power_loss()
+    for _ in ["pending", "replayed"] {
+      expect output_of("count f old both new")
+        == "{Int(not is_made)} old\n1 both\n{Int(is_made)} new\n"
+      expect stat("last serial") == "1"
+      _ = output_of("add f")
+    }
+  })
+}
+
+test "a rebuild that has no room for its journal changes nothing, though one is pending"
+    with scenarios {
+  with_filter("", () => {
+    leave_pending("add f a")
+    before = files_in("f")
+    main_host().edit_disk(disk => disk.free_bytes = page_bytes)  // This is enough for the draft.
+    expect run_command("rebuild f --revision 1 --names 0").exit_code == 3
+    expect files_in("f") == before
   })
 }
