@@ -58,7 +58,8 @@ None.
 - Other commands wait while an add, a removal or one step of `grow` runs, so send a very large list
   in parts if the filter is in use. A command waits for its turn as long as it takes.
 - If the disk fails after a change's journal is saved, the command warns and exits with 0, since the
-  change will last. The next command that changes the filter finishes writing it.
+  change will last. The next command that changes the filter finishes writing it, except that a
+  rebuild just replaces it.
 - A filter has one sequence of serials, so they have to be sent in order. A change with no serial is
   always allowed, and one that's refused doesn't use its serial up.
 - During a doubling, `stats` gives the slots and remainder bits of the old table, and counts the

@@ -123,7 +123,8 @@ that finds none left is missing, and the surplus is the sum of the counts that a
 
 `rebuild` replaces the filter's names with the catalog's. That mends any drift, or a table that's
 damaged or missing, and can give the filter more bits. **A name that's left off the list becomes
-absent.**
+absent.** A change that's still in the journal counts toward the revision and the last serial, even
+if its table is lost. A damaged head or journal can't be mended, and gives 3.
 
 1. Pause publishing.
 2. Let the adds and removals that are under way finish.

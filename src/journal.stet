@@ -4,7 +4,8 @@
 // and the journal is removed. Until then, readers take those pages from the journal, and the next
 // writer writes them again. All of this needs the folder's lock.
 //
-// A rebuild's journal has no pages. It names a draft, which is renamed to be the table.
+// A rebuild's journal has no pages. It names a draft, which is renamed to be the table. It needs
+// none of the old tables, so it can take the place of a journal that hasn't been replayed.
 import bytes { Bytes }
 import file_trees
 import io
@@ -62,14 +63,15 @@ pub fn Journal.waiting_draft(self, folder: io.Folder) -> Text? {
   if folder.exists(name) { name } else { none }
 }
 
-// Makes a change. There mustn't be a pending journal.
+// Makes a change. Its journal replaces any that's pending, so only a rebuild may leave one there.
 pub fn commit(folder: io.Folder, journal: Journal) {
   // No page is touched, and no success is reported, until the journal is durable.
   claim before apply(_, _) { new_files.save(name: journal_file) returned _ }
   claim if succeeds { new_files.save(name: journal_file) returned _ }
 
+  earlier = sealed.stamp(folder, journal_file)
   new_files.save(folder, journal_file, sealed.encode(journal)) catch io.Error(cause) {
-    may_be_in_place = folder.exists(journal_file) catch _ { true }
+    may_be_in_place = (sealed.stamp(folder, journal_file) != earlier) catch _ { true }
     if may_be_in_place { fail Unconfirmed { cause } }
     fail cause
   }

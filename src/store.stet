@@ -190,25 +190,27 @@ fn Writer.begin_draft(self) -> Draft {
 
 fn Writer.switch_to(self, draft: Draft, state: State, revision: Revision, serial: Serial?) {
   // What's replaced has the given revision, even counting a change that was still in its journal.
-  claim before read_head(_) {
-    take_turn(shared: false) returned _ and journal.recover returned _
-  }
+  claim before latest_change(_) { Writer.lock(shared: false) returned _ }
 
   claim before journal.commit(_, given) {
-    last read_head returned replaced
-      and replaced.revision == revision
-      and given.previous_head == replaced
+    last latest_change returned replaced
+      and replaced.head.revision == revision
       and given.head.revision == revision + 1
-      and given.head.state.key == replaced.state.key
-      and given.head.last_serial == (serial else replaced.last_serial)
+      and given.head.state.key == replaced.head.state.key
+      and given.head.last_serial == (serial else replaced.head.last_serial)
+  }
+
+  // A pending journal may need a table that's lost. So it isn't replayed, and the rebuild's takes
+  // its place, beside the same head.
+  claim never uses journal.recover
+  claim before journal.commit(_, given) {
+    last read_head returned in_file and given.previous_head == in_file
   }
 
   claim if succeeds { journal.commit returned _ }
 
   _lock = @lock(shared: false)
-  journal.recover(@folder)
-
-  before = read_head(@folder)
+  before = latest_change(@folder).head
   check_revision(before, revision)
   last_serial = serial_after(before.last_serial, serial)
   if before.state.key != state.key or not draft.is_in(@folder) { fail Problem.files_replaced }
@@ -218,7 +220,7 @@ fn Writer.switch_to(self, draft: Draft, state: State, revision: Revision, serial
   journal.commit(@folder, Journal {
     head,
     tables: [TableChanges { shape: state.shape, pages: unchanged }],
-    previous_head: before,
+    previous_head: read_head(@folder),
     draft: draft.name,
   })
 }
@@ -282,6 +284,15 @@ fn take_turn(folder: io.Folder, shared: Bool, wait: Duration = forever) -> io.Lo
 
 // Returns the pending journal, or else one that changes nothing.
 fn latest_change(folder: io.Folder) -> Journal {
+  claim if succeeds {
+    last journal.pending returned found
+      and if found is some(pending) {
+        result == pending
+      } else {
+        last read_head returned head and result.head == head
+      }
+  }
+
   journal.pending(folder) else Journal { head: read_head(folder), tables: [] }
 }
 
