@@ -80,7 +80,7 @@ test "create doesn't put an empty filter in place of one that has lost its head"
     _ = output_of("add f a")
     remove_file("f/head")
     expect run_command("create f") == failure(1, "the folder isn't empty")
-    expect run_command("check f a") == failure(3, "there's no filter in that folder")
+    expect run_command("check f a") == failure(3, no_head)
   })
 }
 
@@ -1945,5 +1945,29 @@ test "a rebuild that has no room for its journal changes nothing, though one is 
     main_host().edit_disk(disk => disk.free_bytes = page_bytes)  // This is enough for the draft.
     expect run_command("rebuild f --revision 1 --names 0").exit_code == 3
     expect files_in("f") == before
+  })
+}
+
+const no_filter = "there's no filter in that folder"
+const no_head = "the filter is damaged, as its head is missing"
+
+test "a filter that has lost its turnstile works, and the next change puts it back" with scenarios {
+  with_filter("", () => {
+    _ = output_of("add f lodash")
+    remove_file("f/turnstile")
+    expect output_of("check f lodash") == "maybe lodash\n" and not file_names().has("turnstile")
+    expect output_of("add f vue") == "" and file_names().has("turnstile")
+  })
+}
+
+test "a table with no head is a damaged filter" with scenarios {
+  with_tool(() => {
+    write_file("f/table-11", "what is left of a table\n")
+    if each(true, false) { write_file("f/turnstile", "") }
+    for command in ["check f lodash", "rebuild f --revision 0 --names 1", "add f vue"] {
+      expect run_command(command, input: "lodash\n") == failure(3, no_head)
+    }
+
+    expect run_command("create f") == failure(1, "the folder isn't empty")
   })
 }
