@@ -432,10 +432,12 @@ table Concurrent | arguments: Str {
 test "two commands at once act as if one ran after the other" (
   first: Concurrent,
   second: Concurrent,
+  is_turnstile_lost: Bool,
 ) with scenarios {
   with_filter("--capacity 24", () => {
     _ = output_of("add f", numbered(0, 15))
     _ = output_of("grow f --steps 1 --step-slots 8")
+    if is_turnstile_lost { remove_file("f/turnstile") }
     check_concurrent(first.arguments, second.arguments, reads: [
       "stats f",
       "count f name-1 name-2 new",
@@ -1804,6 +1806,7 @@ test "wherever a change stops, no file is more or less open than the head" (
   rights: Rights,
   umask: Rights,
   group: u8,
+  is_turnstile_lost: Bool,
 ) with scenarios {
   set_time_limit(120s)
   mode = 0o600 + rights
@@ -1813,6 +1816,7 @@ test "wherever a change stops, no file is more or less open than the head" (
       operation += 1
       start_again()
       set_permissions(mode, umask, group)
+      if is_turnstile_lost { remove_file("f/turnstile") }
       was_killed = kill_at(operation, change.arguments, input: change.input)
       for (name, contents) in files_in("f") {
         // A file may begin as its owner's alone, while it's empty and no other command would use
@@ -1969,5 +1973,96 @@ test "a table with no head is a damaged filter" with scenarios {
     }
 
     expect run_command("create f") == failure(1, "the folder isn't empty")
+  })
+}
+
+// The commands that only read. An audit's list is lodash and react.
+const queries: List<Text> = [
+  "check f lodash", "count f lodash", "stats f", "verify f", "audit f", "revision f",
+]
+
+fn ask_all() -> List<CommandResult> {
+  queries.map(query => run_command(query, input: "lodash\nreact\n"))
+}
+
+test "every command does the same without the turnstile" with scenarios {
+  (change, is_pending) = (each(Edit.all), each(false, true))
+  with_tool(() => {
+    [usual, without] = [false, true].map(is_lost => {
+      start_again()
+      if is_pending { leave_pending("grow f --step-slots 1") }
+      if is_lost { remove_file("f/turnstile") }
+      (before, answers) = (files_in("f"), ask_all())
+      expect files_in("f") == before
+      (answers, output_of(change.arguments, change.input), files_in("f"))
+    }) else panic("there are two")
+
+    expect without == usual
+  })
+}
+
+// What may be in a folder that has no head.
+type Remnant = turnstile | unfinished_head | empty_table | used_table | journal | notes
+
+test "a folder with no head is a damaged filter if it has a table and create would refuse it" (
+  remnants: Set<Remnant>,
+) with scenarios {
+  with_filter("", () => {
+    empty_table = bytes_of("f/table-11")
+    _ = output_of("add f lodash react")
+    _ = output_of("grow f")
+    leave_pending("add f vue")
+    whole = back_up()
+    main_host().run_function(() => for name in io.list_names("f") { io.remove("f/{name}") })
+    for remnant in remnants {
+      match remnant {
+        :turnstile => write_file("f/turnstile", "")
+        :unfinished_head => write_file("f/.head.0a8f12cc5f9a0c03.saving~", "part of a head")
+        :empty_table => write_file("f/table-11", empty_table)
+        :used_table => write_file("f/table-12", whole["f/table-12"])
+        :journal => write_file("f/journal", whole["f/journal"])
+        :notes => write_file("f/notes.txt", "not a filter\n")
+      }
+    }
+
+    is_refused = remnants.any(each => each is :used_table | :journal | :notes)
+    has_table = remnants.any(each => each is :used_table | :empty_table)
+    expected = failure(3, if has_table and is_refused { no_head } else { no_filter })
+    before = files_in("f")
+    for outcome in ask_all() { expect outcome == expected }
+    for change in Edit.all {
+      expect run_command(change.arguments, input: change.input) == expected
+    }
+
+    expect files_in("f") == before
+
+    expect run_command("create f {key_option}").exit_code == Int(is_refused)
+    if not is_refused { expect output_of("check f lodash") == "absent lodash\n" }
+  })
+}
+
+test "a head with no other file is a filter's only if it's sound" with scenarios {
+  with_filter("", () => {
+    for name in ["table-11", "turnstile"] { remove_file("f/{name}") }
+    expect output_of("rebuild f --revision 0 --names 0") == ""
+
+    write_file("papers/head", "dear diary")
+    expect run_command("add papers a") == failure(3, no_filter)
+    expect files_in("papers").size == 1
+  })
+}
+
+test "readers don't get past a change that's waiting, with or without the turnstile"
+    with scenarios {
+  with_filter("", () => {
+    if each(false, true) { remove_file("f/turnstile") }
+    var checkers = List<HostProcess>()
+    outcome = run_after_waiting("add f a", "", shared: true, () => {
+      checkers.push(start_command("check f a"))
+      wait(1s)
+    })
+
+    expect outcome == CommandResult {}
+    expect checkers[0].wait_for_exit(1s) == 0 and checkers[0].stdout() == "maybe a\n"
   })
 }
