@@ -66,6 +66,8 @@ None.
   names and used slots of both.
 - `create` refuses a folder that holds anything but what an interrupted `create` left there, which
   is never a table with a name in it.
+- A filter that has lost its head, and has no names and no journal, can't be told from what an
+  interrupted `create` left. So it's said to be no filter, and `create` takes the folder.
 - In a filter's folder, the file names table-2 to table-55, draft- with 32 hex digits, and
   .unfinished are the filter's, and a change deletes those that aren't in use.
 - Pages are matched with the head in groups of 32, so one that's out of date fails lookups in its

@@ -70,6 +70,10 @@ To back up a filter that's in use, hold its lock as you copy it: `flock -s demo 
 Restore the whole folder, and run `verify`. If its files are from different times, a lookup gives
 either an error or the answer from when the head was saved.
 
+A filter that has lost its head has to be restored, or made again in a new folder. Until then, every
+command but `create` says that the head is missing, exits with 3 and writes nothing. Losing the empty
+file turnstile does no harm, and the next change puts it back.
+
 The head and the journal hold the secret key. To choose who may use a filter, run `chmod` or `chgrp`
 on all of its files. Each file that's made later gets the head's mode, group and ACL, whatever the
 umask, and a user who would have to make it less open gets 3. Files that are already there keep theirs.

@@ -11,7 +11,7 @@ import file_trees
 import io
 import ./drafts
 import ./filter { TableChanges }
-import ./layout { Head, head_file, journal_file, table_file, unfinished_file }
+import ./layout { Head, head_file, journal_file, table_file, turnstile_file, unfinished_file }
 import ./new_files
 import ./pages { Damaged, Image, page_bytes }
 import ./sealed
@@ -112,6 +112,7 @@ fn apply(folder: io.Folder, journal: Journal) {
   }
 
   folder.save(head_file, sealed.encode(journal.head))
+  if not folder.exists(turnstile_file) { new_files.save(folder, turnstile_file, []) }
 
   in_use = journal.tables.map(each => table_file(each.shape))
   for name in folder.list_names() {

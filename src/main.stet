@@ -170,6 +170,8 @@ fn main() -> u8 {
       store.Problem(:old_serial(last)) =>
         report(refused, "nothing was changed, as the last serial is already {last}")
       store.Problem(:no_filter) => report(file_trouble, "there's no filter in that folder")
+      store.Problem(:no_head) =>
+        report(file_trouble, "the filter is damaged, as the head is missing")
       commands.Absent(absent) =>
         report(refused, "nothing was removed, as \"{absent.name}\" isn't in the filter")
       commands.Rebuilt(_) => report(refused, "stopped growing, as the filter was rebuilt")

@@ -1953,7 +1953,7 @@ test "a rebuild that has no room for its journal changes nothing, though one is 
 }
 
 const no_filter = "there's no filter in that folder"
-const no_head = "the filter is damaged, as its head is missing"
+const no_head = "the filter is damaged, as the head is missing"
 
 test "a filter that has lost its turnstile works, and the next change puts it back" with scenarios {
   with_filter("", () => {
@@ -2064,5 +2064,17 @@ test "readers don't get past a change that's waiting, with or without the turnst
 
     expect outcome == CommandResult {}
     expect checkers[0].wait_for_exit(1s) == 0 and checkers[0].stdout() == "maybe a\n"
+  })
+}
+
+test "a folder with no table has no filter" with scenarios {
+  with_tool(() => {
+    write_file("papers/notes.txt", "not a filter\n")
+    expect run_command("add papers vue") == failure(3, no_filter)
+
+    write_file("f/turnstile", "")
+    expect run_command("revision f") == failure(3, no_filter)
+    expect output_of("create f {key_option}") == ""
+    expect output_of("check f lodash") == "absent lodash\n"
   })
 }

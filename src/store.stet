@@ -12,6 +12,7 @@ import ./shape { Shape }
 
 pub type Problem =
   | no_filter
+  | no_head
   | not_empty
   | old_serial(last: Serial)
   | wrong_revision(current: Revision)
@@ -119,6 +120,7 @@ pub fn Writer.change<E>(self, serial: Serial?, work: fn(edit Filter) fails E) {
   claim if succeeds { save returned _ }
 
   _lock = @lock(shared: false)
+  check_for_head(@folder)
   journal.recover(@folder)
 
   before = read_head(@folder)
@@ -272,14 +274,39 @@ fn is_at(folder: io.Folder, path: Path) -> Bool {
 // overlapping readers could keep a writer out for good. With a turnstile, nobody gets past a
 // command that's already waiting there.
 fn take_turn(folder: io.Folder, shared: Bool, wait: Duration = forever) -> io.Lock {
-  turnstile = folder.open(turnstile_file) catch io.Error { reason: :missing, .. } {
-    fail Problem.no_filter
-  }
-
+  turnstile = open_turnstile(folder) else return folder.lock(wait, shared)
   turnstile.lock(wait, shared)
   lock = folder.lock(wait, shared)
   turnstile.unlock()
   lock
+}
+
+// If the turnstile is lost, the head stands in for it until a change puts it back.
+fn open_turnstile(folder: io.Folder) -> io.File? {
+  folder.open(turnstile_file) catch io.Error { reason: :missing, .. } {
+    if not has_file(folder, head_file) { return none }
+    folder.open(head_file)
+  }
+}
+
+fn has_file(folder: io.Folder, name: Str) -> Bool { folder.stat(name)?.kind == :file }
+
+// Fails if the folder has no filter, or one that has lost its head.
+fn check_for_head(folder: io.Folder) {
+  has_head = has_file(folder, head_file)
+  if has_head and folder.exists(turnstile_file) { return }
+
+  entries = folder.list()
+  has_table = entries.any(entry => entry.stat.kind == :file and layout.is_table_file(entry.name))
+  if not has_head {
+    was_filter = has_table and not entries.all(entry => is_left_by_create(folder, entry))
+    fail if was_filter { Problem.no_head } else { Problem.no_filter }
+  }
+
+  // With neither a table nor a turnstile beside it, a file called head may be anyone's.
+  if not has_table {
+    _ = read_head(folder) catch pages.Damaged(_) { fail Problem.no_filter }
+  }
 }
 
 // Returns the pending journal, or else one that changes nothing.
@@ -293,11 +320,12 @@ fn latest_change(folder: io.Folder) -> Journal {
       }
   }
 
+  check_for_head(folder)
   journal.pending(folder) else Journal { head: read_head(folder), tables: [] }
 }
 
 fn read_head(folder: io.Folder) -> Head {
-  sealed.read<Head>(folder, head_file) else fail Problem.no_filter
+  sealed.read<Head>(folder, head_file) else fail Problem.no_head
 }
 
 // `pending` has the changes that may not have reached the tables' files, and `draft` is a file
