@@ -2078,3 +2078,16 @@ test "a folder with no table has no filter" with scenarios {
     expect output_of("check f lodash") == "absent lodash\n"
   })
 }
+
+test "a check that keeps running uses the good copy that has replaced a damaged table"
+    with scenarios {
+  with_filter("--capacity 10", () => {
+    _ = output_of("add f lodash")
+    write_file("good", bytes_of("f/table-4"))
+    checker = start_command("check f")
+    wait(1s)
+    overwrite_unnoticed("table-4", List.filled(page_bytes, u8(1)))
+    main_host().run_function(() => io.rename("good", "f/table-4"))
+    expect_verdicts(checker, ["lodash"], "maybe")
+  })
+}
