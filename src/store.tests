@@ -113,7 +113,16 @@ test "a snapshot holds no lock, and stays as it was while the filter changes" {
 }
 
 type Name = Int where 0 <= it < 4
-type Upkeep = toggle(Name) | toggle_in_spare(Name) | swap | copy_to_spare | copy_back | ask(Name)
+
+type Upkeep =
+  | toggle(Name)
+  | toggle_in_spare(Name)
+  | swap
+  | copy_to_spare
+  | copy_back
+  | ruin_and_replace(u8)
+  | ask(Name)
+
 type Upkeeps = List<Upkeep> where it.size <= 12
 
 // Adds the name if it isn't registered, and otherwise removes it.
@@ -147,6 +156,13 @@ test "a reader answers for whichever filter is in its folder now" (steps: Upkeep
       :copy_back => {
         copy_files("spare", "f")
         here = spare
+      }
+      :ruin_and_replace(choice) => {
+        files = io.list_names("f")
+        path: Path = "f/{files[Int(choice) % files.size]}"
+        good = io.read(path)
+        io.open_to_write(path).resize(0)
+        io.save(path, good)
       }
       :ask(name) => expect reader.count("{name}") == Int(here.has(name))
     }
