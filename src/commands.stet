@@ -3,6 +3,7 @@ import io
 import ./filter { Filter }
 import ./layout { Revision, Serial }
 import ./names { Operand }
+import ./pages { Damaged }
 import ./shape { FingerprintBits, RemainderBits, Shape }
 import ./store
 
@@ -128,19 +129,23 @@ pub fn count(folder: Path, given: [Operand]) {
 fn answer<E>(
   folder: Path,
   given: [Operand],
-  begin_line: fn(edit Filter, [u8], edit List<u8>) fails E,
+  begin_line: fn(edit Filter, [u8], edit List<u8>) fails E | Damaged,
 ) {
   var reader = store.Reader(folder)
   names.each_batch(given, batch => {
-    var output = List<u8>()
-    reader.read((edit opened) => each_name(edit opened, batch, (edit target, name) => {
-      begin_line(edit target, name, edit output)
-      output.push(' ')
-      output.extend(name)
-      output.push('\n')
-    }))
+    answers = reader.read((edit opened) => {
+      var output = List<u8>()
+      each_name(edit opened, batch, (edit target, name) => {
+        begin_line(edit target, name, edit output)
+        output.push(' ')
+        output.extend(name)
+        output.push('\n')
+      })
 
-    io.write_stdout(output)
+      output
+    })
+
+    io.write_stdout(answers)
   })
 }
 

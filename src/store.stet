@@ -6,7 +6,7 @@ import ./drafts { Draft }
 import ./filter { Filter, HashKey, State, TableChanges }
 import ./journal { Journal, Unconfirmed }
 import ./layout { Head, Revision, Serial, head_file, journal_file, table_file, turnstile_file }
-import ./pages { Pages }
+import ./pages { Damaged, Pages }
 import ./sealed { Stamp }
 import ./shape { Shape }
 
@@ -67,21 +67,19 @@ pub fn Reader.new(path: Path) -> Reader {
 // The serial of the last change that had one, as of the latest `read`.
 pub fn Reader.last_serial(self) -> Serial? { @last?.head.last_serial }
 
-pub fn Reader.read<T: Owned, E>(edit self, look: fn(edit Filter) -> T fails E) -> T {
+// This calls `look` again if it finds damage in a table that was already open, since a good copy
+// may have taken that one's place.
+pub fn Reader.read<T: Owned, E>(edit self, look: fn(edit Filter) -> T fails E | Damaged) -> T {
   (folder, _lock) = turn_to_read(@path)
   stamps = (sealed.stamp(folder, head_file), sealed.stamp(folder, journal_file))
-  if @last?.stamps != stamps {
-    latest = latest_change(folder)
-    loaded = if @last.take() is some(earlier) {
-      filter.into_pages(take earlier.filter)
-    } else {
-      Map()
-    }
-
-    opened = open_filter(folder, latest.head, latest.tables, latest.waiting_draft(folder), loaded)
-    @last = View { stamps, head: latest.head, filter: opened }
+  if edit @last is some(view) and view.stamps == stamps {
+    { return look(edit view.filter) } catch Damaged(_) {}
   }
 
+  latest = latest_change(folder)
+  loaded = if @last.take() is some(stale) { filter.into_pages(take stale.filter) } else { Map() }
+  opened = open_filter(folder, latest.head, latest.tables, latest.waiting_draft(folder), loaded)
+  @last = View { stamps, head: latest.head, filter: opened }
   edit view = @last else panic("it was just opened")
   look(edit view.filter)
 }
@@ -305,7 +303,7 @@ fn check_for_head(folder: io.Folder) {
 
   // With neither a table nor a turnstile beside it, a file called head may be anyone's.
   if not has_table {
-    _ = read_head(folder) catch pages.Damaged(_) { fail Problem.no_filter }
+    _ = read_head(folder) catch Damaged(_) { fail Problem.no_filter }
   }
 }
 
