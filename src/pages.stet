@@ -53,9 +53,7 @@ pub type Pages {
     frame == 0 or (frame <= @frames.size and @frames[Int(frame) - 1].number == number)
   }
   claim every position, frame in @frames {
-    if frame.is_changed {
-      frame.number < @frame_of.size and @frame_of[frame.number] == position + 1
-    }
+    frame.number < @frame_of.size and @frame_of[frame.number] == position + 1
   }
 
   // Each page in memory has the words of `now`.
@@ -88,6 +86,10 @@ spec fn is_marked(frame_of: [u32], frames: [Frame], number: Int) -> Bool {
   0 <= number < frame_of.size
     and 0 < frame_of[number] <= frames.size
     and frames[Int(frame_of[number]) - 1].is_changed
+}
+
+spec fn Pages.is_loaded(self, number: Size) -> Bool {
+  number < @frame_of.size and @frame_of[number] > 0
 }
 
 spec fn is_same_page(a: Contents, b: Contents, number: Int) -> Bool {
@@ -124,16 +126,41 @@ pub fn Pages.new(label: u64) -> Pages { Pages { label } }
 // Uses the first `count` pages of the file. Those that `earlier` has in memory stay there, if their
 // group has the same digest in `digests`. Call `expect_digests` before reading any.
 pub fn open(take file: io.File, count: Size, digests: [u64], take earlier: Pages) -> Pages {
+  claim if succeeds {
+    result.now == earlier.now and every number: Size {
+      group = number / pages_per_group
+      result.is_loaded(number)
+        == (earlier.is_loaded(number)
+          and number < count
+          and digests.get(group) == earlier.digests.get(group))
+    }
+  }
+
   if file.size() / page_bytes < count { fail cut_short(file) }
 
   var opened = Pages { ..earlier, file, kept_pages: count }
   opened.saved = proof_only(opened.now)
   opened.saved_count = proof_only(max(count, opened.count()))
   for group in 0..opened.count().ceil_div(pages_per_group) {
+    invariant every number: Size {
+      its_group = number / pages_per_group
+      opened.is_loaded(number)
+        == ((old earlier).is_loaded(number)
+          and (its_group >= group or digests.get(its_group) == opened.digests.get(its_group)))
+    }
+
     if digests.get(group) != opened.digests.get(group) { opened.forget_group(group) }
   }
 
-  for number in count..opened.count() { opened.forget(number) }
+  spec matching = opened
+  for number in count..opened.count() {
+    invariant every other: Size {
+      opened.is_loaded(other) == (matching.is_loaded(other) and not count <= other < number)
+    }
+
+    opened.forget(number)
+  }
+
   opened.frame_of.truncate(count)
   opened.frame_of.grow_to(count, 0)
   opened.saved_count = proof_only(count)
@@ -144,6 +171,9 @@ spec fn Pages.is_unchanged(self) -> Bool { @now == @saved and @saved_count >= @f
 
 fn Pages.forget_group(edit self, group: Size) {
   proved require @is_unchanged()
+  claim every number: Size {
+    @is_loaded(number) == ((old self).is_loaded(number) and number / pages_per_group != group)
+  }
 
   _ = @checksums.swap_remove(group)
   first = group * pages_per_group
@@ -154,6 +184,9 @@ fn Pages.forget_group(edit self, group: Size) {
 // worth.
 fn Pages.forget(edit self, number: Size) {
   proved require @is_unchanged()
+  claim every other: Size {
+    @is_loaded(other) == ((old self).is_loaded(other) and other != number)
+  }
 
   if @frame_of[number] == 0 { return }
   (freed, last) = (Int(@frame_of[number]) - 1, @frames.size - 1)
@@ -410,7 +443,7 @@ fn Pages.read_from_file(self, number: Size) -> [u8; page_bytes] {
 }
 
 fn Pages.add_frame(edit self, number: Size, bytes: [u8], is_changed: Bool) {
-  proved require not is_marked(@frame_of, @frames, number)
+  proved require not @is_loaded(number)
   proved require is_changed or number != @frame_of.size
   claim @is_faithful == (old @is_faithful and spells(bytes, @saved, number))
   claim @frames == old @frames + [Frame { number, is_changed, saved_checksum: checksum_in(bytes) }]

@@ -106,6 +106,9 @@ pub fn Writer.new(path: Path) -> Writer { Writer { path, folder: io.Folder.open_
 
 // Whoever had the lock may have put another folder at the path. A change to ours would be lost.
 fn Writer.lock(self, shared: Bool) -> io.Lock {
+  claim before is_at(_, _) { take_turn(shared: shared) returned _ }
+  claim if succeeds { last is_at returned true }
+
   lock = take_turn(@folder, shared)
   if not is_at(@folder, @path) { fail Problem.folder_swapped }
   lock
@@ -113,6 +116,9 @@ fn Writer.lock(self, shared: Bool) -> io.Lock {
 
 // Saves all that `work` does to the filter, or none of it if `work` fails.
 pub fn Writer.change<E>(self, serial: Serial?, work: fn(edit Filter) fails E) {
+  // Even a replay waits until the folder is locked and found at its path.
+  claim before journal.recover(_) { Writer.lock(shared: false) returned _ }
+
   // A new journal never replaces one that has yet to be replayed.
   claim before save(_, _, _, _) { journal.recover returned _ }
   claim if succeeds { save returned _ }
