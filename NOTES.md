@@ -87,7 +87,8 @@ None.
 - What a killed rebuild leaves is deleted by any change, even a step of `grow` or an add of no
   names.
 - Beside `grow` or a stream of one-name adds, a busy `check` or `count` uses at most three times the
-  processor time that it does alone, and `grow` takes at most twice as long.
+  processor time that it does alone, and `grow` takes at most twice as long. Taking turns costs each
+  step about 1.5 ms, so one with a far smaller `--step-slots` than the default may take longer.
 - A rebuild fails with 3 if its draft is deleted before its switch.
 - A change opens the folder once it has read its list, so it goes to whichever is at the path then.
   `create` fails with 3 like any change, if the folder is swapped while it waits.

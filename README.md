@@ -166,9 +166,9 @@ input and the whole table. With those names, each took about 30 s and 2 GB, and 
 waited for much more than 0.1 s.
 
 A running `check` or `count` keeps the pages that it has read, which may come to both tables of a
-doubling. After a change, it only reads the groups of 32 pages that differ again. Ten million lookups
-took 2.4 s of processor time alone, 2.5 s beside one-name adds and 3.7 s beside `grow`, which took 32 s
-in place of 24 s. Each 64 KB of names still waits for a step of `grow`.
+doubling. After a change, it only reads the groups of 32 pages that differ again. Ten million
+lookups took 2.0 s of processor time alone, 2.3 s beside one-name adds and 3.2 s beside `grow`,
+which took about 24 s either way. Each 64 KB of names waits for one step of `grow`.
 
 ## How it works
 

@@ -124,8 +124,8 @@ pub fn count(folder: Path, given: [Operand]) {
   answer(folder, given, (edit opened, name, edit line) => line.extend("{opened.count(name)}"))
 }
 
-// Prints a line for each name, which `begin_line` starts. The filter is only locked while a batch
-// is looked up, so a slow caller holds nobody up, and each answer reflects every finished change.
+// Prints a line for each name, which `begin_line` starts. Each batch takes a turn of its
+// own, so a slow caller holds nobody up, and each answer reflects every finished change.
 fn answer<E>(
   folder: Path,
   given: [Operand],
@@ -158,8 +158,7 @@ fn each_name<E>(edit opened: Filter, lines: [u8], visit: fn(edit Filter, [u8]) f
 }
 
 pub fn verify(folder: Path) {
-  var reader = store.Reader(folder)
-  reader.read((edit opened) => opened.verify())
+  store.verify(folder)
   io.write_stdout("ok\n")
 }
 

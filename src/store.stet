@@ -60,28 +60,53 @@ type View { stamps: (Stamp?, Stamp?), head: Head, filter: Filter }
 // Fails at once if there's no filter to read.
 pub fn Reader.new(path: Path) -> Reader {
   var reader = Reader { path }
-  reader.read((edit _) => {})
+  reader.catch_up()
   reader
 }
 
 // The serial of the last change that had one, as of the latest `read`.
 pub fn Reader.last_serial(self) -> Serial? { @last?.head.last_serial }
 
-// This calls `look` again if it finds damage in a table that was already open, since a good copy
-// may have taken that one's place.
+// Passes `look` the filter as it was at this call's turn. Changes may go on meanwhile, since no
+// page is used unless it belongs with the head from that turn.
+//
+// So what seems to be damage may be a later change, or a table that a good copy has replaced. To
+// find out, this opens the files anew, and calls `look` again with the lock held.
 pub fn Reader.read<T: Owned, E>(edit self, look: fn(edit Filter) -> T fails E | Damaged) -> T {
-  (folder, _lock) = turn_to_read(@path)
-  stamps = (sealed.stamp(folder, head_file), sealed.stamp(folder, journal_file))
-  if edit @last is some(view) and view.stamps == stamps {
-    { return look(edit view.filter) } catch Damaged(_) {}
+  @catch_up()
+  look(edit @filter()) catch Damaged(_) {
+    (folder, _lock) = turn_to_read(@path)
+    @open(folder)
+    look(edit @filter())
   }
+}
 
-  latest = latest_change(folder)
+fn Reader.catch_up(edit self) {
+  (folder, _lock) = turn_to_read(@path)
+  if @last?.stamps != stamps_in(folder) { @open(folder) }
+}
+
+fn Reader.open(edit self, folder: io.Folder) {
+  (stamps, latest) = (stamps_in(folder), latest_change(folder))
   loaded = if @last.take() is some(stale) { filter.into_pages(take stale.filter) } else { Map() }
   opened = open_filter(folder, latest.head, latest.tables, latest.waiting_draft(folder), loaded)
   @last = View { stamps, head: latest.head, filter: opened }
-  edit view = @last else panic("it was just opened")
-  look(edit view.filter)
+}
+
+fn Reader.filter(self) -> edit Filter {
+  edit view = @last else panic("it's only used once it has been opened")
+  view.filter
+}
+
+fn stamps_in(folder: io.Folder) -> (Stamp?, Stamp?) {
+  (sealed.stamp(folder, head_file), sealed.stamp(folder, journal_file))
+}
+
+// Checks every page, while changes wait.
+pub fn verify(path: Path) {
+  (folder, _lock) = turn_to_read(path)
+  latest = latest_change(folder)
+  open_filter(folder, latest.head, latest.tables, latest.waiting_draft(folder)).verify()
 }
 
 // Returns a copy of the filter in memory. Nothing that's done to it is saved, or holds anyone up.

@@ -213,6 +213,11 @@ fn Happening.make(self) {
   }
 }
 
+fn current_counts() -> List<Size> {
+  var fresh = Reader("f")
+  List.filled_by(16, name => fresh.count("{name}"))
+}
+
 // The checksum of each page of each table, counting a change that's still in the journal.
 fn page_checksums() -> Map<(Text, Int), u64> {
   var found = Map<(Text, Int), u64>()
@@ -253,9 +258,33 @@ test "whatever happens, a reader is right, and only reads the pages near those t
     reader.read((edit opened) => opened.load_all())
     expect bytes_read() - before <= changed * 32 * (pages.page_bytes + 8) + journal_size + 500
 
-    var fresh = Reader("f")
-    for name in 0..16 { expect reader.count("{name}") == fresh.count("{name}") }
+    expect List.filled_by(16, name => reader.count("{name}")) == current_counts()
   }
+}
+
+test "a change needn't wait for a lookup, which sees all of it or none" (
+  happening: Happening,
+  asked_first: Name,
+) {
+  set_time_limit(120s)
+  create_for(30_000)
+  copy_files("f", "spare")
+  Writer("f").change(none, (edit opened) => add_numbers(edit opened, 0, 8))
+  before = current_counts()
+
+  var reader = Reader("f"), has_happened = false
+  seen = reader.read((edit opened) => List.filled_by(16, name => {
+    if name == asked_first and not has_happened {
+      has_happened = true
+      happening.make()
+    }
+
+    opened.count("{name}")
+  }))
+
+  after = current_counts()
+  expect seen == before or seen == after
+  expect List.filled_by(16, name => reader.count("{name}")) == after
 }
 
 fn from_hex(hex: Str) -> List<u8> { codec.from_hex(hex) else panic("it's hex") }
