@@ -1,6 +1,6 @@
 #!/bin/bash
-# Times ten million lookups by the built program, $PROGRAM, alone and while the filter changes. Run it
-# in an empty folder on a quiet machine. Its argument is the filter's number of names.
+# Times ten million lookups by the built program, $PROGRAM, alone and while the filter changes. Run
+# it in an empty folder on a quiet machine. Its argument is the filter's number of names.
 set -eu
 TIMEFORMAT='%R %U %S'
 

@@ -29,7 +29,8 @@ pub type Restored {}
 // The names are all read before the filter is locked, so a slow source holds nobody up.
 pub fn add(folder: Path, given: [Operand], serial: Serial?) {
   lines = names.read_all(given)
-  store.Writer(folder).change(
+  writer = store.Writer(folder)
+  writer.change(
     serial,
     (edit opened) => each_name(edit opened, lines, (edit target, name) => target.add(name)),
   )
@@ -39,10 +40,10 @@ pub fn add(folder: Path, given: [Operand], serial: Serial?) {
 // share a fingerprint with a registered name, and would hide it, so none of them is removed.
 pub fn remove(folder: Path, given: [Operand], serial: Serial?) {
   lines = names.read_all(given)
-  store.Writer(folder)
-    .change(serial, (edit opened) => each_name(edit opened, lines, (edit target, name) => {
-      if not target.remove(name) { fail Absent { name: name.utf8_lossy() } }
-    }))
+  writer = store.Writer(folder)
+  writer.change(serial, (edit opened) => each_name(edit opened, lines, (edit target, name) => {
+    if not target.remove(name) { fail Absent { name: name.utf8_lossy() } }
+  }))
 }
 
 // A list that's cut between two lines looks whole, so it has to match the catalog's own count.
