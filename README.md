@@ -71,12 +71,13 @@ Restore the whole folder, and run `verify`. If its files are from different time
 either an error or the answer from when the head was saved.
 
 A filter that has lost its head has to be restored, or made again in a new folder. Until then, every
-command but `create` says that the head is missing, exits with 3 and writes nothing. Losing the empty
-file turnstile does no harm, and the next change puts it back.
+command but `create` says that the head is missing, exits with 3 and writes nothing. Losing the
+empty file turnstile does no harm, and the next change puts it back.
 
 The head and the journal hold the secret key. To choose who may use a filter, run `chmod` or `chgrp`
 on all of its files. Each file that's made later gets the head's mode, group and ACL, whatever the
-umask, and a user who would have to make it less open gets 3. Files that are already there keep theirs.
+umask, and a user who would have to make it less open gets 3. Files that are already there keep
+theirs.
 
 ## Swapping a folder
 
@@ -85,10 +86,10 @@ one swap at a time:
 
     flock -s demo sh -c 'cp -a demo/. copy && mv demo old && mv copy demo'
 
-Neither copy nor old may exist yet. If demo is a link, `ln -sfn copy demo` takes the place of the two
-moves. A change that was waiting exits with 3 and changes neither folder, so send it again. A `grow`
-keeps the steps that it had made. A command that only reads goes on with the new folder. But one
-that comes between the two moves finds no folder, and exits with 3.
+Neither copy nor old may exist yet. If demo is a link, `ln -sfn copy demo` takes the place of the
+two moves. A change that was waiting exits with 3 and changes neither folder, so send it again. A
+`grow` keeps the steps that it had made. A command that only reads goes on with the new folder. But
+one that comes between the two moves finds no folder, and exits with 3.
 
 **A swap without the lock can lose a change that's reported done.** A change only checks its path as
 it gets its turn. So any that's made after the copy begins, or has its turn as the folder is moved,
@@ -218,12 +219,16 @@ About saving:
 - **A change's journal has every page that it changed or added** in the tables that are still in
   use. If the files gave back what was saved, each of those pages has its latest contents.
 - **A change's journal is safely on the disk before** the change writes to a table or is reported
-  done. If an earlier journal was found, that one is replayed first.
+  done. If an earlier journal was found, that one is replayed first, except by a rebuild.
 - The journal and the old table are only removed once the new head is safely on the disk. The
   exception is a rebuild to the same size, which replaces the table as soon as its journal is safe.
 - **A rebuild only replaces a filter that has the revision it was given,** as read after taking the
-  lock and replaying any journal that's found. The filter then has the next revision, the same key,
-  and the serial that was given or else its last. The new table is on the disk before the journal.
+  lock, from any journal that's found or else the head. The filter then has the next revision, the
+  same key, and the serial that was given or else its last. The new table is on the disk before the
+  journal.
+- An add, a removal, a step of `grow` or a rebuild's switch only goes ahead once it has taken the
+  lock, and has then found that its folder is still at the path.
+- After a change, a reader keeps a page in memory only if its group has the same digest.
 - An audit writes no file.
 
 The proofs have these limits:
@@ -233,8 +238,9 @@ The proofs have these limits:
 - It's only tested that the commands use the lookups and rules above, and give the right output and
   exit code. So are finding a pending journal, raising the revision at each add and removal, and
   that the lock keeps others out.
-- Those about saving cover the folder that a command opened. **If another is moved into its place
-  meanwhile, a change can go to the old folder and still be reported done** (see REVIEWS.md).
+- It's only tested that a reader compares its digests with the latest head's, and that a group with
+  the same digest has the same pages.
+- It's only tested that one folder is told from another. Nothing covers a swap without the lock.
 
 ## What's only tested
 
@@ -250,6 +256,16 @@ The proofs have these limits:
   journal is pending, while its replay is killed in turn, and afterward. A reader is also asked as
   its folder is copied and swapped, or its files are overwritten with their times kept, and may read
   only a few bytes to repeat an answer.
+- **A change that's reported done is at its path.** The folder is swapped, by moving it or a link,
+  before each file operation of an add, a removal, a `grow` and a rebuild, if the lock is free.
+- **New files are as open as the head.** Those changes are killed at each file operation, with drawn
+  modes, groups and umasks. ACLs aren't tested.
+- **A lookup stays quick while the filter changes.** After drawn changes and restores, a reader has
+  to agree with a new one, and read only near the pages that differ. A batch sees all or none of a
+  change that's made in the middle of it. slow/busy.sh, which is run by hand, times the real
+  program.
+- **Lost files.** Every command is run without the turnstile, and on what may be left with no head.
+  A rebuild is run after each kind of pending change, with any of the tables damaged or lost.
 - **A list that's cut off can be sent again.** Adds and removals are tried on lists that stop at
   every byte, and are then sent whole.
 - **The totals** of names, fingerprints and used slots, which `stats` prints and which decide when

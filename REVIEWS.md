@@ -1,5 +1,8 @@
 # Reviews
 
+The five numbered bugs below have since been fixed, as have the notes on permissions and on a lost
+turnstile.
+
 ## 2027-01-08, at 204fcdb
 
 Three bugs were found, all in the handling of files.
