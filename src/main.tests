@@ -1,34 +1,18 @@
 // These tests run the real main on a simulated machine. The filter is always in the folder f.
 import file_details
+import io
 import sim
-import siphash
 import server/scenarios {
   CommandResult, HostProcess, becomes_true, check_all_or_nothing, check_concurrent, main_host,
   power_loss, read_file, read_file_bytes, remove_file, run_command, set_disk_fault, start_command,
   wait, write_file,
 }
 import ./pages { page_bytes }
-
-const key_option = "--key 000102030405060708090a0b0c0d0e0f"
-
-fn with_tool(scene: fn()) { scenarios.run(main, autostart: false, scene) }
-
-// Runs a command that has to work, and returns what it prints.
-fn output_of(arguments: Str, input: Str = "") -> Text {
-  outcome = run_command(arguments, input: input)
-  expect outcome.exit_code == 0 and outcome.stderr == ""
-  outcome.stdout
-}
-
-fn with_filter(options: Str, scene: fn()) {
-  with_tool(() => {
-    expect output_of("create f {key_option} {options}") == ""
-    scene()
-  })
-}
-
-fn failure(exit_code: Int, message: Str) -> CommandResult {
-  CommandResult { exit_code, stderr: "name-filter: {message}\n" }
+import ./end_to_end/helpers {
+  Backup, Crossing, Edit, File, Files, Harm, Listing, Name, Resize, Stranger, audit_report, back_up,
+  bytes_of, cut_off, draft_paths, failure, file_names, files_in, hash_of, key_option, kill_at,
+  leave_pending, lines_of, names_just_before, no_head, numbered, output_of, prefixed, put_back,
+  run_after_waiting, start_again, stat, two_full_pages, wide_slots, with_filter, with_tool,
 }
 
 test "a new filter is empty" with scenarios {
@@ -126,16 +110,6 @@ test "check answers each line as soon as it's whole" with scenarios {
   })
 }
 
-// Returns the lines "name-{from}" up to but not including "name-{end}", each after `prefix`.
-fn numbered(from: Int, end: Int, prefix: Str = "") -> Text {
-  List.filled_by(end - from, i => "{prefix}name-{from + i}\n").join("")
-}
-
-fn stat(label: Str) -> Text {
-  report = output_of("stats f")
-  report.lines().filter_map(line => line.strip_prefix("{label}: ")).first() else panic("no {label}")
-}
-
 test "added names are found and counted" with scenarios {
   with_filter("", () => {
     expect output_of("add f a b a") == ""
@@ -170,9 +144,6 @@ test "an add that doesn't fit is refused as a whole" with scenarios {
     _ = output_of("add f", numbered(10, 15))
   })
 }
-
-// These slots are so wide that a table with 1,024 homes takes two pages. It doubles at 768 names.
-const wide_slots = "--capacity 768 --fingerprint-bits 56"
 
 // How many names there are before an add, and after it.
 table Stage        | before: Int | after: Int {
@@ -274,8 +245,6 @@ test "whatever fails, a removal that's repeated with its serial happens once" wi
     expect output_of("count f a") == "2 a\n"
   })
 }
-
-const cut_off = "nothing was changed, as the last line has no line feed"
 
 test "a list that was cut off is refused, and can be sent again with its serial" with scenarios {
   with_filter("", () => {
@@ -462,27 +431,6 @@ test "other commands get their turn between the steps of a long grow" with scena
   })
 }
 
-fn bytes_of(path: Str) -> List<u8> { read_file_bytes(path) else panic("{path} is missing") }
-
-// This table has 2,048 homes, which fill its two pages exactly. The next has 1,088 slots in a page.
-const two_full_pages = "--capacity 1536 --fingerprint-bits 39"
-
-fn hash_of(name: Str) -> u64 {
-  siphash.siphash([0, 1, 2, 3, 4, 5, 6, 7, 8, 9, 10, 11, 12, 13, 14, 15], name)
-}
-
-// Returns names whose homes in that table are among the four just before `end`.
-fn names_just_before(end: Int, count: Int) -> List<Text> {
-  var found = List<Text>(), number = 0
-  while found.size < count {
-    name = "name-{number}"
-    if end - 4 <= Int(hash_of(name) >> 53) < end { found.push(name) }
-    number += 1
-  }
-
-  found
-}
-
 // Returns the numbers of the pages that are new, or differ from what the file held `before`.
 fn changed_pages(path: Str, before: [u8]) -> List<Int> {
   now = bytes_of(path)
@@ -491,36 +439,6 @@ fn changed_pages(path: Str, before: [u8]) -> List<Int> {
     before.slice(start, end) != now[start..end]
   })
 }
-
-// Each of these changes shifts the runs of twelve names over the end of a page.
-table Crossing          | end: Int | file: Str    | pages: [Int; 2] {
-  pushed_to_next_page   | 1024     | "f/table-11" | [0, 1]
-  pushed_to_new_page    | 2048     | "f/table-11" | [1, 2]
-  pulled_from_next_page | 1024     | "f/table-11" | [0, 1]
-  pulled_from_new_page  | 2048     | "f/table-11" | [1, 2]
-  moved_to_new_page     | 544      | "f/table-12" | [0, 1]
-}
-
-// Sets the filter up. Returns the command that makes the crossing, and the counts after it.
-fn Crossing.prepare(self, crowd: [Text]) -> (Text, Text) {
-  (few, rest) = (crowd[..3], crowd[3..])
-  _ = output_of("add f {few.join(" ")}")
-  match self {
-    :pushed_to_next_page | :pushed_to_new_page =>
-      ("add f {rest.join(" ")} --serial 1", prefixed("1 ", crowd))
-    :pulled_from_next_page | :pulled_from_new_page => {
-      _ = output_of("add f {rest.join(" ")}")
-      ("remove f {few.join(" ")} --serial 1", prefixed("0 ", few) + prefixed("1 ", rest))
-    }
-    :moved_to_new_page => {
-      _ = output_of("add f {rest.join(" ")}")
-      _ = output_of("grow f --steps 1 --step-slots {@end - 4}")
-      ("grow f --steps 1 --step-slots 4", prefixed("1 ", crowd))
-    }
-  }
-}
-
-fn prefixed(prefix: Str, lines: [Text]) -> Text { lines.map(line => "{prefix}{line}\n").join("") }
 
 test "whatever fails, runs cross the end of a page whole or not at all" with scenarios {
   crossing = each(Crossing.all)
@@ -551,15 +469,6 @@ test "whatever fails as runs cross the end of a page, no name is lost" with scen
     _ = output_of("grow f")
     expect output_of("count f {crowd.join(" ")}") == counts and output_of("verify f") == "ok\n"
   })
-}
-
-// Kills a command just before that file operation. Returns false if it ends sooner, with
-// `exit_code`.
-fn kill_at(operation: Int, arguments: Str, exit_code: Int = 0, input: Str = "") -> Bool {
-  (outcome, kill) =
-    sim.pause_at_file_operation(operation, 1m, () => run_command(arguments, input: input), sim.kill)
-  expect outcome.exit_code == if kill is none { exit_code } else { 137 }
-  kill is not none
 }
 
 // Gives the names to a `check` that's running, which has to give this verdict on each.
@@ -621,21 +530,6 @@ test "a check that keeps running is right while a journal is pending, and once i
   })
 }
 
-// Someone else's file. It has `size` zeros, and then some words.
-data Stranger { name: StrangeName, size: u16 }
-type StrangeName = numbered(u8) | padded(u8) | draft(u8) | turnstile
-
-fn Stranger.file(self) -> Text {
-  match @name {
-    :numbered(number) => "table-{number}"
-    :padded(number) => "table-0{number}"
-    :draft(number) => "draft-{number}"
-    :turnstile => "turnstile"
-  }
-}
-
-fn Stranger.contents(self) -> List<u8> { concat([List.filled(Int(@size), u8(0)), "worth keeping"]) }
-
 test "create refuses a folder with anyone's data in it" (stranger: Stranger, has_leftovers: Bool)
     with scenarios {
   with_tool(() => {
@@ -666,27 +560,6 @@ test "a change deletes no file that couldn't be one of the filter's" (stranger: 
     _ = output_of("grow f")
     expect read_file_bytes("f/{stranger.file()}") == stranger.contents()
   })
-}
-
-table File      | path: Str {
-  head          | "f/head"
-  smaller_table | "f/table-10"
-  larger_table  | "f/table-11"
-}
-
-type Harm = flip(u8) | cut | zero | delete
-
-fn Harm.befall(self, path: Str, position: u16) {
-  var contents = bytes_of(path)
-  at = Int(position) % contents.size
-  match self {
-    :flip(bit) => contents[at] ^= u8(1) << (bit % 8)
-    :cut => contents.truncate(at)
-    :zero => contents[at..].fill(0)
-    :delete => {}
-  }
-
-  if self == :delete { remove_file(path) } else { write_file(path, contents) }
 }
 
 test "a damaged file gives an error, and never a wrong answer" (
@@ -730,15 +603,6 @@ test "a damaged journal is an error, and isn't skipped" with scenarios {
   })
 }
 
-// Kills a change as soon as its journal is there.
-fn leave_pending(arguments: Str, input: Str = "") {
-  var operation = 1
-  while read_file_bytes("f/journal") is none {
-    expect kill_at(operation, arguments, input: input)
-    operation += 1
-  }
-}
-
 const stray_journal = "f/journal is damaged: it doesn't belong with the head"
 
 test "an old journal doesn't undo later changes" with scenarios {
@@ -754,23 +618,6 @@ test "an old journal doesn't undo later changes" with scenarios {
     remove_file("f/journal")
     expect output_of("check f a b") == "maybe a\nmaybe b\n"
   })
-}
-
-// The files of a filter with at most 2^14 slots, by their paths.
-type Backup = Map<Text, List<u8>>
-
-fn backed_up_paths() -> List<Text> {
-  List.filled_by(13, i => "f/table-{i + 2}") + ["f/head", "f/journal"]
-}
-
-fn back_up() -> Backup {
-  Map.of_pairs(backed_up_paths().filter_map(path => (path, try read_file_bytes(path))))
-}
-
-fn put_back(backup: Backup) {
-  for path in backed_up_paths() {
-    if backup.get(path) is some(contents) { write_file(path, contents) } else { remove_file(path) }
-  }
 }
 
 // Changes a file's contents, but not its identity, size or modification time.
@@ -1025,14 +872,6 @@ test "the revision counts a change whose journal is pending" with scenarios {
   })
 }
 
-fn audit_report(missing: [Text], listed: Int, surplus: Int) -> CommandResult {
-  totals = "listed: {listed}\nmissing: {missing.size}\nsurplus: {surplus}\n"
-  CommandResult {
-    exit_code: Int(missing.size + surplus > 0),
-    stdout: prefixed("missing ", missing) + totals,
-  }
-}
-
 test "an audit prints what's missing and counts what's left, and changes nothing" with scenarios {
   with_filter("--capacity 10 --fingerprint-bits 12", () => {
     expect output_of("audit f") == "listed: 0\nmissing: 0\nsurplus: 0\n"
@@ -1057,7 +896,6 @@ test "an audit prints what's missing and counts what's left, and changes nothing
 }
 
 type Moved = Int where 1 <= it <= 64
-type Listing = List<Name> where it.size <= 40
 
 // With 7-bit fingerprints, some of the 30 names share one.
 test "an audit agrees with a count of fingerprints, at any point of a doubling" (
@@ -1082,8 +920,6 @@ test "an audit agrees with a count of fingerprints, at any point of a doubling" 
       == audit_report(missing, listed.size, counts.values().sum())
   })
 }
-
-fn lines_of(numbers: [Name]) -> Text { numbers.map(number => "name-{number}\n").join("") }
 
 test "an audit reads through a pending journal, and leaves it" with scenarios {
   with_filter(wide_slots, () => {
@@ -1125,8 +961,6 @@ test "an audit's slow sender holds nobody up" with scenarios {
 fn wrong_revision(current: Int) -> CommandResult {
   failure(1, "nothing was changed, as the current revision is {current}")
 }
-
-fn file_names() -> List<Text> { main_host().run_function(() => io.list_names("f")) }
 
 test "a rebuild needs the current revision and the list's count, and replaces the names"
     with scenarios {
@@ -1210,19 +1044,6 @@ test "a rebuild fills the largest table just as far as an add would" (listed: Li
       expect run_command("audit f", input: lines_of(listed)) == audit_report([], listed.size, 0)
     }
   })
-}
-
-// How many names there are before a rebuild, and after it. From 769 on, the filter is doubling.
-table Resize    | before: Int | after: Int | file: Str {
-  same_table    | 700         | 720        | "table-10"
-  smaller_table | 700         | 100        | "table-8"
-  ends_doubling | 790         | 780        | "table-11"
-}
-
-// Sets the filter up. Returns a rebuild and its list, which leaves out the first ten names.
-fn Resize.prepare(self) -> (Text, Text) {
-  _ = output_of("add f", numbered(0, @before))
-  ("rebuild f --revision 1 --names {@after} --serial 3", numbered(10, 10 + @after))
 }
 
 fn whole_state() -> Text {
@@ -1340,10 +1161,6 @@ test "a rebuild and another command at once act as if one ran after the other" w
   })
 }
 
-fn draft_paths() -> List<Text> {
-  file_names().filter(name => name.starts_with("draft-")).map(name => "f/{name}")
-}
-
 // Rebuilds a new filter with the name a, and runs `meanwhile` as the draft is being synced, or
 // else its name. That's the last thing before the switch.
 fn rebuild_beside(is_late: Bool = false, meanwhile: fn()) -> CommandResult {
@@ -1425,8 +1242,6 @@ test "a journal whose draft is lost gives errors, until another rebuild" with sc
     expect output_of("check f new") == "maybe new\n"
   })
 }
-
-type Name = Int where 0 <= it < 30
 
 test "check --fold finds a name by its plain form, and prints it as it was asked" with scenarios {
   with_filter("", () => {
@@ -1598,13 +1413,6 @@ test "the commands agree with a plain list of names" (actions: Actions) with sce
   })
 }
 
-type Files = List<(Text, List<u8>)>
-
-fn files_in(folder: Path) -> Files {
-  main_host()
-    .run_function(() => io.list_names(folder).map(name => (name, io.read("{folder}/{name}"))))
-}
-
 // How the folder called copy takes f's place. The one that was there is then called old.
 type Swap = moved | linked
 
@@ -1625,31 +1433,6 @@ fn Swap.make(self) {
     io.remove("f")
     file_details.make_symlink("copy", "f")
   })
-}
-
-// Starts a command while f's lock is held, and lets go of that after `meanwhile`.
-fn run_after_waiting(arguments: Str, input: Str, shared: Bool, meanwhile: fn()) -> CommandResult {
-  process = main_host().run_function(() => {
-    _lock = io.lock("f/", shared: shared)
-    waiting = start_command(arguments)
-    waiting.type_text(input)
-    waiting.close_input()
-    wait(1s)
-    expect waiting.exit_code() is none
-    meanwhile()
-    waiting
-  })
-
-  exit_code = process.wait_for_exit(1s) else panic("it's still running")
-  CommandResult { exit_code, stdout: process.stdout(), stderr: process.stderr() }
-}
-
-// Each kind of change, for a filter that has had one add, of lodash and react.
-table Edit | arguments: Str                     | input: Str {
-  add      | "add f --serial 1 vue"             | ""
-  remove   | "remove f react"                   | ""
-  rebuild  | "rebuild f --revision 1 --names 3" | "lodash\nreact\nvue\n"
-  grow     | "grow f --step-slots 1024"         | ""
 }
 
 const swapped = "the change wasn't made, as the folder was moved or swapped while it waited"
@@ -1678,12 +1461,6 @@ fn Swap.make_if_unlocked(self) -> Files? {
     @make()
     files_in("f")
   })
-}
-
-fn start_again() {
-  main_host().run_function(() => for name in ["f", "old", "copy"] { io.remove_tree("./{name}") })
-  _ = output_of("create f {key_option}")
-  _ = output_of("add f lodash react")
 }
 
 test "whenever a folder is swapped, a change is made at its path, or else fails and does no more"
@@ -1953,7 +1730,6 @@ test "a rebuild that has no room for its journal changes nothing, though one is 
 }
 
 const no_filter = "there's no filter in that folder"
-const no_head = "the filter is damaged, as the head is missing"
 
 test "a filter that has lost its turnstile works, and the next change puts it back" with scenarios {
   with_filter("", () => {
