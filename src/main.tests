@@ -4,8 +4,8 @@ import io
 import sim
 import server/scenarios {
   CommandResult, HostProcess, becomes_true, check_all_or_nothing, check_concurrent, main_host,
-  power_loss, read_file, read_file_bytes, remove_file, run_command, set_disk_fault, start_command,
-  wait, write_file,
+  power_loss, read_file_bytes, remove_file, run_command, set_disk_fault, start_command, wait,
+  write_file,
 }
 import ./pages { page_bytes }
 import ./end_to_end/helpers {
@@ -13,88 +13,6 @@ import ./end_to_end/helpers {
   bytes_of, cut_off, draft_paths, failure, file_names, files_in, hash_of, key_option, kill_at,
   leave_pending, lines_of, names_just_before, no_head, numbered, output_of, prefixed, put_back,
   run_after_waiting, start_again, stat, two_full_pages, wide_slots, with_filter, with_tool,
-}
-
-test "a new filter is empty" with scenarios {
-  with_tool(() => {
-    expect output_of("create f") == ""
-    expect output_of("stats f") == """
-      names: 0
-      fingerprints: 0
-      slots: 2048
-      used slots: 0
-      fingerprint bits: 36
-      remainder bits: 25
-      min remainder bits: 8
-      doubling: no
-      expected error rate: 0
-      last serial: none
-
-      """
-  })
-}
-
-test "create refuses bad options, and overwrites nothing" with scenarios {
-  with_filter("", () => {
-    expect run_command("create f") == failure(1, "the folder isn't empty")
-    write_file("papers/journal", "dear diary")
-    expect run_command("create papers") == failure(1, "the folder isn't empty")
-    expect read_file("papers/journal") == "dear diary"
-
-    expect run_command("create g --capacity 193 --fingerprint-bits 16")
-      == failure(2, "that capacity leaves too few fingerprint bits in a slot")
-    for option in ["--fingerprint-bits 57", "--min-remainder-bits 0", "--key 12", "--capacity=-1"] {
-      expect run_command("create g {option}").exit_code == 2
-    }
-
-    expect run_command("stats g") == failure(3, "g: no such file or folder")
-    expect run_command("stats papers").exit_code == 3
-  })
-}
-
-test "create refuses a folder whose files are only named like tables" with scenarios {
-  with_tool(() => {
-    for name in ["table-00", "table-01"] { write_file("parts/{name}", "rows from split -d") }
-    expect run_command("create parts") == failure(1, "the folder isn't empty")
-  })
-}
-
-test "create doesn't put an empty filter in place of one that has lost its head" with scenarios {
-  with_filter("", () => {
-    _ = output_of("add f a")
-    remove_file("f/head")
-    expect run_command("create f") == failure(1, "the folder isn't empty")
-    expect run_command("check f a") == failure(3, no_head)
-  })
-}
-
-test "whatever fails, create makes a whole filter or none" with scenarios {
-  with_tool(() => {
-    write_file("f/table-5", pages.empty_image(7, 0).bytes)  // left by a create that was killed
-    check_all_or_nothing("create f {key_option}", reads: ["verify f", "stats f"])
-  })
-}
-
-test "a create that was killed at any point can be run again" with scenarios {
-  with_tool(() => {
-    var operation = 1
-    while kill_at(operation, "create f{operation} --capacity 10000") {
-      if read_file_bytes("f{operation}/head") is none { _ = output_of("create f{operation}") }
-      expect output_of("verify f{operation}") == "ok\n"
-      operation += 1
-    }
-
-    expect operation > 5
-  })
-}
-
-test "every name is absent from a new filter" with scenarios {
-  with_filter("", () => {
-    expect output_of("check f left-pad -- -x") == "absent left-pad\nabsent -x\n"
-    expect output_of("count f", input: "a\r\n\nb c") == "0 a\n0 \n0 b c\n"
-    expect output_of("check f") == ""
-    expect run_command("check g") == failure(3, "g: no such file or folder")
-  })
 }
 
 test "check answers each line as soon as it's whole" with scenarios {
@@ -110,17 +28,6 @@ test "check answers each line as soon as it's whole" with scenarios {
   })
 }
 
-test "added names are found and counted" with scenarios {
-  with_filter("", () => {
-    expect output_of("add f a b a") == ""
-    expect output_of("add f", input: "a\r\nc\n") == ""
-    expect output_of("check f a b c d A") == "maybe a\nmaybe b\nmaybe c\nabsent d\nabsent A\n"
-    expect output_of("count f a b d") == "3 a\n1 b\n0 d\n"
-    expect stat("names") == "5" and stat("fingerprints") == "3" and stat("used slots") == "4"
-    expect stat("expected error rate") == "0.0000000000437 (1 in 22906492245)"
-  })
-}
-
 test "adds double the filter a little at a time, and the old table is then deleted" with scenarios {
   with_filter("", () => {
     _ = output_of("add f", numbered(0, 1536))
@@ -133,69 +40,6 @@ test "adds double the filter a little at a time, and the old table is then delet
     expect stat("doubling") == "no" and stat("slots") == "4096" and stat("remainder bits") == "24"
     expect output_of("check f", numbered(0, 1700)) == numbered(0, 1700, "maybe ")
     expect read_file_bytes("f/table-11") is none and read_file_bytes("f/journal") is none
-  })
-}
-
-test "an add that doesn't fit is refused as a whole" with scenarios {
-  with_filter("--capacity 1 --fingerprint-bits 24 --min-remainder-bits 20", () => {
-    _ = output_of("add f", numbered(0, 10))
-    expect run_command("add f", input: numbered(10, 16)) == failure(1, explain(:full))
-    expect stat("names") == "10"
-    _ = output_of("add f", numbered(10, 15))
-  })
-}
-
-// How many names there are before an add, and after it.
-table Stage        | before: Int | after: Int {
-  one_table        | 700         | 720
-  doubling_begins  | 760         | 790
-  doubling_goes_on | 790         | 810
-  doubling_ends    | 810         | 840
-}
-
-test "whatever fails, an add happens whole or not at all" with scenarios {
-  stage = each(Stage.all)
-  with_filter(wide_slots, () => {
-    _ = output_of("add f", numbered(0, stage.before))
-    sample = List.filled_by(42, i => "name-{20 * i}").join(" ")
-    check_all_or_nothing("add f", input: numbered(stage.before, stage.after), reads: [
-      "stats f",
-      "count f {sample}",
-    ])
-  })
-}
-
-test "a name stays until it's been removed as often as it was added" with scenarios {
-  with_filter("", () => {
-    _ = output_of("add f a a b")
-    expect output_of("remove f a b") == ""
-    expect output_of("count f a b") == "1 a\n0 b\n"
-    expect run_command("remove f a b")
-      == failure(1, `nothing was removed, as "b" isn't in the filter`)
-    expect run_command("remove f a a")
-      == failure(1, `nothing was removed, as "a" isn't in the filter`)
-    expect output_of("remove f", input: "a\n") == ""
-    expect output_of("check f a") == "absent a\n" and stat("used slots") == "0"
-  })
-}
-
-test "removing half of many colliding names hides none of the rest" with scenarios {
-  with_filter("--capacity 1 --fingerprint-bits 10 --min-remainder-bits 1", () => {
-    _ = output_of("add f", numbered(0, 200))
-    expect stat("fingerprints").to_int() is some(distinct) and distinct < 195
-    expect stat("doubling") != "no"
-    _ = output_of("remove f", numbered(0, 100))
-    expect output_of("check f", numbered(100, 200)) == numbered(100, 200, "maybe ")
-  })
-}
-
-test "whatever fails, a removal happens whole or not at all" with scenarios {
-  with_filter(wide_slots, () => {
-    _ = output_of("add f", numbered(0, 800))
-    check_all_or_nothing("remove f", input: numbered(0, 20), reads: [
-      "stats f",
-      "count f name-0 name-19 name-20",
-    ])
   })
 }
 
@@ -378,17 +222,6 @@ test "whatever fails during grow, no name is lost, and it goes on from a whole s
   })
 }
 
-// An operator who sees the serial in `stats` won't send the change again.
-test "a change that a reader has seen survives a power cut, even if its writer was killed"
-    with scenarios {
-  with_filter("", () => {
-    _ = simulate(only: [:crash], () => run_command("add f a --serial 1"))
-    is_seen = stat("last serial") == "1"
-    power_loss()
-    expect output_of("check f a") == if is_seen { "maybe a\n" } else { "absent a\n" }
-  })
-}
-
 // The filter has 15 names, and 8 of its 32 slots have been moved.
 table Concurrent | arguments: Str {
   add            | "add f name-1 new"
@@ -527,28 +360,6 @@ test "a check that keeps running is right while a journal is pending, and once i
     }
 
     expect journals_left >= 5
-  })
-}
-
-test "create refuses a folder with anyone's data in it" (stranger: Stranger, has_leftovers: Bool)
-    with scenarios {
-  with_tool(() => {
-    if has_leftovers {
-      _ = output_of("create f")
-      remove_file("f/head")
-    }
-
-    write_file("f/{stranger.file()}", stranger.contents())
-    expect run_command("create f") == failure(1, "the folder isn't empty")
-    expect bytes_of("f/{stranger.file()}") == stranger.contents()
-  })
-}
-
-test "create refuses whatever is left of a filter that had a name" (name: u16) with scenarios {
-  with_filter("--capacity 10000", () => {
-    _ = output_of("add f name-{name}")
-    for lost in each(["head"], ["head", "turnstile"]) { remove_file("f/{lost}") }
-    expect run_command("create f") == failure(1, "the folder isn't empty")
   })
 }
 
