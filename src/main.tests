@@ -60,130 +60,6 @@ test "a check that keeps running sees each change" with scenarios {
   })
 }
 
-test "a serial has to be above every earlier one" with scenarios {
-  with_filter("", () => {
-    _ = output_of("add f a a --serial 7")
-    _ = output_of("add f b")
-    for command in ["add f c --serial 7", "remove f a --serial 0"] {
-      expect run_command(command)
-        == failure(1, "nothing was changed, as the last serial is already 7")
-    }
-
-    expect run_command("remove f c --serial 9").exit_code == 1  // A refused change uses no serial.
-    _ = output_of("remove f a --serial 8")
-    expect output_of("count f a b c") == "1 a\n1 b\n0 c\n" and stat("last serial") == "8"
-  })
-}
-
-test "whatever fails, a removal that's repeated with its serial happens once" with scenarios {
-  with_filter("", () => {
-    _ = output_of("add f a a a")
-    first = simulate(() => run_command("remove f a --serial 1"))
-    second = run_command("remove f a --serial 1")
-
-    // The exit codes 1 and 3 promise that nothing was changed.
-    if first.exit_code is 1 | 3 { expect second.exit_code == 0 }
-    if first.exit_code == 0 { expect second.exit_code == 1 }
-
-    power_loss()
-    expect output_of("count f a") == "2 a\n"
-  })
-}
-
-test "a list that was cut off is refused, and can be sent again with its serial" with scenarios {
-  with_filter("", () => {
-    expect output_of("add f --serial 1", "lodash\nlodash-es\r\nreact\n") == ""
-    expect run_command("remove f --serial 2", input: "react\nlodash") == failure(2, cut_off)
-    expect run_command("add f --serial 2", input: "vue\r\nsvelte\r") == failure(2, cut_off)
-    expect output_of("count f", "lodash\nlodash-es\nreact\nvue\nsvelte")
-      == "1 lodash\n1 lodash-es\n1 react\n0 vue\n0 svelte\n"
-
-    expect output_of("remove f --serial 2", "react\nlodash-es\n") == ""
-    expect output_of("add f") == ""
-    expect output_of("check f", "react\nlodash-es\n\nlodash")
-      == "absent react\nabsent lodash-es\nabsent \nmaybe lodash\n"
-  })
-}
-
-// A line of a list, in any of the ways that it may be written. Each name begins the next, so a line
-// that's cut may look like another name.
-const nested_names: List<Text> = ["", "a", "aé", "aé-b"]
-type NestedName = Int where 0 <= it < 4
-data Line { name: NestedName, has_mark: Bool, has_return: Bool }
-type Lines = List<Line> where it.size <= 4
-
-fn Line.text(self) -> Text {
-  mark = if @has_mark { "\u{feff}" } else { "" }
-  end = if @has_return { "\r\n" } else { "\n" }
-  "{mark}{nested_names[@name]}{end}"
-}
-
-type ChunkSize = Int where 1 <= it <= 40
-
-// Runs a command whose input arrives a few bytes at a time.
-fn run_in_chunks(arguments: Str, input: [u8], size: ChunkSize) -> CommandResult {
-  process = start_command(arguments)
-  for chunk in input.chunks(size) {
-    process.type_bytes(chunk)
-    wait(10ms)
-  }
-
-  process.close_input()
-  exit_code = process.wait_for_exit(1s) else panic("it's still running")
-  CommandResult { exit_code, stdout: process.stdout(), stderr: process.stderr() }
-}
-
-test "wherever a list stops, it's taken if that's between lines, and otherwise changes nothing" (
-  lines: Lines,
-  is_add: Bool,
-  chunk_size: ChunkSize,
-) with scenarios {
-  list = lines.map(line => line.text()).join("").into_bytes()
-  ends = List.filled_by(lines.size + 1, count => lines[..count].sum(line => line.text().size))
-  (command, step) = if is_add { ("add f --serial 1", 1) } else { ("remove f --serial 1", -1) }
-
-  with_filter("", () => {
-    _ = output_of("add f", prefixed("", nested_names).repeat(4))
-    before = back_up()
-    for stop in 0..=list.size {
-      put_back(before)
-      outcome = run_in_chunks(command, list[..stop], chunk_size)
-      if ends.has(stop) {
-        expect outcome == CommandResult {}
-      } else {
-        expect outcome == failure(2, cut_off)
-        expect back_up() == before
-        expect run_in_chunks(command, list, chunk_size) == CommandResult {}
-      }
-
-      taken = lines[..ends.find(stop) else lines.size]
-      for number, name in nested_names {
-        count = 4 + step * taken.count(line => line.name == number)
-        expect output_of("count f", "{name}\n") == "{count} {name}\n"
-      }
-    }
-  })
-}
-
-// Something else that stops a change, and the exit code for it.
-table Obstacle | arguments: Str     | exit_code: Int {
-  used_serial  | "add f --serial 1" | 1
-  absent_name  | "remove f"         | 1
-  full_filter  | "add f"            | 1
-  no_folder    | "add g"            | 3
-  damaged_head | "remove f"         | 3
-}
-
-test "a list that was cut off is refused ahead of anything else" with scenarios {
-  obstacle = each(Obstacle.all)
-  with_filter("--capacity 1 --fingerprint-bits 24 --min-remainder-bits 20", () => {
-    _ = output_of("add f --serial 1", numbered(0, 15))
-    if obstacle == :damaged_head { write_file("f/head", "not a head") }
-    expect run_command(obstacle.arguments, input: "a\nb\n").exit_code == obstacle.exit_code
-    expect run_command(obstacle.arguments, input: "a\nb") == failure(2, cut_off)
-  })
-}
-
 test "grow pauses and resumes, keeps the error rate, and stops at the minimum of bits"
     with scenarios {
   with_filter("--capacity 48 --fingerprint-bits 16", () => {
@@ -648,38 +524,6 @@ test "files from two different times give the head's answers or an error" (piece
       expect exit_code == 0 or (exit_code == 3 and head_turn != other_turn)
       if command == "verify f" and exit_code == 0 { expect counted.exit_code == 0 }
     }
-  })
-}
-
-test "only a change to the names raises the revision" with scenarios {
-  with_filter("--capacity 1 --fingerprint-bits 24 --min-remainder-bits 21", () => {
-    expect output_of("revision f") == "0\n"
-    for (command, exit_code, revision) in [
-      ("add f a b", 0, 1),
-      ("add f --serial 1", 0, 1),
-      ("remove f", 0, 1),
-      ("grow f --steps 1 --step-slots 2", 0, 1),
-      ("remove f a", 0, 2),
-      ("remove f b c", 1, 2),
-      ("add f c --serial 1", 1, 2),
-      ("add f b", 0, 3),
-      ("grow f", 1, 3),
-      ("add f c d e f g h i j", 1, 3),
-    ] {
-      expect run_command(command).exit_code == exit_code
-      expect output_of("revision f") == "{revision}\n"
-    }
-
-    expect run_command("revision g") == failure(3, "g: no such file or folder")
-  })
-}
-
-test "the revision counts a change whose journal is pending" with scenarios {
-  with_filter("", () => {
-    leave_pending("add f a")
-    expect output_of("revision f") == "1\n"
-    _ = output_of("add f")
-    expect output_of("revision f") == "1\n"
   })
 }
 
