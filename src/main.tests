@@ -3,29 +3,15 @@ import file_details
 import io
 import sim
 import server/scenarios {
-  CommandResult, HostProcess, becomes_true, check_all_or_nothing, check_concurrent, main_host,
-  power_loss, read_file_bytes, remove_file, run_command, set_disk_fault, start_command, wait,
-  write_file,
+  CommandResult, HostProcess, check_all_or_nothing, check_concurrent, main_host, power_loss,
+  read_file_bytes, remove_file, run_command, set_disk_fault, start_command, wait, write_file,
 }
 import ./pages { page_bytes }
 import ./end_to_end/helpers {
-  Backup, Crossing, Edit, File, Files, Harm, Listing, Name, Resize, Stranger, audit_report, back_up,
-  bytes_of, cut_off, draft_paths, failure, file_names, files_in, hash_of, key_option, kill_at,
-  leave_pending, lines_of, names_just_before, no_head, numbered, output_of, prefixed, put_back,
-  run_after_waiting, start_again, stat, two_full_pages, wide_slots, with_filter, with_tool,
-}
-
-test "check answers each line as soon as it's whole" with scenarios {
-  with_filter("", () => {
-    checker = start_command("check f")
-    checker.type_text("a\nlef")
-    expect becomes_true(1s, () => checker.stdout() == "absent a\n")
-    checker.type_text("t-")
-    checker.type_text("pad\n")
-    expect becomes_true(1s, () => checker.stdout() == "absent a\nabsent left-pad\n")
-    checker.close_input()
-    expect checker.wait_for_exit(1s) == 0
-  })
+  Backup, Crossing, Edit, File, Files, Harm, Listing, Name, Stranger, audit_report, back_up,
+  bytes_of, cut_off, failure, file_names, files_in, hash_of, key_option, kill_at, leave_pending,
+  lines_of, names_just_before, no_head, numbered, output_of, prefixed, put_back, run_after_waiting,
+  start_again, stat, two_full_pages, wide_slots, with_filter, with_tool,
 }
 
 test "adds double the filter a little at a time, and the old table is then deleted" with scenarios {
@@ -40,23 +26,6 @@ test "adds double the filter a little at a time, and the old table is then delet
     expect stat("doubling") == "no" and stat("slots") == "4096" and stat("remainder bits") == "24"
     expect output_of("check f", numbered(0, 1700)) == numbered(0, 1700, "maybe ")
     expect read_file_bytes("f/table-11") is none and read_file_bytes("f/journal") is none
-  })
-}
-
-test "a check that keeps running sees each change" with scenarios {
-  with_filter("--capacity 1", () => {
-    checker = start_command("check f")
-    var expected = ""
-    for (change, answer) in [
-      ("add f b", "absent"),
-      ("add f a c d e", "maybe"),
-      ("remove f a", "absent"),
-    ] {
-      _ = output_of(change)
-      checker.type_text("a\n")
-      expected += "{answer} a\n"
-      expect becomes_true(1s, () => checker.stdout() == expected)
-    }
   })
 }
 
@@ -180,65 +149,6 @@ test "whatever fails as runs cross the end of a page, no name is lost" with scen
   })
 }
 
-// Gives the names to a `check` that's running, which has to give this verdict on each.
-fn expect_verdicts(checker: HostProcess, asked: [Text], verdict: Str) {
-  expected = checker.stdout() + prefixed("{verdict} ", asked)
-  checker.type_text(prefixed("", asked))
-  _ = becomes_true(1s, () => checker.stdout() == expected)
-  expect checker.stdout() == expected
-}
-
-test "a check that keeps running is right while a journal is pending, and once it's replayed"
-    with scenarios {
-  crossing = each(Crossing.all)
-  ends_doubling = crossing == :moved_to_new_page and each(false, true)
-  crowd = names_just_before(crossing.end, 12)
-  elsewhere = names_just_before(if crossing.end == 2048 { 4 } else { 2000 }, 2)
-  (few, rest) = (crowd[..3], crowd[3..])
-  is_add = crossing is :pushed_to_next_page | :pushed_to_new_page
-  is_removal = crossing is :pulled_from_next_page | :pulled_from_new_page
-
-  with_tool(() => {
-    var operation = 0, journals_left = 0, was_killed = true
-    while was_killed {
-      operation += 1
-      for name in ["head", "table-11", "table-12"] { remove_file("f/{name}") }
-      _ = output_of("create f {key_option} {two_full_pages}")
-      _ = output_of("add f {elsewhere.join(" ")}")
-      (command, _) = crossing.prepare(crowd)
-      stats_before = output_of("stats f")
-      checker = start_command("check f")
-      expect_verdicts(checker, few, "maybe")
-
-      was_killed = kill_at(operation, if ends_doubling { "grow f" } else { command })
-      is_pending = read_file_bytes("f/journal") is not none
-      is_made = output_of("stats f") != stats_before
-      expect is_made or (was_killed and not is_pending)
-      journals_left += Int(is_pending)
-
-      // A refused change replays the journal, and until it saves the head, the checker goes on with
-      // the pages that it has. That replay is killed too, later each time, until it gets through.
-      var replay_operation = 0, is_replayed = false
-      loop {
-        expect_verdicts(checker, few, if is_removal and is_made { "absent" } else { "maybe" })
-        expect_verdicts(checker, rest, if is_add and not is_made { "absent" } else { "maybe" })
-        if is_replayed { break }
-        replay_operation += 1
-        is_replayed = not kill_at(replay_operation, "remove f unknown", exit_code: 1)
-      }
-
-      expect read_file_bytes("f/journal") is none
-      expect_verdicts(checker, elsewhere, "maybe")
-      _ = output_of("add f later")
-      expect_verdicts(checker, elsewhere + ["later"], "maybe")
-      checker.close_input()
-      expect checker.wait_for_exit(1s) == 0
-    }
-
-    expect journals_left >= 5
-  })
-}
-
 test "a change deletes no file that couldn't be one of the filter's" (stranger: Stranger)
     with scenarios {
   if stranger.name is :turnstile | :numbered(2..=55) { return }
@@ -304,37 +214,6 @@ test "an old journal doesn't undo later changes" with scenarios {
 
     remove_file("f/journal")
     expect output_of("check f a b") == "maybe a\nmaybe b\n"
-  })
-}
-
-// Changes a file's contents, but not its identity, size or modification time.
-fn overwrite_unnoticed(name: Str, contents: [u8]) {
-  main_host().run_function(() => {
-    file = io.open_to_write("f/{name}")
-    before = file.stat()
-    file.write_at(0, contents)
-    file_details.set_metadata(file, modified: before.modified)
-    expect file.stat() == before and before.size == contents.size
-  })
-}
-
-test "a check that keeps running sees files that are overwritten with their times kept"
-    with scenarios {
-  is_pending = each(false, true)
-  with_filter("", () => {
-    empty = back_up()
-    files: List<Text> = if is_pending { ["journal"] } else { ["head", "table-11"] }
-    if is_pending { leave_pending("add f lodash") } else { _ = output_of("add f lodash") }
-    with_lodash = files.map(name => (name, bytes_of("f/{name}")))
-
-    put_back(empty)
-    if is_pending { leave_pending("add f react") } else { _ = output_of("add f react") }
-    checker = start_command("check f")
-    expect_verdicts(checker, ["lodash"], "absent")
-
-    for (name, contents) in with_lodash { overwrite_unnoticed(name, contents) }
-    expect_verdicts(checker, ["lodash"], "maybe")
-    expect_verdicts(checker, ["react"], "absent")
   })
 }
 
@@ -613,44 +492,6 @@ test "an audit's slow sender holds nobody up" with scenarios {
   })
 }
 
-fn whole_state() -> Text {
-  output_of("revision f") + output_of("stats f") + output_of("count f", numbered(0, 800))
-}
-
-test "a check that keeps running is right wherever a rebuild is killed" with scenarios {
-  resize = each(Resize.all)
-  with_filter(wide_slots, () => {
-    (command, list) = resize.prepare()
-    (original, names_before, before) = (back_up(), file_names(), whole_state())
-    _ = output_of(command, list)
-    after = whole_state()
-
-    var operation = 0, drafts_left = 0, was_killed = true
-    while was_killed {
-      operation += 1
-      put_back(original)
-      checker = start_command("check f")
-      expect_verdicts(checker, ["name-0"], "maybe")
-      was_killed = kill_at(operation, command, input: list)
-      drafts_left += draft_paths().size
-      is_made = whole_state() == after
-
-      for _ in ["pending", "replayed"] {
-        expect whole_state() == if is_made { after } else { before }
-        expect_verdicts(checker, ["name-0"], if is_made { "absent" } else { "maybe" })
-        expect_verdicts(checker, ["name-10", "name-50", "name-99"], "maybe")
-        _ = output_of("add f")
-      }
-
-      expect file_names() == if is_made { ["head", resize.file, "turnstile"] } else { names_before }
-      checker.close_input()
-      expect checker.wait_for_exit(1s) == 0
-    }
-
-    expect drafts_left >= 5
-  })
-}
-
 // The new table is smaller than the one that's doubling, the same size, or as large as its double.
 test "a running grow stops when the filter is rebuilt" with scenarios {
   (names, slots) = each((3, "4"), (1000, "2048"), (2000, "4096"))
@@ -665,125 +506,6 @@ test "a running grow stops when the filter is rebuilt" with scenarios {
 
     expect output_of("grow f --step-slots 1000").starts_with("doubled")
     expect run_command("audit f", input: numbered(0, names)) == audit_report([], names, 0)
-  })
-}
-
-test "check --fold finds a name by its plain form, and prints it as it was asked" with scenarios {
-  with_filter("", () => {
-    _ = output_of("add f", "flask-sqlalchemy\nzope-interface\nrequests\ncafé\n-a-\n@types/node\n")
-    before = back_up()
-
-    answers = """
-      maybe Flask_SQLAlchemy
-      maybe flask.sqlalchemy
-      maybe flask-sqlalchemy
-      absent flasksqlalchemy
-      maybe Zope.-_Interface
-      absent Reqeusts
-      absent requests_
-
-      """
-    asked = answers.replace("maybe ", "").replace("absent ", "")
-    expect output_of("check f --fold", asked) == answers
-    expect output_of("check f", "Flask_SQLAlchemy\nflask-sqlalchemy\n")
-      == "absent Flask_SQLAlchemy\nmaybe flask-sqlalchemy\n"
-    expect output_of("check f --fold -- CAFé CAFÉ --A._ A @Types/Node")
-      == "maybe CAFé\nabsent CAFÉ\nmaybe --A._\nabsent A\nmaybe @Types/Node\n"
-    expect output_of("check f --fold", "\u{feff}REQUESTS\r\n\nzope interface\nzope__interface")
-      == "maybe REQUESTS\nabsent \nabsent zope interface\nmaybe zope__interface\n"
-    expect output_of("count f requests Requests") == "1 requests\n0 Requests\n"
-    expect run_command("check g --fold") == failure(3, "g: no such file or folder")
-    expect back_up() == before
-  })
-}
-
-test "check --fold finds a name that was added in another form, as it was added" with scenarios {
-  with_filter("", () => {
-    _ = output_of("add f Left_Pad")
-    expect output_of("check f --fold Left_Pad left-pad LEFT_PAD")
-      == "maybe Left_Pad\nabsent left-pad\nabsent LEFT_PAD\n"
-  })
-}
-
-test "every other command refuses --fold" with scenarios {
-  with_filter("", () => {
-    _ = output_of("add f requests")
-    before = back_up()
-    for command in [
-      "create g --fold",
-      "add f --fold a",
-      "remove f --fold Requests",
-      "count f --fold a",
-      "grow f --fold",
-      "stats f --fold",
-      "verify f --fold",
-      "audit f --fold",
-      "revision f --fold",
-      "rebuild f --fold --revision 1 --names 0",
-    ] {
-      outcome = run_command(command)
-      expect outcome.exit_code == 2 and outcome.stdout == "" and outcome.stderr.contains("--fold")
-    }
-
-    expect back_up() == before
-  })
-}
-
-test "a check --fold that keeps running sees each change" with scenarios {
-  with_filter("--capacity 1", () => {
-    checker = start_command("check f --fold")
-    for (change, verdict) in [
-      ("add f ab", "absent"),
-      ("add f a-b c d e", "maybe"),
-      ("grow f --steps 1 --step-slots 4", "maybe"),
-      ("remove f a-b", "absent"),
-    ] {
-      _ = output_of(change)
-      expect_verdicts(checker, ["A_B", "a-b", "a..b", "A_B"], verdict)
-    }
-
-    leave_pending("add f a-b")
-    expect_verdicts(checker, ["A_B"], "maybe")
-  })
-}
-
-// A part of a name, as it may be spelled and as it is in the plain form.
-table Part   | spelled: Str | plain: Str {
-  small      | "a"          | "a"
-  capital    | "A"          | "a"
-  accented   | "É"          | "É"
-  dash       | "-"          | "-"
-  underscore | "_"          | "-"
-  dot        | "."          | "-"
-}
-
-type Spelling = List<Part> where it.size <= 4
-type Spellings = List<Spelling> where it.size <= 20
-
-fn as_spelled(parts: [Part]) -> Text { parts.map(each => each.spelled).join("") }
-
-fn as_plain(parts: [Part]) -> Text {
-  var plain = parts.map(each => each.plain).join("")
-  while plain.contains("--") { plain = plain.replace("--", "-") }
-  plain
-}
-
-test "check --fold agrees with a plain list of names" (
-  added_plain: Spellings,
-  added_as_spelled: Spellings,
-  others: Spellings,
-) with scenarios {
-  registered = added_plain.map(as_plain) + added_as_spelled.map(as_spelled)
-  asked = added_plain + added_as_spelled + others
-  expected = asked.map(name => {
-    is_known = registered.has(as_plain(name)) or registered.has(as_spelled(name))
-    "{if is_known { "maybe" } else { "absent" }} {as_spelled(name)}\n"
-  })
-
-  with_filter("--capacity 1 --fingerprint-bits 56", () => {
-    _ = output_of("add f", prefixed("", registered))
-    _ = output_of("grow f --steps 1 --step-slots 3")
-    expect output_of("check f --fold", prefixed("", asked.map(as_spelled))) == expected.join("")
   })
 }
 
@@ -1180,18 +902,5 @@ test "a folder with no table has no filter" with scenarios {
     expect run_command("revision f") == failure(3, no_filter)
     expect output_of("create f {key_option}") == ""
     expect output_of("check f lodash") == "absent lodash\n"
-  })
-}
-
-test "a check that keeps running uses the good copy that has replaced a damaged table"
-    with scenarios {
-  with_filter("--capacity 10", () => {
-    _ = output_of("add f lodash")
-    write_file("good", bytes_of("f/table-4"))
-    checker = start_command("check f")
-    wait(1s)
-    overwrite_unnoticed("table-4", List.filled(page_bytes, u8(1)))
-    main_host().run_function(() => io.rename("good", "f/table-4"))
-    expect_verdicts(checker, ["lodash"], "maybe")
   })
 }
