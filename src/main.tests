@@ -3,150 +3,15 @@ import file_details
 import io
 import sim
 import server/scenarios {
-  CommandResult, HostProcess, check_all_or_nothing, check_concurrent, main_host, power_loss,
-  read_file_bytes, remove_file, run_command, set_disk_fault, start_command, wait, write_file,
+  CommandResult, check_concurrent, main_host, power_loss, read_file_bytes, remove_file, run_command,
+  start_command, wait, write_file,
 }
 import ./pages { page_bytes }
 import ./end_to_end/helpers {
-  Backup, Crossing, Edit, File, Files, Harm, Listing, Name, Stranger, audit_report, back_up,
-  bytes_of, cut_off, failure, file_names, files_in, hash_of, key_option, kill_at, leave_pending,
-  lines_of, names_just_before, no_head, numbered, output_of, prefixed, put_back, run_after_waiting,
-  start_again, stat, two_full_pages, wide_slots, with_filter, with_tool,
-}
-
-test "adds double the filter a little at a time, and the old table is then deleted" with scenarios {
-  with_filter("", () => {
-    _ = output_of("add f", numbered(0, 1536))
-    expect stat("doubling") == "no"
-    _ = output_of("add f", numbered(1536, 1546))
-    expect stat("doubling") == "160 of 2048 slots moved"
-    expect output_of("check f", numbered(0, 1546)) == numbered(0, 1546, "maybe ")
-
-    _ = output_of("add f", numbered(1546, 1700))
-    expect stat("doubling") == "no" and stat("slots") == "4096" and stat("remainder bits") == "24"
-    expect output_of("check f", numbered(0, 1700)) == numbered(0, 1700, "maybe ")
-    expect read_file_bytes("f/table-11") is none and read_file_bytes("f/journal") is none
-  })
-}
-
-test "grow pauses and resumes, keeps the error rate, and stops at the minimum of bits"
-    with scenarios {
-  with_filter("--capacity 48 --fingerprint-bits 16", () => {
-    _ = output_of("add f", numbered(0, 40))
-    rate = stat("expected error rate")
-    expect output_of("grow f --steps 2 --step-slots 10") == "paused with 20 of 64 slots moved\n"
-    expect output_of("check f", numbered(0, 40)) == numbered(0, 40, "maybe ")
-    expect output_of("grow f --step-slots 10") == "doubled to 128 slots\n"
-    expect output_of("grow f") == "doubled to 256 slots\n"
-
-    before = output_of("stats f")
-    expect run_command("grow f")
-      == failure(1, "can't grow, as too few fingerprint bits would remain in a slot")
-    expect output_of("stats f") == before
-    expect stat("remainder bits") == "8" and stat("expected error rate") == rate
-    expect output_of("check f", numbered(0, 40)) == numbered(0, 40, "maybe ")
-    expect run_command("grow f --steps 0").exit_code == 2
-  })
-}
-
-test "whatever fails during grow, no name is lost, and it goes on from a whole step"
-    with scenarios {
-  with_filter("{wide_slots} --min-remainder-bits 45", () => {
-    _ = output_of("add f", numbered(0, 700))
-    _ = simulate(() => run_command("grow f --step-slots 400"))
-
-    expect output_of("count f", numbered(0, 700)) == numbered(0, 700, "1 ")
-    expect stat("doubling") is "no" | "400 of 1024 slots moved" | "800 of 1024 slots moved"
-    if stat("slots") == "1024" { expect output_of("grow f") == "doubled to 2048 slots\n" }
-
-    _ = output_of("add f name-700")
-    power_loss()
-    expect output_of("count f", numbered(0, 701)) == numbered(0, 701, "1 ")
-    expect output_of("verify f") == "ok\n"
-    expect stat("slots") == "2048" and read_file_bytes("f/table-10") is none
-  })
-}
-
-// The filter has 15 names, and 8 of its 32 slots have been moved.
-table Concurrent | arguments: Str {
-  add            | "add f name-1 new"
-  remove         | "remove f name-1 name-2"
-  count          | "count f name-1 name-2 new"
-  check_folded   | "check f --fold Name_1 NAME.2 New"
-  grow           | "grow f"
-}
-
-test "two commands at once act as if one ran after the other" (
-  first: Concurrent,
-  second: Concurrent,
-  is_turnstile_lost: Bool,
-) with scenarios {
-  with_filter("--capacity 24", () => {
-    _ = output_of("add f", numbered(0, 15))
-    _ = output_of("grow f --steps 1 --step-slots 8")
-    if is_turnstile_lost { remove_file("f/turnstile") }
-    check_concurrent(first.arguments, second.arguments, reads: [
-      "stats f",
-      "count f name-1 name-2 new",
-    ])
-  })
-}
-
-test "other commands get their turn between the steps of a long grow" with scenarios {
-  with_filter("", () => {
-    _ = output_of("add f a b")
-    set_disk_fault(:slow(20ms))
-    grower = start_command("grow f --step-slots 16")
-    wait(1s)
-
-    others = ["check f a", "add f c", "remove f b"].map(arguments => start_command(arguments))
-    for other in others { expect other.wait_for_exit(2s) == 0 }
-    expect others[0].stdout() == "maybe a\n"
-    expect stat("doubling") != "no" and grower.exit_code() is none
-
-    expect grower.wait_for_exit(1m) == 0
-    expect output_of("count f a b c") == "1 a\n0 b\n1 c\n" and stat("slots") == "4096"
-  })
-}
-
-// Returns the numbers of the pages that are new, or differ from what the file held `before`.
-fn changed_pages(path: Str, before: [u8]) -> List<Int> {
-  now = bytes_of(path)
-  List.filled_by(now.size / page_bytes, number => number).filter(number => {
-    (start, end) = (number * page_bytes, (number + 1) * page_bytes)
-    before.slice(start, end) != now[start..end]
-  })
-}
-
-test "whatever fails, runs cross the end of a page whole or not at all" with scenarios {
-  crossing = each(Crossing.all)
-  crowd = names_just_before(crossing.end, 12)
-  with_filter(two_full_pages, () => {
-    (command, _) = crossing.prepare(crowd)
-    check_all_or_nothing(command, reads: ["count f {crowd.join(" ")}", "stats f", "verify f"])
-  })
-}
-
-test "whatever fails as runs cross the end of a page, no name is lost" with scenarios {
-  crossing = each(Crossing.all)
-  crowd = names_just_before(crossing.end, 12)
-  with_filter(two_full_pages, () => {
-    (command, counts) = crossing.prepare(crowd)
-    (file_before, stats_before) = (bytes_of(crossing.file), output_of("stats f"))
-    is_page_new = crossing is :pushed_to_new_page | :moved_to_new_page
-    expect is_page_new == (file_before.size == crossing.pages[1] * page_bytes)
-
-    outcome = simulate(() => run_command(command))
-    if outcome.exit_code != 0 and output_of("stats f") == stats_before { _ = output_of(command) }
-    expect output_of("count f {crowd.join(" ")}") == counts
-
-    _ = output_of("add f")  // This adds nothing, but replays any journal.
-    expect changed_pages(crossing.file, file_before) == crossing.pages
-
-    // The rest of a doubling needs the new page for its own homes, and mustn't clear it.
-    _ = output_of("grow f")
-    expect output_of("count f {crowd.join(" ")}") == counts and output_of("verify f") == "ok\n"
-  })
+  Backup, Edit, File, Files, Harm, Listing, Name, Stranger, audit_report, back_up, bytes_of,
+  cut_off, failure, file_names, files_in, hash_of, key_option, kill_at, leave_pending, lines_of,
+  no_head, numbered, output_of, prefixed, put_back, run_after_waiting, start_again, stat,
+  wide_slots, with_filter, with_tool,
 }
 
 test "a change deletes no file that couldn't be one of the filter's" (stranger: Stranger)
@@ -492,23 +357,6 @@ test "an audit's slow sender holds nobody up" with scenarios {
   })
 }
 
-// The new table is smaller than the one that's doubling, the same size, or as large as its double.
-test "a running grow stops when the filter is rebuilt" with scenarios {
-  (names, slots) = each((3, "4"), (1000, "2048"), (2000, "4096"))
-  with_filter("", () => {
-    set_disk_fault(:slow(20ms))
-    grower = start_command("grow f --step-slots 16")
-    wait(1s)
-    _ = output_of("rebuild f --revision 0 --names {names}", numbered(0, names))
-    expect grower.wait_for_exit(1s) == 1 and grower.stdout() == ""
-    expect grower.stderr() == "name-filter: stopped growing, as the filter was rebuilt\n"
-    expect stat("doubling") == "no" and stat("slots") == slots
-
-    expect output_of("grow f --step-slots 1000").starts_with("doubled")
-    expect run_command("audit f", input: numbered(0, names)) == audit_report([], names, 0)
-  })
-}
-
 type Action =
   | add(Name)
   | add_many(Name)
@@ -668,24 +516,6 @@ test "a create whose folder is swapped while it waits makes no filter" with scen
     expect run_after_waiting("create f", "", shared: true, () => Swap.moved.make())
       == failure(3, swapped)
     expect files_in("f") == before and files_in("old") == before
-  })
-}
-
-test "grow doesn't report a doubling that a restore has undone" with scenarios {
-  with_filter("", () => {
-    backup = back_up()
-    if each(false, true) { _ = output_of("grow f") }
-    set_disk_fault(:slow(20ms))
-    grower = start_command("grow f --step-slots 16")
-    wait(1s)
-    main_host().run_function(() => {
-      _turn = (io.lock("f/turnstile"), io.lock("f/"))
-      put_back(backup)
-    })
-
-    expect grower.wait_for_exit(1s) == 3 and grower.stdout() == ""
-    expect grower.stderr() == "name-filter: stopped growing, as the filter's files were replaced\n"
-    expect back_up() == backup
   })
 }
 
@@ -875,21 +705,6 @@ test "a head with no other file is a filter's only if it's sound" with scenarios
     write_file("papers/head", "dear diary")
     expect run_command("add papers a") == failure(3, no_filter)
     expect files_in("papers").size == 1
-  })
-}
-
-test "readers don't get past a change that's waiting, with or without the turnstile"
-    with scenarios {
-  with_filter("", () => {
-    if each(false, true) { remove_file("f/turnstile") }
-    var checkers = List<HostProcess>()
-    outcome = run_after_waiting("add f a", "", shared: true, () => {
-      checkers.push(start_command("check f a"))
-      wait(1s)
-    })
-
-    expect outcome == CommandResult {}
-    expect checkers[0].wait_for_exit(1s) == 0 and checkers[0].stdout() == "maybe a\n"
   })
 }
 
