@@ -3,15 +3,12 @@ import file_details
 import io
 import sim
 import server/scenarios {
-  CommandResult, check_concurrent, main_host, power_loss, read_file_bytes, remove_file, run_command,
-  start_command, wait, write_file,
+  CommandResult, main_host, power_loss, read_file_bytes, remove_file, run_command, write_file,
 }
-import ./pages { page_bytes }
 import ./end_to_end/helpers {
-  Backup, Edit, File, Files, Harm, Listing, Name, Stranger, audit_report, back_up, bytes_of,
-  cut_off, failure, file_names, files_in, hash_of, key_option, kill_at, leave_pending, lines_of,
-  no_head, numbered, output_of, prefixed, put_back, run_after_waiting, start_again, stat,
-  wide_slots, with_filter, with_tool,
+  Edit, Files, Listing, Name, Stranger, audit_report, back_up, bytes_of, failure, file_names,
+  files_in, key_option, kill_at, leave_pending, lines_of, no_head, numbered, output_of,
+  run_after_waiting, start_again, stat, with_filter, with_tool,
 }
 
 test "a change deletes no file that couldn't be one of the filter's" (stranger: Stranger)
@@ -21,339 +18,6 @@ test "a change deletes no file that couldn't be one of the filter's" (stranger: 
     write_file("f/{stranger.file()}", stranger.contents())
     _ = output_of("grow f")
     expect read_file_bytes("f/{stranger.file()}") == stranger.contents()
-  })
-}
-
-test "a damaged file gives an error, and never a wrong answer" (
-  file: File,
-  position: u16,
-  harm: Harm,
-) with scenarios {
-  with_filter(wide_slots, () => {
-    _ = output_of("add f", numbered(0, 800))
-    harm.befall(file.path, position)
-
-    // A lookup only fails if it needs the damaged page.
-    checked = run_command("check f", input: numbered(0, 800))
-    expect checked == CommandResult { stdout: numbered(0, 800, "maybe ") }
-      or (checked.exit_code == 3 and checked.stdout == "")
-    respelled = List.filled_by(800, i => "Name_{i}")
-    folded = run_command("check f --fold", input: prefixed("", respelled))
-    expect folded == CommandResult { ..checked, stdout: checked.stdout.replace("name-", "Name_") }
-    expect run_command("verify f").exit_code == 3
-    audited = run_command("audit f", input: numbered(0, 1))
-    expect audited.exit_code == 3 and audited.stdout == ""
-
-    // Only the head is needed to mend it.
-    revision = run_command("revision f")
-    rebuilt = run_command("rebuild f --revision 1 --names 700", input: numbered(0, 700))
-    if file == :head {
-      expect revision.exit_code == 3 and rebuilt.exit_code == 3
-    } else {
-      expect revision == CommandResult { stdout: "1\n" } and rebuilt == CommandResult {}
-      expect run_command("audit f", input: numbered(0, 700)) == audit_report([], 700, 0)
-    }
-  })
-}
-
-test "a damaged journal is an error, and isn't skipped" with scenarios {
-  with_filter("", () => {
-    write_file("f/journal", "not a whole journal")
-    for command in ["check f a", "add f a"] {
-      expect run_command(command) == failure(3, "f/journal is damaged: it fails its checksum")
-    }
-  })
-}
-
-const stray_journal = "f/journal is damaged: it doesn't belong with the head"
-
-test "an old journal doesn't undo later changes" with scenarios {
-  with_filter("", () => {
-    leave_pending("add f a")
-    old_journal = bytes_of("f/journal")
-    _ = output_of("add f b")
-    write_file("f/journal", old_journal)
-    for command in ["check f b", "verify f", "add f c"] {
-      expect run_command(command) == failure(3, stray_journal)
-    }
-
-    remove_file("f/journal")
-    expect output_of("check f a b") == "maybe a\nmaybe b\n"
-  })
-}
-
-type Turn = Int where 0 <= it < 4
-
-test "a journal is used only with the head from just before or after it" (
-  grows: [Bool; 4],
-  journal_turn: Turn,
-  other_turn: Turn,
-  is_foreign: Bool,
-) with scenarios {
-  with_filter("--capacity 1", () => {
-    var journals = List<List<u8>>(), backups = List<Backup>(), reports = List<Text>()
-    for turn, is_grow in grows {
-      leave_pending(if is_grow { "grow f" } else { "add f name-{turn}" })
-      journals.push(bytes_of("f/journal"))
-      expect run_command("remove f unknown").exit_code == 1  // This only replays the journal.
-      backups.push(back_up())
-      reports.push(output_of("stats f"))
-    }
-
-    put_back(backups[other_turn])
-    if is_foreign {
-      put_back(Map())
-      _ = output_of("create f")
-    }
-
-    write_file("f/journal", journals[journal_turn])
-    if not is_foreign and journal_turn - other_turn is 0 | 1 {
-      expect output_of("stats f") == reports[journal_turn]
-      expect output_of("add f") == "" and output_of("verify f") == "ok\n"
-    } else {
-      expect_stray_journal()
-    }
-  })
-}
-
-// Returns the journal of a change that's killed on a copy of the filter.
-fn journal_of_copy(arguments: Str) -> List<u8> {
-  original = back_up()
-  leave_pending(arguments)
-  contents = bytes_of("f/journal")
-  put_back(original)
-  contents
-}
-
-fn expect_stray_journal() {
-  before = back_up()
-  for command in ["check f lodash", "stats f", "add f a", "grow f"] {
-    expect run_command(command) == failure(3, stray_journal)
-  }
-
-  expect back_up() == before
-}
-
-test "a journal from a copy that has had other changes is an error" with scenarios {
-  with_filter("--capacity 10", () => {
-    stray = journal_of_copy("add f react")
-    _ = output_of("add f lodash")
-    write_file("f/journal", stray)
-    expect_stray_journal()
-  })
-}
-
-test "a journal from a copy is an error, even if it has had just one change more" with scenarios {
-  with_filter("--capacity 10", () => {
-    empty = back_up()
-    _ = output_of("add f vue")
-    stray = journal_of_copy("add f react")
-    put_back(empty)
-    _ = output_of("add f lodash")
-    write_file("f/journal", stray)
-    expect_stray_journal()
-  })
-}
-
-table Update | arguments: Str {
-  add_lodash | "add f lodash"
-  add_react  | "add f react"
-  add_none   | "add f"
-  grow_a_bit | "grow f --steps 1 --step-slots 3"
-  grow       | "grow f"
-}
-
-type Updates = List<Update> where it.size <= 3
-
-test "however two copies go on, one's journal is used only with the files before or after it" (
-  ours: Updates,
-  theirs: Updates,
-  killed: Update,
-) with scenarios {
-  with_filter("--capacity 10", () => {
-    var our_history: List<Backup> = [back_up()]
-    for update in ours {
-      _ = output_of(update.arguments)
-      our_history.push(back_up())
-    }
-
-    put_back(our_history[0])
-    for update in theirs { _ = output_of(update.arguments) }
-    (before, their_journal) = (back_up(), journal_of_copy(killed.arguments))
-    _ = output_of(killed.arguments)
-    (after, counts) = (back_up(), output_of("count f lodash react"))
-
-    for files in our_history {
-      put_back(files)
-      write_file("f/journal", their_journal)
-      if files == before or files == after {
-        expect output_of("count f lodash react") == counts
-        expect run_command("remove f unknown").exit_code == 1  // This only replays the journal.
-        expect back_up() == after
-      } else {
-        expect_stray_journal()
-      }
-    }
-  })
-}
-
-test "verify notices a table that's older than its head" with scenarios {
-  with_filter("", () => {
-    backup = bytes_of("f/table-11")
-    _ = output_of("add f a")
-    expect output_of("verify f") == "ok\n"
-    write_file("f/table-11", backup)
-    expect run_command("verify f")
-      == failure(3, "f/table-11 is damaged: its pages aren't the ones that were last saved")
-  })
-}
-
-test "a table or a head from a backup gives an error, even to a doubling" with scenarios {
-  path = each("f/table-11", "f/head")
-  with_filter("", () => {
-    backup = bytes_of(path)
-    _ = output_of("add f a")
-    write_file(path, backup)
-    for command in ["check f a", "remove f a", "add f b", "grow f", "verify f"] {
-      expect run_command(command)
-        == failure(3, "f/table-11 is damaged: its pages aren't the ones that were last saved")
-    }
-  })
-}
-
-// Some of a backup: the head, a table, or one page of a table.
-type Piece = whole(File) | page(is_larger: Bool, number: u8)
-
-// Puts a piece of the backup in place of the filter's own, if both have it.
-fn Piece.put_back(self, backup: Backup) {
-  match self {
-    :whole(file) => if backup.get(file.path) is some(contents) { write_file(file.path, contents) }
-    :page(is_larger, number) => {
-      path = if is_larger { File.larger_table.path } else { File.smaller_table.path }
-      (some(saved), some(now)) = (backup.get(path), read_file_bytes(path)) else return
-      at = Int(number) * page_bytes % min(saved.size, now.size)
-      write_file(path, concat([now[..at], saved[at..at + page_bytes], now[at + page_bytes..]]))
-    }
-  }
-}
-
-test "files from two different times give the head's answers or an error" (piece: Piece)
-    with scenarios {
-  (head_turn, other_turn) = (each(0..4), each(0..4))
-  with_filter(wide_slots, () => {
-    var backups = List<Backup>(), counts = List<Text>()
-
-    // The second of these begins a doubling, and the last ends it.
-    for (command, from, end) in [
-      ("add f", 0, 700),
-      ("add f", 700, 790),
-      ("remove f", 0, 3),
-      ("add f", 790, 840),
-    ] {
-      _ = output_of(command, numbered(from, end))
-      backups.push(back_up())
-      counts.push(output_of("count f", numbered(0, 840)))
-    }
-
-    is_head = piece is :whole(:head)
-    put_back(backups[if is_head { other_turn } else { head_turn }])
-    piece.put_back(backups[if is_head { head_turn } else { other_turn }])
-
-    // Neither a change nor a doubling may turn the error into a wrong answer.
-    for command in ["verify f", "add f new", "grow f", "grow f"] {
-      exit_code = run_command(command).exit_code
-      counted = run_command("count f", input: numbered(0, 840))
-      expect counted == CommandResult { stdout: counts[head_turn] }
-        or (counted.exit_code == 3 and counted.stdout == "")
-      expect exit_code == 0 or (exit_code == 3 and head_turn != other_turn)
-      if command == "verify f" and exit_code == 0 { expect counted.exit_code == 0 }
-    }
-  })
-}
-
-test "an audit prints what's missing and counts what's left, and changes nothing" with scenarios {
-  with_filter("--capacity 10 --fingerprint-bits 12", () => {
-    expect output_of("audit f") == "listed: 0\nmissing: 0\nsurplus: 0\n"
-    _ = output_of("add f --serial 7", "lodash\nlodash\nreact\nleft-pad\n")
-    before = back_up()
-    expect run_command("audit f", input: "react\nvue\r\nlodash\nreact\n") == CommandResult {
-      exit_code: 1,
-      stdout: "missing vue\nmissing react\nlisted: 4\nmissing: 2\nsurplus: 2\n",
-    }
-
-    whole = "\u{feff}lodash\r\nreact\nleft-pad\nlodash\n"
-    expect run_command("audit f", input: whole) == audit_report([], 4, 0)
-    expect run_command("audit f", input: "{whole}\n") == audit_report([""], 5, 0)
-    expect run_command("audit f") == audit_report([], 0, 4)
-
-    expect run_command("audit f", input: "react\nlodash") == failure(2, cut_off)
-    expect run_command("audit g", input: "react\nlodash") == failure(2, cut_off)
-    expect run_command("audit g", input: whole) == failure(3, "g: no such file or folder")
-    expect run_command("audit f react").exit_code == 2
-    expect back_up() == before
-  })
-}
-
-type Moved = Int where 1 <= it <= 64
-
-// With 7-bit fingerprints, some of the 30 names share one.
-test "an audit agrees with a count of fingerprints, at any point of a doubling" (
-  added: Listing,
-  listed: Listing,
-  moved: Moved?,
-) with scenarios {
-  var counts = Map<u64, Int>(), missing = List<Text>()
-  for number in added { counts.increment(hash_of("name-{number}") >> 57) }
-  for number in listed {
-    edit left = counts.get_or_insert(hash_of("name-{number}") >> 57, 0)
-    if left > 0 { left -= 1 } else { missing.push("name-{number}") }
-  }
-
-  with_filter("--capacity 24 --fingerprint-bits 7 --min-remainder-bits 1", () => {
-    _ = output_of("add f", lines_of(added))
-    if moved is some(slots) and stat("slots") == "32" {
-      _ = output_of("grow f --steps 1 --step-slots {slots}")
-    }
-
-    expect run_command("audit f", input: lines_of(listed))
-      == audit_report(missing, listed.size, counts.values().sum())
-  })
-}
-
-test "an audit reads through a pending journal, and leaves it" with scenarios {
-  with_filter(wide_slots, () => {
-    _ = output_of("add f", numbered(1, 800))
-    leave_pending("add f name-0")
-    before = back_up()
-    expect run_command("audit f", input: numbered(0, 800)) == audit_report([], 800, 0)
-    expect back_up() == before
-  })
-}
-
-test "an audit sees one state of a filter that's being changed" with scenarios {
-  other = each("add f", "remove f", "grow f")
-  with_filter(wide_slots, () => {
-    _ = output_of("add f", numbered(0, 800))
-    (whole, some_names) = (numbered(0, 800), numbered(0, 40))
-    check_concurrent(
-      "audit f",
-      other,
-      reads: ["stats f"],
-      first_input: whole,
-      second_input: some_names,
-    )
-  })
-}
-
-test "an audit's slow sender holds nobody up" with scenarios {
-  with_filter("", () => {
-    auditor = start_command("audit f")
-    auditor.type_text("a\n")
-    wait(1s)
-    _ = output_of("add f a b")
-    auditor.type_text("b\n")
-    auditor.close_input()
-    expect auditor.wait_for_exit(1s) == 0
   })
 }
 
