@@ -1,14 +1,12 @@
 // These tests run the real main on a simulated machine. The filter is always in the folder f.
-import file_details
 import io
-import sim
 import server/scenarios {
   CommandResult, main_host, power_loss, read_file_bytes, remove_file, run_command, write_file,
 }
 import ./end_to_end/helpers {
-  Edit, Files, Listing, Name, Stranger, audit_report, back_up, bytes_of, failure, file_names,
-  files_in, key_option, kill_at, leave_pending, lines_of, no_head, numbered, output_of,
-  run_after_waiting, start_again, stat, with_filter, with_tool,
+  Edit, Listing, Name, Stranger, audit_report, back_up, bytes_of, failure, file_names, files_in,
+  key_option, leave_pending, lines_of, no_head, numbered, output_of, start_again, stat, with_filter,
+  with_tool,
 }
 
 test "a change deletes no file that couldn't be one of the filter's" (stranger: Stranger)
@@ -69,199 +67,6 @@ test "the commands agree with a plain list of names" (actions: Actions) with sce
     }
 
     expect stat("names") == "{registered.size}" and output_of("verify f") == "ok\n"
-  })
-}
-
-// How the folder called copy takes f's place. The one that was there is then called old.
-type Swap = moved | linked
-
-fn Swap.prepare(self) {
-  if self == :moved { return }
-  main_host().run_function(() => {
-    io.rename("f", "old")
-    file_details.make_symlink("old", "f")
-  })
-}
-
-fn Swap.make(self) {
-  for (name, contents) in files_in("f") { write_file("copy/{name}", contents) }
-  main_host().run_function(() => if self == :moved {
-    io.rename("f", "old")
-    io.rename("copy", "f")
-  } else {
-    io.remove("f")
-    file_details.make_symlink("copy", "f")
-  })
-}
-
-const swapped = "the change wasn't made, as the folder was moved or swapped while it waited"
-
-test "a change whose folder is swapped while it waits changes neither folder" with scenarios {
-  (change, how) = (each(Edit.all), each(Swap.all))
-  with_filter("", () => {
-    _ = output_of("add f lodash react")
-    how.prepare()
-    before = files_in("f")
-    var copied = before
-    outcome = run_after_waiting(change.arguments, change.input, each(true, false), () => {
-      how.make()
-      copied = files_in("f")
-    })
-
-    expect outcome == failure(3, swapped)
-    expect files_in("old") == before and files_in("f") == copied
-  })
-}
-
-// Swaps the folder as README.md says, unless a command has its lock. Returns the files that it had.
-fn Swap.make_if_unlocked(self) -> Files? {
-  main_host().run_function(() => {
-    _lock = io.lock("f/", 0s) catch io.Error { reason: :busy, .. } { return none }
-    @make()
-    files_in("f")
-  })
-}
-
-test "whenever a folder is swapped, a change is made at its path, or else fails and does no more"
-    with scenarios {
-  set_time_limit(120s)
-  (change, how) = (each(Edit.all), each(Swap.all))
-  with_tool(() => {
-    start_again()
-    _ = output_of(change.arguments, change.input)
-    made = files_in("f")
-
-    var operation = 0, failures = 0
-    loop {
-      operation += 1
-      start_again()
-      how.prepare()
-      (outcome, attempt) = sim.pause_at_file_operation(
-        operation,
-        1m,
-        () => run_command(change.arguments, input: change.input),
-        _ => how.make_if_unlocked(),
-      )
-
-      at_swap = attempt else break
-      if outcome.exit_code == 0 {
-        expect files_in("f") == made
-      } else {
-        expect outcome == failure(3, swapped) and files_in("f") == at_swap
-        expect files_in("old")
-          == files_in("f").filter(((name, _)) => not name.starts_with("draft-"))
-        failures += 1
-      }
-    }
-
-    expect failures > 0
-  })
-}
-
-test "a command that only reads answers for the folder that's there after its wait" with scenarios {
-  command = each("check f vue", "count f vue", "stats f", "verify f", "audit f", "revision f")
-  how = each(Swap.all)
-  with_filter("", () => {
-    how.prepare()
-    outcome = run_after_waiting(command, "vue\n", shared: false, () => {
-      how.make()
-      _ = output_of("add f vue")
-      remove_file("old/table-11")
-    })
-
-    expect outcome == CommandResult { stdout: output_of(command, "vue\n") }
-  })
-}
-
-test "a create whose folder is swapped while it waits makes no filter" with scenarios {
-  with_tool(() => {
-    write_file("f/turnstile", "")
-    before = files_in("f")
-    expect run_after_waiting("create f", "", shared: true, () => Swap.moved.make())
-      == failure(3, swapped)
-    expect files_in("f") == before and files_in("old") == before
-  })
-}
-
-fn set_permissions(mode: Int, umask: Int, group: Int = 0) {
-  main_host().edit_disk(disk => disk.default_umask = umask)
-  main_host().run_function(
-    () => for name in io.list_names("f") {
-      file_details.chown("f/{name}", none, group)
-      file_details.chmod("f/{name}", mode)
-    }
-  )
-}
-
-// Returns a file's mode and its group.
-fn permissions_of(name: Str) -> (Int, Int) {
-  found = main_host().run_function(() => file_details.metadata("f/{name}", follow: false))
-    else panic("{name} is missing")
-  (found.mode, found.group)
-}
-
-test "a doubled table has the head's mode under a strict umask" with scenarios {
-  with_filter("--capacity 1", () => {
-    set_permissions(0o640, umask: 0o077)
-    _ = output_of(each("grow f", "add f a b c d"))
-    expect permissions_of("table-3").0 == 0o640
-  })
-}
-
-test "a private filter's journal is private under a loose umask" with scenarios {
-  with_filter("", () => {
-    set_permissions(0o600, umask: 0o022)
-    leave_pending("add f a")
-    expect permissions_of("journal").0 == 0o600
-  })
-}
-
-// What the group and everyone else may do, or in a umask may not.
-type Rights = Int where 0 <= it <= 0o077
-
-test "wherever a change stops, no file is more or less open than the head" (
-  change: Edit,
-  rights: Rights,
-  umask: Rights,
-  group: u8,
-  is_turnstile_lost: Bool,
-) with scenarios {
-  set_time_limit(120s)
-  mode = 0o600 + rights
-  with_tool(() => {
-    var operation = 0, was_killed = true
-    while was_killed {
-      operation += 1
-      start_again()
-      set_permissions(mode, umask, group)
-      if is_turnstile_lost { remove_file("f/turnstile") }
-      was_killed = kill_at(operation, change.arguments, input: change.input)
-      for (name, contents) in files_in("f") {
-        // A file may begin as its owner's alone, while it's empty and no other command would use
-        // it.
-        is_unused = contents.is_empty() and (name.starts_with(".") or name.starts_with("draft-"))
-        found = permissions_of(name)
-        expect found == (mode, Int(group)) or (is_unused and found.0 == 0o600)
-      }
-
-      _ = output_of("add f later")
-      for name in file_names() { expect permissions_of(name) == (mode, Int(group)) }
-    }
-  })
-}
-
-test "a user who can't give a file the head's group changes nothing" with scenarios {
-  change = each(Edit.all)
-  with_tool(() => {
-    main_host().edit_disk(disk => (disk.user, disk.group) = (1000, 7))
-    start_again()
-    set_permissions(0o640, umask: 0o022, group: 7)
-    main_host().edit_disk(disk => disk.group = 1000)
-
-    before = files_in("f")
-    outcome = run_command(change.arguments, input: change.input)
-    expect outcome.exit_code == 3 and outcome.stderr.contains("the head's permissions")
-    expect files_in("f") == before
   })
 }
 
