@@ -1,7 +1,7 @@
 // Comparing a filter with a list, by `audit`.
 import server/scenarios { CommandResult, check_concurrent, run_command, start_command, wait }
 import ./helpers {
-  Listing, audit_report, back_up, cut_off, failure, hash_of, leave_pending, lines_of, numbered,
+  Listing, audit_report, cut_off, failure, files_in, hash_of, leave_pending, lines_of, numbered,
   output_of, stat, wide_slots, with_filter,
 }
 
@@ -9,7 +9,7 @@ test "an audit prints what's missing and counts what's left, and changes nothing
   with_filter("--capacity 10 --fingerprint-bits 12", () => {
     expect output_of("audit f") == "listed: 0\nmissing: 0\nsurplus: 0\n"
     _ = output_of("add f --serial 7", "lodash\nlodash\nreact\nleft-pad\n")
-    before = back_up()
+    before = files_in("f")
     expect run_command("audit f", input: "react\nvue\r\nlodash\nreact\n") == CommandResult {
       exit_code: 1,
       stdout: "missing vue\nmissing react\nlisted: 4\nmissing: 2\nsurplus: 2\n",
@@ -24,7 +24,7 @@ test "an audit prints what's missing and counts what's left, and changes nothing
     expect run_command("audit g", input: "react\nlodash") == failure(2, cut_off)
     expect run_command("audit g", input: whole) == failure(3, "g: no such file or folder")
     expect run_command("audit f react").exit_code == 2
-    expect back_up() == before
+    expect files_in("f") == before
   })
 }
 
@@ -58,9 +58,9 @@ test "an audit reads through a pending journal, and leaves it" with scenarios {
   with_filter(wide_slots, () => {
     _ = output_of("add f", numbered(1, 800))
     leave_pending("add f name-0")
-    before = back_up()
+    before = files_in("f")
     expect run_command("audit f", input: numbered(0, 800)) == audit_report([], 800, 0)
-    expect back_up() == before
+    expect files_in("f") == before
   })
 }
 

@@ -1,6 +1,8 @@
 // Lists that stop in the middle of a line.
 import server/scenarios { CommandResult, run_command, start_command, wait, write_file }
-import ./helpers { back_up, cut_off, failure, numbered, output_of, prefixed, put_back, with_filter }
+import ./helpers {
+  cut_off, failure, files_in, numbered, output_of, prefixed, put_back, with_filter,
+}
 
 test "a list that was cut off is refused, and can be sent again with its serial" with scenarios {
   with_filter("", () => {
@@ -56,7 +58,7 @@ test "wherever a list stops, it's taken if that's between lines, and otherwise c
 
   with_filter("", () => {
     _ = output_of("add f", prefixed("", nested_names).repeat(4))
-    before = back_up()
+    before = files_in("f")
     for stop in 0..=list.size {
       put_back(before)
       outcome = run_in_chunks(command, list[..stop], chunk_size)
@@ -64,7 +66,7 @@ test "wherever a list stops, it's taken if that's between lines, and otherwise c
         expect outcome == CommandResult {}
       } else {
         expect outcome == failure(2, cut_off)
-        expect back_up() == before
+        expect files_in("f") == before
         expect run_in_chunks(command, list, chunk_size) == CommandResult {}
       }
 

@@ -2,7 +2,7 @@
 import server/scenarios { CommandResult, read_file_bytes, run_command, write_file }
 import ../pages { page_bytes }
 import ./helpers {
-  Backup, File, Harm, audit_report, back_up, bytes_of, failure, numbered, output_of, prefixed,
+  File, Files, Harm, audit_report, bytes_of, failure, files_in, numbered, output_of, prefixed,
   put_back, wide_slots, with_filter,
 }
 
@@ -13,7 +13,7 @@ test "a damaged file gives an error, and never a wrong answer" (
 ) with scenarios {
   with_filter(wide_slots, () => {
     _ = output_of("add f", numbered(0, 800))
-    harm.befall(file.path, position)
+    harm.befall(file.path(), position)
 
     // A lookup only fails if it needs the damaged page.
     checked = run_command("check f", input: numbered(0, 800))
@@ -66,12 +66,13 @@ test "a table or a head from a backup gives an error, even to a doubling" with s
 type Piece = whole(File) | page(is_larger: Bool, number: u8)
 
 // Puts a piece of the backup in place of the filter's own, if both have it.
-fn Piece.put_back(self, backup: Backup) {
+fn Piece.put_back(self, backup: Files) {
   match self {
-    :whole(file) => if backup.get(file.path) is some(contents) { write_file(file.path, contents) }
+    :whole(file) => if backup.get(file.file_name) is some(saved) { write_file(file.path(), saved) }
     :page(is_larger, number) => {
-      path = if is_larger { File.larger_table.path } else { File.smaller_table.path }
-      (some(saved), some(now)) = (backup.get(path), read_file_bytes(path)) else return
+      file = if is_larger { File.larger_table } else { File.smaller_table }
+      path = file.path()
+      (some(saved), some(now)) = (backup.get(file.file_name), read_file_bytes(path)) else return
       at = Int(number) * page_bytes % min(saved.size, now.size)
       write_file(path, concat([now[..at], saved[at..at + page_bytes], now[at + page_bytes..]]))
     }
@@ -82,7 +83,7 @@ test "files from two different times give the head's answers or an error" (piece
     with scenarios {
   (head_turn, other_turn) = (each(0..4), each(0..4))
   with_filter(wide_slots, () => {
-    var backups = List<Backup>(), counts = List<Text>()
+    var backups = List<Files>(), counts = List<Text>()
 
     // The second of these begins a doubling, and the last ends it.
     for (command, from, end) in [
@@ -92,7 +93,7 @@ test "files from two different times give the head's answers or an error" (piece
       ("add f", 790, 840),
     ] {
       _ = output_of(command, numbered(from, end))
-      backups.push(back_up())
+      backups.push(files_in("f"))
       counts.push(output_of("count f", numbered(0, 840)))
     }
 

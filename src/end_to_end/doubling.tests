@@ -4,7 +4,7 @@ import server/scenarios {
   main_host, power_loss, read_file_bytes, run_command, set_disk_fault, start_command, wait,
 }
 import ./helpers {
-  audit_report, back_up, failure, numbered, output_of, put_back, stat, wide_slots, with_filter,
+  audit_report, failure, files_in, numbered, output_of, put_back, stat, wide_slots, with_filter,
 }
 
 test "adds double the filter a little at a time, and the old table is then deleted" with scenarios {
@@ -96,7 +96,7 @@ test "a running grow stops when the filter is rebuilt" with scenarios {
 
 test "grow doesn't report a doubling that a restore has undone" with scenarios {
   with_filter("", () => {
-    backup = back_up()
+    backup = files_in("f")
     if each(false, true) { _ = output_of("grow f") }
     set_disk_fault(:slow(20ms))
     grower = start_command("grow f --step-slots 16")
@@ -108,6 +108,6 @@ test "grow doesn't report a doubling that a restore has undone" with scenarios {
 
     expect grower.wait_for_exit(1s) == 3 and grower.stdout() == ""
     expect grower.stderr() == "name-filter: stopped growing, as the filter's files were replaced\n"
-    expect back_up() == backup
+    expect files_in("f") == backup
   })
 }

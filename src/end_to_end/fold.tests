@@ -1,11 +1,11 @@
 // Looking up any spelling of a name, with `check --fold`.
 import server/scenarios { run_command }
-import ./helpers { back_up, failure, output_of, prefixed, with_filter }
+import ./helpers { failure, files_in, output_of, prefixed, with_filter }
 
 test "check --fold finds a name by its plain form, and prints it as it was asked" with scenarios {
   with_filter("", () => {
     _ = output_of("add f", "flask-sqlalchemy\nzope-interface\nrequests\ncafé\n-a-\n@types/node\n")
-    before = back_up()
+    before = files_in("f")
 
     answers = """
       maybe Flask_SQLAlchemy
@@ -27,7 +27,7 @@ test "check --fold finds a name by its plain form, and prints it as it was asked
       == "maybe REQUESTS\nabsent \nabsent zope interface\nmaybe zope__interface\n"
     expect output_of("count f requests Requests") == "1 requests\n0 Requests\n"
     expect run_command("check g --fold") == failure(3, "g: no such file or folder")
-    expect back_up() == before
+    expect files_in("f") == before
   })
 }
 
@@ -42,7 +42,7 @@ test "check --fold finds a name that was added in another form, as it was added"
 test "every other command refuses --fold" with scenarios {
   with_filter("", () => {
     _ = output_of("add f requests")
-    before = back_up()
+    before = files_in("f")
     for command in [
       "create g --fold",
       "add f --fold a",
@@ -59,7 +59,7 @@ test "every other command refuses --fold" with scenarios {
       expect outcome.exit_code == 2 and outcome.stdout == "" and outcome.stderr.contains("--fold")
     }
 
-    expect back_up() == before
+    expect files_in("f") == before
   })
 }
 

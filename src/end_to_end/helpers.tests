@@ -108,37 +108,38 @@ pub fn draft_paths() -> List<Text> {
   file_names().filter(name => name.starts_with("draft-")).map(name => "f/{name}")
 }
 
-pub type Files = List<(Text, List<u8>)>
+// All the files in a folder, by their names.
+pub type Files = Map<Text, List<u8>>
 
 pub fn files_in(folder: Path) -> Files {
   main_host()
-    .run_function(() => io.list_names(folder).map(name => (name, io.read("{folder}/{name}"))))
+    .run_function(() => Map.of(io.list_names(folder), name => (name, io.read("{folder}/{name}"))))
 }
 
-// The files of a filter with at most 2^14 slots, by their paths.
-pub type Backup = Map<Text, List<u8>>
-
-fn backed_up_paths() -> List<Text> {
-  List.filled_by(13, i => "f/table-{i + 2}") + ["f/head", "f/journal"]
-}
-
-pub fn back_up() -> Backup {
-  Map.of_pairs(backed_up_paths().filter_map(path => (path, try read_file_bytes(path))))
+pub fn without_drafts(take files: Files) -> Files {
+  files.retain((name, _) => not name.starts_with("draft-"))
+  files
 }
 
 // Changing files behind the program's back
 
-pub fn put_back(backup: Backup) {
-  for path in backed_up_paths() {
-    if backup.get(path) is some(contents) { write_file(path, contents) } else { remove_file(path) }
+// Leaves the filter's folder with these files, and no others.
+pub fn put_back(backup: Files) {
+  for name in file_names() {
+    if not backup.has(name) { remove_file("f/{name}") }
   }
+
+  for name, contents in backup { write_file("f/{name}", contents) }
 }
 
-pub table File  | path: Str {
-  head          | "f/head"
-  smaller_table | "f/table-10"
-  larger_table  | "f/table-11"
+// The files of a filter with `wide_slots`, during its first doubling.
+pub table File  | file_name: Str {
+  head          | "head"
+  smaller_table | "table-10"
+  larger_table  | "table-11"
 }
+
+pub fn File.path(self) -> Text { "f/{@file_name}" }
 
 pub type Harm = flip(u8) | cut | zero | delete
 

@@ -4,8 +4,8 @@ import server/scenarios {
   CommandResult, main_host, read_file_bytes, remove_file, run_command, write_file,
 }
 import ./helpers {
-  Edit, Stranger, back_up, bytes_of, failure, file_names, files_in, key_option, leave_pending,
-  no_head, output_of, start_again, with_filter, with_tool,
+  Edit, Stranger, bytes_of, failure, file_names, files_in, key_option, leave_pending, no_head,
+  output_of, start_again, with_filter, with_tool,
 }
 
 test "a filter that has lost its turnstile works, and the next change puts it back" with scenarios {
@@ -79,15 +79,15 @@ test "a folder with no head is a damaged filter if it has a table and create wou
     _ = output_of("add f lodash react")
     _ = output_of("grow f")
     leave_pending("add f vue")
-    whole = back_up()
+    whole = files_in("f")
     main_host().run_function(() => for name in io.list_names("f") { io.remove("f/{name}") })
     for remnant in remnants {
       match remnant {
         :turnstile => write_file("f/turnstile", "")
         :unfinished_head => write_file("f/.head.0a8f12cc5f9a0c03.saving~", "part of a head")
         :empty_table => write_file("f/table-11", empty_table)
-        :used_table => write_file("f/table-12", whole["f/table-12"])
-        :journal => write_file("f/journal", whole["f/journal"])
+        :used_table => write_file("f/table-12", whole["table-12"])
+        :journal => write_file("f/journal", whole["journal"])
         :notes => write_file("f/notes.txt", "not a filter\n")
       }
     }

@@ -60,7 +60,7 @@ test "wherever a change stops, no file is more or less open than the head" (
       set_permissions(mode, umask, group)
       if is_turnstile_lost { remove_file("f/turnstile") }
       was_killed = kill_at(operation, change.arguments, input: change.input)
-      for (name, contents) in files_in("f") {
+      for name, contents in files_in("f") {
         // A file may begin as its owner's alone, while it's empty and no other command would use
         // it.
         is_unused = contents.is_empty() and (name.starts_with(".") or name.starts_with("draft-"))

@@ -5,9 +5,9 @@ import server/scenarios {
 }
 import ../pages { page_bytes }
 import ./helpers {
-  Backup, File, Harm, Listing, Resize, audit_report, back_up, bytes_of, draft_paths, failure,
-  file_names, files_in, key_option, leave_pending, lines_of, numbered, output_of, stat, wide_slots,
-  with_filter,
+  File, Files, Harm, Listing, Resize, audit_report, bytes_of, draft_paths, failure, file_names,
+  files_in, key_option, leave_pending, lines_of, numbered, output_of, stat, wide_slots, with_filter,
+  without_drafts,
 }
 
 fn wrong_revision(current: Int) -> CommandResult {
@@ -18,12 +18,12 @@ test "a rebuild needs the current revision and the list's count, and replaces th
     with scenarios {
   with_filter("--capacity 10 --fingerprint-bits 12", () => {
     _ = output_of("add f --serial 7", "lodash\nlodash\nreact\nleft-pad\n")
-    (before, list) = (back_up(), "react\nvue\nlodash\n")
+    (before, list) = (files_in("f"), "react\nvue\nlodash\n")
     expect run_command("rebuild f --revision 0 --names 3 --serial 8", input: list)
       == wrong_revision(1)
     expect run_command("rebuild f --revision 0 --names 3", input: "react\nvue\n")
       == failure(2, "nothing was changed, as --names is 3 but the list has 2")
-    expect back_up() == before
+    expect files_in("f") == before
 
     expect output_of("rebuild f --revision 1 --names 3 --fingerprint-bits 40", list) == ""
     expect output_of("stats f") == """
@@ -69,11 +69,11 @@ test "a rebuild that's refused changes no file, and a 2 comes first" with scenar
   bad = each(BadRebuild.all)
   with_filter("--capacity 1 --fingerprint-bits 24 --min-remainder-bits 20", () => {
     _ = output_of("add f a --serial 5")
-    before = (back_up(), file_names())
+    before = files_in("f")
     refusal = run_command("rebuild f {bad.options}", input: numbered(0, 16))
     expect refusal.exit_code == bad.exit_code and refusal.stdout == ""
     expect run_command("rebuild f {bad.options}", input: "{numbered(0, 16)}a").exit_code == 2
-    expect (back_up(), file_names()) == before
+    expect files_in("f") == before
     expect run_command("rebuild g {bad.options}", input: numbered(0, 16)).exit_code
       == if bad.exit_code == 2 { 2 } else { 3 }
   })
@@ -222,7 +222,7 @@ test "a rebuild changes nothing if its draft or the filter is replaced meanwhile
   mishap = each("draft deleted", "draft replaced", "another key")
   with_filter("", () => {
     _ = output_of("create g")
-    var before = Backup()
+    var before = Files()
     outcome = rebuild_beside(is_late: true, () => {
       [draft] = draft_paths() else panic("there's one draft")
       if mishap == "another key" {
@@ -232,11 +232,11 @@ test "a rebuild changes nothing if its draft or the filter is replaced meanwhile
         if mishap == "draft replaced" { write_file(draft, "part of a copy") }
       }
 
-      before = back_up()
+      before = without_drafts(files_in("f"))  // It deletes whatever has its draft's name.
     })
 
     expect outcome == failure(3, "nothing was changed, as files were replaced during the rebuild")
-    expect back_up() == before
+    expect files_in("f") == before
   })
 }
 
@@ -275,7 +275,7 @@ test "whatever is pending and whatever has become of the tables, a rebuild needs
   set_time_limit(120s)
   with_filter(wide_slots, () => {
     pending.leave()
-    paths = [File.smaller_table.path, File.larger_table.path, draft_paths().first() else "none"]
+    paths = [File.smaller_table.path(), File.larger_table.path(), draft_paths().first() else "none"]
     for at, path in paths {
       if harms[at] is some(harm) and read_file_bytes(path)?.is_empty() == false {
         harm.befall(path, position)

@@ -7,7 +7,7 @@ import server/scenarios {
 }
 import ../pages { page_bytes }
 import ./helpers {
-  Crossing, Resize, back_up, bytes_of, draft_paths, file_names, key_option, kill_at, leave_pending,
+  Crossing, Resize, bytes_of, draft_paths, file_names, files_in, key_option, kill_at, leave_pending,
   names_just_before, numbered, output_of, prefixed, put_back, two_full_pages, wide_slots,
   with_filter, with_tool,
 }
@@ -127,7 +127,7 @@ test "a check that keeps running is right wherever a rebuild is killed" with sce
   resize = each(Resize.all)
   with_filter(wide_slots, () => {
     (command, list) = resize.prepare()
-    (original, names_before, before) = (back_up(), file_names(), whole_state())
+    (original, names_before, before) = (files_in("f"), file_names(), whole_state())
     _ = output_of(command, list)
     after = whole_state()
 
@@ -172,7 +172,7 @@ test "a check that keeps running sees files that are overwritten with their time
     with scenarios {
   is_pending = each(false, true)
   with_filter("", () => {
-    empty = back_up()
+    empty = files_in("f")
     files: List<Text> = if is_pending { ["journal"] } else { ["head", "table-11"] }
     if is_pending { leave_pending("add f lodash") } else { _ = output_of("add f lodash") }
     with_lodash = files.map(name => (name, bytes_of("f/{name}")))

@@ -1,7 +1,7 @@
 // Journals that are damaged, or don't belong with the head.
 import server/scenarios { remove_file, run_command, write_file }
 import ./helpers {
-  Backup, back_up, bytes_of, failure, leave_pending, output_of, put_back, with_filter,
+  Files, bytes_of, failure, files_in, leave_pending, output_of, put_back, with_filter,
 }
 
 test "a damaged journal is an error, and isn't skipped" with scenarios {
@@ -32,7 +32,7 @@ test "an old journal doesn't undo later changes" with scenarios {
 
 // Returns the journal of a change that's killed on a copy of the filter.
 fn journal_of_copy(arguments: Str) -> List<u8> {
-  original = back_up()
+  original = files_in("f")
   leave_pending(arguments)
   contents = bytes_of("f/journal")
   put_back(original)
@@ -40,12 +40,12 @@ fn journal_of_copy(arguments: Str) -> List<u8> {
 }
 
 fn expect_stray_journal() {
-  before = back_up()
+  before = files_in("f")
   for command in ["check f lodash", "stats f", "add f a", "grow f"] {
     expect run_command(command) == failure(3, stray_journal)
   }
 
-  expect back_up() == before
+  expect files_in("f") == before
 }
 
 test "a journal from a copy that has had other changes is an error" with scenarios {
@@ -59,7 +59,7 @@ test "a journal from a copy that has had other changes is an error" with scenari
 
 test "a journal from a copy is an error, even if it has had just one change more" with scenarios {
   with_filter("--capacity 10", () => {
-    empty = back_up()
+    empty = files_in("f")
     _ = output_of("add f vue")
     stray = journal_of_copy("add f react")
     put_back(empty)
@@ -78,12 +78,12 @@ test "a journal is used only with the head from just before or after it" (
   is_foreign: Bool,
 ) with scenarios {
   with_filter("--capacity 1", () => {
-    var journals = List<List<u8>>(), backups = List<Backup>(), reports = List<Text>()
+    var journals = List<List<u8>>(), backups = List<Files>(), reports = List<Text>()
     for turn, is_grow in grows {
       leave_pending(if is_grow { "grow f" } else { "add f name-{turn}" })
       journals.push(bytes_of("f/journal"))
       expect run_command("remove f unknown").exit_code == 1  // This only replays the journal.
-      backups.push(back_up())
+      backups.push(files_in("f"))
       reports.push(output_of("stats f"))
     }
 
@@ -119,17 +119,17 @@ test "however two copies go on, one's journal is used only with the files before
   killed: Update,
 ) with scenarios {
   with_filter("--capacity 10", () => {
-    var our_history: List<Backup> = [back_up()]
+    var our_history: List<Files> = [files_in("f")]
     for update in ours {
       _ = output_of(update.arguments)
-      our_history.push(back_up())
+      our_history.push(files_in("f"))
     }
 
     put_back(our_history[0])
     for update in theirs { _ = output_of(update.arguments) }
-    (before, their_journal) = (back_up(), journal_of_copy(killed.arguments))
+    (before, their_journal) = (files_in("f"), journal_of_copy(killed.arguments))
     _ = output_of(killed.arguments)
-    (after, counts) = (back_up(), output_of("count f lodash react"))
+    (after, counts) = (files_in("f"), output_of("count f lodash react"))
 
     for files in our_history {
       put_back(files)
@@ -137,7 +137,7 @@ test "however two copies go on, one's journal is used only with the files before
       if files == before or files == after {
         expect output_of("count f lodash react") == counts
         expect run_command("remove f unknown").exit_code == 1  // This only replays the journal.
-        expect back_up() == after
+        expect files_in("f") == after
       } else {
         expect_stray_journal()
       }

@@ -5,6 +5,7 @@ import sim
 import server/scenarios { CommandResult, main_host, remove_file, run_command, write_file }
 import ./helpers {
   Edit, Files, failure, files_in, output_of, run_after_waiting, start_again, with_filter, with_tool,
+  without_drafts,
 }
 
 // How the folder called copy takes f's place. The one that was there is then called old.
@@ -19,7 +20,7 @@ fn Swap.prepare(self) {
 }
 
 fn Swap.make(self) {
-  for (name, contents) in files_in("f") { write_file("copy/{name}", contents) }
+  for name, contents in files_in("f") { write_file("copy/{name}", contents) }
   main_host().run_function(() => if self == :moved {
     io.rename("f", "old")
     io.rename("copy", "f")
@@ -83,8 +84,7 @@ test "whenever a folder is swapped, a change is made at its path, or else fails 
         expect files_in("f") == made
       } else {
         expect outcome == failure(3, swapped) and files_in("f") == at_swap
-        expect files_in("old")
-          == files_in("f").filter(((name, _)) => not name.starts_with("draft-"))
+        expect files_in("old") == without_drafts(files_in("f"))
         failures += 1
       }
     }
