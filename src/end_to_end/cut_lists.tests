@@ -1,7 +1,7 @@
 // Lists that stop in the middle of a line.
 import server/scenarios { CommandResult, run_command, start_command, wait, write_file }
 import ./helpers {
-  cut_off, failure, files_in, numbered, output_of, prefixed, put_back, with_filter,
+  cut_off, failure, files_in, numbered, output_of, prefixed, put_back, result_of, with_filter,
 }
 
 test "a list that was cut off is refused, and can be sent again with its serial" with scenarios {
@@ -43,8 +43,7 @@ fn run_in_chunks(arguments: Str, input: [u8], size: ChunkSize) -> CommandResult 
   }
 
   process.close_input()
-  exit_code = process.wait_for_exit(1s) else panic("it's still running")
-  CommandResult { exit_code, stdout: process.stdout(), stderr: process.stderr() }
+  result_of(process)
 }
 
 test "wherever a list stops, it's taken if that's between lines, and otherwise changes nothing" (

@@ -4,7 +4,8 @@ import server/scenarios {
   main_host, power_loss, read_file_bytes, run_command, set_disk_fault, start_command, wait,
 }
 import ./helpers {
-  audit_report, failure, files_in, numbered, output_of, put_back, stat, wide_slots, with_filter,
+  audit_report, failure, files_in, numbered, output_of, put_back, result_of, stat, wide_slots,
+  with_filter,
 }
 
 test "adds double the filter a little at a time, and the old table is then deleted" with scenarios {
@@ -85,8 +86,7 @@ test "a running grow stops when the filter is rebuilt" with scenarios {
     grower = start_command("grow f --step-slots 16")
     wait(1s)
     _ = output_of("rebuild f --revision 0 --names {names}", numbered(0, names))
-    expect grower.wait_for_exit(1s) == 1 and grower.stdout() == ""
-    expect grower.stderr() == "name-filter: stopped growing, as the filter was rebuilt\n"
+    expect result_of(grower) == failure(1, "stopped growing, as the filter was rebuilt")
     expect stat("doubling") == "no" and stat("slots") == slots
 
     expect output_of("grow f --step-slots 1000").starts_with("doubled")
@@ -106,8 +106,7 @@ test "grow doesn't report a doubling that a restore has undone" with scenarios {
       put_back(backup)
     })
 
-    expect grower.wait_for_exit(1s) == 3 and grower.stdout() == ""
-    expect grower.stderr() == "name-filter: stopped growing, as the filter's files were replaced\n"
+    expect result_of(grower) == failure(3, "stopped growing, as the filter's files were replaced")
     expect files_in("f") == backup
   })
 }

@@ -4,8 +4,8 @@ import io
 import sim
 import siphash
 import server/scenarios {
-  CommandResult, main_host, read_file_bytes, remove_file, run_command, start_command, wait,
-  write_file,
+  CommandResult, HostProcess, main_host, read_file_bytes, remove_file, run_command, start_command,
+  wait, write_file,
 }
 import ../main
 
@@ -58,6 +58,12 @@ pub fn stat(label: Str) -> Text {
   report.lines().filter_map(line => line.strip_prefix("{label}: ")).first() else panic("no {label}")
 }
 
+// Waits for a command that has been started, and has to end within that time.
+pub fn result_of(process: HostProcess, time_limit: Duration = 1s) -> CommandResult {
+  exit_code = process.wait_for_exit(time_limit) else panic("it's still running")
+  CommandResult { exit_code, stdout: process.stdout(), stderr: process.stderr() }
+}
+
 // Starts a command while f's lock is held, and lets go of that after `meanwhile`.
 pub fn run_after_waiting(
   arguments: Str,
@@ -76,8 +82,7 @@ pub fn run_after_waiting(
     waiting
   })
 
-  exit_code = process.wait_for_exit(1s) else panic("it's still running")
-  CommandResult { exit_code, stdout: process.stdout(), stderr: process.stderr() }
+  result_of(process)
 }
 
 // What commands print

@@ -6,8 +6,8 @@ import server/scenarios {
 import ../pages { page_bytes }
 import ./helpers {
   File, Files, Harm, Listing, Resize, audit_report, bytes_of, draft_paths, failure, file_names,
-  files_in, key_option, leave_pending, lines_of, numbered, output_of, stat, wide_slots, with_filter,
-  without_drafts,
+  files_in, key_option, leave_pending, lines_of, numbered, output_of, result_of, stat, wide_slots,
+  with_filter, without_drafts,
 }
 
 fn wrong_revision(current: Int) -> CommandResult {
@@ -187,9 +187,9 @@ fn rebuild_beside(is_late: Bool = false, meanwhile: fn()) -> CommandResult {
   set_disk_fault(:ok)
   meanwhile()
   expect rebuilder.exit_code() is none
-  exit_code = rebuilder.wait_for_exit(1m) else panic("it's still running")
+  outcome = result_of(rebuilder, 1m)
   expect draft_paths().is_empty()
-  CommandResult { exit_code, stdout: rebuilder.stdout(), stderr: rebuilder.stderr() }
+  outcome
 }
 
 test "other commands go on while a rebuild reads its list and writes its table" with scenarios {

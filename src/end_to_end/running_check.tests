@@ -12,6 +12,14 @@ import ./helpers {
   with_filter, with_tool,
 }
 
+// Gives the names to a `check` that's running, which has to give this verdict on each.
+fn expect_verdicts(checker: HostProcess, asked: [Text], verdict: Str) {
+  expected = checker.stdout() + prefixed("{verdict} ", asked)
+  checker.type_text(prefixed("", asked))
+  _ = becomes_true(1s, () => checker.stdout() == expected)
+  expect checker.stdout() == expected
+}
+
 test "check answers each line as soon as it's whole" with scenarios {
   with_filter("", () => {
     checker = start_command("check f")
@@ -28,26 +36,15 @@ test "check answers each line as soon as it's whole" with scenarios {
 test "a check that keeps running sees each change" with scenarios {
   with_filter("--capacity 1", () => {
     checker = start_command("check f")
-    var expected = ""
-    for (change, answer) in [
+    for (change, verdict) in [
       ("add f b", "absent"),
       ("add f a c d e", "maybe"),
       ("remove f a", "absent"),
     ] {
       _ = output_of(change)
-      checker.type_text("a\n")
-      expected += "{answer} a\n"
-      expect becomes_true(1s, () => checker.stdout() == expected)
+      expect_verdicts(checker, ["a"], verdict)
     }
   })
-}
-
-// Gives the names to a `check` that's running, which has to give this verdict on each.
-fn expect_verdicts(checker: HostProcess, asked: [Text], verdict: Str) {
-  expected = checker.stdout() + prefixed("{verdict} ", asked)
-  checker.type_text(prefixed("", asked))
-  _ = becomes_true(1s, () => checker.stdout() == expected)
-  expect checker.stdout() == expected
 }
 
 test "a check --fold that keeps running sees each change" with scenarios {
