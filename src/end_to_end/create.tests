@@ -4,7 +4,8 @@ import server/scenarios {
 }
 import ../pages
 import ./helpers {
-  Stranger, bytes_of, failure, key_option, kill_at, no_head, output_of, with_filter, with_tool,
+  Stranger, bytes_of, failure, key_option, kill_at_each_operation, no_head, output_of, with_filter,
+  with_tool,
 }
 
 test "a new filter is empty" with scenarios {
@@ -100,13 +101,13 @@ test "whatever fails, create makes a whole filter or none" with scenarios {
 
 test "a create that was killed at any point can be run again" with scenarios {
   with_tool(() => {
-    var operation = 1
-    while kill_at(operation, "create f{operation} --capacity 10000") {
-      if read_file_bytes("f{operation}/head") is none { _ = output_of("create f{operation}") }
-      expect output_of("verify f{operation}") == "ok\n"
-      operation += 1
-    }
+    kills = kill_at_each_operation((edit killer) => {
+      folder = "f{killer.operation}"
+      killer.run("create {folder} --capacity 10000")
+      if read_file_bytes("{folder}/head") is none { _ = output_of("create {folder}") }
+      expect output_of("verify {folder}") == "ok\n"
+    })
 
-    expect operation > 5
+    expect kills >= 5
   })
 }

@@ -180,21 +180,41 @@ pub fn Stranger.contents(self) -> List<u8> {
 
 // Killing commands
 
-// Kills a command just before that file operation. Returns false if it ends sooner, with
-// `exit_code`.
-pub fn kill_at(operation: Int, arguments: Str, exit_code: Int = 0, input: Str = "") -> Bool {
-  (outcome, kill) =
-    sim.pause_at_file_operation(operation, 1m, () => run_command(arguments, input: input), sim.kill)
-  expect outcome.exit_code == if kill is none { exit_code } else { 137 }
-  kill is not none
+// Kills a command just before one of its file operations, which are counted from 1.
+pub type Killer { pub readonly operation: Int, pub readonly has_killed: Bool = false }
+
+// If the command ends before it gets that far, it has to give `exit_code`.
+pub fn Killer.run(edit self, arguments: Str, input: Str = "", exit_code: Int = 0) {
+  (outcome, kill) = sim.pause_at_file_operation(
+    @operation,
+    1m,
+    () => run_command(arguments, input: input),
+    sim.kill,
+  )
+
+  @has_killed = kill is not none
+  expect outcome.exit_code == if @has_killed { 137 } else { exit_code }
+}
+
+// Repeats `round`, whose killer strikes one file operation later each time, until the command that
+// it runs gets to its end. Returns the number of kills.
+pub fn kill_at_each_operation(round: fn(edit Killer)) -> Int {
+  var kills = 0
+  loop {
+    var killer = Killer { operation: kills + 1 }
+    round(edit killer)
+    if not killer.has_killed { return kills }
+    kills += 1
+  }
 }
 
 // Kills a change as soon as its journal is there.
 pub fn leave_pending(arguments: Str, input: Str = "") {
-  var operation = 1
+  var killer = Killer { operation: 1 }
   while read_file_bytes("f/journal") is none {
-    expect kill_at(operation, arguments, input: input)
-    operation += 1
+    killer.run(arguments, input)
+    expect killer.has_killed
+    killer.operation += 1
   }
 }
 

@@ -3,8 +3,8 @@ import file_details
 import io
 import server/scenarios { main_host, remove_file, run_command }
 import ./helpers {
-  Edit, file_names, files_in, kill_at, leave_pending, output_of, start_again, with_filter,
-  with_tool,
+  Edit, file_names, files_in, kill_at_each_operation, leave_pending, output_of, start_again,
+  with_filter, with_tool,
 }
 
 fn set_permissions(mode: Int, umask: Int, group: Int = 0) {
@@ -53,13 +53,11 @@ test "wherever a change stops, no file is more or less open than the head" (
   set_time_limit(120s)
   mode = 0o600 + rights
   with_tool(() => {
-    var operation = 0, was_killed = true
-    while was_killed {
-      operation += 1
+    _ = kill_at_each_operation((edit killer) => {
       start_again()
       set_permissions(mode, umask, group)
       if is_turnstile_lost { remove_file("f/turnstile") }
-      was_killed = kill_at(operation, change.arguments, input: change.input)
+      killer.run(change.arguments, change.input)
       for name, contents in files_in("f") {
         // A file may begin as its owner's alone, while it's empty and no other command would use
         // it.
@@ -70,7 +68,7 @@ test "wherever a change stops, no file is more or less open than the head" (
 
       _ = output_of("add f later")
       for name in file_names() { expect permissions_of(name) == (mode, Int(group)) }
-    }
+    })
   })
 }
 

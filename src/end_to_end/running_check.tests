@@ -7,9 +7,9 @@ import server/scenarios {
 }
 import ../pages { page_bytes }
 import ./helpers {
-  Crossing, Resize, bytes_of, draft_paths, file_names, files_in, key_option, kill_at, leave_pending,
-  names_just_before, numbered, output_of, prefixed, put_back, two_full_pages, wide_slots,
-  with_filter, with_tool,
+  Crossing, Resize, bytes_of, draft_paths, file_names, files_in, key_option, kill_at_each_operation,
+  leave_pending, names_just_before, numbered, output_of, prefixed, put_back, two_full_pages,
+  wide_slots, with_filter, with_tool,
 }
 
 // Gives the names to a `check` that's running, which has to give this verdict on each.
@@ -76,9 +76,8 @@ test "a check that keeps running is right while a journal is pending, and once i
   is_removal = crossing is :pulled_from_next_page | :pulled_from_new_page
 
   with_tool(() => {
-    var operation = 0, journals_left = 0, was_killed = true
-    while was_killed {
-      operation += 1
+    var journals_left = 0
+    _ = kill_at_each_operation((edit killer) => {
       for name in ["head", "table-11", "table-12"] { remove_file("f/{name}") }
       _ = output_of("create f {key_option} {two_full_pages}")
       _ = output_of("add f {elsewhere.join(" ")}")
@@ -87,22 +86,24 @@ test "a check that keeps running is right while a journal is pending, and once i
       checker = start_command("check f")
       expect_verdicts(checker, few, "maybe")
 
-      was_killed = kill_at(operation, if ends_doubling { "grow f" } else { command })
+      killer.run(if ends_doubling { "grow f" } else { command })
       is_pending = read_file_bytes("f/journal") is not none
       is_made = output_of("stats f") != stats_before
-      expect is_made or (was_killed and not is_pending)
+      expect is_made or (killer.has_killed and not is_pending)
       journals_left += Int(is_pending)
+
+      of_few = if is_removal and is_made { "absent" } else { "maybe" }
+      of_rest = if is_add and not is_made { "absent" } else { "maybe" }
+      expect_verdicts(checker, few, of_few)
+      expect_verdicts(checker, rest, of_rest)
 
       // A refused change replays the journal, and until it saves the head, the checker goes on with
       // the pages that it has. That replay is killed too, later each time, until it gets through.
-      var replay_operation = 0, is_replayed = false
-      loop {
-        expect_verdicts(checker, few, if is_removal and is_made { "absent" } else { "maybe" })
-        expect_verdicts(checker, rest, if is_add and not is_made { "absent" } else { "maybe" })
-        if is_replayed { break }
-        replay_operation += 1
-        is_replayed = not kill_at(replay_operation, "remove f unknown", exit_code: 1)
-      }
+      _ = kill_at_each_operation((edit replay_killer) => {
+        replay_killer.run("remove f unknown", exit_code: 1)
+        expect_verdicts(checker, few, of_few)
+        expect_verdicts(checker, rest, of_rest)
+      })
 
       expect read_file_bytes("f/journal") is none
       expect_verdicts(checker, elsewhere, "maybe")
@@ -110,7 +111,7 @@ test "a check that keeps running is right while a journal is pending, and once i
       expect_verdicts(checker, elsewhere + ["later"], "maybe")
       checker.close_input()
       expect checker.wait_for_exit(1s) == 0
-    }
+    })
 
     expect journals_left >= 5
   })
@@ -128,13 +129,12 @@ test "a check that keeps running is right wherever a rebuild is killed" with sce
     _ = output_of(command, list)
     after = whole_state()
 
-    var operation = 0, drafts_left = 0, was_killed = true
-    while was_killed {
-      operation += 1
+    var drafts_left = 0
+    _ = kill_at_each_operation((edit killer) => {
       put_back(original)
       checker = start_command("check f")
       expect_verdicts(checker, ["name-0"], "maybe")
-      was_killed = kill_at(operation, command, input: list)
+      killer.run(command, list)
       drafts_left += draft_paths().size
       is_made = whole_state() == after
 
@@ -148,7 +148,7 @@ test "a check that keeps running is right wherever a rebuild is killed" with sce
       expect file_names() == if is_made { ["head", resize.file, "turnstile"] } else { names_before }
       checker.close_input()
       expect checker.wait_for_exit(1s) == 0
-    }
+    })
 
     expect drafts_left >= 5
   })
