@@ -1,6 +1,25 @@
 // Many different commands in a row, on one filter.
 import server/scenarios { power_loss, run_command }
-import ./helpers { Listing, Name, audit_report, lines_of, numbered, output_of, stat, with_filter }
+import ./helpers {
+  Listing, Name, audit_report, failure, lines_of, numbered, output_of, stat, with_filter,
+}
+
+// With 6-bit fingerprints, async shares one with a name that stays.
+test "a small filter goes through an add, a paused doubling and a removal, to its last bit"
+    with scenarios {
+  with_filter("--capacity 6 --fingerprint-bits 6 --min-remainder-bits 2", () => {
+    expect output_of("add f --serial 5", "left-pad\nasync\nchalk\nuuid\nlodash\n") == ""
+    expect output_of("grow f --steps 1 --step-slots 4") == "paused with 4 of 8 slots moved\n"
+    expect output_of("remove f --serial 6 async uuid") == ""
+    expect run_command("remove f --serial 6 async uuid")
+      == failure(1, "nothing was changed, as the last serial is already 6")
+    expect output_of("grow f") == "doubled to 16 slots\n"
+    expect run_command("grow f")
+      == failure(1, "can't grow, as too few fingerprint bits would remain in a slot")
+    expect output_of("count f left-pad chalk lodash async react")
+      == "1 left-pad\n1 chalk\n1 lodash\n1 async\n0 react\n"
+  })
+}
 
 type Action =
   | add(Name)
