@@ -6,6 +6,7 @@ import ./names { Operand }
 import ./pages { Damaged }
 import ./shape { FingerprintBits, RemainderBits, Shape }
 import ./store
+import ./store/locks
 
 const names_per_group = 32
 
@@ -166,7 +167,7 @@ pub fn verify(folder: Path) {
 // Takes each listed name out of a copy of the filter. What's left in that is the surplus.
 pub fn audit(folder: Path) {
   // It changes nothing.
-  claim never uses files except [files.read, store.take_turn, io.Folder.sync]
+  claim never uses files except [files.read, locks.take_turn, io.Folder.sync]
 
   lines = names.read_all([])
   var left = store.snapshot(folder), report = List<u8>(), missing = 0

@@ -12,6 +12,8 @@ import ./new_files
 import ./pages { Damaged }
 import ./shape { FingerprintBits, RemainderBits }
 import ./store
+import ./store/creating
+import ./store/locks
 
 // Pages are only ever written in place from a journal.
 claim never uses io.File.write_at except [journal.commit, journal.recover]
@@ -99,7 +101,7 @@ type NoShape {}
 fn create(folder: Path, options: Create) {
   first = shape.smallest_for(options.capacity, options.fingerprint_bits, options.min_remainder_bits)
     else fail NoShape {}
-  store.create(folder, choose_key(options.key), first)
+  creating.create(folder, choose_key(options.key), first)
 }
 
 fn choose_key(given: HexKey?) -> HashKey {
@@ -162,11 +164,11 @@ fn main() -> u8 {
         report(refused, "nothing was changed, as the current revision is {current}")
       store.Problem(:files_replaced) =>
         report(file_trouble, "nothing was changed, as files were replaced during the rebuild")
-      store.Problem(:folder_swapped) => report(
+      locks.FolderSwapped(_) => report(
         file_trouble,
         "the change wasn't made, as the folder was moved or swapped while it waited",
       )
-      store.Problem(:not_empty) => report(refused, "the folder isn't empty")
+      creating.NotEmpty(_) => report(refused, "the folder isn't empty")
       store.Problem(:old_serial(last)) =>
         report(refused, "nothing was changed, as the last serial is already {last}")
       store.Problem(:no_filter) => report(file_trouble, "there's no filter in that folder")

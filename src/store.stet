@@ -1,53 +1,21 @@
 // Creates, reads and changes the filter in a folder. Readers share the folder's lock, and a writer
 // has it alone.
-import file_trees
 import io
 import ./drafts { Draft }
-import ./filter { Filter, HashKey, State, TableChanges }
+import ./filter { Filter, State, TableChanges }
 import ./journal { Journal, Unconfirmed }
 import ./layout { Head, Revision, Serial, head_file, journal_file, table_file, turnstile_file }
 import ./pages { Damaged, Pages }
 import ./sealed { Stamp }
-import ./shape { Shape }
+import ./store/creating { is_left_by_create }
+import ./store/locks { FolderSwapped, is_at, take_turn, turn_to_read }
 
 pub type Problem =
   | no_filter
   | no_head
-  | not_empty
   | old_serial(last: Serial)
   | wrong_revision(current: Revision)
   | files_replaced
-  | folder_swapped
-
-// Makes an empty filter. It exists once its head does, and anything before that can be done again.
-pub fn create(path: Path, key: HashKey, first: Shape) {
-  folder = io.Folder.open_or_create(path)
-  _lock = folder.lock()
-  if not is_at(folder, path) { fail Problem.folder_swapped }
-  if not folder.list().all(entry => is_left_by_create(folder, entry)) { fail Problem.not_empty }
-
-  _ = folder.open_to_write(turnstile_file)
-  var state = filter.first_state(key, first)
-  label = filter.page_label(key, first)
-  folder.save_with(table_file(first), add => {
-    for number in 0..state.current.page_count {
-      page = pages.empty_image(label, number).bytes
-      pages.add_to_digest(edit state.current.group_digests, number, pages.checksum_in(page))
-      add(page)
-    }
-  })
-
-  state.current.digest = pages.digest(state.current.group_digests)
-  folder.save(head_file, sealed.encode(Head { state }))
-}
-
-// A name alone doesn't show that, since a filter that has lost its head has the same files.
-fn is_left_by_create(folder: io.Folder, entry: io.Entry) -> Bool {
-  if file_trees.is_unfinished(entry.name) { return true }
-  if entry.stat.kind != :file { return false }
-  if entry.name == turnstile_file { return entry.stat.size == 0 }
-  layout.is_table_file(entry.name) and pages.are_all_empty(folder.open(entry.name))
-}
 
 // Reads a filter any number of times, and keeps each page that it has loaded until a change comes
 // near it.
@@ -135,7 +103,7 @@ fn Writer.lock(self, shared: Bool) -> io.Lock {
   claim if succeeds { last is_at returned true }
 
   lock = take_turn(@folder, shared)
-  if not is_at(@folder, @path) { fail Problem.folder_swapped }
+  if not is_at(@folder, @path) { fail FolderSwapped {} }
   lock
 }
 
@@ -276,46 +244,6 @@ fn serial_after(last: Serial?, given: Serial?) -> Serial? {
   }
 
   given else last
-}
-
-// Locks whichever folder is at the path once any wait is over.
-fn turn_to_read(path: Path) -> (io.Folder, io.Lock) {
-  loop {
-    folder = io.Folder.open_to_read(path)
-
-    // Looking the path up twice for every batch would slow a `check` down.
-    lock = take_turn(folder, shared: true, wait: 0s) catch io.Error { reason: :busy, .. } {
-      waited_for = take_turn(folder, shared: true)
-      if not is_at(folder, path) { continue }
-      waited_for
-    }
-
-    return (folder, lock)
-  }
-}
-
-// Whether the path leads to this folder now, through any links.
-fn is_at(folder: io.Folder, path: Path) -> Bool {
-  folder.stat() is some(opened) and io.stat(path) is some(found) and found.is_same_file(opened)
-}
-
-// A lock's waiters aren't served in order, so `grow` could take it back after every step, or
-// overlapping readers could keep a writer out for good. With a turnstile, nobody gets past a
-// command that's already waiting there.
-fn take_turn(folder: io.Folder, shared: Bool, wait: Duration = forever) -> io.Lock {
-  turnstile = open_turnstile(folder) else return folder.lock(wait, shared)
-  turnstile.lock(wait, shared)
-  lock = folder.lock(wait, shared)
-  turnstile.unlock()
-  lock
-}
-
-// If the turnstile is lost, the head stands in for it until a change puts it back.
-fn open_turnstile(folder: io.Folder) -> io.File? {
-  folder.open(turnstile_file) catch io.Error { reason: :missing, .. } {
-    if not has_file(folder, head_file) { return none }
-    folder.open(head_file)
-  }
 }
 
 fn has_file(folder: io.Folder, name: Str) -> Bool { folder.stat(name)?.kind == :file }

@@ -1,5 +1,7 @@
 import codec
 import system { FakeDisk }
+import ./shape
+import ./store/creating { create }
 
 with Fs, Disk, FileInfo, FileControl = FakeDisk.new()
 
