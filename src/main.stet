@@ -13,6 +13,7 @@ import ./pages { Damaged }
 import ./shape { FingerprintBits, RemainderBits }
 import ./store
 import ./store/creating
+import ./store/heads
 import ./store/locks
 
 // Pages are only ever written in place from a journal.
@@ -171,8 +172,8 @@ fn main() -> u8 {
       creating.NotEmpty(_) => report(refused, "the folder isn't empty")
       store.Problem(:old_serial(last)) =>
         report(refused, "nothing was changed, as the last serial is already {last}")
-      store.Problem(:no_filter) => report(file_trouble, "there's no filter in that folder")
-      store.Problem(:no_head) =>
+      heads.Problem(:no_filter) => report(file_trouble, "there's no filter in that folder")
+      heads.Problem(:no_head) =>
         report(file_trouble, "the filter is damaged, as the head is missing")
       commands.Absent(absent) =>
         report(refused, "nothing was removed, as \"{absent.name}\" isn't in the filter")

@@ -7,15 +7,10 @@ import ./journal { Journal, Unconfirmed }
 import ./layout { Head, Revision, Serial, head_file, journal_file, table_file, turnstile_file }
 import ./pages { Damaged, Pages }
 import ./sealed { Stamp }
-import ./store/creating { is_left_by_create }
+import ./store/heads
 import ./store/locks { FolderSwapped, is_at, take_turn, turn_to_read }
 
-pub type Problem =
-  | no_filter
-  | no_head
-  | old_serial(last: Serial)
-  | wrong_revision(current: Revision)
-  | files_replaced
+pub type Problem = old_serial(last: Serial) | wrong_revision(current: Revision) | files_replaced
 
 // Reads a filter any number of times, and keeps each page that it has loaded until a change comes
 // near it.
@@ -117,10 +112,10 @@ pub fn Writer.change<E>(self, serial: Serial?, work: fn(edit Filter) fails E) {
   claim if succeeds { save returned _ }
 
   _lock = @lock(shared: false)
-  check_for_head(@folder)
+  heads.check_present(@folder)
   journal.recover(@folder)
 
-  before = read_head(@folder)
+  before = heads.read(@folder)
   last_serial = serial_after(before.last_serial, serial)
   var opened = open_filter(@folder, before, [])
   work(edit opened)
@@ -203,7 +198,7 @@ fn Writer.switch_to(self, draft: Draft, state: State, revision: Revision, serial
   // its place, beside the same head.
   claim never uses journal.recover
   claim before journal.commit(_, given) {
-    last read_head returned in_file and given.previous_head == in_file
+    last heads.read returned in_file and given.previous_head == in_file
   }
 
   claim if succeeds { journal.commit returned _ }
@@ -219,7 +214,7 @@ fn Writer.switch_to(self, draft: Draft, state: State, revision: Revision, serial
   journal.commit(@folder, Journal {
     head,
     tables: [TableChanges { shape: state.shape, pages: unchanged }],
-    previous_head: read_head(@folder),
+    previous_head: heads.read(@folder),
     draft: draft.name,
   })
 }
@@ -246,26 +241,6 @@ fn serial_after(last: Serial?, given: Serial?) -> Serial? {
   given else last
 }
 
-fn has_file(folder: io.Folder, name: Str) -> Bool { folder.stat(name)?.kind == :file }
-
-// Fails if the folder has no filter, or one that has lost its head.
-fn check_for_head(folder: io.Folder) {
-  has_head = has_file(folder, head_file)
-  if has_head and folder.exists(turnstile_file) { return }
-
-  entries = folder.list()
-  has_table = entries.any(entry => entry.stat.kind == :file and layout.is_table_file(entry.name))
-  if not has_head {
-    was_filter = has_table and not entries.all(entry => is_left_by_create(folder, entry))
-    fail if was_filter { Problem.no_head } else { Problem.no_filter }
-  }
-
-  // With neither a table nor a turnstile beside it, a file called head may be anyone's.
-  if not has_table {
-    _ = read_head(folder) catch Damaged(_) { fail Problem.no_filter }
-  }
-}
-
 // Returns the pending journal, or else one that changes nothing.
 fn latest_change(folder: io.Folder) -> Journal {
   claim if succeeds {
@@ -273,16 +248,12 @@ fn latest_change(folder: io.Folder) -> Journal {
       and if found is some(pending) {
         result == pending
       } else {
-        last read_head returned head and result.head == head
+        last heads.read returned head and result.head == head
       }
   }
 
-  check_for_head(folder)
-  journal.pending(folder) else Journal { head: read_head(folder), tables: [] }
-}
-
-fn read_head(folder: io.Folder) -> Head {
-  sealed.read<Head>(folder, head_file) else fail Problem.no_head
+  heads.check_present(folder)
+  journal.pending(folder) else Journal { head: heads.read(folder), tables: [] }
 }
 
 // `pending` has the changes that may not have reached the tables' files, and `draft` is a file

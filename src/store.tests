@@ -17,7 +17,7 @@ fn add_numbers(edit opened: Filter, from: Int, end: Int) {
 // Leaves a change as its writer would, if it were killed just after saving the journal.
 fn leave_pending(from: Int, end: Int) {
   folder = io.Folder.open_to_edit("f")
-  before = read_head(folder)
+  before = heads.read(folder)
   var opened = open_filter(folder, before, [])
   add_numbers(edit opened, from, end)
   head = Head { state: opened.state(), generation: before.generation + 1 }
@@ -301,9 +301,9 @@ test "a filter from before there were groups is checked as a whole, and upgraded
   empty_table = io.read("f/table-16")
   Writer("f").change(none, (edit opened) => opened.add("0"))
   folder = io.Folder.open_to_edit("f")
-  (state, full_table) = (read_head(folder).state, io.read("f/table-16"))
+  (state, full_table) = (heads.read(folder).state, io.read("f/table-16"))
   folder.save(head_file, from_hex(head_without_groups))
-  expect read_head(folder).state.current.group_digests.is_empty()
+  expect heads.read(folder).state.current.group_digests.is_empty()
   expect latest_head("f").revision == 0
 
   io.save("f/table-16", empty_table)
@@ -315,7 +315,7 @@ test "a filter from before there were groups is checked as a whole, and upgraded
   var reader = Reader("f")
   expect reader.count("0") == 1
   Writer("f").change(none, (edit _) => {})
-  expect read_head(folder).state == state and state.current.group_digests.size == 3
+  expect heads.read(folder).state == state and state.current.group_digests.size == 3
 }
 
 // The release before `previous_head` left this journal, for `create_for(1)` and the name "0".
