@@ -4,11 +4,12 @@ import io
 import ./drafts { Draft }
 import ./filter { Filter, State, TableChanges }
 import ./journal { Journal, Unconfirmed }
-import ./layout { Head, Revision, Serial, head_file, journal_file, table_file, turnstile_file }
-import ./pages { Damaged, Pages }
+import ./layout { Head, Revision, Serial, head_file, journal_file }
+import ./pages { Damaged }
 import ./sealed { Stamp }
 import ./store/heads
 import ./store/locks { FolderSwapped, is_at, take_turn, turn_to_read }
+import ./store/versions { Version }
 
 pub type Problem = old_serial(last: Serial) | wrong_revision(current: Revision) | files_replaced
 
@@ -39,21 +40,22 @@ pub fn Reader.read<T: Owned, E>(edit self, look: fn(edit Filter) -> T fails E | 
   @catch_up()
   look(edit @filter()) catch Damaged(_) {
     (folder, _lock) = turn_to_read(@path)
-    @open(folder)
+    @refresh(folder)
     look(edit @filter())
   }
 }
 
 fn Reader.catch_up(edit self) {
   (folder, _lock) = turn_to_read(@path)
-  if @last?.stamps != stamps_in(folder) { @open(folder) }
+  if @last?.stamps != stamps_in(folder) { @refresh(folder) }
 }
 
-fn Reader.open(edit self, folder: io.Folder) {
-  (stamps, latest) = (stamps_in(folder), latest_change(folder))
-  loaded = if @last.take() is some(stale) { filter.into_pages(take stale.filter) } else { Map() }
-  opened = open_filter(folder, latest.head, latest.tables, latest.waiting_draft(folder), loaded)
-  @last = View { stamps, head: latest.head, filter: opened }
+// Opens the latest files. If others were open, it keeps their pages that are still good.
+fn Reader.refresh(edit self, folder: io.Folder) {
+  stamps = stamps_in(folder)
+  latest = versions.latest(folder)
+  earlier = if @last.take() is some(stale) { take stale.filter } else { none }
+  @last = View { stamps, head: latest.head(), filter: latest.open(folder, earlier) }
 }
 
 fn Reader.filter(self) -> edit Filter {
@@ -68,15 +70,13 @@ fn stamps_in(folder: io.Folder) -> (Stamp?, Stamp?) {
 // Checks every page, while changes wait.
 pub fn verify(path: Path) {
   (folder, _lock) = turn_to_read(path)
-  latest = latest_change(folder)
-  open_filter(folder, latest.head, latest.tables, latest.waiting_draft(folder)).verify()
+  versions.latest(folder).open(folder).verify()
 }
 
 // Returns a copy of the filter in memory. Nothing that's done to it is saved, or holds anyone up.
 pub fn snapshot(path: Path) -> Filter {
   (folder, _lock) = turn_to_read(path)
-  latest = latest_change(folder)
-  var opened = open_filter(folder, latest.head, latest.tables, latest.waiting_draft(folder))
+  var opened = versions.latest(folder).open(folder)
   opened.load_all()
   opened
 }
@@ -84,7 +84,7 @@ pub fn snapshot(path: Path) -> Filter {
 // Opens no table, so it works even if one is damaged or missing.
 pub fn latest_head(path: Path) -> Head {
   (folder, _lock) = turn_to_read(path)
-  latest_change(folder).head
+  versions.latest(folder).head()
 }
 
 // Changes a filter any number of times, for as long as its folder stays at the path.
@@ -117,7 +117,7 @@ pub fn Writer.change<E>(self, serial: Serial?, work: fn(edit Filter) fails E) {
 
   before = heads.read(@folder)
   last_serial = serial_after(before.last_serial, serial)
-  var opened = open_filter(@folder, before, [])
+  var opened = Version.written(before).open(@folder)
   work(edit opened)
   save(@folder, opened, before, last_serial)
 }
@@ -174,7 +174,7 @@ pub fn Writer.rebuild<E>(
 
 fn Writer.latest_head(self) -> Head {
   _lock = @lock(shared: true)
-  latest_change(@folder).head
+  versions.latest(@folder).head()
 }
 
 fn Writer.begin_draft(self) -> Draft {
@@ -184,14 +184,14 @@ fn Writer.begin_draft(self) -> Draft {
 
 fn Writer.switch_to(self, draft: Draft, state: State, revision: Revision, serial: Serial?) {
   // What's replaced has the given revision, even counting a change that was still in its journal.
-  claim before latest_change(_) { Writer.lock(shared: false) returned _ }
+  claim before versions.latest(_) { Writer.lock(shared: false) returned _ }
 
   claim before journal.commit(_, given) {
-    last latest_change returned replaced
-      and replaced.head.revision == revision
+    last versions.latest returned replaced
+      and replaced.head().revision == revision
       and given.head.revision == revision + 1
-      and given.head.state.key == replaced.head.state.key
-      and given.head.last_serial == (serial else replaced.head.last_serial)
+      and given.head.state.key == replaced.head().state.key
+      and given.head.last_serial == (serial else replaced.head().last_serial)
   }
 
   // A pending journal may need a table that's lost. So it isn't replayed, and the rebuild's takes
@@ -204,7 +204,7 @@ fn Writer.switch_to(self, draft: Draft, state: State, revision: Revision, serial
   claim if succeeds { journal.commit returned _ }
 
   _lock = @lock(shared: false)
-  before = latest_change(@folder).head
+  before = versions.latest(@folder).head()
   check_revision(before, revision)
   last_serial = serial_after(before.last_serial, serial)
   if before.state.key != state.key or not draft.is_in(@folder) { fail Problem.files_replaced }
@@ -239,45 +239,4 @@ fn serial_after(last: Serial?, given: Serial?) -> Serial? {
   }
 
   given else last
-}
-
-// Returns the pending journal, or else one that changes nothing.
-fn latest_change(folder: io.Folder) -> Journal {
-  claim if succeeds {
-    last journal.pending returned found
-      and if found is some(pending) {
-        result == pending
-      } else {
-        last heads.read returned head and result.head == head
-      }
-  }
-
-  heads.check_present(folder)
-  journal.pending(folder) else Journal { head: heads.read(folder), tables: [] }
-}
-
-// `pending` has the changes that may not have reached the tables' files, and `draft` is a file
-// that has yet to take the table's place. `loaded` has the pages of a filter that was opened
-// before.
-fn open_filter(
-  folder: io.Folder,
-  head: Head,
-  pending: [TableChanges],
-  draft: Str? = none,
-  take loaded: Map<u64, Pages> = Map(),
-) -> Filter {
-  filter.restore(head.state, (its_shape, summary) => {
-    label = filter.page_label(head.state.key, its_shape)
-    changes = pending.first_where(each => each.shape == its_shape)?.pages
-    in_file = changes?.kept_pages else summary.page_count
-    var opened = if in_file == 0 {
-      Pages(label)
-    } else {
-      file = folder.open(draft else table_file(its_shape))
-      pages.open(file, in_file, summary.group_digests, loaded.swap_remove(label) else Pages(label))
-    }
-
-    if changes is some(unwritten) { opened.overlay(unwritten.images) }
-    opened
-  })
 }

@@ -18,7 +18,7 @@ fn add_numbers(edit opened: Filter, from: Int, end: Int) {
 fn leave_pending(from: Int, end: Int) {
   folder = io.Folder.open_to_edit("f")
   before = heads.read(folder)
-  var opened = open_filter(folder, before, [])
+  var opened = Version.written(before).open(folder)
   add_numbers(edit opened, from, end)
   head = Head { state: opened.state(), generation: before.generation + 1 }
   pending = Journal { head, tables: opened.changes(), previous_head: before }
@@ -230,9 +230,10 @@ fn page_checksums() -> Map<(Text, Int), u64> {
     }
   }
 
-  for changed in latest_change(io.Folder.open_to_read("f")).tables {
+  pending = journal.pending(io.Folder.open_to_read("f")) else return found
+  for changed in pending.tables {
     for image in changed.pages.images {
-      found[(table_file(changed.shape), image.number)] = pages.checksum_in(image.bytes)
+      found[(layout.table_file(changed.shape), image.number)] = pages.checksum_in(image.bytes)
     }
   }
 

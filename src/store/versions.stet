@@ -1,0 +1,61 @@
+// Finds the latest version of the filter in a folder, and opens it. Both need the folder's lock.
+import io
+import ../filter { Filter }
+import ../journal { Journal }
+import ../layout { Head, table_file }
+import ../pages { Pages }
+import ../shape { Shape }
+import ./heads
+
+// A filter as some change left it.
+pub type Version =
+  | written(Head)     // all of the change is in the tables' files
+  | pending(Journal)  // some of it may only be in its journal
+
+pub fn latest(folder: io.Folder) -> Version {
+  claim if succeeds {
+    last journal.pending returned found
+      and if found is some(change) {
+        result == :pending(change)
+      } else {
+        last heads.read returned head and result == :written(head)
+      }
+  }
+
+  heads.check_present(folder)
+  change = journal.pending(folder) else return :written(heads.read(folder))
+  :pending(change)
+}
+
+pub fn Version.head(self) -> read Head {
+  match self {
+    :written(head) => head
+    :pending(change) => change.head
+  }
+}
+
+// Takes over those of an `earlier` filter's pages in memory that are still good.
+pub fn Version.open(self, folder: io.Folder, take earlier: Filter? = none) -> Filter {
+  state = @head().state
+  draft = if self is :pending(change) { change.waiting_draft(folder) } else { none }
+  var loaded = if take earlier is some(stale) { filter.into_pages(stale) } else { Map() }
+  filter.restore(state, (its_shape, summary) => {
+    label = filter.page_label(state.key, its_shape)
+    changes = @pending_changes(its_shape)
+    in_file = changes?.kept_pages else summary.page_count
+    var opened = if in_file == 0 {
+      Pages(label)
+    } else {
+      file = folder.open(draft else table_file(its_shape))
+      pages.open(file, in_file, summary.group_digests, loaded.swap_remove(label) else Pages(label))
+    }
+
+    if changes is some(unwritten) { opened.overlay(unwritten.images) }
+    opened
+  })
+}
+
+fn Version.pending_changes(self, its_shape: Shape) -> read pages.Changes? {
+  :pending(change) = self else return none
+  change.tables.first_where(each => each.shape == its_shape)?.pages
+}
