@@ -5,8 +5,9 @@ import ./layout { Revision, Serial }
 import ./names { Operand }
 import ./pages { Damaged }
 import ./shape { FingerprintBits, RemainderBits, Shape }
-import ./store
 import ./store/locks
+import ./store/reading { Reader }
+import ./store/writing { Writer }
 
 const names_per_group = 32
 
@@ -30,7 +31,7 @@ pub type Restored {}
 // The names are all read before the filter is locked, so a slow source holds nobody up.
 pub fn add(folder: Path, given: [Operand], serial: Serial?) {
   lines = names.read_all(given)
-  writer = store.Writer(folder)
+  writer = Writer(folder)
   writer.change(
     serial,
     (edit opened) => each_name(edit opened, lines, (edit target, name) => target.add(name)),
@@ -41,7 +42,7 @@ pub fn add(folder: Path, given: [Operand], serial: Serial?) {
 // share a fingerprint with a registered name, and would hide it, so none of them is removed.
 pub fn remove(folder: Path, given: [Operand], serial: Serial?) {
   lines = names.read_all(given)
-  writer = store.Writer(folder)
+  writer = Writer(folder)
   writer.change(serial, (edit opened) => each_name(edit opened, lines, (edit target, name) => {
     if not target.remove(name) { fail Absent { name: name.utf8_lossy() } }
   }))
@@ -60,7 +61,7 @@ pub fn rebuild(
   listed = names.count(lines)
   if listed != expected { fail Miscounted { listed, expected } }
 
-  store.Writer(folder).rebuild(given_revision, serial, before => {
+  Writer(folder).rebuild(given_revision, serial, before => {
     bits = fingerprint_bits else before.shape.fingerprint_bits()
     min_bits = min_remainder_bits else before.shape.min_remainder_bits
     chosen = shape.best_for(listed, bits, min_bits) else fail NoTable {}
@@ -73,7 +74,7 @@ pub fn rebuild(
 // Finishes the doubling that's under way, or else makes a new one. Each step is a change of its
 // own, so other commands run between them, and a kill loses at most one.
 pub fn grow(folder: Path, homes_per_step: Positive, max_steps: Positive?) {
-  writer = store.Writer(folder)
+  writer = Writer(folder)
   var from: Shape? = none, rebuilds = 0, steps = 0, is_done = false, progress = ""
   while not is_done and steps != max_steps {
     writer.change(none, (edit opened) => {
@@ -133,7 +134,7 @@ fn answer<E>(
   given: [Operand],
   begin_line: fn(edit Filter, [u8], edit List<u8>) fails E | Damaged,
 ) {
-  var reader = store.Reader(folder)
+  var reader = Reader(folder)
   names.each_batch(given, batch => {
     answers = reader.read((edit opened) => {
       var output = List<u8>()
@@ -160,7 +161,7 @@ fn each_name<E>(edit opened: Filter, lines: [u8], visit: fn(edit Filter, [u8]) f
 }
 
 pub fn verify(folder: Path) {
-  store.verify(folder)
+  reading.verify(folder)
   io.write_stdout("ok\n")
 }
 
@@ -170,7 +171,7 @@ pub fn audit(folder: Path) {
   claim never uses files except [files.read, locks.take_turn, io.Folder.sync]
 
   lines = names.read_all([])
-  var left = store.snapshot(folder), report = List<u8>(), missing = 0
+  var left = reading.snapshot(folder), report = List<u8>(), missing = 0
   each_name(edit left, lines, (edit target, name) => if not target.remove(name) {
     report.extend("missing ")
     report.extend(name)
@@ -184,10 +185,10 @@ pub fn audit(folder: Path) {
   if missing > 0 or surplus > 0 { fail Drifted {} }
 }
 
-pub fn revision(folder: Path) { io.write_stdout("{store.latest_head(folder).revision}\n") }
+pub fn revision(folder: Path) { io.write_stdout("{reading.latest_head(folder).revision}\n") }
 
 pub fn stats(folder: Path) {
-  var reader = store.Reader(folder)
+  var reader = Reader(folder)
   report = reader.read((edit opened) => describe(opened))
   serial = if reader.last_serial() is some(last) { "{last}" } else { "none" }
   io.write_stdout("{report}last serial: {serial}\n")

@@ -11,30 +11,30 @@ import ./names { Operand }
 import ./new_files
 import ./pages { Damaged }
 import ./shape { FingerprintBits, RemainderBits }
-import ./store
 import ./store/creating
 import ./store/heads
 import ./store/locks
+import ./store/writing
 
 // Pages are only ever written in place from a journal.
 claim never uses io.File.write_at except [journal.commit, journal.recover]
 
 // No change begins once standard input has stopped in the middle of a line, or has been read only
 // in part. So such a list touches no file, and uses no serial.
-claim before store.Writer.change(_, _, _) {
+claim before writing.Writer.change(_, _, _) {
   io.read_stdin_chunk never called
     and io.read_stdin never failed
     and every io.read_stdin(_) returned input { input.last() is none | some('\n') }
 }
 
-claim before store.Writer.rebuild(_, _, _, _) {
+claim before writing.Writer.rebuild(_, _, _, _) {
   io.read_stdin_chunk never called
     and io.read_stdin never failed
     and every io.read_stdin(_) returned input { input.last() is none | some('\n') }
 }
 
 // There's no other way to change a filter.
-claim never uses journal.commit except [store.Writer.change, store.Writer.rebuild]
+claim never uses journal.commit except [writing.Writer.change, writing.Writer.rebuild]
 
 claim never uses Stdin except [io.read_stdin, io.read_stdin_chunk]
 
@@ -161,16 +161,16 @@ fn main() -> u8 {
       )
       commands.NoTable(_) =>
         report(refused, "nothing was changed, as any table would keep too few bits in a slot")
-      store.Problem(:wrong_revision(current)) =>
+      writing.Problem(:wrong_revision(current)) =>
         report(refused, "nothing was changed, as the current revision is {current}")
-      store.Problem(:files_replaced) =>
+      writing.Problem(:files_replaced) =>
         report(file_trouble, "nothing was changed, as files were replaced during the rebuild")
       locks.FolderSwapped(_) => report(
         file_trouble,
         "the change wasn't made, as the folder was moved or swapped while it waited",
       )
       creating.NotEmpty(_) => report(refused, "the folder isn't empty")
-      store.Problem(:old_serial(last)) =>
+      writing.Problem(:old_serial(last)) =>
         report(refused, "nothing was changed, as the last serial is already {last}")
       heads.Problem(:no_filter) => report(file_trouble, "there's no filter in that folder")
       heads.Problem(:no_head) =>

@@ -1,7 +1,18 @@
+// These tests call the modules in store/ together, on a fake disk.
 import codec
+import io
 import system { FakeDisk }
+import ./filter { Filter }
+import ./journal { Journal }
+import ./layout { Head, head_file }
+import ./pages
+import ./sealed
 import ./shape
 import ./store/creating { create }
+import ./store/heads
+import ./store/reading { Reader, latest_head, snapshot }
+import ./store/versions { Version }
+import ./store/writing { Writer }
 
 with Fs, Disk, FileInfo, FileControl = FakeDisk.new()
 
@@ -191,7 +202,7 @@ fn Happening.make(self) {
     :add(name) => writer.change(none, (edit opened) => opened.add("{name % 16}"))
     :remove(name) => writer.change(none, (edit opened) => _ = opened.remove("{name % 16}"))
     :killed_add(name) => {
-      journal.recover(writer.folder)
+      journal.recover(io.Folder.open_to_edit("f"))
       leave_pending(name % 16, name % 16 + 1)
     }
     :move(homes) => writer.change(none, (edit opened) => {
