@@ -147,27 +147,15 @@ pub fn successor(state: State, first: Shape) -> Filter {
 pub fn restore<E>(state: State, open_pages: fn(Shape, Summary) -> Pages fails E) -> Filter {
   claim if succeeds { result.has_state(state) }
 
-  current = restore_table(state.shape, state.current, open_pages)
+  current = Table(state.shape, state.current.totals, open_pages(state.shape, state.current))
   var filter = Filter { key: state.key, current, rebuilds: state.rebuilds }
   if state.doubling is some(DoublingState { larger: saved, moved_homes }) {
     doubled = state.shape.doubled() else panic("a State only doubles with a bit to spare")
-    larger = restore_table(doubled, saved, open_pages)
+    larger = Table(doubled, saved.totals, open_pages(doubled, saved))
     filter.doubling = Doubling { larger, moved_homes }
   }
 
   filter
-}
-
-fn restore_table<E>(
-  its_shape: Shape,
-  saved: Summary,
-  open_pages: fn(Shape, Summary) -> Pages fails E,
-) -> Table {
-  claim if succeeds { result.shape == its_shape }
-
-  var opened = open_pages(its_shape, saved)
-  opened.expect_digests(saved.group_digests, saved.digest)
-  Table(its_shape, saved.totals, opened)
 }
 
 // Returns each table's pages, by their label.

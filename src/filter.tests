@@ -144,8 +144,15 @@ test "a filter is restored from its state and its pages, at any point of a doubl
   changes = filter.changes()
   var restored = restore(filter.state(), (its_shape, summary) => {
     saved = changes.first_where(each => each.shape == its_shape) else panic("it was saved")
-    var in_memory = Pages(0)
-    in_memory.overlay(saved.pages.images)
+    in_memory = pages.open(pages.Source {
+      label: 0,
+      file: none,
+      kept_pages: 0,
+      pending: saved.pages.images,
+      group_digests: summary.group_digests,
+      digest: summary.digest,
+    })
+
     expect in_memory.count() == summary.page_count
     in_memory
   })

@@ -42,7 +42,8 @@ pub type Pages {
   // The rest is for proofs, which can't know what a disk will return. `saved` stands for the pages
   // as the last change left them, and `is_faithful` says that each has arrived just like that so
   // far. No code can read `saved`, and the methods are proved for every value of it, so `open`
-  // needn't set it. `now` is `saved` with the changes that have been made since.
+  // leaves it blank. Only `without_stale` sets it, and says why. `now` is `saved` with the changes
+  // that have been made since.
   pub readonly saved: ProofOnly<Contents> = proof_only(contents.blank()),
   pub readonly is_faithful: ProofOnly<Bool> = proof_only(true),
   pub readonly now: ProofOnly<Contents> = proof_only(contents.blank()),
@@ -123,48 +124,119 @@ type Frame { number: Size, is_changed: Bool, saved_checksum: u64 }
 // Returns a set of pages that has no file yet.
 pub fn Pages.new(label: u64) -> Pages { Pages { label } }
 
-// Uses the first `count` pages of the file. Those that `earlier` has in memory stay there, if their
-// group has the same digest in `digests`. Call `expect_digests` before reading any.
-pub fn open(take file: io.File, count: Size, digests: [u64], take earlier: Pages) -> Pages {
+// Where the pages that were last saved are, and what the head says of them.
+pub data Source {
+  label: u64,
+  file: io.File?,    // none if every page is pending
+  kept_pages: Size,  // how many of the file's pages are in use
+  pending: [Image],  // from a journal, in place of pages that may be half written
+  group_digests: [u64],
+  digest: u64,  // of all the pages
+}
+
+pub fn open(take source: Source) -> Pages { attach(Pages(source.label), source) }
+
+// Like `open`, but those of the pages in memory that are still good needn't be read again.
+pub fn reopen(take earlier: Pages, take source: Source) -> Pages {
   claim if succeeds {
     result.now == earlier.now and every number: Size {
-      group = number / pages_per_group
       result.is_loaded(number)
-        == (earlier.is_loaded(number)
-          and number < count
-          and digests.get(group) == earlier.digests.get(group))
+        == (earlier.is_still_good(number, source.kept_pages, source.group_digests)
+          or has_image(source.pending, number))
     }
   }
 
-  if file.size() / page_bytes < count { fail cut_short(file) }
+  attach(without_stale(earlier, source.kept_pages, source.group_digests), source)
+}
 
-  var opened = Pages { ..earlier, file, kept_pages: count }
-  opened.saved = proof_only(opened.now)
-  opened.saved_count = proof_only(max(count, opened.count()))
-  for group in 0..opened.count().ceil_div(pages_per_group) {
+spec fn has_image(images: [Image], number: Size) -> Bool {
+  any each in images { each.number == number }
+}
+
+// The page is in memory, is one of the first `count`, and is in a group that has the same digest.
+spec fn Pages.is_still_good(self, number: Size, count: Size, digests: [u64]) -> Bool {
+  group = number / pages_per_group
+  @is_loaded(number) and number < count and digests.get(group) == @digests.get(group)
+}
+
+// Has the source supply each page that isn't in memory yet.
+fn attach(take in_memory: Pages, take source: Source) -> Pages {
+  proved require in_memory.is_unchanged() and in_memory.count() <= source.kept_pages
+  claim if succeeds {
+    result.now == in_memory.now and every number: Size {
+      result.is_loaded(number) == (in_memory.is_loaded(number) or has_image(source.pending, number))
+    }
+  }
+
+  Source { file, kept_pages, pending, group_digests, digest: total, .. } = take source
+  if file is some(found) and found.size() / page_bytes < kept_pages { fail cut_short(found) }
+
+  var opened = Pages { ..in_memory, file, kept_pages, saved_count: proof_only(kept_pages) }
+  opened.frame_of.grow_to(kept_pages, 0)
+  opened.overlay(pending)
+  opened.expect_digests(group_digests, total)
+  opened
+}
+
+// A page that `reopen` has kept is already the same as its image.
+fn Pages.overlay(edit self, images: [Image]) {
+  claim every number: Size {
+    @is_loaded(number) == ((old self).is_loaded(number) or has_image(images, number))
+  }
+
+  for each in images {
+    @saved_count = proof_only(max(@saved_count, min(each.number + 1, 1 << 56)))
+    @frame_of.grow_to(each.number + 1, 0)
+    if @frame_of[each.number] == 0 { @add_frame(each.number, each.bytes, is_changed: false) }
+  }
+}
+
+// A head from before there were groups has only the `total` of all the checksums, so then this has
+// to look at every page.
+fn Pages.expect_digests(edit self, digests: [u64], total: u64) {
+  @digests = if digests.is_empty() {
+    List.filled_by(@count().ceil_div(pages_per_group), group => digest(@find_checksums(group)))
+  } else {
+    copy digests
+  }
+
+  if digest(@digests) != total { fail @mismatch() }
+}
+
+// Forgets each page that may be out of date, now that the file has this many with these digests.
+fn without_stale(take earlier: Pages, count: Size, digests: [u64]) -> Pages {
+  claim result.is_unchanged() and result.count() <= count
+  claim result.now == earlier.now and every number: Size {
+    result.is_loaded(number) == earlier.is_still_good(number, count, digests)
+  }
+
+  // A page may only be forgotten if no change is lost with it. A reader has nothing to save, so for
+  // the proofs, all that it has in memory counts as saved already.
+  var kept = earlier
+  kept.saved = proof_only(kept.now)
+  kept.saved_count = proof_only(kept.count())
+  for group in 0..kept.count().ceil_div(pages_per_group) {
     invariant every number: Size {
       its_group = number / pages_per_group
-      opened.is_loaded(number)
+      kept.is_loaded(number)
         == ((old earlier).is_loaded(number)
-          and (its_group >= group or digests.get(its_group) == opened.digests.get(its_group)))
+          and (its_group >= group or digests.get(its_group) == kept.digests.get(its_group)))
     }
 
-    if digests.get(group) != opened.digests.get(group) { opened.forget_group(group) }
+    if digests.get(group) != kept.digests.get(group) { kept.forget_group(group) }
   }
 
-  spec matching = opened
-  for number in count..opened.count() {
+  spec matching = kept
+  for number in count..kept.count() {
     invariant every other: Size {
-      opened.is_loaded(other) == (matching.is_loaded(other) and not count <= other < number)
+      kept.is_loaded(other) == (matching.is_loaded(other) and not count <= other < number)
     }
 
-    opened.forget(number)
+    kept.forget(number)
   }
 
-  opened.frame_of.truncate(count)
-  opened.frame_of.grow_to(count, 0)
-  opened.saved_count = proof_only(count)
-  opened
+  kept.frame_of.truncate(count)
+  kept
 }
 
 spec fn Pages.is_unchanged(self) -> Bool { @now == @saved and @saved_count >= @frame_of.size }
@@ -198,16 +270,6 @@ fn Pages.forget(edit self, number: Size) {
   @frame_of[@frames[last].number] = u32(freed + 1)
   @frame_of[number] = 0
   _ = @frames.swap_remove(freed)
-}
-
-// Uses these images in place of the file's pages, which a crash may have left half written. A page
-// that `open` has kept is already the same as its image.
-pub fn Pages.overlay(edit self, images: [Image]) {
-  for each in images {
-    @saved_count = proof_only(max(@saved_count, min(each.number + 1, 1 << 56)))
-    @frame_of.grow_to(each.number + 1, 0)
-    if @frame_of[each.number] == 0 { @add_frame(each.number, each.bytes, is_changed: false) }
-  }
 }
 
 pub fn Pages.count(self) -> Size { @frame_of.size }
@@ -284,18 +346,6 @@ pub fn Pages.changes(self) -> Changes {
 
   images.sort_by_int(each => each.number)
   Changes { kept_pages: @kept_pages, images }
-}
-
-// Says which pages were last saved. A head from before there were groups has only the `total` of
-// all the checksums, so then this has to look at every page.
-pub fn Pages.expect_digests(edit self, digests: [u64], total: u64) {
-  @digests = if digests.is_empty() {
-    List.filled_by(@count().ceil_div(pages_per_group), group => digest(@find_checksums(group)))
-  } else {
-    copy digests
-  }
-
-  if digest(@digests) != total { fail @mismatch() }
 }
 
 // Returns the groups' digests, once the changes are saved.

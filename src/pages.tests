@@ -23,17 +23,16 @@ fn Pages.as_file(self) -> List<u8> { @changes().images.flat_map(each => each.byt
 
 fn three_pages() -> List<u8> { numbered_pages(3).as_file() }
 
+// A file that should hold `kept_pages` pages, with these digests once the pending ones are added.
+fn file_source(kept_pages: Size, group_digests: [u64], pending: [Image] = []) -> Source {
+  file = io.open("pages")
+  Source { label, file, kept_pages, pending, group_digests, digest: digest(group_digests) }
+}
+
 // Opens a file that should hold the `latest` pages.
 fn open_as(latest: Pages, bytes: [u8]) -> Pages {
   io.save("pages", bytes)
-  var pages = open(io.open("pages"), latest.count(), latest.digests_after(), Pages(label))
-  pages.expect_to_be(latest)
-  pages
-}
-
-fn Pages.expect_to_be(edit self, latest: Pages) {
-  digests = latest.digests_after()
-  @expect_digests(digests, digest(digests))
+  open(file_source(latest.count(), latest.digests_after()))
 }
 
 fn open_saved(bytes: [u8]) -> Pages { open_as(numbered_pages(3), bytes) }
@@ -79,13 +78,13 @@ test "a page that's zeroed, misplaced, from another file or missing is noticed" 
 test "an overlay hides a torn page, and supplies the new ones" {
   var bytes = three_pages()
   bytes[0] ^= 1
-  var pages = open_saved(bytes)
-  pages.overlay([empty_image(label, 0), empty_image(label, 3)])
+  io.save("pages", bytes)
+  pending = [empty_image(label, 0), empty_image(label, 3)]
 
   var latest = numbered_pages(3)
   latest.set(0, usable_words - 1, 0)
   latest.extend_to(4)
-  pages.expect_to_be(latest)
+  var pages = open(file_source(3, latest.digests_after(), pending))
   expect pages.count() == 4
   expect List.filled_by(4, number => pages.get(number, usable_words - 1)) == [0, 11, 12, 0]
 }
@@ -132,8 +131,7 @@ test "pages that are opened again are the latest, and none is in memory twice" (
   var latest = numbered_pages(second_count)
   if changed is some(number) { latest.set(Int(number) % second_count, usable_words - 1, 1) }
   io.save("pages", latest.as_file())
-  var pages = open(io.open("pages"), second_count, latest.digests_after(), earlier)
-  pages.expect_to_be(latest)
+  var pages = reopen(earlier, file_source(second_count, latest.digests_after()))
   for number in 0..second_count {
     expect pages.get(number, usable_words - 1) == latest.get(number, usable_words - 1)
   }
@@ -145,7 +143,6 @@ test "a page that has missed its change is noticed, even if it was in memory" {
   var earlier = open_saved(three_pages()), latest = numbered_pages(3)
   earlier.load_all()
   latest.set(1, 0, 1)
-  var pages = open(io.open("pages"), 3, latest.digests_after(), earlier)
-  pages.expect_to_be(latest)
+  var pages = reopen(earlier, file_source(3, latest.digests_after()))
   expect pages.get(1, 0) fails Damaged { problem: out_of_date, .. }
 }

@@ -3,7 +3,7 @@ import io
 import ../filter { Filter }
 import ../journal { Journal }
 import ../layout { Head, table_file }
-import ../pages { Pages }
+import ../pages
 import ../shape { Shape }
 import ./heads
 
@@ -40,18 +40,19 @@ pub fn Version.open(self, folder: io.Folder, take earlier: Filter? = none) -> Fi
   draft = if self is :pending(change) { change.waiting_draft(folder) } else { none }
   var loaded = if take earlier is some(stale) { filter.into_pages(stale) } else { Map() }
   filter.restore(state, (its_shape, summary) => {
-    label = filter.page_label(state.key, its_shape)
     changes = @pending_changes(its_shape)
-    in_file = changes?.kept_pages else summary.page_count
-    var opened = if in_file == 0 {
-      Pages(label)
-    } else {
-      file = folder.open(draft else table_file(its_shape))
-      pages.open(file, in_file, summary.group_digests, loaded.swap_remove(label) else Pages(label))
+    kept_pages = changes?.kept_pages else summary.page_count
+    source = pages.Source {
+      label: filter.page_label(state.key, its_shape),
+      file: if kept_pages > 0 { folder.open(draft else table_file(its_shape)) } else { none },
+      kept_pages,
+      pending: if changes is some(unwritten) { unwritten.images } else { [] },
+      group_digests: summary.group_digests,
+      digest: summary.digest,
     }
 
-    if changes is some(unwritten) { opened.overlay(unwritten.images) }
-    opened
+    in_memory = loaded.swap_remove(source.label) else return pages.open(source)
+    pages.reopen(in_memory, source)
   })
 }
 
