@@ -26,6 +26,7 @@ pub type Filter {
   current: Table,
   doubling: Doubling? = none,
   pub readonly rebuilds: Size = 0,  // how many filters have been replaced on the way to this one
+  pub readonly has_changed_names: Bool = false,  // by an add or a removal, since it was opened
   were_faithful: ProofOnly<Bool> = proof_only(true),  // of the tables that it has finished with
 }
   claim if @doubling is some(doubling) { @current.shape.doubled() == doubling.larger.shape }
@@ -39,6 +40,10 @@ pub type Filter {
   }
 
   claim every method except [table_for] { @is_fresh() or not (old self).is_fresh() }
+
+  claim every method except [table_for, add, remove] {
+    @has_changed_names == old @has_changed_names
+  }
 
   // No method leaves a sound filter unsound, unless it fails.
   claim every method except [table_for] {
@@ -145,7 +150,7 @@ pub fn successor(state: State, first: Shape) -> Filter {
 
 // `open_pages` is given each table's shape and summary.
 pub fn restore<E>(state: State, open_pages: fn(Shape, Summary) -> Pages fails E) -> Filter {
-  claim if succeeds { result.has_state(state) }
+  claim if succeeds { result.has_state(state) and not result.has_changed_names }
 
   current = Table(state.shape, state.current.totals, open_pages(state.shape, state.current))
   var filter = Filter { key: state.key, current, rebuilds: state.rebuilds }
@@ -265,6 +270,8 @@ pub fn Filter.add(edit self, name: [u8]) {
     @has_gained(old self, @fingerprint(name), 1)
   }
 
+  claim if succeeds { @has_changed_names }
+
   if @doubling is none {
     match next_move(@current.shape, @current.totals.used_slots) {
       :stay => {}
@@ -276,6 +283,7 @@ pub fn Filter.add(edit self, name: [u8]) {
   @continue_doubling(homes_moved_per_add)
   fingerprint = @fingerprint(name)
   @table_for(fingerprint).add(fingerprint, 1)
+  @has_changed_names = true
 }
 
 // Returns false if the name is certainly absent.
@@ -285,8 +293,12 @@ pub fn Filter.remove(edit self, name: [u8]) -> Bool {
       and @has_gained(old self, @fingerprint(name), -Int(result))
   }
 
+  claim if succeeds { @has_changed_names == (result or old @has_changed_names) }
+
   fingerprint = @fingerprint(name)
-  @table_for(fingerprint).remove(fingerprint)
+  is_removed = @table_for(fingerprint).remove(fingerprint)
+  if is_removed { @has_changed_names = true }
+  is_removed
 }
 
 // What to do before an add, when no doubling is under way.

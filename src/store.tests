@@ -125,6 +125,17 @@ test "a snapshot holds no lock, and stays as it was while the filter changes" {
   for number in 0..2000 { expect taken.count("{number}") == 1 }
 }
 
+test "a change that removes as many names as it adds raises the revision" {
+  create_for(1)
+  Writer("f").change(none, (edit opened) => opened.add("a"))
+  Writer("f").change(none, (edit opened) => {
+    opened.add("b")
+    expect opened.remove("a")
+  })
+
+  expect latest_head("f").revision == 2
+}
+
 type Name = Int where 0 <= it < 4
 
 type Upkeep =

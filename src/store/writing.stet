@@ -56,9 +56,8 @@ fn save(folder: io.Folder, opened: Filter, previous_head: Head, last_serial: Ser
 
   claim if succeeds { journal.commit returned _ }
 
-  // No change both adds and removes names, so their number shows whether it did either.
   state = opened.state()
-  revision = previous_head.revision + Int(state.names() != previous_head.state.names())
+  revision = previous_head.revision + Int(opened.has_changed_names)
   head = Head { state, generation: previous_head.generation + 1, last_serial, revision }
   journal.commit(folder, Journal { head, tables: opened.changes(), previous_head })
 }
