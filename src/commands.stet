@@ -1,10 +1,11 @@
 // What each command does with a filter's folder, and what it prints.
 import io
 import ./filter { Filter }
+import ./growth
 import ./layout { Revision, Serial }
 import ./names { Operand }
 import ./pages { Damaged }
-import ./shape { FingerprintBits, RemainderBits, Shape }
+import ./shape { FingerprintBits, RemainderBits }
 import ./store/locks
 import ./store/reading { Reader }
 import ./store/writing { Writer }
@@ -21,12 +22,6 @@ pub type Drifted {}
 pub type Miscounted { pub listed: Size, pub expected: Size }
 
 pub type NoTable {}
-
-// A rebuild has ended the doubling that `grow` was making.
-pub type Rebuilt {}
-
-// Files from before that doubling have been put back.
-pub type Restored {}
 
 // The names are all read before the filter is locked, so a slow source holds nobody up.
 pub fn add(folder: Path, given: [Operand], serial: Serial?) {
@@ -71,45 +66,16 @@ pub fn rebuild(
   })
 }
 
-// Finishes the doubling that's under way, or else makes a new one. Each step is a change of its
-// own, so other commands run between them, and a kill loses at most one.
 pub fn grow(folder: Path, homes_per_step: Positive, max_steps: Positive?) {
-  writer = Writer(folder)
-  var from: Shape? = none, rebuilds = 0, steps = 0, is_done = false, progress = ""
-  while not is_done and steps != max_steps {
-    writer.change(none, (edit opened) => {
-      if from is none {
-        opened.begin_doubling()
-        from = opened.shape()
-        rebuilds = opened.rebuilds
-      }
-
-      if opened.rebuilds != rebuilds { fail Rebuilt {} }
-
-      // Other commands may have finished this doubling since the last step, and begun the next.
-      if opened.shape() == from { opened.continue_doubling(homes_per_step) }
-      is_done = opened.shape() != from or opened.moved_homes() is none
-      if is_done and from is some(first) and opened.shape().homes() <= first.homes() {
-        fail Restored {}
-      }
-
-      progress = if is_done {
-        "doubled to {opened.shape().homes()} slots"
-      } else {
-        "paused with {doubling_progress(opened)}"
-      }
-    })
-
-    steps += 1
+  report = match growth.double(Writer(folder), homes_per_step, max_steps) {
+    :doubled(homes) => "doubled to {homes} slots"
+    :under_way(moved, homes) => "paused with {slots_moved(moved, homes)}"
   }
 
-  io.write_stdout("{progress}\n")
+  io.write_stdout("{report}\n")
 }
 
-fn doubling_progress(opened: Filter) -> Text {
-  moved = opened.moved_homes() else return "no"
-  "{moved} of {opened.shape().homes()} slots moved"
-}
+fn slots_moved(moved: Size, homes: Size) -> Text { "{moved} of {homes} slots moved" }
 
 pub fn check(folder: Path, given: [Operand], fold: Bool) {
   answer(folder, given, (edit opened, name, edit line) => {
@@ -209,6 +175,11 @@ fn describe(opened: Filter) -> Text {
     expected error rate: {odds(opened.error_rate())}
 
     """
+}
+
+fn doubling_progress(opened: Filter) -> Text {
+  moved = opened.moved_homes() else return "no"
+  slots_moved(moved, opened.shape().homes())
 }
 
 // Writes a chance as a fraction of three significant digits, and as odds.

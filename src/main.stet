@@ -5,6 +5,7 @@ import io
 import system
 import ./commands { Positive }
 import ./filter { HashKey, Refusal }
+import ./growth
 import ./journal { Unconfirmed }
 import ./layout { Revision, Serial }
 import ./names { Operand }
@@ -177,8 +178,8 @@ fn main() -> u8 {
         report(file_trouble, "the filter is damaged, as the head is missing")
       commands.Absent(absent) =>
         report(refused, "nothing was removed, as \"{absent.name}\" isn't in the filter")
-      commands.Rebuilt(_) => report(refused, "stopped growing, as the filter was rebuilt")
-      commands.Restored(_) =>
+      growth.Interruption(:rebuilt) => report(refused, "stopped growing, as the filter was rebuilt")
+      growth.Interruption(:restored) =>
         report(file_trouble, "stopped growing, as the filter's files were replaced")
       commands.Drifted(_) => differs
       Refusal(reason) => report(refused, explain(reason))

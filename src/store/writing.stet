@@ -28,8 +28,8 @@ fn Writer.lock(self, shared: Bool) -> io.Lock {
   lock
 }
 
-// Saves all that `work` does to the filter, or none of it if `work` fails.
-pub fn Writer.change<E>(self, serial: Serial?, work: fn(edit Filter) fails E) {
+// Saves all that `work` does to the filter, or none of it if `work` fails, and returns its result.
+pub fn Writer.change<T: Owned, E>(self, serial: Serial?, work: fn(edit Filter) -> T fails E) -> T {
   // Even a replay waits until the folder is locked and found at its path.
   claim before journal.recover(_) { Writer.lock(shared: false) returned _ }
 
@@ -44,8 +44,9 @@ pub fn Writer.change<E>(self, serial: Serial?, work: fn(edit Filter) fails E) {
   before = heads.read(@folder)
   last_serial = serial_after(before.last_serial, serial)
   var opened = Version.written(before).open(@folder)
-  work(edit opened)
+  outcome = work(edit opened)
   save(@folder, opened, before, last_serial)
+  outcome
 }
 
 fn save(folder: io.Folder, opened: Filter, previous_head: Head, last_serial: Serial?) {
