@@ -21,7 +21,8 @@ pub type Drifted {}
 
 pub type Miscounted { pub listed: Size, pub expected: Size }
 
-pub type NoTable {}
+// No size of table would leave a rebuild's minimum of bits in a slot.
+pub type TooFewBits {}
 
 // The names are all read before the filter is locked, so a slow source holds nobody up.
 pub fn add(folder: Path, given: [Operand], serial: Serial?) {
@@ -59,7 +60,7 @@ pub fn rebuild(
   Writer(folder).rebuild(given_revision, serial, before => {
     bits = fingerprint_bits else before.shape.fingerprint_bits()
     min_bits = min_remainder_bits else before.shape.min_remainder_bits
-    chosen = shape.best_for(listed, bits, min_bits) else fail NoTable {}
+    chosen = shape.best_for(listed, bits, min_bits) else fail TooFewBits {}
     var built = filter.successor(before, chosen)
     each_name(edit built, lines, (edit target, name) => target.add(name))
     built

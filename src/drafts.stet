@@ -43,7 +43,7 @@ pub fn Draft.fill(self, folder: io.Folder, images: [Image]) {
   folder.sync()
 }
 
-// It isn't if someone has deleted it, or has put a copy in the folder's place.
+// It isn't if someone has deleted it, or has put another file under its name.
 pub fn Draft.is_in(self, folder: io.Folder) -> Bool {
   folder.stat(@name) is some(found) and found.is_same_file(@file.stat())
 }

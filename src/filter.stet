@@ -113,11 +113,6 @@ pub data State {
 
 pub data DoublingState { larger: Summary, moved_homes: Size }
 
-// The sum of all the counts.
-pub fn State.names(self) -> Size {
-  @current.totals.names + (@doubling?.larger.totals.names else 0)
-}
-
 // The state has all that decides a name's fingerprint, and which table holds it.
 pub spec fn Filter.has_state(self, state: State) -> Bool {
   state.key == @key

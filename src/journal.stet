@@ -2,7 +2,7 @@
 //
 // A change is made at the moment that its journal is saved. The pages are then written in place,
 // and the journal is removed. Until then, readers take those pages from the journal, and the next
-// writer writes them again. All of this needs the folder's lock.
+// writer writes them again. Saving, reading or replaying a journal needs the folder's lock.
 //
 // A rebuild's journal has no pages. It names a draft, which is renamed to be the table. It needs
 // none of the old tables, so it can take the place of a journal that hasn't been replayed.
@@ -46,7 +46,7 @@ pub fn pending(folder: io.Folder) -> Journal? {
   journal
 }
 
-// It's the change after `head`, or the one that made it. Any other came from a backup or from
+// It was saved beside `head`, or is the change that made it. Any other came from a backup or from
 // another filter, and replaying it would lose names.
 fn Journal.belongs_with(self, head: Head) -> Bool { @head == head or @follows(head) }
 
@@ -126,7 +126,8 @@ fn apply(folder: io.Folder, journal: Journal) {
   folder.remove(journal_file, durable: false)
 }
 
-// It was killed as it saved a journal, which others may be able to read.
+// An earlier build leaves this if it's killed as it saves a journal. It may hold the secret key,
+// and be more open than the head.
 fn is_left_by_earlier_build(name: Str) -> Bool {
   name.starts_with(".{journal_file}.") and file_trees.is_unfinished(name)
 }

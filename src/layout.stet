@@ -1,6 +1,6 @@
 // The files in a filter's folder:
 //
-//   head         the filter's state, how many pages each table has, and their digests
+//   head         the filter's state, its pages' digests, its last serial and its revision
 //   table-N      the pages of the table with 2^N homes. There are two during a doubling
 //   journal      a change that has been made, but may not have reached the other files yet
 //   draft-ID     the table that a rebuild is making, until it's renamed to table-N
@@ -25,7 +25,7 @@ pub const draft_id_bytes = 16
 // A number that a caller gives to a change, so that it's safe to send again.
 pub type Serial = Int where it >= 0
 
-// How often the registered names have changed.
+// How many rebuilds there have been, and adds or removals of at least one name.
 pub type Revision = Int where it >= 0
 
 pub data Head {

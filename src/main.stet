@@ -160,7 +160,7 @@ fn main() -> u8 {
         bad_usage,
         "nothing was changed, as --names is {count.expected} but the list has {count.listed}",
       )
-      commands.NoTable(_) =>
+      commands.TooFewBits(_) =>
         report(refused, "nothing was changed, as any table would keep too few bits in a slot")
       writing.Problem(:wrong_revision(current)) =>
         report(refused, "nothing was changed, as the current revision is {current}")

@@ -1,8 +1,8 @@
 // Where names come from: the command line, or else standard input, with one on each line.
 //
-// A name is any bytes but a line feed, and is compared exactly. A byte-order mark before it and a
-// carriage return after it are dropped wherever it comes from, so that a list that was saved on
-// Windows registers the same names as any other.
+// A name is any bytes but a line feed. A byte-order mark before it and a carriage return after it
+// are dropped wherever it comes from, so that a list that was saved on Windows registers the same
+// names as any other.
 import io
 import system
 

@@ -377,7 +377,7 @@ pub fn Pages.load_all(edit self) {
   for number in 0..@count() { _ = @frame(number) }
 }
 
-// Checks every page, and every group.
+// Checks every page that isn't in memory already, and every group.
 pub fn Pages.verify(self) {
   for number, frame in @frame_of {
     if frame == 0 { _ = @read_from_file(number) }

@@ -51,7 +51,7 @@ pub proof fn a_removal_hides_no_other_name(
   claim every hash in registered.without(at) { after.stored(hash) > 0 }
 }
 
-// This is for `Filter.begin_doubling`, `Filter.continue_doubling` and `Filter.count`.
+// This is for `Filter.begin_doubling`, `Filter.continue_doubling` and the lookups.
 pub proof fn a_doubling_loses_no_name(after: Filter, before: Filter, registered: [u64]) {
   require before.holds(registered), after.has_fingerprints_of(before), after.has_counts_of(before)
   claim after.holds(registered)
