@@ -1,34 +1,81 @@
 # name-filter
 
-A counting quotient filter that's kept in files. It tells a package registry which requested names
-are certainly not registered, so that most misses need no catalog lookup. It stores a short
-fingerprint for each name and never the name itself, and doubles as it fills while it stays in use.
+A package registry gets endless requests for names that don't exist. name-filter tells its server
+which names are certainly not registered, so that most of those requests need no catalog lookup.
 
-Build it with `stet build -o tmp/name-filter`, and put tmp/ on your PATH.
+It keeps a *filter* in a folder. That has a short hash of each registered name, called its
+*fingerprint*, and never the name itself, so 100 million names take about 200 MB. You can add and
+remove names while the filter is in use, and it doubles its size by itself as it fills.
 
+## Getting started
+
+Build the program in the project's top folder, and go to an empty one to try it:
+
+    stet build -o tmp/name-filter
+    export PATH="$PWD/tmp:$PATH"
+    cd "$(mktemp -d)"
+
+**Load the catalog.** Export its names to a file, one on each line, and add them to a new filter:
+
+    $ printf 'left-pad\nlodash\nreact\n' > catalog.txt
     $ name-filter create demo
-    $ name-filter add demo left-pad lodash lodash
+    $ name-filter add demo < catalog.txt
+
+**Check requests.** Give `check` the names as arguments, or one on each line:
+
     $ printf 'lodash\nlodahs\n' | name-filter check demo
     maybe lodash
     absent lodahs
-    $ name-filter grow demo --steps 1 --step-slots 500
-    paused with 500 of 2048 slots moved
-    $ name-filter remove demo lodash --serial 1
-    $ name-filter count demo lodash
-    1 lodash
-    $ name-filter grow demo
-    doubled to 4096 slots
+
+- `absent` means that the name is certainly not registered. The server should answer "not found",
+  without asking the catalog.
+- `maybe` means that the server has to ask the catalog. The name is probably there, but it may just
+  share a fingerprint with one that is.
+- If `check` fails or gives no answer, the server should ask the catalog too.
+
+`check` answers each line as it arrives, and sees each finished change, so a server can keep one
+running. Don't send it a name that has a line feed in it, since that would be two names.
+
+**Keep the filter current.** Add a name before the catalog publishes it, and remove it after the
+catalog has dropped it:
+
+    $ name-filter add demo --serial 1 vue
+    $ name-filter remove demo --serial 2 left-pad
+    $ name-filter check demo vue left-pad
+    maybe vue
+    absent left-pad
+
+A *serial* is an optional number that makes a change safe to send again after a kill. The change is
+refused unless its serial is above the last one. `stats` shows that, and how often an unknown name
+gets `maybe`:
+
     $ name-filter stats demo
-    names: 2
-    fingerprints: 2
-    slots: 4096
-    used slots: 2
+    names: 3
+    fingerprints: 3
+    slots: 2048
+    used slots: 3
     fingerprint bits: 36
-    remainder bits: 24
+    remainder bits: 25
     min remainder bits: 8
     doubling: no
-    expected error rate: 0.0000000000291 (1 in 34359738368)
-    last serial: 1
+    expected error rate: 0.0000000000437 (1 in 22906492245)
+    last serial: 2
+
+**Only remove names that you added, once for each add.** The filter can't tell a name from another
+with the same fingerprint, so any other removal may hide a registered name.
+
+It's proved that a filter in memory never calls a registered name absent. That the same holds of its
+files, through kills and power cuts, is only tested. The last two sections have the details.
+
+## What's in the folder
+
+| File | What it is |
+|-|-|
+| table-N | A *table* keeps the fingerprints in 2^N *slots*, and is read and written in *pages* of 4 KB. A *doubling* moves them to a table of twice the size, a step at a time, so meanwhile there are two. |
+| head | The *head* has the filter's settings, its totals and the secret key that names are hashed with. It also says which pages are the latest. |
+| journal | Each change is saved whole in the *journal* before it touches the other files. One that a kill leaves behind is *pending*. Lookups take it into account, and the next change *replays* it, which finishes writing it. |
+| turnstile | Commands take turns by locking the folder, and queue for that at the *turnstile*, which is an empty file. |
+| draft-ID | A *draft* is the new table that a rebuild is writing. |
 
 ## Commands
 
@@ -47,13 +94,13 @@ Build it with `stet build -o tmp/name-filter`, and put tmp/ on your PATH.
 | `rebuild DIR --revision R --names N` | Replaces the names with the N on standard input, if the revision is still R. It takes `--fingerprint-bits` and `--min-remainder-bits` (the filter's own), and `--serial` |
 
 Put `--` before names that may begin with a dash. A command that's given no names reads them from
-standard input, one on each line, as `audit` and `rebuild` always do. `check` and `count` answer as
-the lines arrive, so a server can keep one running, and it sees each change.
+standard input, one on each line, as `audit` and `rebuild` always do. Like `check`, `count` answers
+as the lines arrive. You only need `grow` to double a filter at a time of your choosing:
 
-**Only remove names that you added, once for each add.** The filter can't tell a name from another
-with the same fingerprint, so any other removal may hide a registered name. To make a change safe
-to send again after a kill, number it with `--serial N`. It's refused unless N is above the last
-serial, which `stats` shows.
+    $ name-filter grow demo --steps 1 --step-slots 500
+    paused with 500 of 2048 slots moved
+    $ name-filter grow demo
+    doubled to 4096 slots
 
 **Finish writing a list to a file before you send it.** `add`, `remove`, `audit` and `rebuild`
 refuse a list whose last line has no line feed, since it may have been cut off, and you can send it
@@ -65,35 +112,6 @@ The exit code is 0 for success, 1 if the filter refuses or an audit finds a diff
 command line or a list that was cut off or miscounted, and 3 for a file that's missing, damaged or
 failing. A 2 comes ahead of the others. After 1, 2 or 3, an add, a removal or a rebuild has changed
 nothing. After 4, the disk failed just as the change was being saved, so it may or may not last.
-
-To back up a filter that's in use, hold its lock as you copy it: `flock -s demo cp -r demo backup`.
-Restore the whole folder, and run `verify`. If its files are from different times, a lookup gives
-either an error or the answer from when the head was saved.
-
-A filter that has lost its head has to be restored, or made again in a new folder. Until then, every
-command but `create` says that the head is missing, exits with 3 and writes nothing. Losing the
-empty file turnstile does no harm, and the next change puts it back.
-
-The head and the journal hold the secret key. To choose who may use a filter, run `chmod` or `chgrp`
-on all of its files. Each file that's made later gets the head's mode, group and ACL, whatever the
-umask, and a user who would have to make it less open gets 3. Files that are already there keep
-theirs.
-
-## Swapping a folder
-
-To put a copy in a filter's place, hold the lock from before the copy until after the swap, and make
-one swap at a time:
-
-    flock -s demo sh -c 'cp -a demo/. copy && mv demo old && mv copy demo'
-
-Neither copy nor old may exist yet. If demo is a link, `ln -sfn copy demo` takes the place of the
-two moves. A change that was waiting exits with 3 and changes neither folder, so send it again. A
-`grow` keeps the steps that it had made. A command that only reads goes on with the new folder. But
-one that comes between the two moves finds no folder, and exits with 3.
-
-**A swap without the lock can lose a change that's reported done.** A change only checks its path as
-it gets its turn. So any that's made after the copy begins, or has its turn as the folder is moved,
-may be only in the old folder.
 
 ## Checking any spelling
 
@@ -117,9 +135,9 @@ looks up each name as it was asked. An unknown name that isn't in its plain form
 
 `verify` only finds damage. To find a missed or a repeated add, give `audit` the whole catalog:
 
-    $ printf 'lodash\nvue\n' | name-filter audit demo
-    missing vue
-    listed: 2
+    $ printf 'lodash\nsvelte\nvue\n' | name-filter audit demo
+    missing svelte
+    listed: 3
     missing: 1
     surplus: 1
 
@@ -129,7 +147,10 @@ that finds none left is missing, and the surplus is the sum of the counts that a
 `rebuild` replaces the filter's names with the catalog's. That mends any drift, or a table that's
 damaged or missing, and can give the filter more bits. **A name that's left off the list becomes
 absent.** A change that's still in the journal counts toward the revision and the last serial, even
-if its table is lost. A damaged head or journal can't be mended, and gives 3.
+if its table is lost. A damaged head or journal gives 3.
+
+The *revision* counts the changes to the filter's names. A rebuild has to give it, so that it can't
+undo a change that's made after its list was exported. To rebuild:
 
 1. Pause publishing.
 2. Let the adds and removals that are under way finish.
@@ -152,38 +173,117 @@ that the names fill to 75% at most, or else the largest that the bits allow. Any
 a running `grow` stops with 1. The new table is written beside the old one, so the disk needs room
 for both, and other commands wait only for the switch.
 
+## Backing up and restoring
+
+This backs up a filter that's in use, and keeps its permissions whatever the umask:
+
+    rm -rf backup.new &&
+      flock -s demo cp -a demo/. backup.new &&
+      name-filter verify backup.new && sync backup.new backup.new/* &&
+      rm -rf backup && mv backup.new backup
+
+It's safe to repeat, one run at a time, since it only replaces the last backup once the new one is
+whole and sound. If it's stopped after deleting the old one, the good copy is backup.new. Changes
+wait during the copy. **Once an add waits behind a backup, lookups wait too,** until the copy ends.
+
+This restores the backup, and keeps the folder that it replaces as demo.old until the next restore:
+
+    rm -rf demo.new &&
+      cp -a backup/. demo.new &&
+      name-filter verify demo.new && sync demo.new demo.new/* &&
+      rm -rf demo.old && flock -s demo sh -c 'mv demo demo.old && mv demo.new demo'
+
+Run both as the filter's owner or as root, so that the files keep their owner too.
+
+**Names that were added since the backup are absent after a restore,** and the last serial and the
+revision go back too. So have the server ask only the catalog, from before the restore until you've
+sent the later changes again or rebuilt. Always restore the whole folder. If its files are from
+different times, a lookup gives either an error or the answer from when the head was saved.
+
+## Swapping a folder
+
+To put a copy in a filter's place, hold the lock from before the copy until after the swap, and make
+one swap at a time:
+
+    flock -s demo sh -c 'cp -a demo/. copy && mv demo old && mv copy demo'
+
+Neither copy nor old may exist yet. If demo is a link, `ln -sfn copy demo` takes the place of the
+two moves. A change that was waiting exits with 3 and changes neither folder, so send it again. A
+`grow` keeps the steps that it had made. A command that only reads goes on with the new folder. But
+one that comes between the two moves finds no folder, and exits with 3.
+
+**A swap without the lock can lose a change that's reported done.** A change only checks its path as
+it gets its turn. So any that's made after the copy begins, or has its turn as the folder is moved,
+may be only in the old folder.
+
+## When a file is lost or damaged
+
+- **A table.** Rebuild from the catalog.
+- **The head.** Restore a backup, or make the filter again in a new folder. While the head is
+  missing, every command but `create` says so, exits with 3 and writes nothing.
+- **The journal.** A damaged one makes commands exit with 3, even `rebuild`. Delete it, then read
+  the revision and rebuild from the catalog. Its change, its revision and its serial can be lost, so
+  **stop lookups before you delete it, until the rebuild is done.** If `stats` then shows an old
+  serial, send the last one that you used with an add of no names.
+- **The turnstile.** Losing it does no harm, and the next change puts it back.
+
+## Permissions
+
+The head and the journal hold the secret key. To choose who may use a filter, run `chmod` or `chgrp`
+on all of its files. Each file that's made later gets the head's mode, group and ACL, whatever the
+umask, and a user who would have to make it less open gets 3. Files that are already there keep
+theirs.
+
 ## Choosing the bits
 
+A fingerprint's first bits choose its slot, and the slot keeps the rest, which are its *remainder*.
 The chance that an unknown name gets `maybe` is the number of stored fingerprints divided by
 2^(fingerprint bits). Each doubling moves one of those bits from the slots into their addresses, and
 is refused if a slot would keep fewer than `--min-remainder-bits`. So the defaults allow 2^28 slots,
 or 255 million names, at which point 1 unknown name in 270 gets through. Only a rebuild can
 change either number.
 
-On one test machine, 100 million names took 196 MB on disk, 31 s to add in one command and 20 s to
-check. A command with one name took 1 to 3 ms. An add or a removal holds its input and the pages
-that it changes in memory, which came to 2.2 GB for that add. A rebuild or an audit holds its
-input and the whole table. With those names, each took about 30 s and 2 GB, and no other command
-waited for much more than 0.1 s.
+A filter that can't double is *full* once 95% of its slots are in use, and then refuses every add.
+**A full filter may refuse a rebuild from its own list in another order,** since it then refuses
+even a repeat of a name, which may need no slot. Give that rebuild more `--fingerprint-bits`.
 
-A running `check` or `count` keeps the pages that it has read, which may come to both tables of a
-doubling. After a change, it only reads the groups of 32 pages that differ again. Ten million
-lookups took 2.0 s of processor time alone, 2.3 s beside one-name adds and 3.2 s beside `grow`,
-which took about 24 s either way. Each 64 KB of names waits for one step of `grow`.
+## Time and memory
 
-## How it works
+These figures are for 100 million names, which took 196 MB on disk.
 
-Each file in src/ begins with a description of its part. From the bottom up:
+- Adding them all in one command took 31 s, and checking them 20 s. A command with one name took 1
+  to 3 ms.
+- **An add takes about three times its changed pages in memory,** which came to 620 MB for one that
+  changed the whole 196 MB table. An add or a removal also holds its input, so adding all the names
+  at once took 2.2 GB.
+- A rebuild or an audit holds its input and the whole table. Each took about 30 s and 2 GB, and no
+  other command waited for much more than 0.1 s.
+- A running `check` or `count` keeps the pages that it has read, which may come to both tables of a
+  doubling. The head has a checksum for each *group* of 32 pages, called its *digest*, and after a
+  change only the groups whose digests differ are read again.
+- **Lookups are slower beside `grow`,** since each 64 KB of names waits for one of its steps. Ten
+  million took 12.7 s by the clock, against 1.2 s alone. `grow` took about 24 s either way.
 
-- shape, block, ranks, pages and slots: fingerprints, packed slots with three marker bits,
-  checksummed pages, and runs that shift across them
-- spelling: the plain form of a name
-- digits, quotient and filter: one table with counts, and the doubling from one table to the next
-- layout, sealed, new_files, drafts, journal and store: the files, the redo journal and the locks
-- names, commands and main: the command line
+## Finding your way in the code
+
+It's a counting quotient filter. Each module in src/ begins with a description of its part. From the
+bottom up:
+
+- shape, block, ranks, pages and slots have the fingerprints, the packed slots with three marker
+  bits, the checksummed pages, and the runs that shift across them.
+- digits and quotient make one table with counts, and filter doubles from one table to the next.
+  spelling gives the plain form of a name.
+- layout, sealed, new_files, drafts and journal handle the single files.
+- The modules in src/store/ create, lock, read, change and rebuild a filter's folder.
+- growth has the steps of `grow`, and names, commands and main are the command line.
 
 The rest is for proofs: contents, row and plan describe the pages, the slots and what those mean,
 rules has the spec's rules about names, and src/proofs/ has lemmas. Start reading at rules.
+
+A module's own tests are beside it. Those in src/end_to_end/ run the whole program on a simulated
+machine, with a file for each subject, and the scripts in test/ run the built one. To check a
+change, run `stet prove --thorough` and then `stet test --thorough --scripts`. NOTES.md lists the
+rules that it has to keep.
 
 ## What's proved
 
@@ -266,6 +366,8 @@ The proofs have these limits:
   program.
 - **Lost files.** Every command is run without the turnstile, and on what may be left with no head.
   A rebuild is run after each kind of pending change, with any of the tables damaged or lost.
+- **Backups.** A script runs the backup and restore commands above, more than once and under a
+  strict umask, and follows the steps for a damaged journal.
 - **A list that's cut off can be sent again.** Adds and removals are tried on lists that stop at
   every byte, and are then sent whole.
 - **The totals** of names, fingerprints and used slots, which `stats` prints and which decide when
