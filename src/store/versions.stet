@@ -16,9 +16,9 @@ pub fn latest(folder: io.Folder) -> Version {
   claim if succeeds {
     last journal.pending returned found
       and if found is some(change) {
-        result == :pending(change)
+        result == :pending(change) and result.head() == change.head
       } else {
-        last heads.read returned head and result == :written(head)
+        last heads.read returned head and result == :written(head) and result.head() == head
       }
   }
 
