@@ -29,7 +29,7 @@ Build the program in the project's top folder, and go to an empty one to try it:
 
 - `absent` means that the name is certainly not registered. The server should answer "not found",
   without asking the catalog.
-- `maybe` means that the server has to ask the catalog. The name is probably there, but it may just
+- `maybe` means that the server has to ask the catalog. The name may be registered, or may just
   share a fingerprint with one that is.
 - If `check` fails or gives no answer, the server should ask the catalog too.
 
@@ -171,7 +171,7 @@ just send the old list with the new revision, which would undo that change.
 The filter keeps its key, and its last serial unless you give `--serial`. It gets the smallest table
 that the names fill to 75% at most, or else the largest that the bits allow. Any doubling ends, and
 a running `grow` stops with 1. The new table is written beside the old one, so the disk needs room
-for both, and other commands wait only for the switch.
+for both. Other commands wait only for the *switch*, when the new table takes the old one's place.
 
 ## Backing up and restoring
 
